@@ -1,0 +1,38 @@
+# Notes
+
+## Open questions
+- **How does a question end?** The brief doesn't say. Here its asker withdraws it, or the owner closes it, so that someone who has left can't keep a reading out for good. Correcting a reading doesn't end a question, since its author could then clear any doubt with a tiny edit.
+- **Who is "aboard"?** We take it to mean the whole crew, and not just those who sailed that day.
+- **Can there be a second owner?** A server starts with one. They may make someone else an owner too, so that the boat can be handed over.
+
+## Rules that must always hold
+Who may do what:
+- A visitor, or someone whom the owner hasn't let aboard, sees nothing of the boat and changes nothing in it.
+- Everyone aboard sees all the sails, outings, readings and questions. Only the owner sees email addresses.
+- Only the owner lists the sail combinations, and only the owner lets people aboard.
+- Anyone aboard can start an outing, and log readings in any outing. Only whoever started it, or the owner, can change or delete it.
+- Only its author can change or delete a reading. Not even the owner can, and nobody can log one in someone else's name.
+- Anyone aboard can question any reading, but only in their own name. Only the reading's author can reply.
+- Nobody can make their own reading count by clearing or rewording someone else's question about it.
+- A reading never loses its outing or its sails. Neither can be deleted while it has readings.
+- No reading is logged with sails that have been retired.
+
+The diagram:
+- Readings on port and on starboard are pooled together.
+- Each point is the median of at least three unquestioned readings with the same sails, band of wind and angle.
+- Progress is a point's speed times the cosine of its angle.
+- What's recommended is a point of the diagram, and no other makes better progress. An angle with no point is never recommended, and no line is drawn across one.
+
+## Other rules
+- Wind and speed are in knots, to one decimal place. Wind is up to 70 knots, and speed is from 0.1 to 30.
+- The diagram uses the true wind. A reading that's marked as apparent wind is converted first, by its own boat speed.
+- The bands of wind begin at 0, 6, 10, 14, 18 and 22 knots, so exactly 10 knots is in 10–14.
+- An angle goes to the nearest 5° up to 60°, and to the nearest 10° beyond. One that's halfway, such as 65°, goes to the wider.
+- Points closer to the wind than 30° are drawn but never recommended, since only an engine or a mistake gets a sloop there.
+- If two points make the same progress, the one with more readings is recommended.
+- Retired sails are left off the diagram and never recommended. Outings that used them are still compared with their curve.
+- No two sail combinations have the same name, whatever its capitals or spacing.
+- An outing's score is the sum of its speeds over the sum of the shared curve's at the same points. It leaves out readings that are questioned or have no point. The shared curve includes the outing's own readings.
+- An outing can't be dated on a day that hasn't begun anywhere in the world.
+- Each person has at most one open question about a reading. Deleting a reading deletes its questions.
+- Someone who is put ashore or disabled keeps their readings in the diagram.
