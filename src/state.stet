@@ -30,33 +30,31 @@ pub const store_options: saved_state.Options = saved_state.Options {
   members: members.Options {
     token_transport: :cookie,
     names: :confirmed_emails,
-    // So that an admin who leaves can be removed by another. Any admin can then demote or disable
-    // the rest, so say that in your README.
-    top_role: Role.admin.rank(),
+    // So that an owner who has handed the boat over can be demoted by the new one.
+    top_role: Role.owner.rank(),
   },
 }
 
 pub State is saved_state.Stored {
   keeps_members = true
   keeps_jobs = true
-  staff_role = Role.staff.rank()  // The lowest rank for an export that takes `Staff`.
+  staff_role = Role.owner.rank()  // The lowest rank for an export that takes `Staff`.
 
   // This runs after every change, whichever mutation, job or sign-up made it. If a rule is broken,
-  // nothing is saved. To add a rule, copy one of these, and test it in state.tests.
+  // nothing is saved. state.tests breaks each rule on purpose.
   fn rules(before: State, after: State, edit tx: saved_state.Tx) {
-    // A new table won't compile until it's listed here. Give it a rule, or write `name: _`.
     State { names, sail_plans } = after
 
     only_own_name = names.all_changes(before.names, (member_id, _, _) => member_id == tx.user_id)
     tx.guard_rule(
-      "only staff can set someone else's name",
-      only_own_name or tx.role >= Role.staff.rank(),
+      "only the owner can set someone else's name",
+      only_own_name or tx.role >= Role.owner.rank(),
     )
 
     are_sails_unchanged = sail_plans.all_changes(before.sail_plans, (_, _, _) => false)
     kept_sails = tx.keeps_rule(
       "only the owner lists the sails",
-      are_sails_unchanged or tx.role >= Role.staff.rank(),
+      are_sails_unchanged or tx.role >= Role.owner.rank(),
     )
     proved require kept_sails
   }
