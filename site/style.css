@@ -21,6 +21,19 @@
 .refusal { display: grid; gap: 1.25rem; justify-items: center; max-width: 32rem; margin: 18vh auto 0; padding: 1rem; text-align: center }
 .refusal > svg { width: 3rem; height: 3rem; color: var(--primary-text) }
 
+/* ## Sails' colors */
+
+.series-1 { --series: light-dark(#1668b0, #62aef2) }
+.series-2 { --series: light-dark(#cf5a16, #f5985c) }
+.series-3 { --series: light-dark(#0d8573, #45c7b2) }
+.series-4 { --series: light-dark(#a93c98, #e286d4) }
+.series-5 { --series: light-dark(#94760a, #e0c14a) }
+.series-6 { --series: light-dark(#6350c9, #a99cf7) }
+.series-7 { --series: light-dark(#c22f4c, #f5839a) }
+.series-8 { --series: light-dark(#55687a, #a3b5c6) }
+
+.sails::before { content: ""; display: inline-block; width: 0.65em; height: 0.65em; margin-inline-end: 0.45em; border-radius: 50%; background: var(--series); print-color-adjust: exact }
+
 /* ## Signing in */
 
 .sign-in { width: 100%; max-width: 24rem; margin-inline: auto }

@@ -1,11 +1,68 @@
 // The boat's sail combinations, which the owner lists.
-import server/backend { User }
-import ./access
-import ./state { SailsName, State }
+import calls { Edit, Seen }
+import server/backend { Staff, Tx, User }
+import ./access { Sailor }
+import ./state { SailPlan, State }
 
-pub data Sails { key id: Text, name: SailsName, is_retired: Bool }
+pub type SailsName = state.SailsName
 
-export query list(user: User, db: State) -> List<Sails> {
-  access.sail_plans(db, access.aboard(user))
-    .map(((id, plan)) => Sails { id, name: plan.name, is_retired: plan.is_retired })
+// `color` numbers the color that these sails have on every screen.
+pub data Sails { key id: Text, name: SailsName, color: Int, is_retired: Bool }
+
+pub data Locker { sails: List<Sails>, may_change: Bool }
+
+const color_count = 8
+
+pub fn all(db: State, sailor: Sailor) -> List<Sails> {
+  var listed = List<Sails>()
+  for position, (id, plan) in access.sail_plans(db, sailor) {
+    color = position % color_count + 1
+    listed.push(Sails { id, name: plan.name, color, is_retired: plan.is_retired })
+  }
+
+  listed
+}
+
+pub fn find(listed: [Sails], id: Str) -> Sails {
+  listed.first_where(sails => sails.id == id) else fail access.sails_are_gone()
+}
+
+export query list(user: User, db: State) -> Locker {
+  sailor = access.aboard(user)
+  Locker { sails: all(db, sailor), may_change: sailor.may_list_sails() }
+}
+
+export mutation add(owner: Staff, edit db: State, edit tx: Tx, name: SailsName) -> Text {
+  id = tx.new_id()
+  check_name_is_free(db, access.as_owner(owner), id, name)
+  db.sail_plans.insert(id, SailPlan { name })
+  id
+}
+
+export mutation rename(owner: Staff, edit db: State, id: Text, name: Edit<SailsName>) -> SailsName {
+  sailor = access.as_owner(owner)
+  plan = access.sail_plan(db, sailor, id)
+  new_name = name.over(plan.name)
+  check_name_is_free(db, sailor, id, new_name)
+  db.sail_plans.put(id, SailPlan { ..plan, name: new_name })
+  new_name
+}
+
+export mutation set_retired(owner: Staff, edit db: State, id: Text, is_retired: Bool) {
+  plan = access.sail_plan(db, access.as_owner(owner), id)
+  db.sail_plans.put(id, SailPlan { ..plan, is_retired })
+}
+
+export mutation delete(owner: Staff, edit db: State, seen: Seen<Sails>) {
+  (sailor, id) = (access.as_owner(owner), seen.value.id)
+  seen.check_unchanged(find(all(db, sailor), id))
+  db.sail_plans.remove(id)
+}
+
+fn check_name_is_free(db: State, sailor: Sailor, id: Str, name: Str) {
+  for other in all(db, sailor) {
+    if other.id != id and state.sails_key(other.name) == state.sails_key(name) {
+      fail calls.invalid("Those sails are already listed.", field: "name")
+    }
+  }
 }

@@ -1,10 +1,62 @@
-import test_tabs
+import tasks
+import test_tabs { css }
 import server/scenarios
-import ./people { invited }
+import ./account { signed_in }
 import ./main { play }
+import ./people { crew }
 
-test "a new boat has no sails" with scenarios, test_tabs {
+test "the owner lists, renames, retires and deletes sails" with scenarios, test_tabs {
   play(() => {
-    expect invited("ann").0.open_tab("/").is_visible("No sails have been listed yet.")
+    tab = signed_in("owner").open_tab("/")
+    expect tab.is_visible("No sails have been listed yet.")
+    for name in ["Jib", "Genoa"] {
+      tab.type("Sails set together", name)
+      tab.click("Add sails")
+    }
+
+    tab.click("More for Jib")
+    tab.click("Rename")
+    tab.type("New name", "genoa")
+    tab.click("Save")
+    expect tab.has_text(css("main"), "Those sails are already listed.")
+    tab.type("New name", "Storm jib")
+    tab.click("Save")
+    expect tab.texts(css(".sails")) == ["Storm jib", "Genoa"]
+
+    tab.click("More for Genoa")
+    tab.click("Retire")
+    expect tab.count(css(".badge")) == 1
+    tab.click("More for Genoa")
+    tab.click("Bring back")
+    expect tab.count(css(".badge")) == 0
+
+    tab.click("More for Storm jib")
+    tab.click("Delete…")
+    tab.click("Delete")
+    expect tab.texts(css(".sails")) == ["Genoa"]
+  })
+}
+
+test "the crew see the sails, but can't change them" with scenarios, test_tabs {
+  play(() => {
+    (id, ann) = (signed_in("owner").send(Server.sails.add("Jib")), crew("ann"))
+    tab = ann.open_tab("/")
+    expect tab.texts(css(".sails")) == ["Jib"] and tab.count(css("main button")) == 0
+
+    seen = Seen.of(ann.send(Server.sails.list()).sails[0])
+    expect ann.send(Server.sails.add("Genoa")) fails e and e.kind is :forbidden
+    expect ann.send(Server.sails.rename(id, Edit.of(seen.value.name, "Rag"))) fails e
+      and e.kind is :forbidden
+    expect ann.send(Server.sails.set_retired(id, true)) fails e and e.kind is :forbidden
+    expect ann.send(Server.sails.delete(seen)) fails e and e.kind is :forbidden
+  })
+}
+
+test "sails that are added from two devices at once are listed once" with scenarios {
+  play(() => {
+    owner = signed_in("owner")
+    names: List<SailsName> = ["Main + jib", " MAIN  + jib"]
+    _ = tasks.map_index(2, i => owner.post_call(Server.sails.add(names[i])))
+    expect owner.send(Server.sails.list()).sails.size == 1
   })
 }

@@ -1,5 +1,6 @@
 // What the server saves, and the rules that it follows. Rows are held in memory, and each change is
 // synced to a log on disk before the reply is sent.
+import unicode
 import server/members
 import server/saved_state
 import server/store
@@ -15,10 +16,19 @@ pub type SailsName = Text
 // Sails that are set together, such as a reefed main and a jib.
 pub data SailPlan { name: SailsName, is_retired: Bool = false }
 
+// "Main + jib" and "main+jib" are the same sails.
+pub fn sails_key(name: Str) -> Text { unicode.name_key(unicode.words(name).join("")) }
+
+pub data SailPlanIndexes { name: store.Index<Text> }
+
+pub SailPlanIndexes is store.Indexes<Text, SailPlan> {
+  fn add_keys(edit self, _id: Text, plan: SailPlan) { @name.add_unique(sails_key(plan.name)) }
+}
+
 pub type State {
   // By user id. Show these to others, and not email addresses.
   pub names: store.Table<Text, UserName> = store.Table(),
-  pub sail_plans: store.Table<Text, SailPlan> = store.Table(),  // by id
+  pub sail_plans: store.Table<Text, SailPlan, store.InMemory, SailPlanIndexes> = store.Table(),
 }
 
 pub State is store.Tables
