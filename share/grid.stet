@@ -1,0 +1,57 @@
+// The bands of wind and the angles into which readings are pooled.
+
+pub type Knots = Decimal(1)
+
+// Degrees from the wind, on either side. 0 is straight into it, and 180 is straight away.
+pub type Angle = Int where 0 <= it <= 180, "Enter an angle from 0 to 180, and choose the side."
+
+pub table Band | label: Str | feel: Str {
+  drifting     | "0–6 kn"   | "Drifting"
+  light        | "6–10 kn"  | "Light"
+  moderate     | "10–14 kn" | "Moderate"
+  brisk        | "14–18 kn" | "Brisk"
+  fresh        | "18–22 kn" | "Fresh"
+  strong       | "22+ kn"   | "Strong"
+}
+
+pub fn band_of(wind: Knots) -> Band {
+  match wind.to_int(:down) {
+    knots if knots < 6 => :drifting
+    6..=9 => :light
+    10..=13 => :moderate
+    14..=17 => :brisk
+    18..=21 => :fresh
+    else => :strong
+  }
+}
+
+// The diagram's angles are closer together up to here, since a few degrees matter most upwind.
+const fine_limit = 60
+
+// Returns the diagram's angle that's nearest to this one.
+pub fn nearest(angle: Angle) -> Angle {
+  claim is_on_grid(result)
+  claim every other in 0..=180 {
+    if is_on_grid(other) { (result - angle).abs() <= (other - angle).abs() }
+  }
+
+  if angle <= fine_limit { (angle + 2) / 5 * 5 } else { (angle + 5) / 10 * 10 }
+}
+
+spec fn is_on_grid(angle: Int) -> Bool { angle % 10 == 0 or (angle < 60 and angle % 5 == 0) }
+
+// The diagram's next angle away from the wind.
+pub fn wider(angle: Angle) -> Angle? {
+  Angle.of(angle + if angle < fine_limit { 5 } else { 10 })
+}
+
+// The diagram's next angle toward the wind.
+pub fn closer(angle: Angle) -> Angle? {
+  Angle.of(angle - if angle <= fine_limit { 5 } else { 10 })
+}
+
+// A sloop can't sail closer to the wind than this.
+pub const closest_heading = 30
+
+// A point needs this many unquestioned readings.
+pub const least_readings = 3
