@@ -1,0 +1,41 @@
+import ./polar { Cell, MedianSpeed }
+
+fn point(sails_id: Str, angle: Angle, speed: MedianSpeed, reading_count: Int = 3) -> Point {
+  Point { cell: Cell { sails_id, band: :moderate, angle }, speed, reading_count }
+}
+
+fn best_of(points: [Point], goal: Goal, band: Band = :moderate) -> Point? {
+  best(Map.of(points, it => (it.cell, it)), band, ["jib", "genoa"], goal)
+}
+
+test "progress is the speed times the angle's cosine" {
+  expect toward(point("jib", 60, 6.0), :upwind) == 3.0
+  expect toward(point("jib", 45, 5.0), :upwind) == 3.54
+  expect toward(point("jib", 90, 7.0), :upwind) == 0
+  expect toward(point("jib", 150, 6.0), :downwind) == 5.2
+  expect toward(point("jib", 180, 5.0), :upwind) == -5.0
+}
+
+test "the best heading needn't be the closest or the fastest" {
+  points = [point("jib", 35, 4.0), point("genoa", 45, 5.2), point("jib", 60, 6.5)]
+  expect best_of(points, :upwind) == points[1]
+
+  running = [point("jib", 120, 7.0), point("jib", 150, 6.0), point("jib", 180, 5.0)]
+  expect best_of(running, :downwind) == running[1]
+}
+
+test "nothing is recommended if no point leads that way" {
+  expect best_of([], each(:upwind, :downwind)) is none
+  expect best_of([point("jib", each(0, 25, 90, 100), 6.0)], :upwind) is none
+  expect best_of([point("jib", each(45, 90), 6.0)], :downwind) is none
+}
+
+test "points in another band, or for other sails, aren't recommended" {
+  expect best_of([point("jib", 45, 5.0)], :upwind, band: :fresh) is none
+  expect best_of([point("torn", 45, 5.0)], :upwind) is none
+}
+
+test "a tie goes to the point with more readings" {
+  (few, many) = (point("jib", 45, 5.0), point("genoa", 45, 5.0, reading_count: 9))
+  expect best_of([few, many], :upwind) == many and best_of([many, few], :upwind) == many
+}
