@@ -9,6 +9,10 @@
 
 /* ## Layout */
 
+/* What people have typed keeps its line breaks, and can't widen the page. */
+.typed { white-space: pre-line }
+.typed, .sails, h1 { overflow-wrap: anywhere }
+
 .account-link { text-decoration: none }
 .account-forms { align-items: start }
 

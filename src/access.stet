@@ -2,8 +2,9 @@
 // test the user themselves.
 import calls
 import server/backend { Staff, User }
+import server/private_rows { Private }
 import ./roles { Role }
-import ./state { SailPlan, State }
+import ./state { Outing, SailPlan, State }
 
 // A caller who is aboard. Only `aboard` makes one, and every function that gives rows takes one.
 pub check Sailor { pub readonly id: Text, is_owner: Bool }
@@ -23,6 +24,11 @@ pub fn aboard(user: User) -> Sailor {
 
 pub fn as_owner(owner: Staff) -> Sailor { aboard(User.of_staff(owner)) }
 
+// Everyone aboard may read every private row, and this is the only way into one (main.stet).
+pub fn open<T: Copy>(_sailor: Sailor, stored: Private<T>) -> T {
+  stored.read(private_rows.read_as(stored.owner)) else never
+}
+
 // ## Sails
 
 pub fn Sailor.may_list_sails(self) -> Bool { @is_owner }
@@ -36,4 +42,27 @@ pub fn sail_plan(db: State, _sailor: Sailor, id: Str) -> SailPlan {
 // The sail plans with their ids, in the order that they were listed.
 pub fn sail_plans(db: State, _sailor: Sailor) -> List<(Text, SailPlan)> {
   db.sail_plans.all().to_list()
+}
+
+// ## Outings
+
+pub fn Sailor.may_change_outing(self, starter_id: Str) -> Bool { @is_owner or @id == starter_id }
+
+pub fn outings(db: State, sailor: Sailor) -> Map<Text, Outing> {
+  Map.of(db.outings.all().to_list(), ((id, stored)) => (id, open(sailor, stored)))
+}
+
+// Returns the id of whoever started the outing, and the outing.
+pub fn outing(db: State, sailor: Sailor, id: Str) -> (Text, Outing) {
+  stored = db.outings.get(id) else fail calls.not_found("That outing has been deleted.")
+  (stored.owner, open(sailor, stored))
+}
+
+pub fn outing_to_change(db: State, sailor: Sailor, id: Str) -> (Text, Outing) {
+  (starter_id, saved) = outing(db, sailor, id)
+  if not sailor.may_change_outing(starter_id) {
+    fail calls.forbidden("Only whoever started an outing, or the owner, can change it.")
+  }
+
+  (starter_id, saved)
 }

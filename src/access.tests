@@ -3,6 +3,7 @@ import server/scenarios { anonymous }
 import server/two_worlds
 import ./account { joined, signed_in }
 import ./main { play }
+import ./outings { start_outing }
 import ./people { crew, invited }
 
 // The crew share everything, so this is about roles. It finds each export by itself, and so also
@@ -37,6 +38,7 @@ fn set_up_users(name: Str) -> Customer {
   expect signed_out.post("/_calls/sign_out", "").status() == 204
   (leaver, leaver_id) = invited("left-{name}")
   owner.send(Server.people.set_disabled(leaver_id, true))
+  _ = start_outing(sailor, "{name}'s outing")
   Customer {
     people: [sailor],
     staff: [owner],

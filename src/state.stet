@@ -1,7 +1,9 @@
 // What the server saves, and the rules that it follows. Rows are held in memory, and each change is
 // synced to a log on disk before the reply is sent.
+import time
 import unicode
 import server/members
+import server/private_rows { Private }
 import server/saved_state
 import server/store
 import ./roles { Role }
@@ -25,10 +27,20 @@ pub SailPlanIndexes is store.Indexes<Text, SailPlan> {
   fn add_keys(edit self, _id: Text, plan: SailPlan) { @name.add_unique(sails_key(plan.name)) }
 }
 
+pub type OutingTitle = Text
+  where not it.is_blank() and it.char_count() <= 80, "Enter a title of up to 80 characters."
+
+pub type OutingNotes = Text where it.char_count() <= 1_000, "Keep the notes to 1,000 characters."
+
+pub data Outing { title: OutingTitle, date: time.Date, notes: OutingNotes }
+
 pub type State {
   // By user id. Show these to others, and not email addresses.
   pub names: store.Table<Text, UserName> = store.Table(),
   pub sail_plans: store.Table<Text, SailPlan, store.InMemory, SailPlanIndexes> = store.Table(),
+
+  // These say where people were and when, so they're private. Each belongs to whoever started it.
+  pub outings: store.Table<Text, Private<Outing>> = store.Table(),
 }
 
 pub State is store.Tables
@@ -53,19 +65,27 @@ pub State is saved_state.Stored {
   // This runs after every change, whichever mutation, job or sign-up made it. If a rule is broken,
   // nothing is saved. state.tests breaks each rule on purpose.
   fn rules(before: State, after: State, edit tx: saved_state.Tx) {
-    State { names, sail_plans } = after
+    State { names, sail_plans, outings } = after
+    is_aboard = tx.role >= Role.crew.rank()
+    is_owner = tx.role >= Role.owner.rank()
 
-    only_own_name = names.all_changes(before.names, (member_id, _, _) => member_id == tx.user_id)
-    tx.guard_rule(
-      "only the owner can set someone else's name",
-      only_own_name or tx.role >= Role.owner.rank(),
-    )
+    only_own_name = names.all_changes(before.names, (id, _, _) => id == tx.user_id or is_owner)
+    tx.guard_rule("only the owner can set someone else's name", only_own_name)
 
-    are_sails_unchanged = sail_plans.all_changes(before.sail_plans, (_, _, _) => false)
-    kept_sails = tx.keeps_rule(
-      "only the owner lists the sails",
-      are_sails_unchanged or tx.role >= Role.owner.rank(),
-    )
+    owner_lists_sails = sail_plans.all_changes(before.sail_plans, (_, _, _) => is_owner)
+    kept_sails = tx.keeps_rule("only the owner lists the sails", owner_lists_sails)
     proved require kept_sails
+
+    only_aboard = outings.all_changes(before.outings, (_, _, _) => is_aboard)
+    kept_aboard = tx.keeps_rule("only those aboard can change the log", only_aboard)
+    proved require kept_aboard
+
+    only_own_outings = outings.all_old_rows(
+      before.outings,
+      outing => outing.owner == tx.user_id or is_owner,
+    ) and outings.all_new_values(before.outings, outing => outing.owner, id => id == tx.user_id)
+    kept_outings =
+      tx.keeps_rule("only its starter or the owner changes an outing", only_own_outings)
+    proved require kept_outings
   }
 }

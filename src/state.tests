@@ -1,23 +1,52 @@
 // These tests break each rule in `State.rules` on purpose. The mutations never do, so nothing else
 // would notice if a rule were weakened or removed.
 
-// Returns whether the rules let `user_id` make this edit.
-fn is_allowed(user_id: Str, role: Int = 0, make_edit: fn(edit State)) -> Bool {
-  before = State {}
-  var after = copy before, tx = saved_state.fake_tx(user_id, Moment.epoch(), role)
+fn outing_by(starter_id: Str) -> Private<Outing> {
+  Private(starter_id, Outing { title: "Race", date: time.date(Moment.epoch()), notes: "" })
+}
+
+// Ann has started an outing.
+fn sample_state() -> State {
+  var sample = State {}
+  sample.sail_plans.insert("jib", SailPlan { name: "Main + jib" })
+  sample.outings.insert("empty", outing_by("ann"))
+  sample
+}
+
+table role_of(user_id: Str) -> Role {
+  "owner"    => :owner
+  "stranger" => :ashore
+  else       => :crew
+}
+
+fn is_allowed(user_id: Str, make_edit: fn(edit State)) -> Bool {
+  before = sample_state()
+  var after = copy before
+  var tx = saved_state.fake_tx(user_id, Moment.epoch(), role_of(user_id).rank())
   make_edit(edit after)
   saved_state.run_rules(before, after, edit tx)
-  tx.broken_rule is none  // It's an Error, whose text() is the rule's message, or else its name.
+  tx.broken_rule is none
 }
 
 test "only the owner can set someone else's name" {
-  expect is_allowed("ann", current => current.names.put("ann", "Ann"))
-  expect not is_allowed("bo", current => current.names.put("ann", "Ann"))
-  expect is_allowed("bo", Role.owner.rank(), current => current.names.put("ann", "Ann"))
+  expect is_allowed(each("ann", "owner"), db => db.names.put("ann", "Ann"))
+  expect not is_allowed("bo", db => db.names.put("ann", "Ann"))
 }
 
 test "only the owner lists the sails" {
-  jib = SailPlan { name: "Main and jib" }
-  expect is_allowed("ann", Role.owner.rank(), current => current.sail_plans.put("jib", jib))
-  expect not is_allowed("bo", current => current.sail_plans.put("jib", jib))
+  genoa = SailPlan { name: "Main + genoa" }
+  expect is_allowed("owner", db => db.sail_plans.put("genoa", genoa))
+  expect not is_allowed("ann", db => db.sail_plans.put(each("genoa", "jib"), genoa))
+}
+
+test "only those aboard can change the log" {
+  expect is_allowed("bo", db => db.outings.put("new", outing_by("bo")))
+  expect not is_allowed("stranger", db => db.outings.put("new", outing_by("stranger")))
+}
+
+test "only its starter or the owner changes an outing" {
+  expect is_allowed(each("ann", "owner"), db => db.outings.remove("empty"))
+  expect not is_allowed("bo", db => db.outings.remove("empty"))
+  expect not is_allowed("bo", db => db.outings.put("empty", outing_by("bo")))
+  expect not is_allowed("bo", db => db.outings.put("new", outing_by("ann")))
 }

@@ -5,6 +5,8 @@ import site
 import ./layout { Layout }
 import ./account_screen
 import ./crew_screen
+import ./outing_screen
+import ./outings_screen
 import ./reset_screens
 import ./sails_screen
 import ./sign_in { SignInForm }

@@ -1,0 +1,48 @@
+// One outing, where the crew log readings and compare them with the shared curve.
+import calls
+import icons { Icon }
+import locale
+import router
+import widgets/dialog
+import widgets/menus { Menu, MenuItem }
+import ../../src/outings { Outing }
+import ./layout { Shell }
+import ./outing_forms { EditOutingDialog }
+
+view OutingScreen(id: Text) at "/outings/{id}" in Shell {
+  live report = await Server.outings.report(id)
+  live details = @report.outing.details
+
+  <title>{@details.title}</title>
+  <header>
+    <hgroup>
+      <h1>{@details.title}</h1>
+      <p>"{locale.date(@details.date)} · started by {@report.started_by}"</p>
+      if not @details.notes.is_blank() { <p class="typed">{@details.notes}</p> }
+    </hgroup>
+    if @report.may_change { <OutingMenu outing={@report.outing}/> }
+  </header>
+}
+
+view OutingMenu(outing: Outing) {
+  live decision = calls.deciding_on(outing)
+  var is_editing = false
+
+  action delete() {
+    skip if running
+
+    if await dialog.confirm("Delete this outing?", accept: "Delete", is_destructive: true) {
+      await Server.outings.delete(@decision.seen)
+      router.replace("/outings")
+    }
+  }
+
+  <Menu class="ghost icon" aria-label="More for this outing">
+    view label() { <Icon name={icons.ellipsis}/> }
+    <MenuItem on.click={@is_editing = true}>"Edit"</MenuItem>
+    <MenuItem on.click={delete()}>"Delete…"</MenuItem>
+  </Menu>
+  if @is_editing {
+    <EditOutingDialog outing={outing} on.close={@is_editing = false}/>
+  }
+}

@@ -1,0 +1,79 @@
+// The days on which the boat went out.
+import calls { Edit, Seen }
+import fields
+import time
+import server/backend { Now, Tx, User }
+import server/private_rows { Private }
+import ./access
+import ./account
+import ./state { State }
+
+// What a person types about an outing.
+pub data Details { title: state.OutingTitle, date: time.Date, notes: state.OutingNotes = "" }
+
+pub data Outing { key id: Text, details: Details }
+
+pub data OutingReport { outing: Outing, started_by: Text, may_change: Bool }
+
+pub data ListedOuting { id: Text, title: Text, date: time.Date }
+
+pub ListedOuting is fields.Fields
+
+fn Details.new(saved: state.Outing) -> Details {
+  Details { title: saved.title, date: saved.date, notes: saved.notes }
+}
+
+// The server doesn't know where the boat is, so it goes by the time zone that's furthest ahead.
+const furthest_ahead_of_utc = 14h
+
+fn Details.to_save(self, now: Moment) -> state.Outing {
+  if @date > time.date(now + furthest_ahead_of_utc) {
+    fail calls.invalid("That day hasn't come yet.", field: "date")
+  }
+
+  state.Outing { title: @title, date: @date, notes: @notes }
+}
+
+// Gives the latest outings first.
+export query list(user: User, db: State) -> List<ListedOuting> {
+  access.outings(db, access.aboard(user))
+    .map((id, outing) => ListedOuting { id, title: outing.title, date: outing.date })
+    .sorted_by(it => it.date)
+    .reversed()
+}
+
+export query report(user: User, db: State, id: Text) -> OutingReport {
+  sailor = access.aboard(user)
+  (starter_id, saved) = access.outing(db, sailor, id)
+  OutingReport {
+    outing: Outing { id, details: Details(saved) },
+    started_by: account.name_of(db, starter_id),
+    may_change: sailor.may_change_outing(starter_id),
+  }
+}
+
+export mutation start(user: User, now: Now, edit db: State, edit tx: Tx, details: Details) -> Text {
+  (sailor, id) = (access.aboard(user), tx.new_id())
+  db.outings.insert(id, Private(sailor.id, details.to_save(now)))
+  id
+}
+
+export mutation update(
+  user: User,
+  now: Now,
+  edit db: State,
+  id: Text,
+  change: Edit<Details>,
+) -> Details {
+  (starter_id, saved) = access.outing_to_change(db, access.aboard(user), id)
+  details = change.over(Details(saved))
+  db.outings.put(id, Private(starter_id, details.to_save(now)))
+  details
+}
+
+export mutation delete(user: User, edit db: State, seen: Seen<Outing>) {
+  id = seen.value.id
+  (_, saved) = access.outing_to_change(db, access.aboard(user), id)
+  seen.check_unchanged(Outing { id, details: Details(saved) })
+  db.outings.remove(id)
+}
