@@ -4,7 +4,7 @@ import calls
 import server/backend { Staff, User }
 import server/private_rows { Private }
 import ./roles { Role }
-import ./state { Outing, SailPlan, State }
+import ./state { Outing, Reading, SailPlan, State }
 
 // A caller who is aboard. Only `aboard` makes one, and every function that gives rows takes one.
 pub check Sailor { pub readonly id: Text, is_owner: Bool }
@@ -65,4 +65,31 @@ pub fn outing_to_change(db: State, sailor: Sailor, id: Str) -> (Text, Outing) {
   }
 
   (starter_id, saved)
+}
+
+// ## Readings
+
+pub fn Sailor.is_author_of(self, saved: Reading) -> Bool { saved.author_id == @id }
+
+pub fn reading(db: State, _sailor: Sailor, id: Str) -> Reading {
+  db.readings.get(id) else fail calls.not_found("That reading has been deleted.")
+}
+
+pub fn own_reading(db: State, sailor: Sailor, id: Str) -> Reading {
+  claim succeeds == (db.readings.row(id)?.author_id == sailor.id)
+
+  saved = reading(db, sailor, id)
+  if not sailor.is_author_of(saved) {
+    fail calls.forbidden("Only the person who logged a reading can change it.")
+  }
+
+  saved
+}
+
+pub fn latest_own_reading(db: State, sailor: Sailor) -> (Text, Reading)? {
+  for row in db.readings.all().reversed() {
+    if sailor.is_author_of(row.value()) { return (row.key(), row.value()) }
+  }
+
+  none
 }

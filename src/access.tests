@@ -5,6 +5,8 @@ import ./account { joined, signed_in }
 import ./main { play }
 import ./outings { start_outing }
 import ./people { crew, invited }
+import ./readings { measured }
+import ./sails
 
 // The crew share everything, so this is about roles. It finds each export by itself, and so also
 // covers those that are added later.
@@ -39,6 +41,9 @@ fn set_up_users(name: Str) -> Customer {
   (leaver, leaver_id) = invited("left-{name}")
   owner.send(Server.people.set_disabled(leaver_id, true))
   _ = start_outing(sailor, "{name}'s outing")
+  sails_id = owner.send(Server.sails.add("{name}'s sails"))
+  outing_id = start_outing(sailor, "{name}'s race")
+  _ = sailor.send(Server.readings.log(outing_id, measured(sails_id, 45, 5.0)))
   Customer {
     people: [sailor],
     staff: [owner],

@@ -75,5 +75,9 @@ export mutation delete(user: User, edit db: State, seen: Seen<Outing>) {
   id = seen.value.id
   (_, saved) = access.outing_to_change(db, access.aboard(user), id)
   seen.check_unchanged(Outing { id, details: Details(saved) })
+  if db.readings.count_by(it => it.outing, id) > 0 {
+    fail calls.invalid("This outing has readings, so it can't be deleted.")
+  }
+
   db.outings.remove(id)
 }

@@ -5,6 +5,7 @@ import ./account
 import ./account_mail
 import ./outings
 import ./people
+import ./readings
 import ./reset
 import ./sails
 import ./state { database }
@@ -21,6 +22,7 @@ pub fn add(edit router: backend.Router) {
   account.add_routes(edit router)
   outings.add_routes(edit router)
   people.add_routes(edit router)
+  readings.add_routes(edit router)
   reset.add_routes(edit router)
   sails.add_routes(edit router)
   backend.add_sign_out(edit router, database)

@@ -56,6 +56,10 @@ export mutation set_retired(owner: Staff, edit db: State, id: Text, is_retired: 
 export mutation delete(owner: Staff, edit db: State, seen: Seen<Sails>) {
   (sailor, id) = (access.as_owner(owner), seen.value.id)
   seen.check_unchanged(find(all(db, sailor), id))
+  if db.readings.count_by(it => it.sails, id) > 0 {
+    fail calls.invalid("Readings have been logged with those sails. Retire them instead.")
+  }
+
   db.sail_plans.remove(id)
 }
 

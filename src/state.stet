@@ -6,6 +6,7 @@ import server/members
 import server/private_rows { Private }
 import server/saved_state
 import server/store
+import ./measurement { Measurement }
 import ./roles { Role }
 
 // A form shows the message that follows each `where`.
@@ -34,10 +35,22 @@ pub type OutingNotes = Text where it.char_count() <= 1_000, "Keep the notes to 1
 
 pub data Outing { title: OutingTitle, date: time.Date, notes: OutingNotes }
 
+pub data Reading { outing_id: Text, author_id: Text, logged_at: Moment, measurement: Measurement }
+
+pub data ReadingIndexes { outing: store.Index<Text>, sails: store.Index<Text> }
+
+pub ReadingIndexes is store.Indexes<Text, Reading> {
+  fn add_keys(edit self, _id: Text, reading: Reading) {
+    @outing.add(reading.outing_id)
+    @sails.add(reading.measurement.sails_id)
+  }
+}
+
 pub type State {
   // By user id. Show these to others, and not email addresses.
   pub names: store.Table<Text, UserName> = store.Table(),
   pub sail_plans: store.Table<Text, SailPlan, store.InMemory, SailPlanIndexes> = store.Table(),
+  pub readings: store.Table<Text, Reading, store.InMemory, ReadingIndexes> = store.Table(),
 
   // These say where people were and when, so they're private. Each belongs to whoever started it.
   pub outings: store.Table<Text, Private<Outing>> = store.Table(),
@@ -65,7 +78,7 @@ pub State is saved_state.Stored {
   // This runs after every change, whichever mutation, job or sign-up made it. If a rule is broken,
   // nothing is saved. state.tests breaks each rule on purpose.
   fn rules(before: State, after: State, edit tx: saved_state.Tx) {
-    State { names, sail_plans, outings } = after
+    State { names, sail_plans, readings, outings } = after
     is_aboard = tx.role >= Role.crew.rank()
     is_owner = tx.role >= Role.owner.rank()
 
@@ -77,6 +90,7 @@ pub State is saved_state.Stored {
     proved require kept_sails
 
     only_aboard = outings.all_changes(before.outings, (_, _, _) => is_aboard)
+      and readings.all_changes(before.readings, (_, _, _) => is_aboard)
     kept_aboard = tx.keeps_rule("only those aboard can change the log", only_aboard)
     proved require kept_aboard
 
@@ -87,5 +101,43 @@ pub State is saved_state.Stored {
     kept_outings =
       tx.keeps_rule("only its starter or the owner changes an outing", only_own_outings)
     proved require kept_outings
+
+    only_own_readings = readings.all_old_rows(before.readings, it => it.author_id == tx.user_id)
+      and readings.all_new_values(before.readings, it => it.author_id, id => id == tx.user_id)
+    kept_readings = tx.keeps_rule("only its author can log or change a reading", only_own_readings)
+    proved require kept_readings
+
+    sails_are_in_use = readings.all_new_values(
+      before.readings,
+      it => it.measurement.sails_id,
+      id => sail_plans.get(id)?.is_retired == false,
+    )
+    kept_in_use = tx.keeps_rule("no reading is logged with retired sails", sails_are_in_use)
+    proved require kept_in_use
+  }
+
+  // These hold of all the rows, and a new release tests them on those that it starts with.
+  fn invariants(before: State, after: State, edit checks: saved_state.Checks) {
+    State { sail_plans, readings, outings, .. } = after
+
+    has_outing = readings.all_new_values(before.readings, it => it.outing_id, id => outings.has(id))
+      and outings.all_changes(before.outings, (id, _, _) => {
+        outings.has(id) or readings.count_by(it => it.outing, id) == 0
+      })
+
+    kept_outing = checks.keeps_rule("a reading never loses its outing", has_outing)
+    proved require kept_outing
+
+    has_sails = readings.all_new_values(
+      before.readings,
+      it => it.measurement.sails_id,
+      id => sail_plans.has(id),
+    )
+      and sail_plans.all_changes(before.sail_plans, (id, _, _) => {
+        sail_plans.has(id) or readings.count_by(it => it.sails, id) == 0
+      })
+
+    kept_sails = checks.keeps_rule("a reading never loses its sails", has_sails)
+    proved require kept_sails
   }
 }

@@ -5,11 +5,19 @@ fn outing_by(starter_id: Str) -> Private<Outing> {
   Private(starter_id, Outing { title: "Race", date: time.date(Moment.epoch()), notes: "" })
 }
 
-// Ann has started an outing.
+fn reading_by(author_id: Str, outing_id: Str = "race", sails_id: Str = "jib") -> Reading {
+  measurement = Measurement { sails_id, wind: 12, angle: 45, side: :port, speed: 5 }
+  Reading { outing_id, author_id, logged_at: Moment.epoch(), measurement }
+}
+
+// Ann has started two outings, and logged a reading in one.
 fn sample_state() -> State {
   var sample = State {}
   sample.sail_plans.insert("jib", SailPlan { name: "Main + jib" })
+  sample.sail_plans.insert("torn", SailPlan { name: "Old spinnaker", is_retired: true })
+  sample.outings.insert("race", outing_by("ann"))
   sample.outings.insert("empty", outing_by("ann"))
+  sample.readings.insert("anns", reading_by("ann"))
   sample
 }
 
@@ -42,6 +50,7 @@ test "only the owner lists the sails" {
 test "only those aboard can change the log" {
   expect is_allowed("bo", db => db.outings.put("new", outing_by("bo")))
   expect not is_allowed("stranger", db => db.outings.put("new", outing_by("stranger")))
+  expect not is_allowed("stranger", db => db.readings.put("new", reading_by("stranger")))
 }
 
 test "only its starter or the owner changes an outing" {
@@ -49,4 +58,27 @@ test "only its starter or the owner changes an outing" {
   expect not is_allowed("bo", db => db.outings.remove("empty"))
   expect not is_allowed("bo", db => db.outings.put("empty", outing_by("bo")))
   expect not is_allowed("bo", db => db.outings.put("new", outing_by("ann")))
+}
+
+test "only its author can log or change a reading" {
+  moved = reading_by("ann", outing_id: "empty")
+  expect is_allowed("ann", db => db.readings.put(each("anns", "new"), moved))
+  expect is_allowed("ann", db => db.readings.remove("anns"))
+
+  other = each("bo", "owner")
+  expect not is_allowed(other, db => db.readings.put(each("anns", "new"), moved))
+  expect not is_allowed(other, db => db.readings.put("anns", reading_by(other)))
+  expect not is_allowed(other, db => db.readings.remove("anns"))
+}
+
+test "no reading is logged with retired sails" {
+  retired = reading_by("ann", sails_id: "torn")
+  expect not is_allowed("ann", db => db.readings.put(each("anns", "new"), retired))
+}
+
+test "a reading never loses its outing or its sails" {
+  expect not is_allowed("owner", db => db.outings.remove("race"))
+  expect not is_allowed("owner", db => db.sail_plans.remove("jib"))
+  expect not is_allowed("ann", db => db.readings.put("new", reading_by("ann", outing_id: "gone")))
+  expect not is_allowed("ann", db => db.readings.put("new", reading_by("ann", sails_id: "gone")))
 }

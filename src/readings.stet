@@ -1,0 +1,97 @@
+// Logging a reading, and its author's changes to it.
+import calls { Edit, Seen }
+import server/backend { Tx, User }
+import ./access { Sailor }
+import ./account
+import ./measurement { Measurement, TrueWind }
+import ./sails { Sails }
+import ./state { State }
+
+// A reading as someone saw it when they decided something about it.
+pub data Reading { key id: Text, outing_id: Text, measurement: Measurement }
+
+pub data ReadingReport {
+  reading: Reading,
+  true_wind: TrueWind,
+  sails: Sails,
+  author: Text,
+  logged_at: Moment,
+  outing_title: Text,
+  may_change: Bool,
+}
+
+pub fn Reading.new(id: Str, saved: state.Reading) -> Reading {
+  Reading { id, outing_id: saved.outing_id, measurement: saved.measurement }
+}
+
+export query report(user: User, db: State, id: Text) -> ReadingReport {
+  sailor = access.aboard(user)
+  saved = access.reading(db, sailor, id)
+  (_, outing) = access.outing(db, sailor, saved.outing_id)
+  ReadingReport {
+    reading: Reading(id, saved),
+    true_wind: saved.measurement.true_wind(),
+    sails: sails.find(sails.all(db, sailor), saved.measurement.sails_id),
+    author: account.name_of(db, saved.author_id),
+    logged_at: saved.logged_at,
+    outing_title: outing.title,
+    may_change: sailor.is_author_of(saved),
+  }
+}
+
+// The form for the user's next reading starts from this one.
+export query my_latest(user: User, db: State) -> Reading? {
+  access.latest_own_reading(db, access.aboard(user)).map(((id, saved)) => Reading(id, saved))
+}
+
+export mutation log(
+  user: User,
+  edit db: State,
+  edit tx: Tx,
+  outing_id: Text,
+  measurement: Measurement,
+) -> Text {
+  sailor = access.aboard(user)
+  _ = access.outing(db, sailor, outing_id)
+  check_sails_are_in_use(db, sailor, measurement.sails_id)
+  id = tx.new_id()
+  db.readings.insert(id, state.Reading {
+    outing_id,
+    author_id: sailor.id,
+    logged_at: tx.now,
+    measurement,
+  })
+
+  id
+}
+
+export mutation correct(
+  user: User,
+  edit db: State,
+  id: Text,
+  change: Edit<Measurement>,
+) -> Measurement {
+  sailor = access.aboard(user)
+  saved = access.own_reading(db, sailor, id)
+  corrected = change.over(saved.measurement)
+
+  // An old reading may keep sails that have been retired since.
+  if corrected.sails_id != saved.measurement.sails_id {
+    check_sails_are_in_use(db, sailor, corrected.sails_id)
+  }
+
+  db.readings.put(id, state.Reading { ..saved, measurement: corrected })
+  corrected
+}
+
+export mutation delete(user: User, edit db: State, seen: Seen<Reading>) {
+  id = seen.value.id
+  seen.check_unchanged(Reading(id, access.own_reading(db, access.aboard(user), id)))
+  db.readings.remove(id)
+}
+
+fn check_sails_are_in_use(db: State, sailor: Sailor, sails_id: Str) {
+  if access.sail_plan(db, sailor, sails_id).is_retired {
+    fail calls.invalid("The owner has retired those sails.", field: "sails_id")
+  }
+}

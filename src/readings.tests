@@ -1,0 +1,153 @@
+import tasks
+import server/scenarios { TestClient, kill, start }
+import ../share/grid { Angle }
+import ./account { signed_in }
+import ./main { play }
+import ./measurement { BoatSpeed, Side, WindSpeed }
+import ./outings { start_outing }
+import ./people { crew }
+
+// A boat with two friends and two sail plans, on an outing that Ann has started.
+pub data Boat {
+  owner: TestClient,
+  ann: TestClient,
+  bo: TestClient,
+  jib: Text,
+  genoa: Text,
+  outing: Text,
+}
+
+pub fn launch() -> Boat {
+  (owner, ann, bo) = (signed_in("owner"), crew("ann"), crew("bo"))
+  (jib, genoa) = (owner.send(Server.sails.add("Jib")), owner.send(Server.sails.add("Genoa")))
+  outing = start_outing(ann, "Shakedown")
+  Boat { owner, ann, bo, jib, genoa, outing }
+}
+
+pub fn measured(
+  sails_id: Str,
+  angle: Angle,
+  speed: BoatSpeed,
+  wind: WindSpeed = 12,
+  side: Side = :port,
+) -> Measurement {
+  Measurement { sails_id, wind, angle, side, speed }
+}
+
+// Has Ann log a reading at each speed, on port and starboard by turns, and returns their ids.
+pub fn Boat.log(
+  self,
+  sails_id: Str,
+  angle: Angle,
+  speeds: [BoatSpeed],
+  wind: WindSpeed = 12,
+) -> List<Text> {
+  var ids = List<Text>()
+  for i, speed in speeds {
+    logged = measured(sails_id, angle, speed, wind: wind, side: Side.all[i % 2])
+    ids.push(@ann.send(Server.readings.log(@outing, logged)))
+  }
+
+  ids
+}
+
+pub fn Boat.seen(self, id: Str) -> Seen<Reading> {
+  Seen.of(@ann.send(Server.readings.report(id)).reading)
+}
+
+pub fn correct_as(sailor: TestClient, id: Str, corrected: Measurement) {
+  saved = sailor.send(Server.readings.report(id)).reading.measurement
+  _ = sailor.send(Server.readings.correct(id, Edit.of(saved, corrected)))
+}
+
+test "only its author can correct or delete a reading, and not the owner" with scenarios {
+  play(() => {
+    boat = launch()
+    id = copy boat.log(boat.jib, 45, [5.0])[0]
+    refusal = "Only the person who logged a reading can change it."
+    for other in [boat.bo, boat.owner] {
+      expect correct_as(other, id, measured(boat.jib, 45, 9.0)) fails e and e.message == refusal
+      expect other.send(Server.readings.delete(boat.seen(id))) fails e and e.message == refusal
+    }
+
+    correct_as(boat.ann, id, measured(boat.genoa, 50, 5.5))
+    expect boat.seen(id).value.measurement == measured(boat.genoa, 50, 5.5)
+    boat.ann.send(Server.readings.delete(boat.seen(id)))
+    expect boat.seen(id) fails e and e.message == "That reading has been deleted."
+  })
+}
+
+test "a screen that's behind can't overwrite or delete a corrected reading" with scenarios {
+  play(() => {
+    boat = launch()
+    id = copy boat.log(boat.jib, 45, [5.0])[0]
+    stale = boat.seen(id)
+    correct_as(boat.ann, id, measured(boat.jib, 45, 5.5))
+    late_edit = Edit.of(stale.value.measurement, measured(boat.jib, 45, 4.0))
+    expect boat.ann.send(Server.readings.correct(id, late_edit)) fails e
+      and e.code == "changed_elsewhere"
+    expect boat.ann.send(Server.readings.delete(stale)) fails e and e.code == "changed_elsewhere"
+  })
+}
+
+test "retired sails take no new readings, but their old ones can be corrected" with scenarios {
+  play(() => {
+    boat = launch()
+    ids = boat.log(boat.jib, 45, [5.0]) + boat.log(boat.genoa, 45, [5.0])
+    boat.owner.send(Server.sails.set_retired(boat.jib, true))
+    refusal = "The owner has retired those sails."
+    expect boat.log(boat.jib, 45, [5.1]) fails e and e.message == refusal
+    expect correct_as(boat.ann, ids[1], measured(boat.jib, 45, 5.0)) fails e
+      and e.message == refusal
+    correct_as(boat.ann, ids[0], measured(boat.jib, 45, 5.1))
+  })
+}
+
+test "sails and outings can't be deleted while they have readings" with scenarios {
+  play(() => {
+    boat = launch()
+    id = copy boat.log(boat.jib, 45, [5.0])[0]
+    jib = Seen.of(boat.owner.send(Server.sails.list()).sails[0])
+    outing = Seen.of(boat.owner.send(Server.outings.report(boat.outing)).outing)
+    expect boat.owner.send(Server.sails.delete(jib)) fails e
+      and e.message.contains("Retire them instead")
+    expect boat.owner.send(Server.outings.delete(outing)) fails e
+      and e.message.contains("has readings")
+
+    boat.ann.send(Server.readings.delete(boat.seen(id)))
+    boat.owner.send(Server.sails.delete(jib))
+    expect boat.log(boat.jib, 45, [5.0]) fails e
+      and e.message == "Those sails are no longer listed."
+    boat.owner.send(Server.outings.delete(outing))
+    expect boat.log(boat.genoa, 45, [5.0]) fails e and e.message == "That outing has been deleted."
+  })
+}
+
+test "if an outing is deleted just as a reading is logged in it, only one succeeds" with scenarios {
+  play(() => {
+    boat = launch()
+    outing = Seen.of(boat.ann.send(Server.outings.report(boat.outing)).outing)
+    simulate(only: [], () => {
+      replies = tasks.map_index(2, i => if i == 0 {
+        boat.ann.post_call(Server.outings.delete(outing))
+      } else {
+        boat.bo.post_call(Server.readings.log(boat.outing, measured(boat.jib, 45, 5.0)))
+      })
+
+      expect replies.count(reply => reply.status() == 200) == 1
+    })
+  })
+}
+
+test "a reading outlasts a crash, and sending it again doesn't add another" with scenarios {
+  play(() => {
+    boat = launch()
+    same_call = boat.ann.with_header("idempotency-key", "first-reading")
+    logging = Server.readings.log(boat.outing, measured(boat.jib, 45, 5.0))
+    id = same_call.send(logging)
+    kill()
+    start([])
+    expect same_call.send(logging) == id
+    expect boat.ann.send(Server.readings.my_latest())?.id == id
+  })
+}
