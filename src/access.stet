@@ -4,7 +4,7 @@ import calls
 import server/backend { Staff, User }
 import server/private_rows { Private }
 import ./roles { Role }
-import ./state { Outing, Reading, SailPlan, State }
+import ./state { Outing, Question, Reading, SailPlan, State }
 
 // A caller who is aboard. Only `aboard` makes one, and every function that gives rows takes one.
 pub check Sailor { pub readonly id: Text, is_owner: Bool }
@@ -92,4 +92,43 @@ pub fn latest_own_reading(db: State, sailor: Sailor) -> (Text, Reading)? {
   }
 
   none
+}
+
+// ## Questions
+
+// The ids of those who have an open question about this reading.
+pub fn askers(db: State, _sailor: Sailor, reading_id: Str) -> List<Text> {
+  db.questions.all().under(reading_id).keys().map(key => key.1)
+}
+
+pub fn question(db: State, _sailor: Sailor, reading_id: Str, asker_id: Str) -> Question {
+  db.questions.get((reading_id, asker_id))
+    else fail calls.not_found("That question has been closed.")
+}
+
+pub fn question_to_answer(db: State, sailor: Sailor, reading_id: Str, asker_id: Str) -> Question {
+  if not sailor.is_author_of(reading(db, sailor, reading_id)) {
+    fail calls.forbidden("Only the person who logged a reading can reply about it.")
+  }
+
+  question(db, sailor, reading_id, asker_id)
+}
+
+// Returns why the sailor may not close this asker's question about a reading, or none if they may.
+pub fn Sailor.closing_refusal(self, asker_id: Str, about: Reading) -> Str? {
+  closing_rules(is_asker: asker_id == @id, is_author: @is_author_of(about), is_owner: @is_owner)
+}
+
+// The first row that matches wins.
+table closing_rules(is_asker: Bool, is_author: Bool, is_owner: Bool) -> Str? {
+  true | _    | _    => none
+  _    | true | _    => "You can't close someone's question about your own reading."
+  _    | _    | true => none
+  _    | _    | _    => "Only whoever asked a question, or the owner, can close it."
+}
+
+pub fn check_may_close(db: State, sailor: Sailor, reading_id: Str, asker_id: Str) {
+  if sailor.closing_refusal(asker_id, reading(db, sailor, reading_id)) is some(reason) {
+    fail calls.forbidden(reason)
+  }
 }

@@ -5,6 +5,7 @@ import ./account { joined, signed_in }
 import ./main { play }
 import ./outings { start_outing }
 import ./people { crew, invited }
+import ./questions { ask_as }
 import ./readings { measured }
 import ./sails
 
@@ -43,7 +44,9 @@ fn set_up_users(name: Str) -> Customer {
   _ = start_outing(sailor, "{name}'s outing")
   sails_id = owner.send(Server.sails.add("{name}'s sails"))
   outing_id = start_outing(sailor, "{name}'s race")
-  _ = sailor.send(Server.readings.log(outing_id, measured(sails_id, 45, 5.0)))
+  logging = Server.readings.log(outing_id, measured(sails_id, 45, 5.0))
+  ask_as(sailor, sailor.send(logging), reason: "{name}'s doubt")
+  _ = sailor.send(logging)
   Customer {
     people: [sailor],
     staff: [owner],

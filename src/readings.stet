@@ -85,8 +85,9 @@ export mutation correct(
 }
 
 export mutation delete(user: User, edit db: State, seen: Seen<Reading>) {
-  id = seen.value.id
-  seen.check_unchanged(Reading(id, access.own_reading(db, access.aboard(user), id)))
+  (sailor, id) = (access.aboard(user), seen.value.id)
+  seen.check_unchanged(Reading(id, access.own_reading(db, sailor, id)))
+  for asker_id in access.askers(db, sailor, id) { db.questions.remove((id, asker_id)) }
   db.readings.remove(id)
 }
 

@@ -5,6 +5,7 @@ import ./account
 import ./account_mail
 import ./outings
 import ./people
+import ./questions
 import ./readings
 import ./reset
 import ./sails
@@ -22,6 +23,7 @@ pub fn add(edit router: backend.Router) {
   account.add_routes(edit router)
   outings.add_routes(edit router)
   people.add_routes(edit router)
+  questions.add_routes(edit router)
   readings.add_routes(edit router)
   reset.add_routes(edit router)
   sails.add_routes(edit router)

@@ -46,6 +46,18 @@ pub ReadingIndexes is store.Indexes<Text, Reading> {
   }
 }
 
+pub type Remark = Text
+  where not it.is_blank() and it.char_count() <= 300, "Write a few words, in up to 300 characters."
+
+// `measurement` is what the reading said when it was questioned. What friends say about each
+// other's readings is private.
+pub data Question {
+  reason: Private<Remark>,
+  asked_at: Moment,
+  measurement: Measurement,
+  reply: Private<Remark>? = none,
+}
+
 pub type State {
   // By user id. Show these to others, and not email addresses.
   pub names: store.Table<Text, UserName> = store.Table(),
@@ -54,6 +66,9 @@ pub type State {
 
   // These say where people were and when, so they're private. Each belongs to whoever started it.
   pub outings: store.Table<Text, Private<Outing>> = store.Table(),
+
+  // The open questions, by the ids of the reading and of the asker.
+  pub questions: store.Table<(Text, Text), Question> = store.Table(),
 }
 
 pub State is store.Tables
@@ -78,7 +93,7 @@ pub State is saved_state.Stored {
   // This runs after every change, whichever mutation, job or sign-up made it. If a rule is broken,
   // nothing is saved. state.tests breaks each rule on purpose.
   fn rules(before: State, after: State, edit tx: saved_state.Tx) {
-    State { names, sail_plans, readings, outings } = after
+    State { names, sail_plans, readings, outings, questions } = after
     is_aboard = tx.role >= Role.crew.rank()
     is_owner = tx.role >= Role.owner.rank()
 
@@ -91,6 +106,7 @@ pub State is saved_state.Stored {
 
     only_aboard = outings.all_changes(before.outings, (_, _, _) => is_aboard)
       and readings.all_changes(before.readings, (_, _, _) => is_aboard)
+      and questions.all_changes(before.questions, (_, _, _) => is_aboard)
     kept_aboard = tx.keeps_rule("only those aboard can change the log", only_aboard)
     proved require kept_aboard
 
@@ -114,11 +130,30 @@ pub State is saved_state.Stored {
     )
     kept_in_use = tx.keeps_rule("no reading is logged with retired sails", sails_are_in_use)
     proved require kept_in_use
+
+    only_own_words = questions.all_changes(before.questions, (key, was, now) => {
+      (reading_id, asker_id) = key
+      asked = now else return true
+      (was?.reason == asked.reason or asker_id == tx.user_id)
+        and (was?.reply == asked.reply or readings.get(reading_id)?.author_id == tx.user_id)
+    })
+
+    kept_words = tx.keeps_rule("only the asker asks, and only the author replies", only_own_words)
+    proved require kept_words
+
+    closed_fairly = questions.all_changes(before.questions, (key, _, now) => {
+      (reading_id, asker_id) = key
+      reading = readings.get(reading_id) else return true
+      now is not none or asker_id == tx.user_id or (is_owner and reading.author_id != tx.user_id)
+    })
+
+    kept_closing = tx.keeps_rule("an author can't clear someone else's question", closed_fairly)
+    proved require kept_closing
   }
 
   // These hold of all the rows, and a new release tests them on those that it starts with.
   fn invariants(before: State, after: State, edit checks: saved_state.Checks) {
-    State { sail_plans, readings, outings, .. } = after
+    State { sail_plans, readings, outings, questions, .. } = after
 
     has_outing = readings.all_new_values(before.readings, it => it.outing_id, id => outings.has(id))
       and outings.all_changes(before.outings, (id, _, _) => {
@@ -139,5 +174,15 @@ pub State is saved_state.Stored {
 
     kept_sails = checks.keeps_rule("a reading never loses its sails", has_sails)
     proved require kept_sails
+
+    has_reading = questions.all_changes(
+      before.questions,
+      (key, _, now) => now is none or readings.has(key.0),
+    )
+      and readings.all_changes(
+        before.readings,
+        (id, _, _) => readings.has(id) or questions.count_under(id) == 0,
+      )
+    checks.guard_rule("a question goes when its reading does", has_reading)
   }
 }

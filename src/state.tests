@@ -10,7 +10,16 @@ fn reading_by(author_id: Str, outing_id: Str = "race", sails_id: Str = "jib") ->
   Reading { outing_id, author_id, logged_at: Moment.epoch(), measurement }
 }
 
-// Ann has started two outings, and logged a reading in one.
+fn question_by(asker_id: Str, reason: Remark = "Surfing?") -> Question {
+  Question {
+    reason: Private(asker_id, reason),
+    asked_at: Moment.epoch(),
+    measurement: reading_by("ann").measurement,
+  }
+}
+
+// Ann has started two outings. In one, she and the owner each have a reading that Bo has
+// questioned.
 fn sample_state() -> State {
   var sample = State {}
   sample.sail_plans.insert("jib", SailPlan { name: "Main + jib" })
@@ -18,6 +27,11 @@ fn sample_state() -> State {
   sample.outings.insert("race", outing_by("ann"))
   sample.outings.insert("empty", outing_by("ann"))
   sample.readings.insert("anns", reading_by("ann"))
+  for author_id in ["ann", "owner"] {
+    sample.readings.insert("doubted-{author_id}", reading_by(author_id))
+    sample.questions.insert(("doubted-{author_id}", "bo"), question_by("bo"))
+  }
+
   sample
 }
 
@@ -51,6 +65,10 @@ test "only those aboard can change the log" {
   expect is_allowed("bo", db => db.outings.put("new", outing_by("bo")))
   expect not is_allowed("stranger", db => db.outings.put("new", outing_by("stranger")))
   expect not is_allowed("stranger", db => db.readings.put("new", reading_by("stranger")))
+  expect not is_allowed(
+    "stranger",
+    db => db.questions.put(("anns", "stranger"), question_by("stranger")),
+  )
 }
 
 test "only its starter or the owner changes an outing" {
@@ -81,4 +99,29 @@ test "a reading never loses its outing or its sails" {
   expect not is_allowed("owner", db => db.sail_plans.remove("jib"))
   expect not is_allowed("ann", db => db.readings.put("new", reading_by("ann", outing_id: "gone")))
   expect not is_allowed("ann", db => db.readings.put("new", reading_by("ann", sails_id: "gone")))
+}
+
+test "only the asker asks, and only the author replies" {
+  expect is_allowed("bo", db => db.questions.put(("anns", "bo"), question_by("bo")))
+  reworded = question_by("bo", reason: "Looks fine")
+  reading_id = each("anns", "doubted-ann")
+  expect not is_allowed(each("ann", "owner"), db => db.questions.put((reading_id, "bo"), reworded))
+
+  answered = Question { ..question_by("bo"), reply: question_by("ann", reason: "No").reason }
+  expect is_allowed("ann", db => db.questions.put(("doubted-ann", "bo"), answered))
+  expect not is_allowed(
+    each("bo", "owner"),
+    db => db.questions.put(("doubted-ann", "bo"), answered),
+  )
+}
+
+test "an author can't clear someone else's question" {
+  expect is_allowed(each("bo", "owner"), db => db.questions.remove(("doubted-ann", "bo")))
+  expect not is_allowed(each("ann", "cy"), db => db.questions.remove(("doubted-ann", "bo")))
+  expect not is_allowed("owner", db => db.questions.remove(("doubted-owner", "bo")))
+}
+
+test "a question goes when its reading does" {
+  expect not is_allowed("ann", db => db.readings.remove("doubted-ann"))
+  expect not is_allowed("bo", db => db.questions.put(("gone", "bo"), question_by("bo")))
 }

@@ -1,0 +1,95 @@
+import tasks
+import server/scenarios { TestClient }
+import ./main { play }
+import ./readings { Boat, correct_as, launch, measured }
+
+pub fn ask_as(sailor: TestClient, reading_id: Str, reason: Remark = "Surfing?") {
+  seen = Seen.of(sailor.send(Server.readings.report(reading_id)).reading)
+  sailor.send(Server.questions.ask(seen, reason))
+}
+
+fn open_questions(boat: Boat, reading_id: Str) -> List<ListedQuestion> {
+  boat.ann.send(Server.questions.about(reading_id))
+}
+
+pub fn first_question(sailor: TestClient, reading_id: Str) -> Seen<Question> {
+  Seen.of(sailor.send(Server.questions.about(reading_id))[0].question)
+}
+
+test "everyone can question the same reading at once, but each only once" with scenarios {
+  play(() => {
+    boat = launch()
+    id = copy boat.log(boat.jib, 45, [9.0])[0]
+    (askers, asking) =
+      ([boat.ann, boat.bo, boat.bo, boat.owner], Server.questions.ask(boat.seen(id), "Nine?"))
+    replies = tasks.map_index(askers.size, i => askers[i].post_call(asking))
+    expect replies.count(it => it.contains("already questioned this reading")) == 1
+    expect open_questions(boat, id).map(it => it.asker).sorted() == ["Skipper", "ann", "bo"]
+  })
+}
+
+test "a question is closed by its asker or the owner, and not by the author" with scenarios {
+  play(() => {
+    boat = launch()
+    id = copy boat.log(boat.jib, 45, [9.0])[0]
+    for closer in [boat.bo, boat.owner] {
+      ask_as(boat.bo, id)
+      closing = Server.questions.close(first_question(boat.ann, id))
+      expect boat.ann.send(closing) fails e and e.kind is :forbidden
+      closer.send(closing)
+      expect open_questions(boat, id).is_empty()
+      expect closer.send(closing) fails e and e.message == "That question has been closed."
+    }
+  })
+}
+
+test "the owner can't close a question about their own reading" with scenarios {
+  play(() => {
+    boat = launch()
+    id = boat.owner.send(Server.readings.log(boat.outing, measured(boat.jib, 45, 9.0)))
+    ask_as(boat.bo, id)
+    closing = Server.questions.close(first_question(boat.ann, id))
+    expect boat.owner.send(closing) fails e and e.message.contains("your own reading")
+    expect boat.ann.send(closing) fails e and e.kind is :forbidden
+  })
+}
+
+test "only the author can reply, and neither that nor a correction ends a question" with scenarios {
+  play(() => {
+    boat = launch()
+    id = copy boat.log(boat.jib, 45, [9.0])[0]
+    ask_as(boat.bo, id)
+    replying = Server.questions.reply(first_question(boat.ann, id), "A typo.")
+    for other in [boat.bo, boat.owner] {
+      expect other.send(replying) fails e and e.kind is :forbidden
+    }
+
+    boat.ann.send(replying)
+    correct_as(boat.ann, id, measured(boat.jib, 45, 5.0))
+    expect open_questions(boat, id) is [open] and open.reply == "A typo." and open.was?.speed == 9.0
+  })
+}
+
+test "nobody questions or clears a reading that has changed since they saw it" with scenarios {
+  play(() => {
+    boat = launch()
+    id = copy boat.log(boat.jib, 45, [9.0])[0]
+    ask_as(boat.bo, id)
+    asking = Server.questions.ask(boat.seen(id), "Nine?")
+    closing = Server.questions.close(first_question(boat.bo, id))
+    correct_as(boat.ann, id, measured(boat.jib, 45, 19.0))
+    expect boat.owner.send(asking) fails e and e.code == "changed_elsewhere"
+    expect boat.bo.send(closing) fails e and e.code == "changed_elsewhere"
+  })
+}
+
+test "a deleted reading takes its own questions with it, and no others" with scenarios {
+  play(() => {
+    boat = launch()
+    ids = boat.log(boat.jib, 45, [9.0, 8.0])
+    for id in ids { ask_as(boat.bo, id) }
+    ask_as(boat.owner, ids[0])
+    boat.ann.send(Server.readings.delete(boat.seen(ids[0])))
+    expect ids.map(id => open_questions(boat, id).size) == [0, 1]
+  })
+}
