@@ -20,6 +20,9 @@
 .with-aside > * { min-width: 0 }
 @media (min-width: 56rem) {
   .with-aside { grid-template-columns: 1fr 22rem }
+
+  /* This aside comes first on a phone, where it has to be within reach. */
+  .aside-first > :first-child { order: 1 }
 }
 
 .refusal { display: grid; gap: 1.25rem; justify-items: center; max-width: 32rem; margin: 18vh auto 0; padding: 1rem; text-align: center }
@@ -37,6 +40,20 @@
 .series-8 { --series: light-dark(#55687a, #a3b5c6) }
 
 .sails::before { content: ""; display: inline-block; width: 0.65em; height: 0.65em; margin-inline-end: 0.45em; border-radius: 50%; background: var(--series); print-color-adjust: exact }
+
+/* ## Readings */
+
+.instruments { display: grid; grid-template-columns: repeat(3, minmax(0, 1fr)); gap: 0.625rem }
+.instruments input { width: 100%; height: 3rem; font-size: 1.375rem; font-weight: 600; text-align: center; font-variant-numeric: tabular-nums }
+
+/* Port is red and starboard is green, as a boat's lights are. */
+.side-port { --side: var(--destructive); --side-soft: var(--destructive-soft) }
+.side-starboard { --side: var(--success); --side-soft: var(--success-soft) }
+abbr[class^="side-"] { color: var(--side); font-size: 0.8em; font-weight: 700; text-decoration: none }
+.sides { display: grid; grid-template-columns: 1fr 1fr; gap: 0.625rem }
+.sides label { align-items: center; margin: 0; padding: 0.7rem 0.75rem; border: 1px solid var(--border); border-radius: var(--radius); cursor: pointer }
+.sides label:has(:checked) { border-color: var(--side); background: var(--side-soft) }
+.sides .field-error { grid-column: 1 / -1; order: 1 }
 
 /* ## Signing in */
 

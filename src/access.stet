@@ -71,6 +71,9 @@ pub fn outing_to_change(db: State, sailor: Sailor, id: Str) -> (Text, Outing) {
 
 pub fn Sailor.is_author_of(self, saved: Reading) -> Bool { saved.author_id == @id }
 
+// The readings with their ids, in the order that they were logged.
+pub fn readings(db: State, _sailor: Sailor) -> List<(Text, Reading)> { db.readings.all().to_list() }
+
 pub fn reading(db: State, _sailor: Sailor, id: Str) -> Reading {
   db.readings.get(id) else fail calls.not_found("That reading has been deleted.")
 }

@@ -6,6 +6,7 @@ import server/backend { Now, Tx, User }
 import server/private_rows { Private }
 import ./access
 import ./account
+import ./logbook { Entry, Score, score }
 import ./state { State }
 
 // What a person types about an outing.
@@ -13,9 +14,25 @@ pub data Details { title: state.OutingTitle, date: time.Date, notes: state.Outin
 
 pub data Outing { key id: Text, details: Details }
 
-pub data OutingReport { outing: Outing, started_by: Text, may_change: Bool }
+pub data OutingScores { overall: Score, beating: Score, reaching: Score, running: Score }
 
-pub data ListedOuting { id: Text, title: Text, date: time.Date }
+// `entries` has the latest reading first.
+pub data OutingReport {
+  outing: Outing,
+  started_by: Text,
+  may_change: Bool,
+  entries: List<Entry>,
+  scores: OutingScores,
+}
+
+pub data ListedOuting {
+  id: Text,
+  title: Text,
+  date: time.Date,
+  logged_by: Text,
+  reading_count: Int,
+  percent: Int?,
+}
 
 pub ListedOuting is fields.Fields
 
@@ -36,19 +53,49 @@ fn Details.to_save(self, now: Moment) -> state.Outing {
 
 // Gives the latest outings first.
 export query list(user: User, db: State) -> List<ListedOuting> {
-  access.outings(db, access.aboard(user))
-    .map((id, outing) => ListedOuting { id, title: outing.title, date: outing.date })
+  sailor = access.aboard(user)
+  var by_outing = Map<Text, List<Entry>>()
+  for entry in logbook.read(db, sailor).entries {
+    by_outing.get_or_insert(entry.outing_id, []).push(entry)
+  }
+
+  access.outings(db, sailor)
+    .map((id, saved) => listed(id, saved, by_outing.get(id) else []))
     .sorted_by(it => it.date)
     .reversed()
+}
+
+fn listed(id: Str, saved: state.Outing, entries: [Entry]) -> ListedOuting {
+  ListedOuting {
+    id,
+    title: saved.title,
+    date: saved.date,
+    logged_by: Set.of(entries.map(it => it.author)).into_list().join(", "),
+    reading_count: entries.size,
+    percent: score(entries).percent,
+  }
+}
+
+fn OutingScores.new(entries: [Entry]) -> OutingScores {
+  OutingScores {
+    overall: score(entries),
+    beating: score(entries.filter(it => it.cell.angle <= 60)),
+    reaching: score(entries.filter(it => 60 < it.cell.angle < 140)),
+    running: score(entries.filter(it => it.cell.angle >= 140)),
+  }
 }
 
 export query report(user: User, db: State, id: Text) -> OutingReport {
   sailor = access.aboard(user)
   (starter_id, saved) = access.outing(db, sailor, id)
+  book = logbook.read(db, sailor)
+  entries = book.entries.filter(it => it.outing_id == id).reversed()
   OutingReport {
     outing: Outing { id, details: Details(saved) },
     started_by: account.name_of(db, starter_id),
     may_change: sailor.may_change_outing(starter_id),
+    scores: OutingScores(entries),
+    entries,
   }
 }
 

@@ -3,3 +3,14 @@ import ../../src/sails { Sails }
 
 // The sails' name, after a dot in the color of their curve.
 pub view SailsLabel(of: Sails) { <span class="sails series-{of.color}">{of.name}</span> }
+
+// A speed as a percentage of the shared curve's. Within 3% is no more than the instruments' noise.
+pub view Percent(of_curve: Int?) {
+  if of_curve is some(percent) {
+    <span class="badge" class.success={percent > 103} class.danger={percent < 97}>
+      "{percent}%"
+    </span>
+  } else {
+    <span class="muted">"–"</span>
+  }
+}

@@ -6,11 +6,19 @@ import router
 import widgets/dialog
 import widgets/menus { Menu, MenuItem }
 import ../../src/outings { Outing }
+import ../../src/readings
+import ../../src/sails
 import ./layout { Shell }
 import ./outing_forms { EditOutingDialog }
+import ./outing_scores { Scores }
+import ./reading_forms { LogForm }
+import ./reading_table { ReadingTable }
 
 view OutingScreen(id: Text) at "/outings/{id}" in Shell {
   live report = await Server.outings.report(id)
+  live locker = await Server.sails.list()
+  live latest = await Server.readings.my_latest()
+  live sails_in_use = @locker.sails.filter(it => not it.is_retired)
   live details = @report.outing.details
 
   <title>{@details.title}</title>
@@ -22,6 +30,20 @@ view OutingScreen(id: Text) at "/outings/{id}" in Shell {
     </hgroup>
     if @report.may_change { <OutingMenu outing={@report.outing}/> }
   </header>
+  <div class="with-aside aside-first">
+    if @sails_in_use.is_empty() {
+      <p class="empty">"Readings can be logged once the owner has listed some sails."</p>
+    } else {
+      <LogForm outing_id={id} choices={@sails_in_use} latest={@latest}/>
+    }
+    <div class="stack">
+      <Scores scores={@report.scores}/>
+    </div>
+  </div>
+  <section>
+    <h2>"Readings"</h2>
+    <ReadingTable entries={@report.entries}/>
+  </section>
 }
 
 view OutingMenu(outing: Outing) {

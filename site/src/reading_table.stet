@@ -1,0 +1,47 @@
+// A table of readings, each beside the shared curve's speed at the same point.
+import extra/data_table { column }
+import ../../src/logbook { Entry }
+import ./labels { Percent, SailsLabel }
+
+const one_page = data_table.Query {}.page_size
+
+pub view ReadingTable(entries: List<Entry>) {
+  live columns = [
+    column("sails.name", "Sails"),
+    column("wind", "True wind"),
+    column("angle", "True angle"),
+    column("speed", "Speed"),
+    column("curve_speed", "Curve"),
+    column("percent", "Of curve", cell_class: "card-top"),
+    column("author", "Logged by"),
+  ]
+  live table = data_table.table(entries, entry => entry.id, @columns)
+
+  <data_table.Table table={@table} label="Readings" empty="No readings have been logged here.">
+    view cell(entry, field) {
+      match field {
+        "sails.name" => <SailsLabel of={entry.sails}/>
+        "wind" => "{entry.wind} kn"
+        "angle" => <span>
+          "{entry.angle}° "
+          <abbr class="side-{entry.side.name}" title={entry.side.label}>
+            {entry.side.label.first_bytes(1)}
+          </abbr>
+        </span>
+        "speed" => <strong>"{entry.speed} kn"</strong>
+        "curve_speed" => if entry.curve_speed is some(speed) {
+          "{speed} kn"
+        } else {
+          <span class="muted">"No point yet"</span>
+        }
+        "percent" => if entry.is_questioned {
+          <span class="badge warning">"Questioned"</span>
+        } else {
+          <Percent of_curve={entry.percent}/>
+        }
+        else => "{@table.cell_text(entry, field)}"
+      }
+    }
+  </data_table.Table>
+  if entries.size > one_page { <data_table.Footer table={@table}/> }
+}

@@ -1,0 +1,88 @@
+// Everyone's readings, and the curve that they make. Nothing here is saved, so no figure can fall
+// behind a correction or a question.
+import fields
+import ../share/grid { Angle, Knots }
+import ./access { Sailor }
+import ./account
+import ./measurement { BoatSpeed, Side }
+import ./polar { Cell, Curve, MedianSpeed, Sample }
+import ./sails { Sails }
+import ./state { Reading, State }
+
+// A reading as it's listed, with its true wind. `percent` compares its speed with the curve's, and
+// is none if it's questioned or the curve has no point there.
+pub data Entry {
+  key id: Text,
+  outing_id: Text,
+  author: Text,
+  sails: Sails,
+  wind: Knots,
+  angle: Angle,
+  side: Side,
+  speed: BoatSpeed,
+  cell: Cell,
+  is_questioned: Bool,
+  curve_speed: MedianSpeed? = none,
+  percent: Int? = none,
+}
+
+pub Entry is fields.Fields
+
+// `entries` are in the order that they were logged.
+pub data Logbook { sails: List<Sails>, entries: List<Entry>, curve: Curve }
+
+pub fn read(db: State, sailor: Sailor) -> Logbook {
+  all_sails = sails.all(db, sailor)
+  var entries =
+    access.readings(db, sailor).map(((id, saved)) => entry(db, sailor, all_sails, id, saved))
+  curve = polar.curve(samples(entries))
+  for edit listed in entries {
+    point = curve.get(listed.cell) else continue
+    listed.curve_speed = point.speed
+    if not listed.is_questioned { listed.percent = percent_of(listed.speed, point.speed) }
+  }
+
+  Logbook { sails: all_sails, entries, curve }
+}
+
+fn entry(db: State, sailor: Sailor, all_sails: [Sails], id: Str, saved: Reading) -> Entry {
+  logged = saved.measurement
+  wind = logged.true_wind()
+  Entry {
+    id,
+    outing_id: saved.outing_id,
+    author: account.name_of(db, saved.author_id),
+    sails: sails.find(all_sails, logged.sails_id),
+    wind: wind.speed,
+    angle: wind.angle,
+    side: logged.side,
+    speed: logged.speed,
+    cell: polar.cell_of(logged),
+    is_questioned: not access.askers(db, sailor, id).is_empty(),
+  }
+}
+
+pub fn samples(entries: [Entry]) -> List<Sample> {
+  entries.map(it => Sample { cell: it.cell, speed: it.speed, is_questioned: it.is_questioned })
+}
+
+// How some readings compare with the curve. `percent` is none if none of them could be compared.
+pub data Score { percent: Int?, compared_count: Int, reading_count: Int }
+
+pub fn score(entries: [Entry]) -> Score {
+  compared = entries.filter(it => it.percent is not none)
+  (sailed, expected) =
+    (compared.sum(it => it.speed), compared.filter_map(it => it.curve_speed).sum())
+  Score {
+    percent: if compared.is_empty() { none } else { percent_of(sailed, expected) },
+    compared_count: compared.size,
+    reading_count: entries.size,
+  }
+}
+
+// Rounds to the nearest percent. `speed` counts in tenths of a knot, and `expected` in hundredths.
+fn percent_of(speed: Knots, expected: polar.FineKnots) -> Int {
+  (speed.units * 1_000 + expected.units / 2) / expected.units
+}
+
+expect percent_of(5.0, 5.0) == 100 and percent_of(2.0, 3.0) == 67 and percent_of(4.0, 3.0) == 133

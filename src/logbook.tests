@@ -1,0 +1,123 @@
+import test_tabs { BrowserTab, css }
+import server/scenarios { becomes_true, wait }
+import ./main { play }
+import ./outings { start_outing }
+import ./questions { ask_as }
+import ./readings { Boat, launch, measured }
+
+// Each row of the screen's table, with a bar between its cells.
+pub fn rows(tab: BrowserTab) -> List<Text> {
+  tab.texts(css("tbody tr > *")).chunks(tab.count(css("thead th"))).map(cells => cells.join(" | "))
+}
+
+fn fill_in(tab: BrowserTab, wind: Str, angle: Str, speed: Str) {
+  tab.type("Sails set", "Jib")
+  tab.type("Wind (kn)", wind)
+  tab.type("Angle (°)", angle)
+  tab.type("Speed (kn)", speed)
+  tab.click("Starboard")
+}
+
+test "a reading shows on a friend's screen, and the form keeps what seldom changes"
+    with scenarios, test_tabs {
+  play(() => {
+    boat = launch()
+    (ann, bo) =
+      (boat.ann.open_tab("/outings/{boat.outing}"), boat.bo.open_tab("/outings/{boat.outing}"))
+    fill_in(bo, "12.5", "44", "5.2")
+    bo.click("Log reading")
+    expect becomes_true(
+      15s,
+      () => rows(ann) == ["Jib | 12.5 kn | 44° S | 5.2 kn | No point yet | – | bo"],
+    )
+    expect bo.value("Wind (kn)") == "12.5"
+      and bo.value("Angle (°)") == ""
+      and bo.value("Speed (kn)") == ""
+    expect ann.value("Wind (kn)") == ""
+
+    bo.type("Angle (°)", "90")
+    bo.type("Speed (kn)", "6")
+    bo.click("Log reading")
+    expect rows(bo)[0] == "Jib | 12.5 kn | 90° S | 6.0 kn | No point yet | – | bo"
+  })
+}
+
+test "apparent wind is listed as true wind, and that choice lasts to the next outing"
+    with scenarios, test_tabs {
+  play(() => {
+    boat = launch()
+    tab = boat.bo.open_tab("/outings/{boat.outing}")
+    fill_in(tab, "16", "30", "5")
+    tab.click("This is apparent wind")
+    tab.click("Log reading")
+    expect rows(tab) == ["Jib | 11.9 kn | 42° S | 5.0 kn | No point yet | – | bo"]
+    tab.visit("/outings/{start_outing(boat.bo, "Next day")}")
+    expect tab.is_checked("This is apparent wind") and tab.value("Wind (kn)") == ""
+  })
+}
+
+test "mistakes in a reading are explained, and what was typed stays" with scenarios, test_tabs {
+  play(() => {
+    boat = launch()
+    tab = boat.bo.open_tab("/outings/{boat.outing}")
+    fill_in(tab, "120", "315", "52")
+    tab.click("Log reading")
+    expect tab.texts(css(".field-error")) == [
+      "Enter a wind of 0.1 to 70 knots.",
+      "Enter an angle from 0 to 180, and choose the side.",
+      "Enter a speed of 0.1 to 30 knots.",
+    ]
+    expect tab.value("Speed (kn)") == "52"
+  })
+}
+
+test "a reading is logged once, whatever the signal at sea does" with scenarios, test_tabs {
+  play(() => {
+    boat = launch()
+    tab = boat.bo.open_tab("/outings/{boat.outing}")
+    fill_in(tab, "12", "45", "5")
+    tab.set_network(each(:lost_request(1), :lost_reply(1), :repeat(5s)))
+    tab.click("Log reading")
+    wait(45s)
+    expect boat.ann.send(Server.outings.report(boat.outing)).entries.size == 1
+    expect tab.value("Speed (kn)") == ""
+  })
+}
+
+// Bo's race has a slow beat, a fast reach, a questioned reading and one that has no point.
+pub fn sail_race(boat: Boat) -> Text {
+  _ = boat.log(boat.jib, 45, [5.0, 5.2, 5.4])
+  _ = boat.log(boat.genoa, 90, [4.0, 3.8], wind: 8)
+  race = start_outing(boat.bo, "Race")
+  ids = [
+    measured(boat.jib, 46, 4.0),
+    measured(boat.genoa, 88, 4.4, wind: 7),
+    measured(boat.jib, 44, 9.0),
+    measured(boat.jib, 150, 6.0),
+  ].map(logged => boat.bo.send(Server.readings.log(race, logged)))
+  ask_as(boat.ann, ids[2])
+  race
+}
+
+test "an outing is compared with the shared curve, reading by reading and overall"
+    with scenarios, test_tabs {
+  play(() => {
+    boat = launch()
+    tab = boat.ann.open_tab("/outings/{sail_race(boat)}")
+    expect rows(tab) == [
+      "Jib | 12.0 kn | 150° P | 6.0 kn | No point yet | – | bo",
+      "Jib | 12.0 kn | 44° P | 9.0 kn | 5.10 kn | Questioned | bo",
+      "Genoa | 7.0 kn | 88° P | 4.4 kn | 4.00 kn | 110% | bo",
+      "Jib | 12.0 kn | 46° P | 4.0 kn | 5.10 kn | 78% | bo",
+    ]
+
+    // The race has 8.4 knots against 9.1, and the shakedown has 23.4 against 23.3.
+    expect tab.texts(css(".stats dd")) == [
+      "92%", "2 of 4 readings", "78%", "1 of 2 readings", "110%", "1 of 1 reading", "–",
+      "0 of 1 reading",
+    ]
+    tab.click("Outings")
+    expect rows(tab)
+      == ["Race | Mar 1, 2027 | bo | 4 | 92%", "Shakedown | Mar 1, 2027 | ann | 5 | 100%"]
+  })
+}
