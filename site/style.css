@@ -55,6 +55,8 @@ abbr[class^="side-"] { color: var(--side); font-size: 0.8em; font-weight: 700; t
 .sides label:has(:checked) { border-color: var(--side); background: var(--side-soft) }
 .sides .field-error { grid-column: 1 / -1; order: 1 }
 
+.remark { display: grid; grid-template-columns: auto 1fr; gap: 0.75rem }
+
 /* ## Signing in */
 
 .sign-in { width: 100%; max-width: 24rem; margin-inline: auto }

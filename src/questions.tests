@@ -1,5 +1,6 @@
 import tasks
-import server/scenarios { TestClient }
+import test_tabs { css }
+import server/scenarios { TestClient, becomes_true }
 import ./main { play }
 import ./readings { Boat, correct_as, launch, measured }
 
@@ -91,5 +92,36 @@ test "a deleted reading takes its own questions with it, and no others" with sce
     ask_as(boat.owner, ids[0])
     boat.ann.send(Server.readings.delete(boat.seen(ids[0])))
     expect ids.map(id => open_questions(boat, id).size) == [0, 1]
+  })
+}
+
+// ## Through the page
+
+test "Bo asks, Ann corrects her reading and replies, and Bo withdraws" with scenarios, test_tabs {
+  play(() => {
+    boat = launch()
+    id = copy boat.log(boat.jib, 45, [9.0])[0]
+    bo = boat.bo.open_tab("/readings/{id}")
+    bo.type("Your question", "Nine knots upwind?")
+    bo.click("Question this reading")
+    expect bo.has_text(css(".alert"), "is left out") and not bo.is_visible("Your question")
+    expect not bo.is_visible("Reply")
+
+    correct_as(boat.ann, id, measured(boat.jib, 45, 5.0))
+    ann = boat.ann.open_tab("/readings/{id}")
+    expect ann.texts(css(".question button")) == ["Reply"]
+    ann.type("Reply to bo", "A typo, sorry.")
+    ann.click("Reply")
+    expect becomes_true(
+      15s,
+      () => bo.texts(css(".remark p")) == ["Nine knots upwind?", "A typo, sorry."],
+    )
+    expect bo.has_text(css(".correction"), "It was 9.0 kn at 45° on port, in 12.0 kn of wind.")
+
+    // The reading changed while Bo's screen was open, so the first press only points that out.
+    bo.click("Withdraw my question")
+    expect bo.has_text(css("body"), "has changed since")
+    bo.click("Withdraw my question")
+    expect bo.is_visible("Nobody is questioning this reading, so it counts.")
   })
 }

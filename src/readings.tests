@@ -1,4 +1,5 @@
 import tasks
+import test_tabs { css }
 import server/scenarios { TestClient, kill, start }
 import ../share/grid { Angle }
 import ./account { signed_in }
@@ -149,5 +150,28 @@ test "a reading outlasts a crash, and sending it again doesn't add another" with
     start([])
     expect same_call.send(logging) == id
     expect boat.ann.send(Server.readings.my_latest())?.id == id
+  })
+}
+
+test "an author opens their reading, corrects it and deletes it" with scenarios, test_tabs {
+  play(() => {
+    boat = launch()
+    _ = boat.log(boat.jib, 30, [9.0], wind: 16)
+    tab = boat.ann.open_tab("/outings/{boat.outing}")
+    tab.click(css("tbody a"))
+    expect tab.texts(css(".stats dd")) == ["9.0 kn", "Jib", "16.0 kn", "30°"]
+    expect not boat.owner.open_tab(tab.address()).is_visible("Correct")
+
+    tab.click("Correct")
+    tab.type("Speed (kn)", "5")
+    tab.type("Sails set", "Genoa")
+    tab.click("This is apparent wind")
+    tab.click("Save")
+    expect tab.texts(css(".stats dd"))
+      == ["5.0 kn", "Genoa", "11.9 kn", "16.0 kn apparent", "42°", "30° apparent"]
+
+    tab.click("Delete…")
+    tab.click("Delete")
+    expect tab.is_visible("No readings have been logged here.")
   })
 }

@@ -7,6 +7,7 @@ import ./account_screen
 import ./crew_screen
 import ./outing_screen
 import ./outings_screen
+import ./reading_screen
 import ./reset_screens
 import ./sails_screen
 import ./sign_in { SignInForm }

@@ -1,4 +1,5 @@
 // How things are named and written, so that they read the same on every screen.
+import ../../src/measurement { Measurement }
 import ../../src/sails { Sails }
 
 // The sails' name, after a dot in the color of their curve.
@@ -13,4 +14,9 @@ pub view Percent(of_curve: Int?) {
   } else {
     <span class="muted">"–"</span>
   }
+}
+
+pub fn summary(logged: Measurement) -> Text {
+  kind = if logged.is_apparent { "apparent wind" } else { "wind" }
+  "{logged.speed} kn at {logged.angle}° on {logged.side.name}, in {logged.wind} kn of {kind}"
 }

@@ -1,5 +1,6 @@
-// The form that logs a reading.
+// The forms that log a reading and correct one.
 import editing { Draft }
+import widgets/dialog { Dialog }
 import widgets/toasts
 import ../../src/measurement { Measurement, Side }
 import ../../src/readings { Reading }
@@ -39,6 +40,28 @@ fn carry_over(edit new: Draft<Measurement>, latest: Reading?, outing_id: Str, ch
   if choices.any(it => it.id == logged.sails_id) { new.sails_id.set(logged.sails_id) }
   new.wind.set(logged.wind)
   new.side.set(logged.side)
+}
+
+pub view CorrectionDialog(reading: Reading, choices: List<Sails>, on.close) {
+  var draft = Draft.of(reading.measurement)
+
+  <Dialog aria-label="Correct the reading" on.close={on.close()}>
+    <form
+      edits={edit @draft}
+      key={reading.id}
+      on.submit={
+        await Server.readings.correct(reading.id, form)
+        on.close()
+      }
+    >
+      <h2>"Correct the reading"</h2>
+      <MeasurementFields logged={edit @draft} choices={choices}/>
+      <footer>
+        <button type="button" on.click={on.close()}>"Cancel"</button>
+        <button class="primary">"Save"</button>
+      </footer>
+    </form>
+  </Dialog>
 }
 
 view MeasurementFields(edit logged: Draft<Measurement>, choices: List<Sails>) {

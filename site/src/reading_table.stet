@@ -20,7 +20,9 @@ pub view ReadingTable(entries: List<Entry>) {
   <data_table.Table table={@table} label="Readings" empty="No readings have been logged here.">
     view cell(entry, field) {
       match field {
-        "sails.name" => <SailsLabel of={entry.sails}/>
+        "sails.name" => <a class="row-link" href="/readings/{entry.id}">
+          <SailsLabel of={entry.sails}/>
+        </a>
         "wind" => "{entry.wind} kn"
         "angle" => <span>
           "{entry.angle}° "
