@@ -1,0 +1,65 @@
+import server/scenarios
+import ./main { play }
+import ./questions { ask_as, first_question }
+import ./readings { Boat, correct_as, launch, measured }
+
+// In 10–14 knots, the jib makes 3.52 knots upwind at 40°, 3.68 at 45° and 3.44 at 55°. The genoa
+// makes 3.60 at 50°, and 5.20 downwind. Its two readings at 40° would beat them all.
+// Returns the ids of the jib's readings at 45°.
+pub fn log_trials(boat: Boat) -> List<Text> {
+  _ = boat.log(boat.genoa, 150, [6.0, 6.0, 6.1])
+  _ = boat.log(boat.genoa, 50, [5.6, 5.5, 5.7])
+  _ = boat.log(boat.genoa, 40, [7.0, 7.0])
+  _ = boat.log(boat.jib, 41, [4.5, 4.7, 4.0, 4.8])
+  _ = boat.log(boat.jib, 55, [6.0, 6.0, 6.0])
+  boat.log(boat.jib, 44, [5.0, 5.2, 6.9])
+}
+
+fn moderate(boat: Boat) -> Diagram { copy boat.bo.send(Server.diagram.all())[Int(Band.moderate)] }
+
+fn advice(boat: Boat) -> Text {
+  best = moderate(boat).upwind else return "nothing"
+  "{best.sails.name} at {best.angle}° makes {best.progress}"
+}
+
+test "the advice follows questions, corrections and deletions" with scenarios {
+  play(() => {
+    boat = launch()
+    expect advice(boat) == "nothing"
+    ids = log_trials(boat)
+    expect advice(boat) == "Jib at 45° makes 3.68"
+
+    for asker in [boat.bo, boat.owner] { ask_as(asker, ids[2]) }
+    for _ in 0..2 {
+      expect advice(boat) == "Genoa at 50° makes 3.60"
+      boat.owner.send(Server.questions.close(first_question(boat.owner, ids[2])))
+    }
+
+    expect advice(boat) == "Jib at 45° makes 3.68"
+    correct_as(boat.ann, ids[0], measured(boat.jib, 45, 5.4))
+    expect advice(boat) == "Jib at 45° makes 3.82"
+    boat.ann.send(Server.readings.delete(boat.seen(ids[0])))
+    expect advice(boat) == "Genoa at 50° makes 3.60"
+  })
+}
+
+test "retired sails are left off the diagram until they're brought back" with scenarios {
+  play(() => {
+    boat = launch()
+    _ = log_trials(boat)
+    _ = boat.log(boat.jib, 90, [6.0])
+    boat.owner.send(Server.sails.set_retired(boat.jib, true))
+    shown = moderate(boat)
+    expect advice(boat) == "Genoa at 50° makes 3.60" and shown.runners_up.is_empty()
+    expect shown.points.map(it => it.angle) == [50, 150]
+    expect shown.gaps.map(it => it.angle) == [45, 55, 40]
+    boat.owner.send(Server.sails.set_retired(boat.jib, false))
+    expect advice(boat) == "Jib at 45° makes 3.68"
+  })
+}
+
+test "nobody is sent to measure an angle that couldn't be recommended" {
+  cell = Cell { sails_id: "jib", band: :light, angle: 30 }
+  expect upwind_neighbors(cell).map(it => it.angle) == [35]
+  expect upwind_neighbors(Cell { ..cell, angle: 80 }).map(it => it.angle) == [70]
+}
