@@ -5,13 +5,13 @@ pub type Knots = Decimal(1)
 // Degrees from the wind, on either side. 0 is straight into it, and 180 is straight away.
 pub type Angle = Int where 0 <= it <= 180, "Enter an angle from 0 to 180, and choose the side."
 
-pub table Band | label: Str | feel: Str {
-  drifting     | "0–6 kn"   | "Drifting"
-  light        | "6–10 kn"  | "Light"
-  moderate     | "10–14 kn" | "Moderate"
-  brisk        | "14–18 kn" | "Brisk"
-  fresh        | "18–22 kn" | "Fresh"
-  strong       | "22+ kn"   | "Strong"
+pub table Band | label: Str {
+  drifting     | "0–6 kn"
+  light        | "6–10 kn"
+  moderate     | "10–14 kn"
+  brisk        | "14–18 kn"
+  fresh        | "18–22 kn"
+  strong       | "22+ kn"
 }
 
 pub fn band_of(wind: Knots) -> Band {

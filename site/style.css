@@ -41,6 +41,29 @@
 
 .sails::before { content: ""; display: inline-block; width: 0.65em; height: 0.65em; margin-inline-end: 0.45em; border-radius: 50%; background: var(--series); print-color-adjust: exact }
 
+/* ## The diagram */
+
+.bands { display: grid; grid-template-columns: repeat(3, 1fr); gap: 0.5rem; border: 0; box-shadow: none; overflow: visible }
+.bands [role=tab] { display: grid; gap: 0; justify-items: center; height: auto; margin: 0; padding: 0.5rem 0.25rem; border: 1px solid var(--border); border-radius: var(--radius); background: var(--card); box-shadow: none; color: var(--foreground) }
+.bands [aria-selected=true] { border-color: var(--ring); background: var(--selected); box-shadow: inset 0 0 0 1px var(--ring) }
+.bands small { color: var(--muted-foreground); font-weight: 400 }
+
+.diagram { display: grid; gap: 1.5rem 3rem; align-items: start }
+.diagram > * { min-width: 0 }
+.more-advice { display: grid; gap: 1.25rem }
+
+.best-upwind { display: grid; gap: 0.35rem; padding: 1.25rem 1.5rem; border-radius: calc(var(--radius) * 1.5); background: linear-gradient(135deg, #0d3557, #14598f); color: #fff; print-color-adjust: exact }
+.best-upwind :is(small, dt, p) { color: #cfe4f5 }
+.best-upwind h2 { font: 700 1.85rem / 1.2 var(--font-heading); overflow-wrap: anywhere }
+.best-upwind dl { display: flex; flex-wrap: wrap; gap: 0.75rem 2rem; margin-top: 0.6rem }
+.best-upwind dl > div { display: block }
+.best-upwind dt { font-size: 0.85rem }
+.best-upwind dd { font-size: 1.5rem; font-weight: 600 }
+
+@media (min-width: 48rem) {
+  .bands { grid-template-columns: repeat(6, 1fr) }
+}
+
 /* ## Readings */
 
 .instruments { display: grid; grid-template-columns: repeat(3, minmax(0, 1fr)); gap: 0.625rem }

@@ -1,4 +1,6 @@
+import test_tabs { css }
 import server/scenarios
+import ./account { signed_in }
 import ./main { play }
 import ./questions { ask_as, first_question }
 import ./readings { Boat, correct_as, launch, measured }
@@ -62,4 +64,44 @@ test "nobody is sent to measure an angle that couldn't be recommended" {
   cell = Cell { sails_id: "jib", band: :light, angle: 30 }
   expect upwind_neighbors(cell).map(it => it.angle) == [35]
   expect upwind_neighbors(Cell { ..cell, angle: 80 }).map(it => it.angle) == [70]
+}
+
+// ## Through the page
+
+test "a new boat's first screen tells the owner how to begin" with scenarios, test_tabs {
+  play(() => {
+    tab = signed_in("owner").open_tab("/")
+    expect tab.is_visible("Nothing to recommend yet")
+    tab.click("list the boat's sails")
+    expect tab.address() == "/sails"
+  })
+}
+
+test "the first screen opens on the fullest band, and gives each band's advice"
+    with scenarios, test_tabs {
+  play(() => {
+    boat = launch()
+    _ = log_trials(boat)
+    _ = boat.log(boat.genoa, 60, [4.0, 4.2, 4.4], wind: 9.9)
+    _ = boat.log(boat.jib, 90, [7.0, 7.0, 7.0], wind: 14)
+    _ = boat.log(boat.owner.send(Server.sails.add("Code 0")), 60, [7.3, 7.3, 7.3])
+    tab = boat.bo.open_tab("/")
+    none_yet = "no advice yet"
+    expect tab.texts(css(".bands small"))
+      == [none_yet, "best at 60°", "best at 45°", none_yet, none_yet, none_yet]
+    expect tab.texts(css(".best-upwind h2")) == ["Jib at 45°"]
+    expect tab.texts(css(".best-upwind dd")) == ["5.20 kn", "3.68 kn", "3"]
+    expect tab.texts(css(".runners-up li div > span")) == ["Code 0 at 60°", "Genoa at 50°"]
+    expect tab.texts(css(".runners-up strong")) == ["3.65 kn", "3.60 kn"]
+    expect tab.texts(css(".downwind li div > *")) == ["Genoa at 150°", "Sailing at 6.00 kn"]
+    expect tab.texts(css(".downwind strong")) == ["5.20 kn"]
+    expect tab.texts(css(".gaps li div > span")) == ["Jib at 50°", "Genoa at 40°"]
+    expect tab.texts(css(".gaps .badge")) == ["Needs 3 more", "Needs 1 more"]
+
+    tab.click(css(".bands strong", text: "6–10 kn"))
+    tab.reload()
+    expect tab.texts(css(".best-upwind dd")) == ["4.20 kn", "2.10 kn", "3"]
+    tab.click(css(".bands strong", text: "14–18 kn"))
+    expect tab.is_visible("Nothing to recommend yet")
+  })
 }

@@ -7,7 +7,7 @@ import ./people { crew }
 
 test "the owner lists, renames, retires and deletes sails" with scenarios, test_tabs {
   play(() => {
-    tab = signed_in("owner").open_tab("/")
+    tab = signed_in("owner").open_tab("/sails")
     expect tab.is_visible("No sails have been listed yet.")
     for name in ["Jib", "Genoa"] {
       tab.type("Sails set together", name)
@@ -40,7 +40,7 @@ test "the owner lists, renames, retires and deletes sails" with scenarios, test_
 test "the crew see the sails, but can't change them" with scenarios, test_tabs {
   play(() => {
     (id, ann) = (signed_in("owner").send(Server.sails.add("Jib")), crew("ann"))
-    tab = ann.open_tab("/")
+    tab = ann.open_tab("/sails")
     expect tab.texts(css(".sails")) == ["Jib"] and tab.count(css("main button")) == 0
 
     seen = Seen.of(ann.send(Server.sails.list()).sails[0])

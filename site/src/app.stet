@@ -5,6 +5,7 @@ import site
 import ./layout { Layout }
 import ./account_screen
 import ./crew_screen
+import ./diagram_screen
 import ./outing_screen
 import ./outings_screen
 import ./reading_screen

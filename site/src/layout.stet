@@ -37,10 +37,11 @@ pub view Shell(children: view()) in Layout {
     <header>
       <a class="brand" href="/"><Icon name={icons.sailboat}/>"Our Sloop"</a>
       <nav>
+        <NavLink section="" href="/"><Icon name={icons.compass}/>"Diagram"</NavLink>
         <NavLink section="outings" href="/outings">
           <Icon name={icons.notebook_pen}/>"Outings"
         </NavLink>
-        <NavLink section="" href="/"><Icon name={icons.wind}/>"Sails"</NavLink>
+        <NavLink section="sails" href="/sails"><Icon name={icons.wind}/>"Sails"</NavLink>
       </nav>
       <div class="row">
         if @me.role is :owner {

@@ -8,7 +8,7 @@ import ../../src/sails { Sails }
 import ./labels { SailsLabel }
 import ./layout { Field, Shell }
 
-view SailsScreen() at "/" in Shell {
+view SailsScreen() at "/sails" in Shell {
   live locker = await Server.sails.list()
 
   <title>"Sails"</title>

@@ -1,0 +1,70 @@
+// What one band's diagram recommends, in words.
+import ../../src/diagram { Diagram, Gap, Plotted }
+import ./labels { SailsLabel }
+
+pub view Advice(shown: Diagram) {
+  <div class="best-upwind">
+    <small>"Best progress upwind in {shown.band.label}"</small>
+    if shown.upwind is some(best) { <Best best={best}/> } else { <NoAdvice/> }
+  </div>
+  <div class="more-advice">
+    if not shown.runners_up.is_empty() {
+      <div class="runners-up">
+        <h3>"The other sails at their best"</h3>
+        <ul class="list">
+          for point in shown.runners_up key point.sails.id { <Course point={point}/> }
+        </ul>
+      </div>
+    }
+    if shown.downwind is some(point) {
+      <div class="downwind">
+        <h3>"Best progress downwind"</h3>
+        <ul class="list"><Course point={point}/></ul>
+      </div>
+    }
+    if not shown.gaps.is_empty() {
+      <div class="gaps">
+        <h3>"Worth measuring next"</h3>
+        <ul class="list">
+          for i, gap in shown.gaps key i { <GapRow gap={gap}/> }
+        </ul>
+      </div>
+    }
+  </div>
+}
+
+view Best(best: Plotted) {
+  <h2>"{best.sails.name} at {best.angle}°"</h2>
+  <dl>
+    <div><dt>"Speed to aim for"</dt><dd>"{best.speed} kn"</dd></div>
+    <div><dt>"× cos {best.angle}° = progress"</dt><dd>"{best.progress} kn"</dd></div>
+    <div><dt>"Readings"</dt><dd>"{best.reading_count}"</dd></div>
+  </dl>
+}
+
+view NoAdvice() {
+  <h2>"Nothing to recommend yet"</h2>
+  <p>
+    "That takes three unquestioned readings with the same sails, at the same angle from 30° to 80°."
+  </p>
+}
+
+view Course(point: Plotted) {
+  <li>
+    <div>
+      <span><SailsLabel of={point.sails}/>" at {point.angle}°"</span>
+      <small>"Sailing at {point.speed} kn"</small>
+    </div>
+    <strong class="number">"{point.progress.abs()} kn"</strong>
+  </li>
+}
+
+view GapRow(gap: Gap) {
+  <li>
+    <div>
+      <span><SailsLabel of={gap.sails}/>" at {gap.angle}°"</span>
+      if gap.is_beside_best { <small>"Beside the best heading, and still unknown"</small> }
+    </div>
+    <span class="badge">"Needs {gap.readings_needed} more"</span>
+  </li>
+}
