@@ -62,6 +62,8 @@
 
 @media (min-width: 48rem) {
   .bands { grid-template-columns: repeat(6, 1fr) }
+  .diagram { grid-template: auto 1fr / 5fr 6fr }
+  .diagram > .chart { grid-area: 1 / 1 / 3 }
 }
 
 /* ## Readings */

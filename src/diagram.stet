@@ -3,7 +3,7 @@ import fields
 import server/backend { User }
 import ../share/grid { Angle, Band }
 import ./access
-import ./logbook { Logbook }
+import ./logbook { Entry, Logbook }
 import ./polar { Cell, FineKnots, MedianSpeed, Point }
 import ./progress
 import ./sails { Sails }
@@ -38,6 +38,24 @@ pub data Diagram {
 export query all(user: User, db: State) -> List<Diagram> {
   book = logbook.read(db, access.aboard(user))
   Band.all.map(band => Diagram(book, band))
+}
+
+// `entries` has the slowest reading first, so that one which is out of line is easy to spot.
+pub data PointReport { sails: Sails, point: Plotted?, entries: List<Entry> }
+
+export query point_report(
+  user: User,
+  db: State,
+  band: Band,
+  sails_id: Text,
+  angle: Angle,
+) -> PointReport {
+  (book, cell) = (logbook.read(db, access.aboard(user)), Cell { sails_id, band, angle })
+  PointReport {
+    sails: sails.find(book.sails, sails_id),
+    point: book.curve.get(cell).map(it => Plotted(book, it)),
+    entries: book.entries.filter(it => it.cell == cell).sorted_by(it => it.speed),
+  }
 }
 
 fn Diagram.new(book: Logbook, band: Band) -> Diagram {

@@ -1,6 +1,7 @@
-import test_tabs { css }
-import server/scenarios
+import test_tabs { BrowserTab, css }
+import server/scenarios { becomes_true }
 import ./account { signed_in }
+import ./logbook { rows }
 import ./main { play }
 import ./questions { ask_as, first_question }
 import ./readings { Boat, correct_as, launch, measured }
@@ -103,5 +104,50 @@ test "the first screen opens on the fullest band, and gives each band's advice"
     expect tab.texts(css(".best-upwind dd")) == ["4.20 kn", "2.10 kn", "3"]
     tab.click(css(".bands strong", text: "14–18 kn"))
     expect tab.is_visible("Nothing to recommend yet")
+  })
+}
+
+// The values of some of an element's attributes.
+pub fn drawn(tab: BrowserTab, selector: Str, names: Str = "cx cy") -> Text {
+  names.words().list().map(name => tab.attribute(css(selector), name) else "none").join(" ")
+}
+
+test "the drawing puts each point at its angle and speed, and leaves gaps open"
+    with scenarios, test_tabs {
+  play(() => {
+    boat = launch()
+    _ = log_trials(boat)
+    tab = boat.bo.open_tab("/")
+
+    // The outer ring is 6 knots and 300 units from the center, so a knot is 50 units.
+    expect tab.texts(css(".ring-label")).last() == "6 kn" and tab.count(css(".point")) == 5
+    expect drawn(tab, `[aria-label="Jib at 45°: 5.20 kn"] circle`) == "183.8 -183.8"
+    expect drawn(tab, `.series-2 [aria-label="Genoa at 150°: 6.00 kn"] circle`) == "150 259.8"
+    expect drawn(tab, ".halo") == "183.8 -183.8"
+      and drawn(tab, ".made-good", names: "y2") == "-183.8"
+    expect tab.texts(css(".progress text")) == ["3.68 kn", "upwind"]
+
+    // The jib's line doesn't go on to its own point at 55°, or to the genoa's at 50°.
+    expect tab.count(css(".curve")) == 1
+    expect drawn(tab, ".curve", names: "x1 y1 x2 y2") == "147.8 -176.2 183.8 -183.8"
+  })
+}
+
+test "a point leads to its readings, and goes when one of three is questioned"
+    with scenarios, test_tabs {
+  play(() => {
+    boat = launch()
+    ids = log_trials(boat)
+    tab = boat.bo.open_tab("/")
+    tab.click("Jib at 45°: 5.20 kn")
+    expect tab.texts(css(".stats dd")) == ["5.20 kn", "3.68 kn", "3"]
+    expect rows(tab) == [
+      "Jib | 12.0 kn | 44° P | 5.0 kn | 5.20 kn | 96% | ann",
+      "Jib | 12.0 kn | 44° S | 5.2 kn | 5.20 kn | 100% | ann",
+      "Jib | 12.0 kn | 44° P | 6.9 kn | 5.20 kn | 133% | ann",
+    ]
+
+    ask_as(boat.owner, ids[2])
+    expect becomes_true(15s, () => tab.has_text(css("main"), "There's no point here"))
   })
 }

@@ -2,11 +2,14 @@
 import ../../src/diagram { Diagram, Gap, Plotted }
 import ./labels { SailsLabel }
 
-pub view Advice(shown: Diagram) {
+pub view BestUpwind(shown: Diagram) {
   <div class="best-upwind">
     <small>"Best progress upwind in {shown.band.label}"</small>
     if shown.upwind is some(best) { <Best best={best}/> } else { <NoAdvice/> }
   </div>
+}
+
+pub view MoreAdvice(shown: Diagram) {
   <div class="more-advice">
     if not shown.runners_up.is_empty() {
       <div class="runners-up">
@@ -30,6 +33,10 @@ pub view Advice(shown: Diagram) {
         </ul>
       </div>
     }
+    <p class="muted">
+      "The further a dot is from the center, the faster the boat, and the higher it is, the better its progress upwind. "
+      "Each is the median of three or more unquestioned readings, from both sides. Choose one to see them."
+    </p>
   </div>
 }
 

@@ -8,6 +8,7 @@ import ./crew_screen
 import ./diagram_screen
 import ./outing_screen
 import ./outings_screen
+import ./point_screen
 import ./reading_screen
 import ./reset_screens
 import ./sails_screen

@@ -4,7 +4,8 @@ import widgets/tabs { Tabs }
 import ../../share/grid { Band }
 import ../../src/diagram { Diagram }
 import ../../src/sails
-import ./advice { Advice }
+import ./advice { BestUpwind, MoreAdvice }
+import ./chart { Chart }
 import ./layout { Shell }
 
 view DiagramScreen(edit wind: Band? = none) at "/" in Shell {
@@ -40,7 +41,9 @@ view DiagramScreen(edit wind: Band? = none) at "/" in Shell {
     view label(band) { <BandLabel of={@diagrams[Int(band)]}/> }
   </Tabs>
   <tabs.Panel id="bands" class="diagram">
-    <Advice shown={@shown}/>
+    <BestUpwind shown={@shown}/>
+    <Chart points={@shown.points} best={@shown.upwind}/>
+    <MoreAdvice shown={@shown}/>
   </tabs.Panel>
 }
 

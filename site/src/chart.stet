@@ -1,0 +1,90 @@
+// Draws speed around a half circle of angles.
+import ../../share/grid
+import ../../src/diagram { Plotted }
+import ../../src/sails { Sails }
+import ./geometry { Scale, at, knots, radius }
+import ./labels { SailsLabel }
+
+// `best` is the point whose progress upwind is marked.
+pub view Chart(points: List<Plotted>, best: Plotted? = none) {
+  live scale = Scale.fitting(points.map(it => knots(it.speed)))
+
+  <figure class="chart">
+    <svg
+      viewBox="-78 -352 416 682"
+      role="group"
+      aria-label="Boat speed at each angle to the true wind"
+    >
+      <Grid scale={@scale}/>
+      if best is some(point) { <ProgressMark point={point} scale={@scale}/> }
+      <Curves points={points} scale={@scale}/>
+    </svg>
+    <figcaption>
+      <Legend shown={points.map(it => it.sails)}/>
+    </figcaption>
+  </figure>
+}
+
+view Grid(scale: Scale) {
+  live edge = at(grid.closest_heading, radius)
+
+  <g aria-hidden="true">
+    <path class="water" d="M 0 {-radius} A {radius} {radius} 0 0 1 0 {radius} Z"/>
+    <path class="no-go" d="M 0 0 V {-radius} A {radius} {radius} 0 0 1 {@edge.x} {@edge.y} Z"/>
+    for speed in scale.rings() {
+      size = scale.distance(F64(speed))
+      <path class="ring" d="M 0 {-size} A {size} {size} 0 0 1 0 {size}"/>
+      <text class="ring-label" x="-8" y={size}>"{speed} kn"</text>
+    }
+    for angle in 0..=180 by 15 {
+      (end, label) = (at(angle, radius), at(angle, radius + 19.0))
+      <line class="ring" x2={end.x} y2={end.y}/>
+      if angle > 0 { <text x={label.x} y={label.y}>"{angle}°"</text> }
+    }
+    <path class="wind" d="M 0 -344 V -308 M -7 -318 L 0 -307 L 7 -318"/>
+    <text class="wind-label" x="-14" y="-328">"Wind"</text>
+  </g>
+}
+
+// A line joins two points only if their angles are neighbors, so a missing angle shows as a gap.
+view Curves(points: List<Plotted>, scale: Scale) {
+  for point in points key (point.sails.id, point.angle) {
+    spot = scale.spot(point.angle, knots(point.speed))
+    next = points.first_where(
+      it => it.sails.id == point.sails.id and grid.wider(point.angle) == it.angle
+    )
+    <g class="series-{point.sails.color}">
+      if next is some(neighbor) {
+        end = scale.spot(neighbor.angle, knots(neighbor.speed))
+        <line class="curve" x1={spot.x} y1={spot.y} x2={end.x} y2={end.y}/>
+      }
+      tip = "{point.sails.name} at {point.angle}°: {point.speed} kn"
+      <a
+        href="/points/{point.band.name}/{point.sails.id}/{point.angle}"
+        aria-label={tip}
+        data-tip={tip}
+      >
+        <circle class="point" cx={spot.x} cy={spot.y} r="4"/>
+      </a>
+    </g>
+  }
+}
+
+// Progress upwind is a point's height above the center, so this carries it across to the axis.
+view ProgressMark(point: Plotted, scale: Scale) {
+  live spot = scale.spot(point.angle, knots(point.speed))
+
+  <g class="progress series-{point.sails.color}">
+    <path class="triangle" d="M 0 0 L {@spot.x} {@spot.y} H 0 Z"/>
+    <line class="made-good" y2={@spot.y}/>
+    <circle class="halo" cx={@spot.x} cy={@spot.y} r="9"/>
+    <text x="-8" y={@spot.y}>"{point.progress} kn"</text>
+    <text x="-8" y={@spot.y + 17.0}>"upwind"</text>
+  </g>
+}
+
+view Legend(shown: List<Sails>) {
+  for sails in Map.of(shown, it => (it.id, it)).values().sorted_by(it => it.color) {
+    <SailsLabel of={sails}/>
+  }
+}

@@ -1,0 +1,36 @@
+// One point of the diagram, and the readings behind it.
+import ../../share/grid { Angle, Band }
+import ../../src/diagram
+import ./layout { Shell }
+import ./reading_table { ReadingTable }
+
+view PointScreen(
+  band: Band,
+  sails_id: Text,
+  angle: Angle,
+) at "/points/{band}/{sails_id}/{angle}" in Shell {
+  live report = await Server.diagram.point_report(band, sails_id, angle)
+
+  <title>"{@report.sails.name} at {angle}°"</title>
+  <header>
+    <hgroup>
+      <h1>"{@report.sails.name} at {angle}°"</h1>
+      <p>"On the diagram for " <a href="/?wind={band.name}">{band.label}</a></p>
+    </hgroup>
+  </header>
+  if @report.point is some(point) {
+    <dl class="stats">
+      <div><dt>"Median speed"</dt><dd>"{point.speed} kn"</dd></div>
+      <div>
+        <dt>
+          if angle <= 90 { "Progress upwind" } else { "Progress downwind" }
+        </dt>
+        <dd>"{point.progress.abs()} kn"</dd>
+      </div>
+      <div><dt>"Unquestioned readings"</dt><dd>"{point.reading_count}"</dd></div>
+    </dl>
+  } else {
+    <p class="alert">"There's no point here until it has three unquestioned readings."</p>
+  }
+  <ReadingTable entries={@report.entries}/>
+}
