@@ -8,7 +8,7 @@ import ./sails
 // Returns someone whom the owner has invited aboard, and their account's id.
 pub fn invited(name: Str) -> (TestClient, Text) {
   (owner, since) = (signed_in("owner"), checkpoint())
-  owner.send(Server.people.invite(name, "{name}@example.com"))
+  owner.send(Server.people.invite(name, "{name.lower_ascii()}@example.com"))
   anonymous().send(Server.reset.set_password(mailed_code(name, since), "a-password"))
   (signed_in(name), id_of(owner, name))
 }
