@@ -54,7 +54,7 @@
 
 .best-upwind { display: grid; gap: 0.35rem; padding: 1.25rem 1.5rem; border-radius: calc(var(--radius) * 1.5); background: linear-gradient(135deg, #0d3557, #14598f); color: #fff; print-color-adjust: exact }
 .best-upwind :is(small, dt, p) { color: #cfe4f5 }
-.best-upwind h2 { font: 700 1.85rem / 1.2 var(--font-heading); overflow-wrap: anywhere }
+.best-upwind h2 { margin: 0; font: 700 1.85rem / 1.2 var(--font-heading); overflow-wrap: anywhere }
 .best-upwind dl { display: flex; flex-wrap: wrap; gap: 0.75rem 2rem; margin-top: 0.6rem }
 .best-upwind dl > div { display: block }
 .best-upwind dt { font-size: 0.85rem }
@@ -64,6 +64,16 @@
   .bands { grid-template-columns: repeat(6, 1fr) }
   .diagram { grid-template: auto 1fr / 5fr 6fr }
   .diagram > .chart { grid-area: 1 / 1 / 3 }
+}
+
+/* ## An outing */
+
+.comparison { display: grid; gap: 1.5rem 2rem; align-items: start }
+.comparison > * { min-width: 0 }
+.comparison .stats { display: grid; grid-template-columns: 1fr 1fr }
+@media (min-width: 72rem) {
+  .comparison { grid-template-columns: 13rem 1fr }
+  .comparison .stats { grid-template-columns: 1fr }
 }
 
 /* ## Readings */

@@ -4,9 +4,11 @@ import fields
 import time
 import server/backend { Now, Tx, User }
 import server/private_rows { Private }
+import ../share/grid { Band }
 import ./access
 import ./account
-import ./logbook { Entry, Score, score }
+import ./diagram { Plotted }
+import ./logbook { Entry, Logbook, Score, score }
 import ./state { State }
 
 // What a person types about an outing.
@@ -16,13 +18,15 @@ pub data Outing { key id: Text, details: Details }
 
 pub data OutingScores { overall: Score, beating: Score, reaching: Score, running: Score }
 
-// `entries` has the latest reading first.
+// `entries` has the latest reading first. `curve` has the shared points for the sails that the
+// outing used in each band.
 pub data OutingReport {
   outing: Outing,
   started_by: Text,
   may_change: Bool,
   entries: List<Entry>,
   scores: OutingScores,
+  curve: List<Plotted>,
 }
 
 pub data ListedOuting {
@@ -95,8 +99,13 @@ export query report(user: User, db: State, id: Text) -> OutingReport {
     started_by: account.name_of(db, starter_id),
     may_change: sailor.may_change_outing(starter_id),
     scores: OutingScores(entries),
+    curve: Band.all.flat_map(band => curve_to_compare(book, entries, band)),
     entries,
   }
+}
+
+fn curve_to_compare(book: Logbook, entries: [Entry], band: Band) -> List<Plotted> {
+  diagram.points(book, band, entries.filter(it => it.cell.band == band).map(it => it.sails.id))
 }
 
 export mutation start(user: User, now: Now, edit db: State, edit tx: Tx, details: Details) -> Text {

@@ -17,6 +17,9 @@ text { fill: var(--muted-foreground); font-size: 13px; text-anchor: middle; domi
 .point { fill: var(--series); stroke: transparent; stroke-width: 8 }
 a:is(:hover, :focus-visible) .point { stroke: var(--series); stroke-opacity: 0.4 }
 
+.reading { fill: var(--card); stroke: var(--series); stroke-width: 1.75 }
+.key { flex-basis: 100%; text-align: center }
+
 .triangle { fill: var(--series); fill-opacity: 0.14; stroke: var(--series); stroke-dasharray: 4 4 }
 .made-good { stroke: var(--series); stroke-width: 4; stroke-linecap: round }
 .halo { fill: none; stroke: var(--foreground); stroke-width: 1.5 }

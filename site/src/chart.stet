@@ -1,13 +1,17 @@
 // Draws speed around a half circle of angles.
 import ../../share/grid
 import ../../src/diagram { Plotted }
+import ../../src/logbook { Entry }
 import ../../src/sails { Sails }
 import ./geometry { Scale, at, knots, radius }
 import ./labels { SailsLabel }
 
-// `best` is the point whose progress upwind is marked.
-pub view Chart(points: List<Plotted>, best: Plotted? = none) {
-  live scale = Scale.fitting(points.map(it => knots(it.speed)))
+// `best` is the point whose progress upwind is marked, and `readings` are drawn beside the curves.
+pub view Chart(points: List<Plotted>, best: Plotted? = none, readings: List<Entry> = []) {
+  // A questioned reading may be so far out that it would squash the rest, so it isn't drawn.
+  live counted = readings.filter(it => not it.is_questioned)
+  live scale =
+    Scale.fitting(points.map(it => knots(it.speed)) + @counted.map(it => knots(it.speed)))
 
   <figure class="chart">
     <svg
@@ -17,10 +21,14 @@ pub view Chart(points: List<Plotted>, best: Plotted? = none) {
     >
       <Grid scale={@scale}/>
       if best is some(point) { <ProgressMark point={point} scale={@scale}/> }
+      for entry in @counted { <ReadingMark entry={entry} scale={@scale}/> }
       <Curves points={points} scale={@scale}/>
     </svg>
     <figcaption>
-      <Legend shown={points.map(it => it.sails)}/>
+      <Legend shown={points.map(it => it.sails) + @counted.map(it => it.sails)}/>
+      if not readings.is_empty() {
+        <span class="key muted">"● Shared curve · ○ This outing"</span>
+      }
     </figcaption>
   </figure>
 }
@@ -68,6 +76,16 @@ view Curves(points: List<Plotted>, scale: Scale) {
       </a>
     </g>
   }
+}
+
+view ReadingMark(entry: Entry, scale: Scale) {
+  live spot = scale.spot(entry.angle, knots(entry.speed))
+  live tip = "{entry.author}: {entry.speed} kn at {entry.angle}°"
+
+  // The table of readings has the same links for the keyboard.
+  <a href="/readings/{entry.id}" aria-label={@tip} data-tip={@tip} tabindex="-1">
+    <circle class="reading series-{entry.sails.color}" cx={@spot.x} cy={@spot.y} r="4.5"/>
+  </a>
 }
 
 // Progress upwind is a point's height above the center, so this carries it across to the axis.

@@ -8,9 +8,9 @@ import widgets/menus { Menu, MenuItem }
 import ../../src/outings { Outing }
 import ../../src/readings
 import ../../src/sails
+import ./comparison { Comparison }
 import ./layout { Shell }
 import ./outing_forms { EditOutingDialog }
-import ./outing_scores { Scores }
 import ./reading_forms { LogForm }
 import ./reading_table { ReadingTable }
 
@@ -36,9 +36,7 @@ view OutingScreen(id: Text) at "/outings/{id}" in Shell {
     } else {
       <LogForm outing_id={id} choices={@sails_in_use} latest={@latest}/>
     }
-    <div class="stack">
-      <Scores scores={@report.scores}/>
-    </div>
+    <Comparison report={@report}/>
   </div>
   <section>
     <h2>"Readings"</h2>
