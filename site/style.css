@@ -90,6 +90,14 @@ abbr[class^="side-"] { color: var(--side); font-size: 0.8em; font-weight: 700; t
 .sides label:has(:checked) { border-color: var(--side); background: var(--side-soft) }
 .sides .field-error { grid-column: 1 / -1; order: 1 }
 
+/* ## Questions */
+
+nav a:has(.waiting) { position: relative }
+.waiting { position: absolute; top: -0.2rem; right: -0.2rem; min-width: 1.1rem; border-radius: 1rem; background: var(--destructive-fill); color: var(--destructive-foreground); font-size: 0.7rem; font-weight: 700; line-height: 1.1rem; text-align: center }
+
+.questions { display: grid; grid-template-columns: repeat(auto-fill, minmax(min(100%, 26rem), 1fr)); gap: 1rem; align-items: start }
+.subject { display: grid; gap: 0.25rem; justify-items: start; padding-bottom: 0.75rem; border-bottom: 1px solid var(--border) }
+.subject a { font-weight: 600 }
 .remark { display: grid; grid-template-columns: auto 1fr; gap: 0.75rem }
 
 /* ## Signing in */

@@ -99,6 +99,9 @@ pub fn latest_own_reading(db: State, sailor: Sailor) -> (Text, Reading)? {
 
 // ## Questions
 
+// The ids of the reading and of the asker, for each open question.
+pub fn question_keys(db: State, _sailor: Sailor) -> List<(Text, Text)> { db.questions.all().keys() }
+
 // The ids of those who have an open question about this reading.
 pub fn askers(db: State, _sailor: Sailor, reading_id: Str) -> List<Text> {
   db.questions.all().under(reading_id).keys().map(key => key.1)

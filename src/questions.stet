@@ -6,6 +6,7 @@ import ./access { Sailor }
 import ./account
 import ./measurement { Measurement }
 import ./readings { Reading }
+import ./sails { Sails }
 import ./state { State }
 
 pub type Remark = state.Remark
@@ -57,6 +58,37 @@ export query about(user: User, db: State, reading_id: Text) -> List<ListedQuesti
   access.askers(db, sailor, reading_id)
     .map(asker_id => listed(db, sailor, reading_id, asker_id))
     .sorted_by(it => it.question.asked_at)
+}
+
+pub data OpenQuestion { listed: ListedQuestion, sails: Sails, outing_title: Text, is_my_turn: Bool }
+
+export query all(user: User, db: State) -> List<OpenQuestion> {
+  open_questions(db, access.aboard(user))
+}
+
+export query waiting_count(user: User, db: State) -> Int {
+  open_questions(db, access.aboard(user)).count(it => it.is_my_turn)
+}
+
+fn open_questions(db: State, sailor: Sailor) -> List<OpenQuestion> {
+  access.question_keys(db, sailor)
+    .map(
+      ((reading_id, asker_id)) => in_context(db, sailor, listed(db, sailor, reading_id, asker_id))
+    )
+    .sorted_by(it => (not it.is_my_turn, it.listed.question.asked_at))
+}
+
+// A question waits for the author until they reply or correct the reading, and then for its asker.
+fn in_context(db: State, sailor: Sailor, open: ListedQuestion) -> OpenQuestion {
+  reading = open.question.reading
+  (_, outing) = access.outing(db, sailor, reading.outing_id)
+  is_answered = open.reply is not none or open.was is not none
+  OpenQuestion {
+    listed: open,
+    sails: sails.find(sails.all(db, sailor), reading.measurement.sails_id),
+    outing_title: outing.title,
+    is_my_turn: if is_answered { open.is_mine } else { open.may_reply },
+  }
 }
 
 export mutation ask(user: User, edit db: State, edit tx: Tx, seen: Seen<Reading>, reason: Remark) {

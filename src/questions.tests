@@ -9,7 +9,7 @@ pub fn ask_as(sailor: TestClient, reading_id: Str, reason: Remark = "Surfing?") 
   sailor.send(Server.questions.ask(seen, reason))
 }
 
-fn open_questions(boat: Boat, reading_id: Str) -> List<ListedQuestion> {
+fn questions_about(boat: Boat, reading_id: Str) -> List<ListedQuestion> {
   boat.ann.send(Server.questions.about(reading_id))
 }
 
@@ -25,7 +25,7 @@ test "everyone can question the same reading at once, but each only once" with s
       ([boat.ann, boat.bo, boat.bo, boat.owner], Server.questions.ask(boat.seen(id), "Nine?"))
     replies = tasks.map_index(askers.size, i => askers[i].post_call(asking))
     expect replies.count(it => it.contains("already questioned this reading")) == 1
-    expect open_questions(boat, id).map(it => it.asker).sorted() == ["Skipper", "ann", "bo"]
+    expect questions_about(boat, id).map(it => it.asker).sorted() == ["Skipper", "ann", "bo"]
   })
 }
 
@@ -38,7 +38,7 @@ test "a question is closed by its asker or the owner, and not by the author" wit
       closing = Server.questions.close(first_question(boat.ann, id))
       expect boat.ann.send(closing) fails e and e.kind is :forbidden
       closer.send(closing)
-      expect open_questions(boat, id).is_empty()
+      expect questions_about(boat, id).is_empty()
       expect closer.send(closing) fails e and e.message == "That question has been closed."
     }
   })
@@ -67,7 +67,9 @@ test "only the author can reply, and neither that nor a correction ends a questi
 
     boat.ann.send(replying)
     correct_as(boat.ann, id, measured(boat.jib, 45, 5.0))
-    expect open_questions(boat, id) is [open] and open.reply == "A typo." and open.was?.speed == 9.0
+    expect questions_about(boat, id) is [open]
+      and open.reply == "A typo."
+      and open.was?.speed == 9.0
   })
 }
 
@@ -91,7 +93,7 @@ test "a deleted reading takes its own questions with it, and no others" with sce
     for id in ids { ask_as(boat.bo, id) }
     ask_as(boat.owner, ids[0])
     boat.ann.send(Server.readings.delete(boat.seen(ids[0])))
-    expect ids.map(id => open_questions(boat, id).size) == [0, 1]
+    expect ids.map(id => questions_about(boat, id).size) == [0, 1]
   })
 }
 
@@ -123,5 +125,29 @@ test "Bo asks, Ann corrects her reading and replies, and Bo withdraws" with scen
     expect bo.has_text(css("body"), "has changed since")
     bo.click("Withdraw my question")
     expect bo.is_visible("Nobody is questioning this reading, so it counts.")
+  })
+}
+
+test "the list of questions puts first those that are waiting for its reader"
+    with scenarios, test_tabs {
+  play(() => {
+    boat = launch()
+    owner = boat.owner.open_tab("/questions")
+    expect owner.has_text(css("main"), "Nothing is in question.")
+    ids = boat.log(boat.jib, 45, [7.0, 8.0, 9.0])
+    for id in ids { ask_as(boat.bo, id) }
+    boat.ann.send(Server.questions.reply(first_question(boat.ann, ids[1]), "Honest!"))
+    correct_as(boat.ann, ids[2], measured(boat.jib, 45, 5.0))
+
+    (ann, bo) = (boat.ann.open_tab("/questions"), boat.bo.open_tab("/questions"))
+    expect ann.texts(css(".waiting")) == ["1"] and bo.texts(css(".waiting")) == ["2"]
+    expect bo.texts(css(".subject a")) == [
+      "8.0 kn at 45° on starboard, in 12.0 kn of wind",
+      "5.0 kn at 45° on port, in 12.0 kn of wind",
+      "7.0 kn at 45° on port, in 12.0 kn of wind",
+    ]
+    expect bo.texts(css(".subject small"))[0] == "Jib · ann · Shakedown"
+    expect becomes_true(15s, () => owner.count("Close bo's question") == 3)
+    expect owner.count(css(".waiting")) == 0
   })
 }

@@ -9,6 +9,7 @@ import ./diagram_screen
 import ./outing_screen
 import ./outings_screen
 import ./point_screen
+import ./questions_screen
 import ./reading_screen
 import ./reset_screens
 import ./sails_screen

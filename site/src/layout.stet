@@ -6,6 +6,7 @@ import widgets/dialog
 import widgets/toasts
 import widgets/tooltips
 import ../../src/account
+import ../../src/questions
 import ./sign_in { SignInAgain }
 
 // Goes around every screen, including the sign-in form.
@@ -43,6 +44,11 @@ pub view Shell(children: view()) in Layout {
         <NavLink section="outings" href="/outings">
           <Icon name={icons.notebook_pen}/>"Outings"
         </NavLink>
+        <NavLink section="questions" href="/questions">
+          <Icon name={icons.message_circle}/>
+          "Questions"
+          if @me.role is not :ashore { <WaitingCount/> }
+        </NavLink>
         <NavLink section="sails" href="/sails"><Icon name={icons.wind}/>"Sails"</NavLink>
       </nav>
       <div class="row">
@@ -71,6 +77,14 @@ view NavLink(section: Str, children: view(), ...a) {
   <a aria-current={if (router.segments().first() else "") == section { "page" }} ...>
     children()
   </a>
+}
+
+view WaitingCount() {
+  live count = Server.questions.waiting_count()
+
+  if @count is some(count) and count > 0 {
+    <span class="waiting" title="Waiting for you">"{count}"</span>
+  }
 }
 
 // An input and its label. If what's typed is refused, Stet puts the reason after the label, inside
