@@ -13,6 +13,10 @@
 .typed { white-space: pre-line }
 .typed, .sails, h1 { overflow-wrap: anywhere }
 
+@media print {
+  .screen-only { display: none }
+}
+
 .account-link { text-decoration: none }
 .account-forms { align-items: start }
 

@@ -151,3 +151,15 @@ test "a point leads to its readings, and goes when one of three is questioned"
     expect becomes_true(15s, () => tab.has_text(css("main"), "There's no point here"))
   })
 }
+
+test "the cockpit card has a line for each band, upwind and then downwind"
+    with scenarios, test_tabs {
+  play(() => {
+    boat = launch()
+    _ = log_trials(boat)
+    lines = boat.bo.open_tab("/card").texts(css("tbody tr > *")).chunks(5).map(it => it.join(" | "))
+    expect lines.size == 12 and lines.count(it => it.contains("No advice yet")) == 10
+    expect lines[2] == "10–14 kn | Jib | 45° | 5.20 kn | 3.68 kn"
+    expect lines[8] == "10–14 kn | Genoa | 150° | 6.00 kn | 5.20 kn"
+  })
+}

@@ -4,6 +4,7 @@ import icons { Icon }
 import site
 import ./layout { Layout }
 import ./account_screen
+import ./card_screen
 import ./crew_screen
 import ./diagram_screen
 import ./outing_screen

@@ -49,6 +49,7 @@ pub view Shell(children: view()) in Layout {
           "Questions"
           if @me.role is not :ashore { <WaitingCount/> }
         </NavLink>
+        <NavLink section="card" href="/card"><Icon name={icons.clipboard_list}/>"Card"</NavLink>
         <NavLink section="sails" href="/sails"><Icon name={icons.wind}/>"Sails"</NavLink>
       </nav>
       <div class="row">
