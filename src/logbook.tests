@@ -141,5 +141,6 @@ test "an outing is drawn against the curve of each band that it met" with scenar
     // The outer ring is now 5 knots, so a knot is 60 units.
     tab.click("6–10 kn")
     expect drawn(tab, ".point", names: "cx") == "240" and drawn(tab, ".reading") == "263.8 -9.2"
+    for mark in [".point", ".reading"] { expect tab.bounding_box(css(mark)).width > 5.0 }
   })
 }

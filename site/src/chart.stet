@@ -82,10 +82,13 @@ view ReadingMark(entry: Entry, scale: Scale) {
   live spot = scale.spot(entry.angle, knots(entry.speed))
   live tip = "{entry.author}: {entry.speed} kn at {entry.angle}°"
 
-  // The table of readings has the same links for the keyboard.
-  <a href="/readings/{entry.id}" aria-label={@tip} data-tip={@tip} tabindex="-1">
-    <circle class="reading series-{entry.sails.color}" cx={@spot.x} cy={@spot.y} r="4.5"/>
-  </a>
+  // A link at the top of a view would be HTML's, which an SVG doesn't draw. The keyboard skips
+  // these links, since the table of readings has them too.
+  <g class="series-{entry.sails.color}">
+    <a href="/readings/{entry.id}" aria-label={@tip} data-tip={@tip} tabindex="-1">
+      <circle class="reading" cx={@spot.x} cy={@spot.y} r="4"/>
+    </a>
+  </g>
 }
 
 // Progress upwind is a point's height above the center, so this carries it across to the axis.
