@@ -29,6 +29,7 @@ The diagram:
 - The bands of wind begin at 0, 6, 10, 14, 18 and 22 knots, so exactly 10 knots is in 10–14.
 - An angle goes to the nearest 5° up to 60°, and to the nearest 10° beyond. One that's halfway, such as 65°, goes to the wider.
 - Points closer to the wind than 30° are drawn but never recommended, since only an engine or a mistake gets a sloop there.
+- The best way downwind is recommended too, out of the points at 120° or wider.
 - If two points make the same progress, the one with more readings is recommended.
 - Retired sails are left off the diagram and never recommended. Outings that used them are still compared with their curve.
 - No two sail combinations have the same name, whatever its capitals or spacing.

@@ -28,13 +28,16 @@ pub fn toward(point: Point, goal: Goal) -> FineKnots {
   FineKnots.units(exact(point, goal)).div(one, :half_up)
 }
 
-// Where sailing at an angle gets the boat. A beam reach gets it neither way.
+// If only a reach had been measured, it would otherwise be called the best way downwind.
+const least_downwind_angle = 120
+
+// The goal that an angle can be recommended for, if there is one.
 pub fn goal_at(angle: Angle) -> Goal? {
   claim (result == :upwind) == (30 <= angle < 90)
-  claim (result == :downwind) == (angle > 90)
+  claim (result == :downwind) == (angle >= 120)
 
-  if angle < grid.closest_heading or angle == 90 { return none }
-  if angle < 90 { :upwind } else { :downwind }
+  if grid.closest_heading <= angle < 90 { return :upwind }
+  if angle >= least_downwind_angle { :downwind } else { none }
 }
 
 // Returns the point to recommend in a band, out of those for the given sails.
@@ -60,6 +63,6 @@ pub fn best(curve: Curve, band: Band, sails_ids: [Text], goal: Goal) -> Point? {
 
 spec fn is_choice(point: Point, band: Band, sails_ids: [Text], goal: Goal) -> Bool {
   cell = point.cell
-  leads_there = if goal is :upwind { 30 <= cell.angle < 90 } else { cell.angle > 90 }
+  leads_there = if goal is :upwind { 30 <= cell.angle < 90 } else { cell.angle >= 120 }
   cell.band == band and sails_ids.has(cell.sails_id) and leads_there
 }

@@ -27,7 +27,7 @@ test "the best heading needn't be the closest or the fastest" {
 test "nothing is recommended if no point leads that way" {
   expect best_of([], each(:upwind, :downwind)) is none
   expect best_of([point("jib", each(0, 25, 90, 100), 6.0)], :upwind) is none
-  expect best_of([point("jib", each(45, 90), 6.0)], :downwind) is none
+  expect best_of([point("jib", each(45, 90, 110), 6.0)], :downwind) is none
 }
 
 test "points in another band, or for other sails, aren't recommended" {
