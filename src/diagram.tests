@@ -163,3 +163,23 @@ test "the cockpit card has a line for each band, upwind and then downwind"
     expect lines[8] == "10–14 kn | Genoa | 150° | 6.00 kn | 5.20 kn"
   })
 }
+
+test "the table of points has each one's figures, and leads to its readings"
+    with scenarios, test_tabs {
+  play(() => {
+    boat = launch()
+    _ = log_trials(boat)
+    tab = boat.bo.open_tab("/")
+    expect rows(tab) == [
+      "Jib | 40° | 4.60 kn | 3.52 kn upwind | 4",
+      "Jib | 45° | 5.20 kn | 3.68 kn upwind | 3",
+      "Genoa | 50° | 5.60 kn | 3.60 kn upwind | 3",
+      "Jib | 55° | 6.00 kn | 3.44 kn upwind | 3",
+      "Genoa | 150° | 6.00 kn | 5.20 kn downwind | 3",
+    ]
+
+    tab.click(css("tbody tr:last-child a"))
+    expect tab.is_visible("Progress downwind")
+      and tab.texts(css(".stats dd")) == ["6.00 kn", "5.20 kn", "3"]
+  })
+}

@@ -67,11 +67,7 @@ view Curves(points: List<Plotted>, scale: Scale) {
         <line class="curve" x1={spot.x} y1={spot.y} x2={end.x} y2={end.y}/>
       }
       tip = "{point.sails.name} at {point.angle}°: {point.speed} kn"
-      <a
-        href="/points/{point.band.name}/{point.sails.id}/{point.angle}"
-        aria-label={tip}
-        data-tip={tip}
-      >
+      <a href={labels.link_to(point)} aria-label={tip} data-tip={tip}>
         <circle class="point" cx={spot.x} cy={spot.y} r="4"/>
       </a>
     </g>

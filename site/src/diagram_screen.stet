@@ -7,6 +7,7 @@ import ../../src/sails
 import ./advice { BestUpwind, MoreAdvice }
 import ./chart { Chart }
 import ./layout { Shell }
+import ./point_table { PointTable }
 
 view DiagramScreen(edit wind: Band? = none) at "/" in Shell {
   live diagrams = await Server.diagram.all()
@@ -45,6 +46,12 @@ view DiagramScreen(edit wind: Band? = none) at "/" in Shell {
     <Chart points={@shown.points} best={@shown.upwind}/>
     <MoreAdvice shown={@shown}/>
   </tabs.Panel>
+  if not @shown.points.is_empty() {
+    <section>
+      <h2>"Every point in {@band.label}"</h2>
+      <PointTable points={@shown.points} key={@band}/>
+    </section>
+  }
 }
 
 view BandLabel(of: Diagram) {

@@ -1,4 +1,5 @@
 // How things are named and written, so that they read the same on every screen.
+import ../../src/diagram { Plotted }
 import ../../src/measurement { Measurement }
 import ../../src/sails { Sails }
 
@@ -19,4 +20,12 @@ pub view Percent(of_curve: Int?) {
 pub fn summary(logged: Measurement) -> Text {
   kind = if logged.is_apparent { "apparent wind" } else { "wind" }
   "{logged.speed} kn at {logged.angle}° on {logged.side.name}, in {logged.wind} kn of {kind}"
+}
+
+pub fn direction(point: Plotted) -> Str {
+  if point.angle <= 90 { "upwind" } else { "downwind" }
+}
+
+pub fn link_to(point: Plotted) -> Href {
+  "/points/{point.band.name}/{point.sails.id}/{point.angle}"
 }

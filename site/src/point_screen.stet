@@ -1,6 +1,7 @@
 // One point of the diagram, and the readings behind it.
 import ../../share/grid { Angle, Band }
 import ../../src/diagram
+import ./labels
 import ./layout { Shell }
 import ./reading_table { ReadingTable }
 
@@ -22,9 +23,7 @@ view PointScreen(
     <dl class="stats">
       <div><dt>"Median speed"</dt><dd>"{point.speed} kn"</dd></div>
       <div>
-        <dt>
-          if angle <= 90 { "Progress upwind" } else { "Progress downwind" }
-        </dt>
+        <dt>"Progress {labels.direction(point)}"</dt>
         <dd>"{point.progress.abs()} kn"</dd>
       </div>
       <div><dt>"Unquestioned readings"</dt><dd>"{point.reading_count}"</dd></div>
