@@ -17,6 +17,8 @@
   .screen-only { display: none }
 }
 
+.alert { max-width: none }
+main > .stats { margin-bottom: 1rem }
 .account-link { text-decoration: none }
 .account-forms { align-items: start }
 
@@ -57,7 +59,7 @@
 .more-advice { display: grid; gap: 1.25rem }
 
 .best-upwind { display: grid; gap: 0.35rem; padding: 1.25rem 1.5rem; border-radius: calc(var(--radius) * 1.5); background: linear-gradient(135deg, #0d3557, #14598f); color: #fff; print-color-adjust: exact }
-.best-upwind :is(small, dt, p) { color: #cfe4f5 }
+.best-upwind :is(small, dt, p, a) { color: #cfe4f5 }
 .best-upwind h2 { margin: 0; font: 700 1.85rem / 1.2 var(--font-heading); overflow-wrap: anywhere }
 .best-upwind dl { display: flex; flex-wrap: wrap; gap: 0.75rem 2rem; margin-top: 0.6rem }
 .best-upwind dl > div { display: block }
@@ -83,6 +85,11 @@
 /* ## Readings */
 
 .instruments { display: grid; grid-template-columns: repeat(3, minmax(0, 1fr)); gap: 0.625rem }
+.log-button { width: 100%; min-height: 2.75rem }
+
+/* A field's message gets a whole line below the three fields. */
+.instruments > div { display: contents }
+.instruments .field-error { grid-column: 1 / -1; order: 1; margin: 0 }
 .instruments input { width: 100%; height: 3rem; font-size: 1.375rem; font-weight: 600; text-align: center; font-variant-numeric: tabular-nums }
 
 /* Port is red and starboard is green, as a boat's lights are. */

@@ -91,7 +91,8 @@ test "the first screen opens on the fullest band, and gives each band's advice"
     expect tab.texts(css(".bands small"))
       == [none_yet, "best at 60°", "best at 45°", none_yet, none_yet, none_yet]
     expect tab.texts(css(".best-upwind h2")) == ["Jib at 45°"]
-    expect tab.texts(css(".best-upwind dd")) == ["5.20 kn", "3.68 kn", "3"]
+    expect tab.texts(css(".best-upwind :is(dd, a)"))
+      == ["5.20 kn", "3.68 kn", "The median of 3 readings"]
     expect tab.texts(css(".runners-up li div > span")) == ["Code 0 at 60°", "Genoa at 50°"]
     expect tab.texts(css(".runners-up strong")) == ["3.65 kn", "3.60 kn"]
     expect tab.texts(css(".downwind li div > *")) == ["Genoa at 150°", "Sailing at 6.00 kn"]
@@ -101,7 +102,8 @@ test "the first screen opens on the fullest band, and gives each band's advice"
 
     tab.click(css(".bands strong", text: "6–10 kn"))
     tab.reload()
-    expect tab.texts(css(".best-upwind dd")) == ["4.20 kn", "2.10 kn", "3"]
+    expect tab.texts(css(".best-upwind :is(dd, a)"))
+      == ["4.20 kn", "2.10 kn", "The median of 3 readings"]
     tab.click(css(".bands strong", text: "14–18 kn"))
     expect tab.is_visible("Nothing to recommend yet")
   })

@@ -27,7 +27,7 @@ test "a newcomer sees the boat only while the owner has them aboard" with scenar
     (tab, owner_tab) = (ann.open_tab("/"), signed_in("owner").open_tab("/crew"))
     expect tab.is_visible(waiting)
     owner_tab.click("Let ann@example.com aboard")
-    expect becomes_true(15s, () => tab.is_visible("Our Sloop"))
+    expect becomes_true(15s, () => tab.is_visible("Nothing to recommend yet"))
     expect not tab.is_visible("Crew")
 
     owner_tab.click("More for ann@example.com")

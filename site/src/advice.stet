@@ -4,7 +4,7 @@ import ./labels { SailsLabel }
 
 pub view BestUpwind(shown: Diagram) {
   <div class="best-upwind">
-    <small>"Best progress upwind in {shown.band.label}"</small>
+    <small>"Best measured progress upwind in {shown.band.label}"</small>
     if shown.upwind is some(best) { <Best best={best}/> } else { <NoAdvice/> }
   </div>
 }
@@ -45,8 +45,8 @@ view Best(best: Plotted) {
   <dl>
     <div><dt>"Speed to aim for"</dt><dd>"{best.speed} kn"</dd></div>
     <div><dt>"× cos {best.angle}° = progress"</dt><dd>"{best.progress} kn"</dd></div>
-    <div><dt>"Readings"</dt><dd>"{best.reading_count}"</dd></div>
   </dl>
+  <a href={labels.link_to(best)}>"The median of {best.reading_count} readings"</a>
 }
 
 view NoAdvice() {
@@ -70,7 +70,7 @@ view GapRow(gap: Gap) {
   <li>
     <div>
       <span><SailsLabel of={gap.sails}/>" at {gap.angle}°"</span>
-      if gap.is_beside_best { <small>"Beside the best heading, and still unknown"</small> }
+      if gap.is_beside_best { <small>"Beside the best heading"</small> }
     </div>
     <span class="badge">"Needs {gap.readings_needed} more"</span>
   </li>

@@ -1,6 +1,7 @@
 // The page. Each screen is a view with an address, in one of the files that's imported here.
 import calls { CallError }
 import icons { Icon }
+import router
 import site
 import ./layout { Layout }
 import ./account_screen
@@ -30,14 +31,9 @@ view ErrorPage(error: CallError) at else in Layout {
 }
 
 view Refusal(error: CallError) {
-  <main class="refusal">
+  <div class="refusal">
     <Icon name={icons.anchor}/>
     <h1>{error.message}</h1>
-    <div class="row">
-      <a class="button" href="/">"Go to the boat"</a>
-      if error.kind is :forbidden {
-        <button class="ghost" on.click={Server.sign_out("/")}>"Sign out"</button>
-      }
-    </div>
-  </main>
+    if not router.segments().is_empty() { <a class="button" href="/">"Go to the diagram"</a> }
+  </div>
 }

@@ -1,4 +1,4 @@
-.chart { display: grid; gap: 0.5rem; width: 100%; max-width: 28rem; margin: 0 auto }
+.chart { display: grid; gap: 0.5rem; width: 100%; max-width: 28rem; margin: 0.5rem auto 0 }
 svg { width: 100%; height: auto }
 figcaption { display: flex; flex-wrap: wrap; justify-content: center; gap: 0.25rem 1rem; font-size: 0.9rem }
 

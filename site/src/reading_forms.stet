@@ -27,7 +27,7 @@ pub view LogForm(outing_id: Text, choices: List<Sails>, latest: Reading?) {
       <p>"Hold the course until the speed is steady."</p>
     </hgroup>
     <MeasurementFields logged={edit @draft} choices={choices}/>
-    <button class="primary">"Log reading"</button>
+    <button class="primary log-button">"Log reading"</button>
   </form>
 }
 
@@ -96,7 +96,7 @@ view MeasurementFields(edit logged: Draft<Measurement>, choices: List<Sails>) {
     if @logged.is_apparent.value() == true {
       "It will be converted to true wind."
     } else {
-      "Turn this on if your instruments don't give true wind."
+      "Leave it off if your instruments give true wind."
     }
   </small>
 }

@@ -11,9 +11,9 @@ pub view ReadingTable(entries: List<Entry>) {
     column("wind", "True wind"),
     column("angle", "True angle"),
     column("speed", "Speed"),
-    column("curve_speed", "Curve"),
+    column("curve_speed", "Curve", cell_class: "wide-only"),
     column("percent", "Of curve", cell_class: "card-top"),
-    column("author", "Logged by"),
+    column("author", "Logged by", cell_class: "wide-only"),
   ]
   live table = data_table.table(entries, entry => entry.id, @columns)
 
