@@ -1,5 +1,5 @@
-import test_tabs { BrowserTab, css }
-import server/scenarios { becomes_true }
+import test_tabs { css }
+import server/scenarios
 import ./account { signed_in }
 import ./logbook { rows }
 import ./main { play }
@@ -80,6 +80,7 @@ test "a new boat's first screen tells the owner how to begin" with scenarios, te
 
 test "the first screen opens on the fullest band, and gives each band's advice"
     with scenarios, test_tabs {
+  set_time_limit(2m)
   play(() => {
     boat = launch()
     _ = log_trials(boat)
@@ -109,51 +110,6 @@ test "the first screen opens on the fullest band, and gives each band's advice"
   })
 }
 
-// The values of some of an element's attributes.
-pub fn drawn(tab: BrowserTab, selector: Str, names: Str = "cx cy") -> Text {
-  names.words().list().map(name => tab.attribute(css(selector), name) else "none").join(" ")
-}
-
-test "the drawing puts each point at its angle and speed, and leaves gaps open"
-    with scenarios, test_tabs {
-  play(() => {
-    boat = launch()
-    _ = log_trials(boat)
-    tab = boat.bo.open_tab("/")
-
-    // The outer ring is 6 knots and 300 units from the center, so a knot is 50 units.
-    expect tab.texts(css(".ring-label")).last() == "6 kn" and tab.count(css(".point")) == 5
-    expect drawn(tab, `[aria-label="Jib at 45°: 5.20 kn"] circle`) == "183.8 -183.8"
-    expect drawn(tab, `.series-2 [aria-label="Genoa at 150°: 6.00 kn"] circle`) == "150 259.8"
-    expect drawn(tab, ".halo") == "183.8 -183.8"
-      and drawn(tab, ".made-good", names: "y2") == "-183.8"
-    expect tab.texts(css(".progress text")) == ["3.68 kn", "upwind"]
-
-    // The jib's line doesn't go on to its own point at 55°, or to the genoa's at 50°.
-    expect tab.count(css(".curve")) == 1
-    expect drawn(tab, ".curve", names: "x1 y1 x2 y2") == "147.8 -176.2 183.8 -183.8"
-  })
-}
-
-test "a point leads to its readings, and goes when one of three is questioned"
-    with scenarios, test_tabs {
-  play(() => {
-    boat = launch()
-    ids = log_trials(boat)
-    tab = boat.bo.open_tab("/")
-    tab.click("Jib at 45°: 5.20 kn")
-    expect tab.texts(css(".stats dd")) == ["5.20 kn", "3.68 kn", "3"]
-    expect rows(tab) == [
-      "Jib | 12.0 kn | 44° P | 5.0 kn | 5.20 kn | 96% | ann",
-      "Jib | 12.0 kn | 44° S | 5.2 kn | 5.20 kn | 100% | ann",
-      "Jib | 12.0 kn | 44° P | 6.9 kn | 5.20 kn | 133% | ann",
-    ]
-
-    ask_as(boat.owner, ids[2])
-    expect becomes_true(15s, () => tab.has_text(css("main"), "There's no point here"))
-  })
-}
-
 test "the cockpit card has a line for each band, upwind and then downwind"
     with scenarios, test_tabs {
   play(() => {
@@ -168,6 +124,7 @@ test "the cockpit card has a line for each band, upwind and then downwind"
 
 test "the table of points has each one's figures, and leads to its readings"
     with scenarios, test_tabs {
+  set_time_limit(2m)
   play(() => {
     boat = launch()
     _ = log_trials(boat)

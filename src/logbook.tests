@@ -1,6 +1,5 @@
 import test_tabs { BrowserTab, css }
 import server/scenarios { becomes_true, wait }
-import ./diagram { drawn }
 import ./main { play }
 import ./outings { start_outing }
 import ./questions { ask_as }
@@ -102,6 +101,7 @@ pub fn sail_race(boat: Boat) -> Text {
 
 test "an outing is compared with the shared curve, reading by reading and overall"
     with scenarios, test_tabs {
+  set_time_limit(2m)
   play(() => {
     boat = launch()
     tab = boat.ann.open_tab("/outings/{sail_race(boat)}")
@@ -120,27 +120,5 @@ test "an outing is compared with the shared curve, reading by reading and overal
     tab.click("Outings")
     expect rows(tab)
       == ["Race | Mar 1, 2027 | bo | 4 | 92%", "Shakedown | Mar 1, 2027 | ann | 5 | 100%"]
-  })
-}
-
-test "an outing is drawn against the curve of each band that it met" with scenarios, test_tabs {
-  play(() => {
-    boat = launch()
-    race = sail_race(boat)
-    _ = boat.log(boat.genoa, 100, [5.0, 5.0, 5.0])
-    boat.owner.send(Server.sails.set_retired(boat.jib, true))
-    tab = boat.ann.open_tab("/outings/{race}")
-    expect tab.texts(css("[role=tab]")) == ["6–10 kn", "10–14 kn"]
-    expect tab.texts(css("option")) == ["Choose…", "Genoa"]
-
-    // The race used only the jib in this band, and its questioned reading isn't drawn.
-    expect tab.count(css(".point")) == 1 and tab.count(css(".reading")) == 2
-    expect drawn(tab, ".point") == "180.3 -180.3"
-    expect drawn(tab, `[aria-label="bo: 4.0 kn at 46°"] circle`) == "143.9 -138.9"
-
-    // The outer ring is now 5 knots, so a knot is 60 units.
-    tab.click("6–10 kn")
-    expect drawn(tab, ".point", names: "cx") == "240" and drawn(tab, ".reading") == "263.8 -9.2"
-    for mark in [".point", ".reading"] { expect tab.bounding_box(css(mark)).width > 5.0 }
   })
 }

@@ -154,6 +154,7 @@ test "a reading outlasts a crash, and sending it again doesn't add another" with
 }
 
 test "an author opens their reading, corrects it and deletes it" with scenarios, test_tabs {
+  set_time_limit(2m)
   play(() => {
     boat = launch()
     _ = boat.log(boat.jib, 30, [9.0], wind: 16)

@@ -1,0 +1,79 @@
+// Reads back the half circle. These tests need a real browser, which makes them slower.
+import test_tabs { BrowserTab, css }
+import server/scenarios { becomes_true }
+import ./diagram { log_trials }
+import ./logbook { rows, sail_race }
+import ./main { play }
+import ./questions { ask_as }
+import ./readings { launch }
+import ./sails
+
+// The values of some of an element's attributes.
+fn drawn(tab: BrowserTab, selector: Str, names: Str = "cx cy") -> Text {
+  names.words().list().map(name => tab.attribute(css(selector), name) else "none").join(" ")
+}
+
+test "the drawing puts each point at its angle and speed, and leaves gaps open"
+    with scenarios, test_tabs {
+  set_time_limit(2m)
+  play(() => {
+    boat = launch()
+    _ = log_trials(boat)
+    tab = boat.bo.open_tab("/")
+
+    // The outer ring is 6 knots and 300 units from the center, so a knot is 50 units.
+    expect tab.texts(css(".ring-label")).last() == "6 kn" and tab.count(css(".point")) == 5
+    expect drawn(tab, `[aria-label="Jib at 45°: 5.20 kn"] circle`) == "183.8 -183.8"
+    expect drawn(tab, `.series-2 [aria-label="Genoa at 150°: 6.00 kn"] circle`) == "150 259.8"
+    expect drawn(tab, ".halo") == "183.8 -183.8"
+      and drawn(tab, ".made-good", names: "y2") == "-183.8"
+    expect tab.texts(css(".progress text")) == ["3.68 kn", "upwind"]
+
+    // The jib's line doesn't go on to its own point at 55°, or to the genoa's at 50°.
+    expect tab.count(css(".curve")) == 1
+    expect drawn(tab, ".curve", names: "x1 y1 x2 y2") == "147.8 -176.2 183.8 -183.8"
+  })
+}
+
+test "a point leads to its readings, and goes when one of three is questioned"
+    with scenarios, test_tabs {
+  set_time_limit(2m)
+  play(() => {
+    boat = launch()
+    ids = log_trials(boat)
+    tab = boat.bo.open_tab("/")
+    tab.click("Jib at 45°: 5.20 kn")
+    expect tab.texts(css(".stats dd")) == ["5.20 kn", "3.68 kn", "3"]
+    expect rows(tab) == [
+      "Jib | 12.0 kn | 44° P | 5.0 kn | 5.20 kn | 96% | ann",
+      "Jib | 12.0 kn | 44° S | 5.2 kn | 5.20 kn | 100% | ann",
+      "Jib | 12.0 kn | 44° P | 6.9 kn | 5.20 kn | 133% | ann",
+    ]
+
+    ask_as(boat.owner, ids[2])
+    expect becomes_true(15s, () => tab.has_text(css("main"), "There's no point here"))
+  })
+}
+
+test "an outing is drawn against the curve of each band that it met" with scenarios, test_tabs {
+  set_time_limit(2m)
+  play(() => {
+    boat = launch()
+    race = sail_race(boat)
+    _ = boat.log(boat.genoa, 100, [5.0, 5.0, 5.0])
+    boat.owner.send(Server.sails.set_retired(boat.jib, true))
+    tab = boat.ann.open_tab("/outings/{race}")
+    expect tab.texts(css("[role=tab]")) == ["6–10 kn", "10–14 kn"]
+    expect tab.texts(css("option")) == ["Choose…", "Genoa"]
+
+    // The race used only the jib in this band, and its questioned reading isn't drawn.
+    expect tab.count(css(".point")) == 1 and tab.count(css(".reading")) == 2
+    expect drawn(tab, ".point") == "180.3 -180.3"
+    expect drawn(tab, `[aria-label="bo: 4.0 kn at 46°"] circle`) == "143.9 -138.9"
+
+    // The outer ring is now 5 knots, so a knot is 60 units.
+    tab.click("6–10 kn")
+    expect drawn(tab, ".point", names: "cx") == "240" and drawn(tab, ".reading") == "263.8 -9.2"
+    for mark in [".point", ".reading"] { expect tab.bounding_box(css(mark)).width > 5.0 }
+  })
+}
