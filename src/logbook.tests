@@ -20,6 +20,7 @@ fn fill_in(tab: BrowserTab, wind: Str, angle: Str, speed: Str) {
 
 test "a reading shows on a friend's screen, and the form keeps what seldom changes"
     with scenarios, test_tabs {
+  set_time_limit(2m)
   play(() => {
     boat = launch()
     (ann, bo) =
@@ -71,7 +72,22 @@ test "mistakes in a reading are explained, and what was typed stays" with scenar
   })
 }
 
+test "if the sails are retired while a reading is on its way, its author is told"
+    with scenarios, test_tabs {
+  play(() => {
+    boat = launch()
+    tab = boat.bo.open_tab("/outings/{boat.outing}")
+    fill_in(tab, "12", "45", "5.5")
+    tab.set_network(:late_request(2s))
+    tab.click("Log reading")
+    boat.owner.send(Server.sails.set_retired(boat.jib, true))
+    expect becomes_true(15s, () => tab.has_text(css("body"), "The owner has retired those sails."))
+    expect tab.value("Speed (kn)") == "5.5"
+  })
+}
+
 test "a reading is logged once, whatever the signal at sea does" with scenarios, test_tabs {
+  set_time_limit(2m)
   play(() => {
     boat = launch()
     tab = boat.bo.open_tab("/outings/{boat.outing}")

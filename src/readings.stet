@@ -93,6 +93,7 @@ export mutation delete(user: User, edit db: State, seen: Seen<Reading>) {
 
 fn check_sails_are_in_use(db: State, sailor: Sailor, sails_id: Str) {
   if access.sail_plan(db, sailor, sails_id).is_retired {
-    fail calls.invalid("The owner has retired those sails.", field: "sails_id")
+    // A message at the field would go unseen, since the page drops it along with the option.
+    fail calls.invalid("The owner has retired those sails.")
   }
 }
