@@ -1,0 +1,75 @@
+#!/usr/bin/env python3
+# Logs ten busy seasons in the built server, kills it, and reads the same diagrams back.
+import json, os, subprocess, time, urllib.request, uuid
+from concurrent.futures import ThreadPoolExecutor
+
+OUTINGS, READINGS_EACH = 250, 40
+URL = os.environ["URL"].rstrip("/")
+OWNER = {"email": "owner@example.com", "password": "a-long-test-password"}
+cookie = ""
+
+
+def start():
+    settings = {"ADMIN_EMAIL": OWNER["email"], "ADMIN_PASSWORD": OWNER["password"]}
+    return subprocess.Popen(
+        [os.environ["PROGRAM"]], env=os.environ | settings, stderr=open("server.log", "a")
+    )
+
+
+def wait_until_up():
+    for _ in range(300):
+        try:
+            return urllib.request.urlopen(f"{URL}/healthz").close()
+        except OSError:
+            time.sleep(0.1)
+    raise SystemExit("The server didn't start.")
+
+
+def call(path, **arguments):
+    global cookie
+    headers = {
+        "Content-Type": "application/json",
+        "Cookie": cookie,
+        "Idempotency-Key": str(uuid.uuid4()),
+        "Origin": URL,
+    }
+    request = urllib.request.Request(f"{URL}/_calls/{path}", json.dumps(arguments).encode(), headers)
+    with urllib.request.urlopen(request, timeout=30) as reply:
+        cookie = reply.headers.get("Set-Cookie", cookie).split(";")[0]
+        return json.loads(reply.read() or "null")
+
+
+# The boat always makes 5 knots, so the closest angle that's logged is the best.
+def sail(number, sails_id):
+    details = {"title": f"Outing {number}", "date": "2020-06-01", "notes": ""}
+    outing_id = call("outings/start", details=details)
+    for i in range(READINGS_EACH):
+        reading = {"wind": 4 + number % 22, "angle": 40 + 3 * i, "side": "port", "speed": 5}
+        call("readings/log", outing_id=outing_id, measurement=reading | {"sails_id": sails_id})
+
+
+server = start()
+try:
+    wait_until_up()
+    call("account/sign_in", **OWNER)
+    sails_id = call("sails/add", name="Main + jib")
+    with ThreadPoolExecutor(8) as pool:
+        list(pool.map(lambda number: sail(number, sails_id), range(OUTINGS)))
+
+    began = time.monotonic()
+    diagrams = call("diagram/all")
+    print(f"The diagrams took {time.monotonic() - began:.3f} s.")
+    counted = sum(point["reading_count"] for it in diagrams for point in it["points"])
+    assert counted == OUTINGS * READINGS_EACH, counted
+    advice = [(it["upwind"]["angle"], float(it["upwind"]["progress"])) for it in diagrams]
+    assert advice == [(40, 3.83)] * 6, advice
+
+    server.kill()
+    server.wait()
+    server = start()
+    wait_until_up()
+    assert call("diagram/all") == diagrams
+    assert [it["percent"] for it in call("outings/list")] == [100] * OUTINGS
+finally:
+    server.kill()
+    server.wait()
