@@ -35,5 +35,7 @@ The diagram:
 - No two sail combinations have the same name, whatever its capitals or spacing.
 - An outing's score is the sum of its speeds over the sum of the shared curve's at the same points. It leaves out readings that are questioned or have no point. The shared curve includes the outing's own readings.
 - An outing can't be dated on a day that hasn't begun anywhere in the world.
+- An outing's drawing leaves out its questioned readings, though its table lists them.
+- A question is the author's turn until they reply or correct the reading, and is then the asker's.
 - Each person has at most one open question about a reading. Deleting a reading deletes its questions.
 - Someone who is put ashore or disabled keeps their readings in the diagram.
