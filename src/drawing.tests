@@ -41,6 +41,8 @@ test "a point leads to its readings, and goes when one of three is questioned"
   play(() => {
     boat = launch()
     ids = log_trials(boat)
+    _ = boat.log(boat.genoa, 45, [4.0])
+    _ = boat.log(boat.jib, 45, [4.0], wind: 8)
     tab = boat.bo.open_tab("/")
     tab.click("Jib at 45°: 5.20 kn")
     expect tab.texts(css(".stats dd")) == ["5.20 kn", "3.68 kn", "3"]

@@ -3,6 +3,7 @@ import server/scenarios { TestClient, wait }
 import ./account { signed_in }
 import ./main { play }
 import ./people { crew }
+import ./readings { launch }
 
 // A scene begins on 2027-03-01.
 pub fn start_outing(sailor: TestClient, title: Str, day: Str = "2027-03-01") -> Text {
@@ -68,5 +69,15 @@ test "only whoever started an outing, or the owner, can change it" with scenario
     expect owner.send(renaming).title == "Race"
     expect bo.send(Server.outings.report(id)).started_by == "ann"
     expect ann.send(Server.outings.delete(Seen.of(seen))) fails e and e.code == "changed_elsewhere"
+  })
+}
+
+test "each reading is scored as one kind of course, by its point's angle" with scenarios {
+  play(() => {
+    boat = launch()
+    for angle in [64, 65, 134, 135] { _ = boat.log(boat.jib, angle, [5.0]) }
+    scores = boat.bo.send(Server.outings.report(boat.outing)).scores
+    expect [scores.beating, scores.reaching, scores.running].map(it => it.reading_count)
+      == [1, 2, 1]
   })
 }
