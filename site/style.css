@@ -13,6 +13,11 @@
 .typed { white-space: pre-line }
 .typed, .sails, h1 { overflow-wrap: anywhere }
 
+/* A tablet's top bar has room for the words, but not their icons. */
+@media (48rem < width < 58rem) {
+  .shell > header nav svg { display: none }
+}
+
 @media print {
   .screen-only { display: none }
 }
