@@ -141,6 +141,20 @@ pub State is saved_state.Stored {
     kept_words = tx.keeps_rule("only the asker asks, and only the author replies", only_own_words)
     proved require kept_words
 
+    // Whose turn it is depends on whether the reading still says what the question recorded.
+    records_the_asking = questions.all_changes(before.questions, (key, was, now) => {
+      asked = now else return true
+      if was is some(earlier) {
+        asked.measurement == earlier.measurement and asked.asked_at == earlier.asked_at
+      } else {
+        readings.get(key.0)?.measurement == asked.measurement and asked.asked_at == tx.now
+      }
+    })
+
+    kept_record =
+      tx.keeps_rule("a question records what was asked about, and when", records_the_asking)
+    proved require kept_record
+
     closed_fairly = questions.all_changes(before.questions, (key, _, now) => {
       (reading_id, asker_id) = key
       reading = readings.get(reading_id) else return true

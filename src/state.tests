@@ -115,6 +115,19 @@ test "only the asker asks, and only the author replies" {
   )
 }
 
+test "a question records what was asked about, and when" {
+  asked = question_by("bo")
+  forged = each(
+    Question { ..asked, measurement: Measurement { ..asked.measurement, speed: 9 } },
+    Question { ..asked, asked_at: asked.asked_at + 1h },
+  )
+
+  expect not is_allowed("bo", db => db.questions.put(("anns", "bo"), forged))
+  for user_id in ["ann", "bo", "cy", "owner"] {
+    expect not is_allowed(user_id, db => db.questions.put(("doubted-ann", "bo"), forged))
+  }
+}
+
 test "an author can't clear someone else's question" {
   expect is_allowed(each("bo", "owner"), db => db.questions.remove(("doubted-ann", "bo")))
   expect not is_allowed(each("ann", "cy"), db => db.questions.remove(("doubted-ann", "bo")))
