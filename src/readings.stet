@@ -87,7 +87,7 @@ export mutation correct(
 export mutation delete(user: User, edit db: State, seen: Seen<Reading>) {
   (sailor, id) = (access.aboard(user), seen.value.id)
   seen.check_unchanged(Reading(id, access.own_reading(db, sailor, id)))
-  for asker_id in access.askers(db, sailor, id) { db.questions.remove((id, asker_id)) }
+  _ = db.questions.remove_range(:under(id))
   db.readings.remove(id)
 }
 

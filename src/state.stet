@@ -98,7 +98,8 @@ pub State is saved_state.Stored {
     is_owner = tx.role >= Role.owner.rank()
 
     only_own_name = names.all_changes(before.names, (id, _, _) => id == tx.user_id or is_owner)
-    tx.guard_rule("only the owner can set someone else's name", only_own_name)
+    kept_names = tx.keeps_rule("only the owner can set someone else's name", only_own_name)
+    proved require kept_names
 
     owner_lists_sails = sail_plans.all_changes(before.sail_plans, (_, _, _) => is_owner)
     kept_sails = tx.keeps_rule("only the owner lists the sails", owner_lists_sails)
@@ -197,6 +198,7 @@ pub State is saved_state.Stored {
         before.readings,
         (id, _, _) => readings.has(id) or questions.count_under(id) == 0,
       )
-    checks.guard_rule("a question goes when its reading does", has_reading)
+    kept_reading = checks.keeps_rule("a question goes when its reading does", has_reading)
+    proved require kept_reading
   }
 }
