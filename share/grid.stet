@@ -15,6 +15,8 @@ pub table Band | label: Str {
 }
 
 pub fn band_of(wind: Knots) -> Band {
+  claim Int(result) == [60, 100, 140, 180, 220].count(tenths => tenths <= wind.units)
+
   match wind.to_int(:down) {
     knots if knots < 6 => :drifting
     6..=9 => :light
@@ -35,6 +37,11 @@ pub fn nearest(angle: Angle) -> Angle {
     if is_on_grid(other) { (result - angle).abs() <= (other - angle).abs() }
   }
 
+  // One that's halfway goes to the wider.
+  claim every other in result + 1..=180 {
+    if is_on_grid(other) { (result - angle).abs() < (other - angle).abs() }
+  }
+
   if angle <= fine_limit { (angle + 2) / 5 * 5 } else { (angle + 5) / 10 * 10 }
 }
 
@@ -42,6 +49,14 @@ spec fn is_on_grid(angle: Int) -> Bool { angle % 10 == 0 or (angle < 60 and angl
 
 // The diagram's next angle away from the wind.
 pub fn wider(angle: Angle) -> Angle? {
+  // A line joins a point only to this one, so skipping an angle would draw across a gap.
+  claim if is_on_grid(angle) and angle < 180 {
+    result is some(next)
+      and next > angle
+      and is_on_grid(next)
+      and every between in angle + 1..next { not is_on_grid(between) }
+  }
+
   Angle.of(angle + if angle < fine_limit { 5 } else { 10 })
 }
 

@@ -24,6 +24,8 @@ pub data Measurement {
 pub data TrueWind { speed: Knots, angle: Angle }
 
 pub fn Measurement.true_wind(self) -> TrueWind {
+  claim if not @is_apparent { result.speed == @wind and result.angle == @angle }
+
   if @is_apparent {
     from_apparent(@wind, @angle, @speed)
   } else {

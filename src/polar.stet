@@ -19,6 +19,10 @@ pub data Point { cell: Cell, speed: MedianSpeed, reading_count: Int }
 pub type Curve = Map<Cell, Point>
 
 pub fn cell_of(logged: Measurement) -> Cell {
+  claim result.sails_id == logged.sails_id
+  claim result.band == grid.band_of(logged.true_wind().speed)
+  claim result.angle == grid.nearest(logged.true_wind().angle)
+
   wind = logged.true_wind()
   Cell {
     sails_id: logged.sails_id,
@@ -69,11 +73,27 @@ pub fn pool(samples: [Sample]) -> Map<Cell, List<BoatSpeed>> {
 fn median(speeds: [BoatSpeed]) -> MedianSpeed {
   require not speeds.is_empty()
 
+  // It's halfway between the middle two speeds, which for an odd number are the same one.
+  claim any slower in speeds {
+    any faster in speeds {
+      has_rank(speeds, slower, (speeds.size - 1) / 2)
+        and has_rank(speeds, faster, speeds.size / 2)
+        and 2 * result.units == 10 * (slower.units + faster.units)
+    }
+  }
+
   // However wild a few readings are, at most half of them are on either side of the result.
   claim 2 * speeds.count(it => it.units * 10 < result.units) <= speeds.size
   claim 2 * speeds.count(it => it.units * 10 > result.units) <= speeds.size
 
   in_order = speeds.sorted()
   (lower, upper) = (in_order[(speeds.size - 1) / 2], in_order[speeds.size / 2])
+  prove speeds.has(lower) and has_rank(speeds, lower, (speeds.size - 1) / 2)
+  prove speeds.has(upper) and has_rank(speeds, upper, speeds.size / 2)
   FineKnots.units((lower.units + upper.units) * 5)
+}
+
+// Whether `speed` comes at this position, counting from 0 for the slowest.
+spec fn has_rank(speeds: [BoatSpeed], speed: BoatSpeed, rank: Int) -> Bool {
+  speeds.count(it => it < speed) <= rank < speeds.count(it => it <= speed)
 }
