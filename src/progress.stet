@@ -1,31 +1,72 @@
 // Finds the points that make the best progress toward the wind, or away from it. Sailors call that
 // progress the velocity made good.
 import ../share/grid { Angle, Band }
-import ./polar { Curve, FineKnots, Point }
+import ./polar { Curve, FineKnots, MedianSpeed, Point }
 
 pub type Goal = upwind | downwind
 
-// Cosines are whole millionths, so that progress can be compared exactly.
-const one = 1_000_000
+// Cosines are whole billionths, so that progress can be compared exactly.
+const one = 1_000_000_000
 
 const cosines: List<Int> =
   List.filled_by(181, angle => (F64(angle).to_radians().cos() * F64(one)).round().to_int_clamped())
 
 fn cosine(angle: Angle) -> Int {
+  claim result == cosine_by_series(angle) by { cases angle }
   claim (result > 0) == (angle < 90) and (result < 0) == (angle > 90)
+  claim result.abs() <= one
 
   cosines[angle]
 }
 
-// The speed times the angle's cosine, in millionths of a hundredth of a knot.
+// The cosine to the nearest billionth, with no floats and no table. This sums 1 - x²/2! + x⁴/4! - …
+// to 15 decimal places, and the terms that it leaves out come to less than a trillionth.
+spec fn cosine_by_series(degrees: Int) -> Int {
+  opaque
+
+  radians = degrees * 3_141_592_653_589_793 / 180
+  (series_from(2, radians) + 500_000).floor_div(1_000_000)
+}
+
+spec fn series_from(power: Int, radians: Int) -> Int {
+  require power >= 2
+
+  unit = 1_000_000_000_000_000
+  if power > 24 { return unit }
+  unit - radians * radians * series_from(power + 2, radians) / (unit * unit * power * (power - 1))
+}
+
+// Progress as the brief defines it: the speed times the angle's cosine. It counts in billionths of
+// a hundredth of a knot.
+pub spec fn made_good(speed: MedianSpeed, angle: Angle, goal: Goal) -> Int {
+  match goal {
+    :upwind => speed.units * cosine_by_series(angle)
+    :downwind => -(speed.units * cosine_by_series(angle))
+  }
+}
+
+// The figure that points are ranked by.
 fn exact(point: Point, goal: Goal) -> Int {
+  claim result == made_good(point.speed, point.cell.angle, goal)
+
   upwind = point.speed.units * cosine(point.cell.angle)
   if goal is :upwind { upwind } else { -upwind }
 }
 
 // The knots that a point makes toward the goal. It's negative if the boat is sailing away from it.
 pub fn toward(point: Point, goal: Goal) -> FineKnots {
+  claim result.units == to_hundredths(made_good(point.speed, point.cell.angle, goal))
+
+  // The boat is never said to gain ground faster than it moves.
+  claim result.units.abs() <= point.speed.units
+
   FineKnots.units(exact(point, goal)).div(one, :half_up)
+}
+
+// Rounds progress to the nearest hundredth of a knot. A half goes away from zero.
+pub spec fn to_hundredths(progress: Int) -> Int {
+  size = (progress.abs() + 500_000_000) / 1_000_000_000
+  if progress < 0 { -size } else { size }
 }
 
 // If only a reach had been measured, it would otherwise be called the best way downwind.
@@ -48,12 +89,26 @@ pub fn best(curve: Curve, band: Band, sails_ids: [Text], goal: Goal) -> Point? {
 
   claim every point in curve.values() {
     if is_choice(point, band, sails_ids, goal) {
-      result is some(chosen) and exact(chosen, goal) >= exact(point, goal)
+      result is some(chosen)
+        and made_good(chosen.speed, chosen.cell.angle, goal)
+          >= made_good(point.speed, point.cell.angle, goal)
+    }
+  }
+
+  // A tie goes to the point with more readings.
+  claim every point in curve.values() {
+    if is_choice(point, band, sails_ids, goal)
+        and result is some(chosen)
+        and point.reading_count > chosen.reading_count {
+      made_good(chosen.speed, chosen.cell.angle, goal)
+        > made_good(point.speed, point.cell.angle, goal)
     }
   }
 
   // Nobody is told to steer a course that gets them nowhere.
-  claim if result is some(chosen) { exact(chosen, goal) > 0 and chosen.cell.angle >= 30 }
+  claim if result is some(chosen) {
+    made_good(chosen.speed, chosen.cell.angle, goal) > 0 and chosen.cell.angle >= 30
+  }
 
   curve.values()
     .filter(point => point.cell.band == band and sails_ids.has(point.cell.sails_id))

@@ -39,3 +39,30 @@ test "a tie goes to the point with more readings" {
   (few, many) = (point("jib", 45, 5.0), point("genoa", 45, 5.0, reading_count: 9))
   expect best_of([few, many], :upwind) == many and best_of([many, few], :upwind) == many
 }
+
+test "a lead of a hundred-thousandth of a knot is enough" {
+  (better, worse) = (point("jib", 55, 11.65), point("jib", 45, 9.45, reading_count: 9))
+  expect best_of([worse, better], :upwind) == better
+}
+
+// The proofs take each cosine to the nearest billionth. This tries every point that could be
+// recommended, since a median is a multiple of 0.05 knots.
+test "rounding the cosines never changes which point is better, or the figure that's shown" {
+  goal = each(Goal.upwind, :downwind)
+  var ranked = List<(Int, F64)>()
+  for angle in 0..=180 {
+    if grid.nearest(angle) != angle or goal_at(angle) != goal { continue }
+    for hundredths in 10..=3_000 by 5 {
+      candidate = point("jib", angle, FineKnots.units(hundredths))
+      unrounded = F64(hundredths) * F64(angle).to_radians().cos().abs()
+      expect (F64(toward(candidate, goal).units) - unrounded).abs() <= 0.5 + 1e-9
+      ranked.push((exact(candidate, goal), unrounded))
+    }
+  }
+
+  ranked.sort_by(it => it.0)
+  for i in 1..ranked.size {
+    (worse, better) = (ranked[i - 1], ranked[i])
+    expect if worse.0 == better.0 { (better.1 - worse.1).abs() < 1e-9 } else { better.1 > worse.1 }
+  }
+}
