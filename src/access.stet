@@ -102,8 +102,14 @@ pub fn latest_own_reading(db: State, sailor: Sailor) -> (Text, Reading)? {
 // The ids of the reading and of the asker, for each open question.
 pub fn question_keys(db: State, _sailor: Sailor) -> List<(Text, Text)> { db.questions.all().keys() }
 
+pub spec fn has_open_question(db: State, reading_id: Str) -> Bool {
+  any (key, _) in db.questions.entries() { key.0 == reading_id }
+}
+
 // The ids of those who have an open question about this reading.
 pub fn askers(db: State, _sailor: Sailor, reading_id: Str) -> List<Text> {
+  claim result.is_empty() == not has_open_question(db, reading_id)
+
   db.questions.all().under(reading_id).keys().map(key => key.1)
 }
 

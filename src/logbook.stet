@@ -31,10 +31,44 @@ pub Entry is fields.Fields
 // `entries` are in the order that they were logged.
 pub data Logbook { sails: List<Sails>, entries: List<Entry>, curve: Curve }
 
+// Whether each saved reading has one entry, and there are no others.
+pub spec fn are_as_saved(entries: [Entry], db: State) -> Bool {
+  saved = db.readings.entries()
+  entries.size == saved.size
+    and every i, listed in entries { stands_for(listed, db, saved[i].0, saved[i].1) }
+}
+
+spec fn stands_for(listed: Entry, db: State, id: Str, saved: Reading) -> Bool {
+  listed.id == id
+    and listed.outing_id == saved.outing_id
+    and listed.sails.id == saved.measurement.sails_id
+    and listed.speed == saved.measurement.speed
+    and listed.cell == polar.cell_of(saved.measurement)
+    and listed.is_questioned == access.has_open_question(db, id)
+}
+
+pub spec fn samples_in(entries: [Entry]) -> [Sample] {
+  entries.map(it => Sample { cell: it.cell, speed: it.speed, is_questioned: it.is_questioned })
+}
+
 pub fn read(db: State, sailor: Sailor) -> Logbook {
+  claim if succeeds { sails.are_as_saved(result.sails, db) }
+  claim if succeeds { are_as_saved(result.entries, db) }
+  claim if succeeds { polar.is_curve_of(result.curve, samples_in(result.entries)) }
+
+  // The store's invariants see to this condition.
+  claim if every (_, saved) in db.readings.entries() {
+    db.sail_plans.row(saved.measurement.sails_id) is not none
+  } {
+    succeeds
+  }
+
   all_sails = sails.all(db, sailor)
-  var entries =
-    access.readings(db, sailor).map(((id, saved)) => entry(db, sailor, all_sails, id, saved))
+  var entries = List<Entry>()
+  for (id, saved) in access.readings(db, sailor) {
+    entries.push(entry(db, sailor, all_sails, id, saved))
+  }
+
   curve = polar.curve(samples(entries))
   for edit listed in entries {
     point = curve.get(listed.cell) else continue
@@ -46,6 +80,8 @@ pub fn read(db: State, sailor: Sailor) -> Logbook {
 }
 
 fn entry(db: State, sailor: Sailor, all_sails: [Sails], id: Str, saved: Reading) -> Entry {
+  claim if succeeds { stands_for(result, db, id, saved) }
+
   logged = saved.measurement
   wind = logged.true_wind()
   Entry {
@@ -63,6 +99,8 @@ fn entry(db: State, sailor: Sailor, all_sails: [Sails], id: Str, saved: Reading)
 }
 
 pub fn samples(entries: [Entry]) -> List<Sample> {
+  claim result == samples_in(entries)
+
   entries.map(it => Sample { cell: it.cell, speed: it.speed, is_questioned: it.is_questioned })
 }
 

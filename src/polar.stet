@@ -40,13 +40,17 @@ spec fn counted(samples: [Sample], cell: Cell) -> [BoatSpeed] {
   samples.filter(it => it.cell == cell and not it.is_questioned).map(it => it.speed)
 }
 
+pub spec fn is_curve_of(points: Curve, samples: [Sample]) -> Bool {
+  (every cell: Cell { points.has(cell) == (counted(samples, cell).size >= 3) })
+    and every cell, point in points {
+      point.cell == cell
+        and point.reading_count == counted(samples, cell).size
+        and point.speed == median(counted(samples, cell))
+    }
+}
+
 pub fn curve(samples: [Sample]) -> Curve {
-  claim every cell: Cell { result.has(cell) == (counted(samples, cell).size >= 3) }
-  claim every cell, point in result {
-    point.cell == cell
-      and point.reading_count == counted(samples, cell).size
-      and point.speed == median(counted(samples, cell))
-  }
+  claim is_curve_of(result, samples)
 
   var points = Map<Cell, Point>()
   for cell, speeds in pool(samples) {

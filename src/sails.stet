@@ -13,7 +13,19 @@ pub data Locker { sails: List<Sails>, may_change: Bool }
 
 const color_count = 8
 
+// Whether these are all the saved sails, each with its own name and whether it's retired.
+pub spec fn are_as_saved(listed: [Sails], db: State) -> Bool {
+  saved = db.sail_plans.entries()
+  listed.size == saved.size and every i, sails in listed {
+    sails.id == saved[i].0
+      and sails.name == saved[i].1.name
+      and sails.is_retired == saved[i].1.is_retired
+  }
+}
+
 pub fn all(db: State, sailor: Sailor) -> List<Sails> {
+  claim are_as_saved(result, db)
+
   var listed = List<Sails>()
   for position, (id, plan) in access.sail_plans(db, sailor) {
     color = position % color_count + 1
@@ -24,6 +36,9 @@ pub fn all(db: State, sailor: Sailor) -> List<Sails> {
 }
 
 pub fn find(listed: [Sails], id: Str) -> Sails {
+  claim succeeds == listed.any(sails => sails.id == id)
+  claim if succeeds { result.id == id and listed.has(result) }
+
   listed.first_where(sails => sails.id == id) else fail access.sails_are_gone()
 }
 
