@@ -1,11 +1,13 @@
 // The shared curve for each band of wind, and what it recommends.
+part proofs/diagram
+
 import fields
 import server/backend { User }
 import ../share/grid { Angle, Band }
 import ./access
 import ./logbook { Entry, Logbook }
 import ./polar { Cell, FineKnots, MedianSpeed, Point }
-import ./progress
+import ./progress { Goal, leads_to, made_good }
 import ./sails { Sails }
 import ./state { State }
 
@@ -36,7 +38,27 @@ pub data Diagram {
 
 // Gives a diagram for every band, from the lightest wind to the strongest.
 export query all(user: User, db: State) -> List<Diagram> {
+  claim if succeeds { result.map(it => it.band) == Band.all }
+  claim if succeeds {
+    every shown in result { has_sound_advice(shown) }
+  }
+
+  claim if succeeds {
+    every shown in result { draws(shown, logbook.read(db, access.aboard(user))) }
+  }
+
+  // The advice is one of the points, so nobody is told to set sails that have been retired.
+  claim if succeeds {
+    every shown in result {
+      every point in shown.points { db.sail_plans.row(point.sails.id)?.is_retired == false }
+    }
+  }
+
   book = logbook.read(db, access.aboard(user))
+  prove every listed in book.sails {
+    db.sail_plans.row(listed.id)?.is_retired == listed.is_retired
+  }
+
   Band.all.map(band => Diagram(book, band))
 }
 
@@ -50,6 +72,10 @@ export query point_report(
   sails_id: Text,
   angle: Angle,
 ) -> PointReport {
+  claim if succeeds {
+    reports_on(result, logbook.read(db, access.aboard(user)), Cell { sails_id, band, angle })
+  }
+
   (book, cell) = (logbook.read(db, access.aboard(user)), Cell { sails_id, band, angle })
   PointReport {
     sails: sails.find(book.sails, sails_id),
@@ -59,13 +85,21 @@ export query point_report(
 }
 
 fn Diagram.new(book: Logbook, band: Band) -> Diagram {
+  claim if succeeds { result.band == band and draws(result, book) }
+  claim if succeeds { has_sound_advice(result) }
+  claim if succeeds {
+    every point in result.points {
+      book.sails.any(it => it.id == point.sails.id and not it.is_retired)
+    }
+  }
+
   in_use = book.sails.filter(it => not it.is_retired).map(it => it.id)
   upwind = progress.best(book.curve, band, in_use, :upwind)
   runners_up = in_use
     .filter(id => id != upwind?.cell.sails_id)
     .filter_map(id => progress.best(book.curve, band, [id], :upwind))
 
-  Diagram {
+  shown = Diagram {
     band,
     points: points(book, band, in_use),
     upwind: upwind.map(it => Plotted(book, it)),
@@ -73,9 +107,21 @@ fn Diagram.new(book: Logbook, band: Band) -> Diagram {
     runners_up: runners_up.map(it => Plotted(book, it)).sorted_by(it => -it.progress.units),
     gaps: gaps(book, band, upwind),
   }
+
+  prove every point in shown.points { in_use.has(point.sails.id) }
+  proof best_point_is_best_shown(book, band, in_use, :upwind, shown.points, shown.upwind)
+  proof best_point_is_best_shown(book, band, in_use, :downwind, shown.points, shown.downwind)
+  prove every other in shown.runners_up { is_best_for_its_sails(other, shown.points) } by {
+    prove any point in runners_up { plots(other, book, point) }
+    runner_up_is_best_shown(book, band, in_use, shown.points, other)
+  }
+
+  shown
 }
 
 fn Plotted.new(book: Logbook, point: Point) -> Plotted {
+  claim if succeeds { plots(result, book, point) }
+
   Plotted {
     sails: sails.find(book.sails, point.cell.sails_id),
     band: point.cell.band,
@@ -88,6 +134,8 @@ fn Plotted.new(book: Logbook, point: Point) -> Plotted {
 
 // A band's points for the given sails, in order of angle.
 pub fn points(book: Logbook, band: Band, sails_ids: [Text]) -> List<Plotted> {
+  claim if succeeds { are_points_of(result, book, band, sails_ids) }
+
   book.curve.values()
     .filter(it => it.cell.band == band and sails_ids.has(it.cell.sails_id))
     .map(it => Plotted(book, it))
@@ -123,4 +171,73 @@ fn upwind_neighbors(cell: Cell) -> List<Cell> {
   [grid.closer(cell.angle), grid.wider(cell.angle)]
     .filter_map(angle => Cell { ..cell, angle: try angle })
     .filter(it => progress.goal_at(it.angle) == :upwind)
+}
+
+// ## What the claims mean
+
+// Whether a diagram has just the curve's points for its band, and for the sails that are in use.
+spec fn draws(shown: Diagram, book: Logbook) -> Bool {
+  are_points_of(
+    shown.points,
+    book,
+    shown.band,
+    book.sails.filter(it => not it.is_retired).map(it => it.id),
+  )
+}
+
+spec fn are_points_of(shown: [Plotted], book: Logbook, band: Band, sails_ids: [Text]) -> Bool {
+  wanted =
+    book.curve.values().filter(it => it.cell.band == band and sails_ids.has(it.cell.sails_id))
+  shown.size == wanted.size
+    and (every plotted in shown {
+      any point in wanted { plots(plotted, book, point) }
+    })
+    and (every point in wanted {
+      any plotted in shown { plots(plotted, book, point) }
+    })
+}
+
+spec fn plots(shown: Plotted, book: Logbook, point: Point) -> Bool {
+  book.sails.first_where(it => it.id == point.cell.sails_id) == shown.sails
+    and shown.band == point.cell.band
+    and shown.angle == point.cell.angle
+    and shown.speed == point.speed
+    and shown.reading_count == point.reading_count
+    and shown.progress.units == progress.to_hundredths(made_good(shown.speed, shown.angle, :upwind))
+}
+
+spec fn reports_on(report: PointReport, book: Logbook, cell: Cell) -> Bool {
+  is_permutation(report.entries, book.entries.filter(it => it.cell == cell))
+    and plots_if_any(report.point, book, book.curve.get(cell))
+}
+
+spec fn plots_if_any(shown: Plotted?, book: Logbook, wanted: Point?) -> Bool {
+  point = wanted else return shown is none
+  shown is some(plotted) and plots(plotted, book, point)
+}
+
+spec fn has_sound_advice(shown: Diagram) -> Bool {
+  is_best_of(shown.upwind, shown.points, :upwind)
+    and is_best_of(shown.downwind, shown.points, :downwind)
+    and every other in shown.runners_up { is_best_for_its_sails(other, shown.points) }
+}
+
+spec fn is_best_for_its_sails(advice: Plotted, choices: [Plotted]) -> Bool {
+  opaque
+
+  is_best_of(advice, choices.filter(it => it.sails.id == advice.sails.id), :upwind)
+}
+
+// The advice is one of these points, and there's advice at least as good as any that leads there.
+spec fn is_best_of(advice: Plotted?, choices: [Plotted], goal: Goal) -> Bool {
+  opaque
+
+  (if advice is some(chosen) { choices.has(chosen) and leads_to(chosen.angle, goal) })
+    and every other in choices {
+      if leads_to(other.angle, goal) {
+        advice is some(chosen)
+          and made_good(chosen.speed, chosen.angle, goal)
+            >= made_good(other.speed, other.angle, goal)
+      }
+    }
 }

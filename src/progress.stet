@@ -69,6 +69,12 @@ pub spec fn to_hundredths(progress: Int) -> Int {
   if progress < 0 { -size } else { size }
 }
 
+pub proof fn better_is_never_shown_as_worse(better: Point, worse: Point, goal: Goal) {
+  require exact(better, goal) >= exact(worse, goal)
+
+  claim toward(better, goal) >= toward(worse, goal)
+}
+
 // If only a reach had been measured, it would otherwise be called the best way downwind.
 const least_downwind_angle = 120
 
@@ -118,6 +124,9 @@ pub fn best(curve: Curve, band: Band, sails_ids: [Text], goal: Goal) -> Point? {
 
 spec fn is_choice(point: Point, band: Band, sails_ids: [Text], goal: Goal) -> Bool {
   cell = point.cell
-  leads_there = if goal is :upwind { 30 <= cell.angle < 90 } else { cell.angle >= 120 }
-  cell.band == band and sails_ids.has(cell.sails_id) and leads_there
+  cell.band == band and sails_ids.has(cell.sails_id) and leads_to(cell.angle, goal)
+}
+
+pub spec fn leads_to(angle: Angle, goal: Goal) -> Bool {
+  if goal is :upwind { 30 <= angle < 90 } else { angle >= 120 }
 }

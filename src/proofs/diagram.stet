@@ -1,0 +1,30 @@
+// Lemmas that carry `progress.best`'s claims from the curve over to the points that are shown.
+part of diagram
+
+proof fn best_point_is_best_shown(
+  book: Logbook,
+  band: Band,
+  sails_ids: [Text],
+  goal: Goal,
+  shown: [Plotted],
+  advice: Plotted?,
+) {
+  require are_points_of(shown, book, band, sails_ids)
+  require plots_if_any(advice, book, progress.best(book.curve, band, sails_ids, goal))
+
+  claim is_best_of(advice, shown, goal)
+}
+
+proof fn runner_up_is_best_shown(
+  book: Logbook,
+  band: Band,
+  sails_ids: [Text],
+  shown: [Plotted],
+  advice: Plotted,
+) {
+  require are_points_of(shown, book, band, sails_ids) and sails_ids.has(advice.sails.id)
+  require progress.best(book.curve, band, [advice.sails.id], :upwind) is some(point)
+    and plots(advice, book, point)
+
+  claim is_best_for_its_sails(advice, shown)
+}
