@@ -32,7 +32,7 @@ pub Entry is fields.Fields
 pub data Logbook { sails: List<Sails>, entries: List<Entry>, curve: Curve }
 
 // Whether each saved reading has one entry, and there are no others.
-pub spec fn are_as_saved(entries: [Entry], db: State) -> Bool {
+spec fn are_as_saved(entries: [Entry], db: State) -> Bool {
   saved = db.readings.entries()
   entries.size == saved.size
     and every i, listed in entries { stands_for(listed, db, saved[i].0, saved[i].1) }
@@ -47,7 +47,19 @@ spec fn stands_for(listed: Entry, db: State, id: Str, saved: Reading) -> Bool {
     and listed.is_questioned == access.has_open_question(db, id)
 }
 
-pub spec fn samples_in(entries: [Entry]) -> [Sample] {
+spec fn is_compared_with(listed: Entry, curve: Curve) -> Bool {
+  opaque
+
+  listed.curve_speed == curve.get(listed.cell)?.speed
+    and if listed.curve_speed is some(expected) and not listed.is_questioned {
+      listed.percent is some(percent)
+        and is_nearest_percent(percent, listed.speed.units * 10, expected.units)
+    } else {
+      listed.percent is none
+    }
+}
+
+spec fn samples_in(entries: [Entry]) -> [Sample] {
   entries.map(it => Sample { cell: it.cell, speed: it.speed, is_questioned: it.is_questioned })
 }
 
@@ -55,6 +67,9 @@ pub fn read(db: State, sailor: Sailor) -> Logbook {
   claim if succeeds { sails.are_as_saved(result.sails, db) }
   claim if succeeds { are_as_saved(result.entries, db) }
   claim if succeeds { polar.is_curve_of(result.curve, samples_in(result.entries)) }
+  claim if succeeds {
+    every listed in result.entries { is_compared_with(listed, result.curve) }
+  }
 
   // The store's invariants see to this condition.
   claim if every (_, saved) in db.readings.entries() {
@@ -70,13 +85,17 @@ pub fn read(db: State, sailor: Sailor) -> Logbook {
   }
 
   curve = polar.curve(samples(entries))
-  for edit listed in entries {
-    point = curve.get(listed.cell) else continue
-    listed.curve_speed = point.speed
-    if not listed.is_questioned { listed.percent = percent_of(listed.speed, point.speed) }
-  }
+  for edit listed in entries { listed.compare_with(curve) }
 
   Logbook { sails: all_sails, entries, curve }
+}
+
+fn Entry.compare_with(edit self, curve: Curve) {
+  claim is_compared_with(self, curve)
+  claim identical(self, Entry { ..old self, curve_speed: @curve_speed, percent: @percent })
+
+  @curve_speed = curve.get(@cell)?.speed
+  @percent = if @is_questioned { none } else { @curve_speed.map(it => percent_of(@speed, it)) }
 }
 
 fn entry(db: State, sailor: Sailor, all_sails: [Sails], id: Str, saved: Reading) -> Entry {
@@ -107,8 +126,38 @@ pub fn samples(entries: [Entry]) -> List<Sample> {
 // How some readings compare with the curve. `percent` is none if none of them could be compared.
 pub data Score { percent: Int?, compared_count: Int, reading_count: Int }
 
+// The sum of the speeds over the sum of the curve's, for the unquestioned readings that have a
+// point.
+pub spec fn is_score_of(percent: Int?, entries: [Entry]) -> Bool {
+  counted = comparable(entries)
+  sailed = counted.sum(it => it.speed.units) * 10
+  expected = counted.sum(it => it.curve_speed?.units else 0)
+  if percent is some(figure) {
+    is_nearest_percent(figure, sailed, expected)
+  } else {
+    counted.is_empty()
+  }
+}
+
+pub spec fn sums_up(shown: Score, entries: [Entry]) -> Bool {
+  is_score_of(shown.percent, entries)
+    and shown.compared_count == comparable(entries).size
+    and shown.reading_count == entries.size
+}
+
+spec fn comparable(entries: [Entry]) -> [Entry] {
+  entries.filter(it => not it.is_questioned and it.curve_speed is not none)
+}
+
+// A half goes up.
+spec fn is_nearest_percent(percent: Int, part: Int, whole: Int) -> Bool {
+  (2 * percent - 1) * whole <= 200 * part < (2 * percent + 1) * whole
+}
+
 pub fn score(entries: [Entry]) -> Score {
-  compared = entries.filter(it => it.percent is not none)
+  claim sums_up(result, entries)
+
+  compared = entries.filter(it => not it.is_questioned and it.curve_speed is not none)
   (sailed, expected) =
     (compared.sum(it => it.speed), compared.filter_map(it => it.curve_speed).sum())
   Score {
@@ -120,6 +169,13 @@ pub fn score(entries: [Entry]) -> Score {
 
 // Rounds to the nearest percent. `speed` counts in tenths of a knot, and `expected` in hundredths.
 fn percent_of(speed: Knots, expected: polar.FineKnots) -> Int {
+  require speed >= 0 and expected > 0
+
+  claim is_nearest_percent(result, speed.units * 10, expected.units)
+
+  // Nobody who kept up with the curve is told that they fell short of it, or the other way round.
+  claim if speed.units * 10 >= expected.units { result >= 100 } else { result <= 100 }
+
   (speed.units * 1_000 + expected.units / 2) / expected.units
 }
 

@@ -8,7 +8,7 @@ import ../share/grid { Band }
 import ./access
 import ./account
 import ./diagram { Plotted }
-import ./logbook { Entry, Logbook, Score, score }
+import ./logbook { Entry, Logbook, Score, score, sums_up }
 import ./state { State }
 
 // What a person types about an outing.
@@ -55,21 +55,52 @@ fn Details.to_save(self, now: Moment) -> state.Outing {
   state.Outing { title: @title, date: @date, notes: @notes }
 }
 
+spec fn logged_in(book: Logbook, outing_id: Str) -> [Entry] {
+  book.entries.filter(it => it.outing_id == outing_id)
+}
+
+spec fn is_scored_from(row: ListedOuting, entries: [Entry]) -> Bool {
+  opaque
+
+  row.reading_count == entries.size and logbook.is_score_of(row.percent, entries)
+}
+
 // Gives the latest outings first.
 export query list(user: User, db: State) -> List<ListedOuting> {
-  sailor = access.aboard(user)
-  var by_outing = Map<Text, List<Entry>>()
-  for entry in logbook.read(db, sailor).entries {
-    by_outing.get_or_insert(entry.outing_id, []).push(entry)
+  claim if succeeds {
+    every row in result {
+      is_scored_from(row, logged_in(logbook.read(db, access.aboard(user)), row.id))
+    }
   }
 
-  access.outings(db, sailor)
-    .map((id, saved) => listed(id, saved, by_outing.get(id) else []))
-    .sorted_by(it => it.date)
-    .reversed()
+  sailor = access.aboard(user)
+  latest_first(access.outings(db, sailor), logbook.read(db, sailor))
+}
+
+fn latest_first(outings: Map<Text, state.Outing>, book: Logbook) -> List<ListedOuting> {
+  claim result.size == outings.size
+  claim every row in result { is_scored_from(row, logged_in(book, row.id)) }
+
+  by_outing = entries_by_outing(book)
+  rows = outings.map((id, saved) => listed(id, saved, by_outing.get(id) else []))
+  prove every row in rows { is_scored_from(row, by_outing.get(row.id) else []) }
+  prove every row in rows { (by_outing.get(row.id) else []) == logged_in(book, row.id) }
+  prove every row in rows { is_scored_from(row, logged_in(book, row.id)) }
+  rows.sorted_by(it => it.date).reversed()
+}
+
+fn entries_by_outing(book: Logbook) -> Map<Text, List<Entry>> {
+  claim every id: Text { (result.get(id) else []) == logged_in(book, id) }
+
+  var by_outing = Map<Text, List<Entry>>()
+  for entry in book.entries { by_outing.get_or_insert(entry.outing_id, []).push(entry) }
+
+  by_outing
 }
 
 fn listed(id: Str, saved: state.Outing, entries: [Entry]) -> ListedOuting {
+  claim result.id == id and is_scored_from(result, entries)
+
   ListedOuting {
     id,
     title: saved.title,
@@ -78,6 +109,13 @@ fn listed(id: Str, saved: state.Outing, entries: [Entry]) -> ListedOuting {
     reading_count: entries.size,
     percent: score(entries).percent,
   }
+}
+
+spec fn are_scores_of(scores: OutingScores, entries: [Entry]) -> Bool {
+  sums_up(scores.overall, entries)
+    and sums_up(scores.beating, entries.filter(it => it.cell.angle <= 60))
+    and sums_up(scores.reaching, entries.filter(it => 60 < it.cell.angle < 140))
+    and sums_up(scores.running, entries.filter(it => it.cell.angle >= 140))
 }
 
 fn OutingScores.new(entries: [Entry]) -> OutingScores {
@@ -90,6 +128,12 @@ fn OutingScores.new(entries: [Entry]) -> OutingScores {
 }
 
 export query report(user: User, db: State, id: Text) -> OutingReport {
+  claim if succeeds {
+    result.entries == logged_in(logbook.read(db, access.aboard(user)), id).reversed()
+  }
+
+  claim if succeeds { are_scores_of(result.scores, result.entries) }
+
   sailor = access.aboard(user)
   (starter_id, saved) = access.outing(db, sailor, id)
   book = logbook.read(db, sailor)
