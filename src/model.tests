@@ -1,0 +1,167 @@
+// A slow, plain model of the rules in NOTES.md, worked out in floats. It calls none of the code
+// that it checks. A scene tells it what has happened, and `expect_shown_to` compares the server's
+// replies.
+import server/scenarios { TestClient }
+import ./diagram { Diagram, Plotted }
+import ./logbook { Score }
+import ./measurement { Measurement }
+import ./outings
+
+pub data Doubt { asker: Text, about: Measurement, has_reply: Bool = false }
+
+pub data Logged {
+  id: Text,
+  outing_id: Text,
+  author: Text,
+  measurement: Measurement,
+  doubts: List<Doubt> = [],
+}
+
+pub data Model {
+  outing_ids: List<Text> = [],
+  retired_ids: List<Text> = [],
+  readings: List<Logged> = [],
+}
+
+data Place { sails_id: Text, band: Int, angle: Int }
+
+// Speeds count in hundredths of a knot.
+data Dot { place: Place, speed: Int, reading_count: Int }
+
+const band_edges = [60, 100, 140, 180, 220]
+
+const widest_first = [
+  180, 170, 160, 150, 140, 130, 120, 110, 100, 90, 80, 70, 60, 55, 50, 45, 40, 35, 30, 25, 20, 15,
+  10, 5, 0,
+]
+
+// Floats that differ by less than this are the same figure.
+const noise = 1e-9
+
+// A half goes away from zero, even if a float falls just short of it.
+fn rounded(figure: F64) -> Int {
+  (figure + if figure < 0.0 { -noise } else { noise }).round().to_int_clamped()
+}
+
+// The true wind in tenths of a knot and in degrees, by the law of cosines.
+fn true_wind(logged: Measurement) -> (Int, Int) {
+  if not logged.is_apparent { return (logged.wind.units, logged.angle) }
+  (felt, boat) = (F64(logged.wind.units), F64(logged.speed.units))
+  wind =
+    (felt * felt + boat * boat - 2.0 * felt * boat * F64(logged.angle).to_radians().cos()).sqrt()
+  cosine = (felt * felt - wind * wind - boat * boat) / (2.0 * wind * boat)
+  (rounded(wind), rounded(cosine.clamp(-1.0, 1.0).acos().to_degrees()))
+}
+
+fn Logged.place(self) -> Place {
+  (wind, angle) = true_wind(@measurement)
+  Place {
+    sails_id: @measurement.sails_id,
+    band: band_edges.count(edge => edge <= wind),
+    angle: widest_first.min_by(it => (it - angle).abs()) else never,
+  }
+}
+
+fn Logged.speed(self) -> Int { @measurement.speed.units * 10 }
+
+fn Model.dots(self) -> List<Dot> {
+  counted = @readings.filter(it => it.doubts.is_empty()).map(it => (it.place(), it.speed()))
+  Set.of(counted.map(it => it.0)).into_list().filter_map(place => {
+    speeds = counted.filter(it => it.0 == place).map(it => it.1).sorted()
+    if speeds.size < 3 { return none }
+    middle = speeds.size / 2
+    some(Dot {
+      place,
+      speed: (speeds[middle] + speeds.reversed()[middle]) / 2,
+      reading_count: speeds.size,
+    })
+  })
+}
+
+fn Dot.progress(self) -> F64 { F64(@speed) * F64(@place.angle).to_radians().cos() }
+
+fn Dot.new(shown: Plotted) -> Dot {
+  Dot {
+    place: Place { sails_id: shown.sails.id, band: Int(shown.band), angle: shown.angle },
+    speed: shown.speed.units,
+    reading_count: shown.reading_count,
+  }
+}
+
+pub fn Model.expect_shown_to(self, sailor: TestClient) {
+  (dots, diagrams) = (@dots(), sailor.send(Server.diagram.all()))
+  expect diagrams.size == band_edges.size + 1
+  for band, shown in diagrams {
+    expect_diagram(
+      shown,
+      dots.filter(it => it.place.band == band and not @retired_ids.has(it.place.sails_id)),
+    )
+  }
+
+  rows = sailor.send(Server.outings.list())
+  expect rows.map(it => it.id).sorted() == @outing_ids.sorted()
+  for row in rows {
+    logged = @readings.filter(it => it.outing_id == row.id)
+    expect (row.percent, row.reading_count) == (score(logged, dots).percent, logged.size)
+    expect_report(sailor.send(Server.outings.report(row.id)), logged, dots)
+  }
+}
+
+fn expect_diagram(shown: Diagram, dots: [Dot]) {
+  expect_points(shown.points, dots)
+  beats = dots.filter(it => 30 <= it.place.angle < 90)
+  expect_best(shown.upwind, beats)
+  expect_best(shown.downwind, dots.filter(it => it.place.angle >= 120))
+
+  other_ids = beats.map(it => it.place.sails_id).filter(id => id != shown.upwind?.sails.id)
+  expect shown.runners_up.map(it => it.sails.id).sorted() == Set.of(other_ids).into_list().sorted()
+  for other in shown.runners_up {
+    expect_best(other, beats.filter(it => it.place.sails_id == other.sails.id))
+  }
+}
+
+fn expect_points(shown: [Plotted], dots: [Dot]) {
+  expect shown.size == dots.size and Set.of(shown.map(it => Dot(it))) == Set.of(dots)
+  for point in shown {
+    expect point.progress.units == rounded(Dot(point).progress())
+  }
+}
+
+fn expect_best(advice: Plotted?, choices: [Dot]) {
+  most = choices.map(it => it.progress().abs()).max() else 0.0
+  tied = choices.filter(it => it.progress().abs() > most - noise)
+  expect advice?.reading_count == tied.map(it => it.reading_count).max()
+  if advice is some(chosen) { expect tied.has(Dot(chosen)) }
+}
+
+fn expect_report(shown: outings.OutingReport, logged: [Logged], dots: [Dot]) {
+  expect shown.entries.reversed().map(it => (it.id, it.is_questioned, it.percent))
+    == logged.map(it => (it.id, not it.doubts.is_empty(), score([it], dots).percent))
+  expect shown.scores == outings.OutingScores {
+    overall: score(logged, dots),
+    beating: score(logged.filter(it => it.place().angle is 0..=60), dots),
+    reaching: score(logged.filter(it => it.place().angle is 70..=130), dots),
+    running: score(logged.filter(it => it.place().angle is 140..=180), dots),
+  }
+
+  sailed = logged.map(it => it.place()).map(it => (it.sails_id, it.band))
+  expect_points(shown.curve, dots.filter(it => sailed.has((it.place.sails_id, it.place.band))))
+}
+
+fn score(logged: [Logged], dots: [Dot]) -> Score {
+  var sailed = 0, expected = 0, compared_count = 0
+  for reading in logged {
+    if not reading.doubts.is_empty() { continue }
+    place = reading.place()
+    dot = dots.first_where(it => it.place == place) else continue
+    sailed += reading.speed()
+    expected += dot.speed
+    compared_count += 1
+  }
+
+  Score {
+    percent: if compared_count > 0 { rounded(100.0 * F64(sailed) / F64(expected)) } else { none },
+    compared_count,
+    reading_count: logged.size,
+  }
+}
