@@ -15,7 +15,7 @@ pub fn invited(name: Str) -> (TestClient, Text) {
 
 pub fn crew(name: Str) -> TestClient { invited(name).0 }
 
-fn id_of(owner: TestClient, name: Str) -> Text {
+pub fn id_of(owner: TestClient, name: Str) -> Text {
   everyone = owner.send(Server.people.list())
   copy (everyone.first_where(it => it.name == name) else panic("not listed")).id
 }

@@ -1,0 +1,225 @@
+// Takes generated steps on both the server and the model. The server has to accept just those that
+// NOTES.md allows, and then show what the model does.
+import calls { Edit, Seen }
+import server/scenarios { Reply, TestClient, kill, start }
+import ./main { play }
+import ./measurement { Measurement, Side }
+import ./model { Doubt, Logged, Model }
+import ./outings { start_outing }
+import ./people { id_of }
+import ./questions
+import ./readings { Boat, launch }
+import ./sails
+
+table Person | shown_as: Str {
+  owner      | "Skipper"
+  ann        | "ann"
+  bo         | "bo"
+}
+
+// There are few of these, so that readings are often pooled and points often tie. The first three
+// share a point, unless a reading is far too fast.
+table Course   | wind: measurement.WindSpeed | angle: Int | is_apparent: Bool {
+  close_hauled | 10.0                        | 43         | false
+  eased        | 13.9                        | 47         | false
+  by_masthead  | 16.0                        | 32         | true
+  halfway      | 12.0                        | 65         | false
+  pinching     | 12.0                        | 27         | false
+  broad        | 12.0                        | 115        | false
+  light_air    | 9.9                         | 45         | false
+}
+
+table Pace | speed: measurement.BoatSpeed {
+  slow     | 4.9
+  usual    | 5.0
+  fast     | 5.3
+  wild     | 30.0
+}
+
+data Sailing { is_genoa: Bool, course: Course, side: Side, pace: Pace }
+
+type Deed = correct(Sailing) | delete | ask | reply(asker: u8) | close(asker: u8)
+
+type Step =
+  | log(Person, Sailing, outing: u8)
+  | act(Person, Deed, reading: u8)
+  | retire_or_bring_back(Person, is_genoa: Bool)
+  | put_bo_ashore_or_aboard
+  | crash
+
+type Steps = List<Step> where it.size <= 24
+
+data Voyage { boat: Boat, model: Model, is_bo_ashore: Bool = false }
+
+// At the start, Bo has questioned a reading of Ann's and one of the owner's. The two sails each
+// have a point with just three readings, and those tie.
+fn Voyage.new() -> Voyage {
+  boat = launch()
+  var voyage = Voyage {
+    model: Model { outing_ids: [boat.outing, start_outing(boat.bo, "Race")] },
+    boat,
+  }
+
+  usual = Sailing { is_genoa: false, course: :close_hauled, side: :port, pace: :usual }
+  for i, author in [Person.ann, :owner] {
+    voyage.take_step(:log(author, usual, 0))
+    voyage.take_step(:act(:bo, :ask, u8(i)))
+  }
+
+  for person in Person.all {
+    voyage.take_step(:log(person, usual, 0))
+    voyage.take_step(:log(person, Sailing { ..usual, is_genoa: true }, 1))
+  }
+
+  voyage
+}
+
+fn Voyage.client(self, person: Person) -> TestClient {
+  match person {
+    :owner => @boat.owner
+    :ann => @boat.ann
+    :bo => @boat.bo
+  }
+}
+
+fn Voyage.is_aboard(self, person: Person) -> Bool { person != :bo or not @is_bo_ashore }
+
+fn Voyage.sails_id(self, is_genoa: Bool) -> Text {
+  if is_genoa { @boat.genoa } else { @boat.jib }
+}
+
+fn Voyage.measure(self, sailing: Sailing) -> Measurement {
+  Sailing { is_genoa, course, side, pace } = sailing
+  Measurement {
+    sails_id: @sails_id(is_genoa),
+    wind: course.wind,
+    angle: course.angle,
+    side,
+    speed: pace.speed,
+    is_apparent: course.is_apparent,
+  }
+}
+
+// Expects the status that the model calls for, and returns whether the change was made.
+fn is_accepted(reply: Reply, is_allowed: Bool, is_valid: Bool = true) -> Bool {
+  expect reply.status() == if not is_allowed { 403 } else if not is_valid { 400 } else { 200 }
+  is_allowed and is_valid
+}
+
+fn Voyage.take_step(edit self, step: Step) {
+  match step {
+    :log(person, sailing, outing) =>
+      @log(person, @measure(sailing), copy @model.outing_ids[outing % 2])
+    :act(person, deed, reading) => if not @model.readings.is_empty() {
+      @act(person, deed, Int(reading) % @model.readings.size)
+    }
+    :retire_or_bring_back(person, is_genoa) => @retire_or_bring_back(person, @sails_id(is_genoa))
+    :put_bo_ashore_or_aboard => {
+      @is_bo_ashore = not @is_bo_ashore
+      bo_id = id_of(@boat.owner, "bo")
+      @boat.owner.send(Server.people.set_role(bo_id, if @is_bo_ashore { :ashore } else { :crew }))
+    }
+    :crash => {
+      kill()
+      start([])
+    }
+  }
+}
+
+fn Voyage.log(edit self, person: Person, measurement: Measurement, outing_id: Str) {
+  reply = @client(person).post_call(Server.readings.log(outing_id, measurement))
+  is_in_use = not @model.retired_ids.has(measurement.sails_id)
+  if is_accepted(reply, @is_aboard(person), is_valid: is_in_use) {
+    @model.readings.push(Logged {
+      id: reply.text_at(""),
+      outing_id,
+      author: person.shown_as,
+      measurement,
+    })
+  }
+}
+
+fn Voyage.retire_or_bring_back(edit self, person: Person, id: Str) {
+  was_retired = @model.retired_ids.has(id)
+  reply = @client(person).post_call(Server.sails.set_retired(id, not was_retired))
+  if not is_accepted(reply, person is :owner) { return }
+  if was_retired { @model.retired_ids.retain(it => it != id) } else { @model.retired_ids.push(id) }
+}
+
+fn Voyage.act(edit self, person: Person, deed: Deed, position: Int) {
+  (client, name, is_aboard) = (@client(person), person.shown_as, @is_aboard(person))
+  logged = copy @model.readings[position]
+  is_author = is_aboard and logged.author == name
+  match deed {
+    :correct(sailing) => {
+      (was, now) = (logged.measurement, @measure(sailing))
+      reply = client.post_call(Server.readings.correct(logged.id, Edit.of(was, now)))
+      may_use_sails = now.sails_id == was.sails_id or not @model.retired_ids.has(now.sails_id)
+      if is_accepted(reply, is_author, is_valid: may_use_sails) {
+        @model.readings[position].measurement = now
+      }
+    }
+    :delete => {
+      reply = client.post_call(Server.readings.delete(@boat.seen(logged.id)))
+      if is_accepted(reply, is_author) { @model.readings.remove(position) }
+    }
+    :ask => {
+      reply = client.post_call(Server.questions.ask(@boat.seen(logged.id), "Really?"))
+      if is_accepted(reply, is_aboard, is_valid: logged.doubts.all(it => it.asker != name)) {
+        @model.readings[position].doubts.push(Doubt { asker: name, about: logged.measurement })
+      }
+    }
+    :reply(_) | :close(_) if logged.doubts.is_empty() => {}
+    :reply(asker) => {
+      which = Int(asker) % logged.doubts.size
+      reply = client.post_call(Server.questions.reply(@seen_question(logged, which), "Really."))
+      if is_accepted(reply, is_author) { @model.readings[position].doubts[which].has_reply = true }
+    }
+    :close(asker) => {
+      which = Int(asker) % logged.doubts.size
+      reply = client.post_call(Server.questions.close(@seen_question(logged, which)))
+      may_close = logged.doubts[which].asker == name or (person is :owner and not is_author)
+      if is_accepted(reply, is_aboard and may_close) {
+        @model.readings[position].doubts.remove(which)
+      }
+    }
+  }
+}
+
+fn Voyage.seen_question(self, logged: Logged, which: Int) -> Seen<questions.Question> {
+  open = @boat.ann.send(Server.questions.about(logged.id))
+  Seen.of(
+    open.first_where(it => it.asker == logged.doubts[which].asker)?.question
+      else panic("the server has lost a question")
+  )
+}
+
+fn Voyage.expect_questions_shown_to(self, person: Person) {
+  expected = @model.readings.flat_map(logged => logged.doubts.map(doubt => {
+    is_answered = doubt.has_reply or doubt.about != logged.measurement
+    (
+      logged.id,
+      doubt.asker,
+      person.shown_as == if is_answered { doubt.asker } else { logged.author },
+    )
+  }))
+
+  shown = @client(person).send(Server.questions.all())
+  expect shown.map(it => (it.listed.question.reading.id, it.listed.asker, it.is_my_turn)).sorted()
+    == expected.sorted()
+  expect @client(person).send(Server.questions.waiting_count()) == expected.count(it => it.2)
+}
+
+test "whatever the crew do, the server agrees with a plain model" (steps: Steps) with scenarios {
+  set_time_limit(5m)
+  play(() => {
+    var voyage = Voyage()
+    for step in steps {
+      voyage.take_step(step)
+      voyage.model.expect_shown_to(voyage.boat.ann)
+      for person in Person.all {
+        if voyage.is_aboard(person) { voyage.expect_questions_shown_to(person) }
+      }
+    }
+  })
+}
