@@ -1,3 +1,4 @@
+import time
 import server/access_test { Customer }
 import server/scenarios { anonymous }
 import server/two_worlds
@@ -6,8 +7,9 @@ import ./main { play }
 import ./outings { start_outing }
 import ./people { crew, invited }
 import ./questions { ask_as }
-import ./readings { measured }
+import ./readings { launch, measured }
 import ./sails
+import ./diagram
 
 // The crew share everything, so this is about roles. It finds each export by itself, and so also
 // covers those that are added later.
@@ -28,6 +30,35 @@ test "only the owner can tell what someone's email address is" with scenarios {
       () => owner.post_call(Server.people.invite("Ann", "ann@example.com")),
       () => owner.post_call(Server.people.invite("Ann", "amy@example.com")),
     )
+  })
+}
+
+type Secret = sails | outing | reading | question
+
+// Unlike the proof in privacy.stet, this finds each route by itself, and covers visitors too.
+test "nobody ashore can tell what sails, outings, readings or questions there are" with scenarios {
+  set_time_limit(5m)
+  secret = each(Secret.sails, :outing, :reading, :question)
+  two_worlds.run(play, worlds => {
+    (boat, (former, former_id)) = (launch(), invited("cy"))
+    logging = Server.readings.log(start_outing(former, "Cy's last"), measured(boat.jib, 45, 5.0))
+    seen = boat.seen(former.send(logging))
+    boat.owner.send(Server.people.set_role(former_id, :ashore))
+    outsiders = [former, joined("dee"), anonymous()]
+    _ = worlds.secretly(owner: boat.ann, outsiders: outsiders, () => match secret {
+      :sails => boat.owner.post_call(Server.sails.add("Spinnaker"))
+      :outing => boat.ann.post_call(Server.outings.start(outings.Details {
+        title: "Regatta",
+        date: time.date(Clock.now()),
+      }))
+      :reading => boat.ann.post_call(logging)
+      :question => boat.ann.post_call(Server.questions.ask(seen, "Motoring?"))
+    })
+
+    // This has too many inputs for two_worlds to try them in every combination.
+    for outsider in outsiders {
+      _ = outsider.post_call(Server.diagram.point_report(:moderate, boat.jib, 45))
+    }
   })
 }
 
