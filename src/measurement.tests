@@ -23,3 +23,23 @@ test "the true wind is never further forward than the apparent" (
   expect converted.angle >= angle
   expect (wind.units - speed.units).abs() <= converted.speed.units <= wind.units + speed.units
 }
+
+// One reading that couldn't be converted would take every diagram down with it.
+test "the boat's headwind and the true wind add up to the apparent, even at the extremes" {
+  wind: WindSpeed = each(0.1, 0.2, 5.0, 12.3, 29.9, 30.0, 70.0)
+  speed: BoatSpeed = each(0.1, 5.0, 30.0)
+  for angle in 0..=180 {
+    converted = from_apparent(wind, angle, speed)
+    (felt, found) =
+      (ahead_and_abeam(wind, angle), ahead_and_abeam(converted.speed, converted.angle))
+
+    // The true wind is rounded by up to half a tenth of a knot, and half a degree.
+    rounding = 0.5 + F64(converted.speed.units) * 0.5.to_radians()
+    expect (found.0 + F64(speed.units) - felt.0).hypot(found.1 - felt.1) <= rounding
+  }
+}
+
+fn ahead_and_abeam(wind: Knots, angle: Angle) -> (F64, F64) {
+  radians = F64(angle).to_radians()
+  (F64(wind.units) * radians.cos(), F64(wind.units) * radians.sin())
+}

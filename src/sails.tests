@@ -60,3 +60,9 @@ test "sails that are added from two devices at once are listed once" with scenar
     expect owner.send(Server.sails.list()).sails.size == 1
   })
 }
+
+test "names that differ only in capitals or spacing are the same sails" {
+  key = state.sails_key("Main + jib 1")
+  expect state.sails_key(each("main+jib1", " MAIN  +\tJib 1 ")) == key
+  expect state.sails_key(each("Main + jib 2", "Main + jib")) != key
+}
