@@ -112,7 +112,6 @@ fn Diagram.new(book: Logbook, band: Band) -> Diagram {
   proof best_point_is_best_shown(book, band, in_use, :upwind, shown.points, shown.upwind)
   proof best_point_is_best_shown(book, band, in_use, :downwind, shown.points, shown.downwind)
   prove every other in shown.runners_up { is_best_for_its_sails(other, shown.points) } by {
-    prove any point in runners_up { plots(other, book, point) }
     runner_up_is_best_shown(book, band, in_use, shown.points, other)
   }
 

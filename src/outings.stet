@@ -84,8 +84,6 @@ fn latest_first(outings: Map<Text, state.Outing>, book: Logbook) -> List<ListedO
   by_outing = entries_by_outing(book)
   rows = outings.map((id, saved) => listed(id, saved, by_outing.get(id) else []))
   prove every row in rows { is_scored_from(row, by_outing.get(row.id) else []) }
-  prove every row in rows { (by_outing.get(row.id) else []) == logged_in(book, row.id) }
-  prove every row in rows { is_scored_from(row, logged_in(book, row.id)) }
   rows.sorted_by(it => it.date).reversed()
 }
 

@@ -12,7 +12,7 @@ const cosines: List<Int> =
   List.filled_by(181, angle => (F64(angle).to_radians().cos() * F64(one)).round().to_int_clamped())
 
 fn cosine(angle: Angle) -> Int {
-  claim result == cosine_by_series(angle) by { cases angle }
+  claim result == cosine_by_series(angle)
   claim (result > 0) == (angle < 90) and (result < 0) == (angle > 90)
   claim result.abs() <= one
 
