@@ -2,18 +2,20 @@
 
 ## Open questions
 - **How does a question end?** The brief doesn't say. Here its asker withdraws it, or the owner closes it, so that someone who has left can't keep a reading out for good. Correcting a reading doesn't end a question, since its author could then clear any doubt with a tiny edit.
+- **May an author delete a questioned reading?** Here they may, since it's theirs to change. But its questions go with it, so they can log the same figures again, and those count until someone asks afresh.
 - **Who is "aboard"?** We take it to mean the whole crew, and not just those who sailed that day.
 - **Can there be a second owner?** A server starts with one. They may make someone else an owner too, so that the boat can be handed over.
 
 ## Rules that must always hold
 Who may do what:
-- A visitor, or someone whom the owner hasn't let aboard, sees nothing of the boat and changes nothing in it.
+- A visitor, or someone whom the owner hasn't let aboard, sees nothing of the boat and changes nothing in it. No reply to them depends on its sails, outings, readings or questions.
 - Everyone aboard sees all the sails, outings, readings and questions. Only the owner sees email addresses.
 - Only the owner lists the sail combinations, and only the owner lets people aboard.
 - Anyone aboard can start an outing, and log readings in any outing. Only whoever started it, or the owner, can change or delete it.
 - Only its author can change or delete a reading. Not even the owner can, and nobody can log one in someone else's name.
 - Anyone aboard can question any reading, but only in their own name. Only the reading's author can reply.
 - Nobody can make their own reading count by clearing or rewording someone else's question about it.
+- A question records when it was asked and what the reading said then. Nobody can alter either.
 - A reading never loses its outing or its sails. Neither can be deleted while it has readings.
 - No reading is logged with sails that have been retired.
 
@@ -25,9 +27,11 @@ The diagram:
 
 ## Other rules
 - Wind and speed are in knots, to one decimal place. Wind is up to 70 knots, and speed is from 0.1 to 30.
-- The diagram uses the true wind. A reading that's marked as apparent wind is converted first, by its own boat speed.
+- The diagram uses the true wind. A reading that's marked as apparent wind is converted first, by its own boat speed, to the nearest tenth of a knot and whole degree.
 - The bands of wind begin at 0, 6, 10, 14, 18 and 22 knots, so exactly 10 knots is in 10–14.
 - An angle goes to the nearest 5° up to 60°, and to the nearest 10° beyond. One that's halfway, such as 65°, goes to the wider.
+- The median of an even number of readings is halfway between the middle two.
+- Progress is shown to the nearest hundredth of a knot, but points are ranked before that rounding. Scores are to the nearest percent. In both, a half goes away from zero.
 - Points closer to the wind than 30° are drawn but never recommended, since only an engine or a mistake gets a sloop there.
 - The best way downwind is recommended too, out of the points at 120° or wider.
 - If two points make the same progress, the one with more readings is recommended.

@@ -8,19 +8,39 @@ Open http://127.0.0.1:8081 and sign in with those, as the owner. List the sails,
 
 To read the code, start with src/state.stet for the data and its rules, and src/access.stet for who may do what. src/polar.stet makes the points, src/progress.stet picks the best, and the screens are in site/src/.
 
-## What's proved, and what's only tested
-`stet prove` shows that no mutation can break these, taking the store's own code on trust:
-- Only those aboard change outings, readings and questions, and only the owner changes the sails.
+## What's proved
+`stet prove` shows all of this, for calls that don't panic. It takes Stet's store and sign-in on trust, and stops at the server's replies.
+
+**Changes** (src/state.stet). No mutation can break these, and none may skip the proof:
+- Only those aboard change outings, readings and questions. Only the owner changes the sails, or someone else's name.
 - Only its author logs, changes or deletes a reading, and only its starter or the owner changes an outing.
-- Only its asker words a question, and only the reading's author replies. An author can't close someone else's question while the reading stands.
-- A reading never loses its outing or its sails, and none is logged with retired sails.
+- Only its asker words a question, and only the reading's author replies. While the reading stands, a question is closed only by its asker, or by an owner who isn't the author.
+- A question records when it was asked and what the reading said then, and nobody can alter either.
+- A reading never loses its outing or its sails, and none is logged with retired sails. A question never outlives its reading.
 
-That the calls which should work do work is only tested. These are proved about the diagram's functions:
-- A reading's side makes no difference to where it's pooled.
-- There's a point exactly where three or more unquestioned readings are pooled, and at most half of them are faster than it, and at most half slower.
-- The advice is one of the points for the band and the sails that were asked about, and no other in its range of angles makes better progress. There's advice whenever there's such a point, and it's never closer than 30° to the wind.
+A server that refused every change would keep those too. That a valid one is accepted, and saves what was sent, is only tested.
 
-The rest is only tested, by `stet test --scripts`. That includes handing the saved readings and questions to those functions, the edges of the bands, apparent wind, the exact median of an even number of readings, the cosines' values, the outings' scores, that someone ashore sees nothing, and all that the page shows. The compiler checks that an outing's details and a question's words can only be opened for someone aboard.
+**The diagram** (src/logbook.stet, polar.stet, progress.stet and diagram.stet). Whenever diagrams are sent:
+- They're made from every saved reading, once. A reading is left out of its point exactly when it has an open question.
+- A reading is pooled by its own sails, the band of its true wind and the nearest angle, whichever side it's on. Converting an apparent wind is only tested.
+- There's a point exactly where three or more unquestioned readings are pooled, for sails that aren't retired. Its speed is the middle one, or halfway between the middle two.
+- Progress is speed times the cosine, to nine places, and what's sent is that same figure to the nearest hundredth of a knot. That nine places are enough is tested, for every point that could be recommended.
+- The advice is one of that diagram's own points, so it's never for a missing angle or retired sails. No other in its range of angles makes better progress, and there's advice whenever there's such a point. It's never closer than 30° to the wind.
+- Each runner-up is the best upwind point for its sails. That none is missing, and their order, are only tested.
+
+**Outings** (src/logbook.stet and outings.stet). An outing's report has just its own readings. Each percent and score, there and in the list of outings, is the sum of the speeds over the sum of the shared curve's, to the nearest percent. It leaves out just the readings that are questioned or have no point. Which outings are listed, and which points are drawn behind one, are only tested.
+
+**Someone ashore** (src/privacy.stet) gets the same refusal from each export that's listed there, whatever sails, outings, readings and questions the boat has. Reading or changing their own name tells them nothing of those either. The list is kept by hand, and leaves out visitors, signing in and the owner's exports. For those, and for any export that's added later, src/access.tests compares each route's replies with and without a secret. Neither covers how long a reply takes.
+
+## What's checked at run time
+- The rules about changes are also checked before each one is saved. None is left as a `guard_rule`, which would only be checked then.
+- Rows that an earlier release saved are outside the proofs. A new release checks as it starts that each reading has its outing and sails, and each question its reading.
+- The limits on numbers and text are checked as a call arrives, and the store refuses a second set of sails with the same name.
+
+The compiler checks that an outing's details and a question's words can only be opened for someone aboard.
+
+## What's only tested
+`stet test --thorough --scripts` covers the rest. Besides what's named above, that's who may let people aboard or see their email addresses, whose turn a question is, what to measure next, an outing's date, and all that the page shows, including that no line crosses a missing angle. src/model.tests is a plain model of the diagrams and scores. The server is compared with it over a whole season (src/season.tests), and after each of a generated list of steps, including refused ones and crashes (src/voyage.tests).
 
 ## Parts of the page
 It uses Stet's look, data_table, tabs, dialog, menus, toasts, tooltips, avatar and icons. There's no part for charts, so the half circle is our own SVG. We left out combobox, since a phone's own select suits a handful of sails, and sortable, since their order means nothing. We left out zoomable too, since the whole diagram fits a phone, and a table below it has every figure and link.
