@@ -67,6 +67,14 @@ test "nobody is sent to measure an angle that couldn't be recommended" {
   expect upwind_neighbors(Cell { ..cell, angle: 80 }).map(it => it.angle) == [70]
 }
 
+test "readings that were taken head to wind don't send anyone back there" with scenarios {
+  play(() => {
+    boat = launch()
+    for angle in [0, 10, 20, 27, 28, 45, 100] { _ = boat.log(boat.jib, angle, [5.0, 5.0]) }
+    expect moderate(boat).gaps.map(it => it.angle) == [30, 45, 100]
+  })
+}
+
 // ## Through the page
 
 test "a new boat's first screen tells the owner how to begin" with scenarios, test_tabs {
