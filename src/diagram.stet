@@ -146,6 +146,8 @@ const most_gaps = 4
 // A missing angle beside the best one comes first, since it might turn out to be better. Then come
 // those that need the fewest readings.
 fn gaps(book: Logbook, band: Band, best: Point?) -> List<Gap> {
+  claim if succeeds { can_be_sailed(result) }
+
   entries = book.entries.filter(it => it.cell.band == band and not it.sails.is_retired)
   var speeds = polar.pool(logbook.samples(entries))
   beside_best = if best is some(point) { upwind_neighbors(point.cell) } else { [] }
@@ -218,7 +220,13 @@ spec fn plots_if_any(shown: Plotted?, book: Logbook, wanted: Point?) -> Bool {
 spec fn has_sound_advice(shown: Diagram) -> Bool {
   is_best_of(shown.upwind, shown.points, :upwind)
     and is_best_of(shown.downwind, shown.points, :downwind)
-    and every other in shown.runners_up { is_best_for_its_sails(other, shown.points) }
+    and (every other in shown.runners_up { is_best_for_its_sails(other, shown.points) })
+    and can_be_sailed(shown.gaps)
+}
+
+// Nobody is sent to measure a course that takes an engine.
+spec fn can_be_sailed(suggested: [Gap]) -> Bool {
+  every gap in suggested { gap.angle >= 30 }
 }
 
 spec fn is_best_for_its_sails(advice: Plotted, choices: [Plotted]) -> Bool {

@@ -96,6 +96,7 @@ pub fn Model.expect_shown_to(self, sailor: TestClient) {
       shown,
       dots.filter(it => it.place.band == band and not @retired_ids.has(it.place.sails_id)),
     )
+    @expect_gaps(shown, band)
   }
 
   rows = sailor.send(Server.outings.list())
@@ -118,6 +119,35 @@ fn expect_diagram(shown: Diagram, dots: [Dot]) {
   for other in shown.runners_up {
     expect_best(other, beats.filter(it => it.place.sails_id == other.sails.id))
   }
+}
+
+// The four most urgent of the places that can be sailed and are short of readings.
+fn Model.expect_gaps(self, shown: Diagram, band: Int) {
+  counted = @readings.filter(it => it.doubts.is_empty()).map(it => it.place())
+  var beside_best = List<Place>()
+  if shown.upwind is some(best) {
+    position = widest_first.find(best.angle) else never
+    for angle in [widest_first[position - 1], widest_first[position + 1]] {
+      if 30 <= angle < 90 {
+        beside_best.push(Place { sails_id: best.sails.id, band, angle })
+      }
+    }
+  }
+
+  wanted = Set.of(counted + beside_best)
+    .into_list()
+    .filter(it => it.band == band and it.angle >= 30 and not @retired_ids.has(it.sails_id))
+    .map(it => ((not beside_best.has(it), 3 - counted.count(other => other == it)), it))
+    .filter(((urgency, _)) => urgency.1 > 0)
+  given = shown.gaps.map(
+    it => (
+      (not it.is_beside_best, it.readings_needed),
+      Place { sails_id: it.sails.id, band, angle: it.angle },
+    )
+  )
+
+  expect given.all(it => wanted.has(it)) and Set.of(given).size == given.size
+  expect given.map(it => it.0) == wanted.map(it => it.0).sorted()[..min(4, wanted.size)]
 }
 
 fn expect_points(shown: [Plotted], dots: [Dot]) {
