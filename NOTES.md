@@ -33,6 +33,7 @@ The diagram:
 - The median of an even number of readings is halfway between the middle two.
 - Progress is shown to the nearest hundredth of a knot, but points are ranked before that rounding. Scores are to the nearest percent. In both, a half goes away from zero.
 - Points closer to the wind than 30° are drawn but never recommended, since only an engine or a mistake gets a sloop there.
+- Up to four places are suggested for measuring next: missing points beside the best upwind one, and then those that need the fewest readings. None is closer to the wind than 30°.
 - The best way downwind is recommended too, out of the points at 120° or wider.
 - If two points make the same progress, the one with more readings is recommended.
 - Retired sails are left off the diagram and never recommended. Outings that used them are still compared with their curve.

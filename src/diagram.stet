@@ -162,7 +162,7 @@ fn gaps(book: Logbook, band: Band, best: Point?) -> List<Gap> {
     is_beside_best: beside_best.has(cell),
   })
 
-  found.retain(it => it.readings_needed > 0)
+  found.retain(it => it.readings_needed > 0 and it.angle >= grid.closest_heading)
   found.sort_by(it => (not it.is_beside_best, it.readings_needed, it.angle))
   found.truncate(most_gaps)
   found

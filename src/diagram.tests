@@ -61,7 +61,7 @@ test "retired sails are left off the diagram until they're brought back" with sc
   })
 }
 
-test "nobody is sent to measure an angle that couldn't be recommended" {
+test "an angle counts as beside the best only if it could be recommended" {
   cell = Cell { sails_id: "jib", band: :light, angle: 30 }
   expect upwind_neighbors(cell).map(it => it.angle) == [35]
   expect upwind_neighbors(Cell { ..cell, angle: 80 }).map(it => it.angle) == [70]
