@@ -61,6 +61,17 @@ test "retired sails are left off the diagram until they're brought back" with sc
   })
 }
 
+test "runners-up are ranked before rounding, and then by their readings" with scenarios {
+  play(() => {
+    boat = launch()
+    _ = boat.log(boat.jib, 50, [5.5, 5.5, 5.5])    // 3.5353 knots
+    _ = boat.log(boat.genoa, 45, [5.0, 5.0, 5.0])  // 3.5355 knots
+    _ = boat.log(boat.owner.send(Server.sails.add("Yankee")), 45, [5.0, 5.0, 5.0, 5.0])
+    _ = boat.log(boat.owner.send(Server.sails.add("Code 0")), 45, [6.0, 6.0, 6.0])
+    expect moderate(boat).runners_up.map(it => it.sails.name) == ["Yankee", "Genoa", "Jib"]
+  })
+}
+
 test "an angle counts as beside the best only if it could be recommended" {
   cell = Cell { sails_id: "jib", band: :light, angle: 30 }
   expect upwind_neighbors(cell).map(it => it.angle) == [35]
