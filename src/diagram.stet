@@ -221,7 +221,17 @@ spec fn has_sound_advice(shown: Diagram) -> Bool {
   is_best_of(shown.upwind, shown.points, :upwind)
     and is_best_of(shown.downwind, shown.points, :downwind)
     and (every other in shown.runners_up { is_best_for_its_sails(other, shown.points) })
+    and has_better_first(shown.runners_up)
     and can_be_sailed(shown.gaps)
+}
+
+// A tie goes to the point with more readings.
+spec fn has_better_first(listed: [Plotted]) -> Bool {
+  every i in 1..listed.size { merit(listed[i - 1]) >= merit(listed[i]) }
+}
+
+spec fn merit(point: Plotted) -> (Int, Int) {
+  (made_good(point.speed, point.angle, :upwind), point.reading_count)
 }
 
 // Nobody is sent to measure a course that takes an engine.
