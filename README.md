@@ -26,7 +26,8 @@ A server that refused every change would keep those too. That a valid one is acc
 - There's a point exactly where three or more unquestioned readings are pooled, for sails that aren't retired. Its speed is the middle one, or halfway between the middle two.
 - Progress is speed times the cosine, to nine places, and what's sent is that same figure to the nearest hundredth of a knot. That nine places are enough is tested, for every point that could be recommended.
 - The advice is one of that diagram's own points, so it's never for a missing angle or retired sails. No other in its range of angles makes better progress, and there's advice whenever there's such a point. It's never closer than 30° to the wind.
-- Each runner-up is the best upwind point for its sails. That none is missing, and their order, are only tested.
+- Each runner-up is the best upwind point for its sails, and the better ones come first. That none is missing is only tested.
+- Nobody is sent to measure closer than 30° to the wind. Which places are suggested is only tested.
 
 **Outings** (src/logbook.stet and outings.stet). An outing's report has just its own readings. Each percent and score, there and in the list of outings, is the sum of the speeds over the sum of the shared curve's, to the nearest percent. It leaves out just the readings that are questioned or have no point. Which outings are listed, and which points are drawn behind one, are only tested.
 
@@ -40,7 +41,7 @@ A server that refused every change would keep those too. That a valid one is acc
 The compiler checks that an outing's details and a question's words can only be opened for someone aboard.
 
 ## What's only tested
-`stet test --thorough --scripts` covers the rest. Besides what's named above, that's who may let people aboard or see their email addresses, whose turn a question is, what to measure next, an outing's date, and all that the page shows, including that no line crosses a missing angle. src/model.tests is a plain model of the diagrams and scores. The server is compared with it over a whole season (src/season.tests), and after each of a generated list of steps, including refused ones and crashes (src/voyage.tests).
+`stet test --thorough --scripts` covers the rest. Besides what's named above, that's who may let people aboard or see their email addresses, whose turn a question is, an outing's date, and all that the page shows, including that no line crosses a missing angle. src/model.tests is a plain model of the diagrams and scores. The server is compared with it over a whole season (src/season.tests), and after each of a generated list of steps, including refused ones and crashes (src/voyage.tests).
 
 ## Parts of the page
 It uses Stet's look, data_table, tabs, dialog, menus, toasts, tooltips, avatar and icons. There's no part for charts, so the half circle is our own SVG. We left out combobox, since a phone's own select suits a handful of sails, and sortable, since their order means nothing. We left out zoomable too, since the whole diagram fits a phone, and a table below it has every figure and link.

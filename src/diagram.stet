@@ -95,16 +95,18 @@ fn Diagram.new(book: Logbook, band: Band) -> Diagram {
 
   in_use = book.sails.filter(it => not it.is_retired).map(it => it.id)
   upwind = progress.best(book.curve, band, in_use, :upwind)
-  runners_up = in_use
+  others = in_use
     .filter(id => id != upwind?.cell.sails_id)
     .filter_map(id => progress.best(book.curve, band, [id], :upwind))
 
+  runners_up = progress.best_first(others, :upwind)
+  prove every point in runners_up { others.has(point) }
   shown = Diagram {
     band,
     points: points(book, band, in_use),
     upwind: upwind.map(it => Plotted(book, it)),
     downwind: progress.best(book.curve, band, in_use, :downwind).map(it => Plotted(book, it)),
-    runners_up: runners_up.map(it => Plotted(book, it)).sorted_by(it => -it.progress.units),
+    runners_up: runners_up.map(it => Plotted(book, it)),
     gaps: gaps(book, band, upwind),
   }
 

@@ -122,6 +122,17 @@ pub fn best(curve: Curve, band: Band, sails_ids: [Text], goal: Goal) -> Point? {
     .max_by(point => (exact(point, goal), point.reading_count))
 }
 
+// Puts points in the order in which `best` would choose them.
+pub fn best_first(points: [Point], goal: Goal) -> List<Point> {
+  claim is_permutation(result, points)
+  claim every i in 1..result.size {
+    (made_good(result[i - 1].speed, result[i - 1].cell.angle, goal), result[i - 1].reading_count)
+      >= (made_good(result[i].speed, result[i].cell.angle, goal), result[i].reading_count)
+  }
+
+  points.sorted_by(point => (-exact(point, goal), -point.reading_count))
+}
+
 spec fn is_choice(point: Point, band: Band, sails_ids: [Text], goal: Goal) -> Bool {
   cell = point.cell
   cell.band == band and sails_ids.has(cell.sails_id) and leads_to(cell.angle, goal)
