@@ -86,6 +86,19 @@ test "nobody questions or clears a reading that has changed since they saw it" w
   })
 }
 
+test "a question isn't withdrawn on the strength of a reply that was taken back" with scenarios {
+  play(() => {
+    boat = launch()
+    id = copy boat.log(boat.jib, 45, [9.0])[0]
+    ask_as(boat.bo, id)
+    boat.ann.send(Server.questions.reply(first_question(boat.ann, id), "The GPS agreed."))
+    withdrawing = Server.questions.close(first_question(boat.bo, id))
+    boat.ann.send(Server.questions.reply(first_question(boat.ann, id), "No, the engine was on."))
+    expect boat.bo.send(withdrawing) fails e and e.code == "changed_elsewhere"
+    expect questions_about(boat, id).size == 1
+  })
+}
+
 test "a deleted reading takes its own questions with it, and no others" with scenarios {
   play(() => {
     boat = launch()
