@@ -99,6 +99,41 @@ test "a question isn't withdrawn on the strength of a reply that was taken back"
   })
 }
 
+type News = replied | corrected | asked_afresh
+
+test "any news about a question stops any decision that was made without it" with scenarios {
+  (has_reply, news) = (each(false, true), each(News.all))
+  play(() => {
+    boat = launch()
+    id = copy boat.log(boat.jib, 45, [9.0])[0]
+    ask_as(boat.bo, id)
+    if has_reply {
+      boat.ann.send(Server.questions.reply(first_question(boat.ann, id), "Yes."))
+    }
+
+    stale = first_question(boat.bo, id)
+    match news {
+      :replied => boat.ann.send(Server.questions.reply(stale, "No."))
+      :corrected => correct_as(boat.ann, id, measured(boat.jib, 45, 5.0))
+      :asked_afresh => {
+        boat.bo.send(Server.questions.close(stale))
+        ask_as(boat.bo, id, reason: "Motoring?")
+      }
+    }
+
+    shown = questions_about(boat, id)
+    for (sailor, decision) in [
+      (boat.ann, Server.questions.reply(stale, "Maybe.")),
+      (boat.bo, Server.questions.close(stale)),
+      (boat.owner, Server.questions.close(stale)),
+    ] {
+      expect sailor.send(decision) fails e and e.code == "changed_elsewhere"
+    }
+
+    expect questions_about(boat, id) == shown
+  })
+}
+
 test "a deleted reading takes its own questions with it, and no others" with scenarios {
   play(() => {
     boat = launch()
