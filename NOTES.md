@@ -42,5 +42,6 @@ The diagram:
 - An outing can't be dated on a day that hasn't begun anywhere in the world.
 - An outing's drawing leaves out its questioned readings, though its table lists them.
 - A question is the author's turn until they reply or correct the reading, and is then the asker's.
+- A second reply replaces the first. Closing a question or replying to it is stopped once if the reading or the reply has changed since it was shown.
 - Each person has at most one open question about a reading. Deleting a reading deletes its questions.
 - Someone who is put ashore or disabled keeps their readings in the diagram.

@@ -12,14 +12,19 @@ import ./state { State }
 pub type Remark = state.Remark
 
 // All that someone goes by when they close a question or reply to it.
-pub data Question { reading: Reading, asker_id: Text, reason: Remark, asked_at: Moment }
+pub data Question {
+  reading: Reading,
+  asker_id: Text,
+  reason: Remark,
+  asked_at: Moment,
+  reply: Remark?,
+}
 
 // `was` is what the reading said when it was questioned, if it has been corrected since.
 pub data ListedQuestion {
   question: Question,
   asker: Text,
   author: Text,
-  reply: Remark?,
   was: Measurement?,
   is_mine: Bool,
   may_close: Bool,
@@ -34,6 +39,7 @@ fn shown(db: State, sailor: Sailor, reading_id: Str, asker_id: Str) -> Question 
     asker_id,
     reason: access.open(sailor, saved.reason),
     asked_at: saved.asked_at,
+    reply: saved.reply.map(it => access.open(sailor, it)),
   }
 }
 
@@ -44,7 +50,6 @@ fn listed(db: State, sailor: Sailor, reading_id: Str, asker_id: Str) -> ListedQu
     question: shown(db, sailor, reading_id, asker_id),
     asker: account.name_of(db, asker_id),
     author: account.name_of(db, reading.author_id),
-    reply: saved.reply.map(it => access.open(sailor, it)),
     was: if saved.measurement != reading.measurement { saved.measurement } else { none },
     is_mine: asker_id == sailor.id,
     may_close: sailor.closing_refusal(asker_id, reading) is none,
@@ -82,7 +87,7 @@ fn open_questions(db: State, sailor: Sailor) -> List<OpenQuestion> {
 fn in_context(db: State, sailor: Sailor, open: ListedQuestion) -> OpenQuestion {
   reading = open.question.reading
   (_, outing) = access.outing(db, sailor, reading.outing_id)
-  is_answered = open.reply is not none or open.was is not none
+  is_answered = open.question.reply is not none or open.was is not none
   OpenQuestion {
     listed: open,
     sails: sails.find(sails.all(db, sailor), reading.measurement.sails_id),

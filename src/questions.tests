@@ -68,7 +68,7 @@ test "only the author can reply, and neither that nor a correction ends a questi
     boat.ann.send(replying)
     correct_as(boat.ann, id, measured(boat.jib, 45, 5.0))
     expect questions_about(boat, id) is [open]
-      and open.reply == "A typo."
+      and open.question.reply == "A typo."
       and open.was?.speed == 9.0
   })
 }
@@ -173,6 +173,24 @@ test "Bo asks, Ann corrects her reading and replies, and Bo withdraws" with scen
     expect bo.has_text(css("body"), "has changed since")
     bo.click("Withdraw my question")
     expect bo.is_visible("Nobody is questioning this reading, so it counts.")
+  })
+}
+
+test "an author replaces their own reply, and a new one is pointed out to the asker"
+    with scenarios, test_tabs {
+  play(() => {
+    boat = launch()
+    id = copy boat.log(boat.jib, 45, [9.0])[0]
+    ask_as(boat.bo, id)
+    (ann, bo) = (boat.ann.open_tab("/readings/{id}"), boat.bo.open_tab("/readings/{id}"))
+    for (text, button) in [("The GPS agreed.", "Reply"), ("The engine was on.", "Replace reply")] {
+      ann.type("Reply to bo", text)
+      ann.click(button)
+      expect becomes_true(15s, () => bo.texts(css(".remark p")) == ["Surfing?", text])
+    }
+
+    bo.click("Withdraw my question")
+    expect bo.has_text(css("body"), "has changed since") and questions_about(boat, id).size == 1
   })
 }
 

@@ -34,7 +34,7 @@ pub view QuestionCard(listed: ListedQuestion, children: view()) {
     <Remark name={listed.asker} text={listed.question.reason}>
       " asked " <RelativeTime at={listed.question.asked_at} is_past={true}/>
     </Remark>
-    if listed.reply is some(reply) {
+    if listed.question.reply is some(reply) {
       <Remark name={listed.author} text={reply}>" replied"</Remark>
     }
     if listed.was is some(was) {
@@ -57,7 +57,7 @@ pub view QuestionCard(listed: ListedQuestion, children: view()) {
           />
         </div>
         <button>
-          if listed.reply is none { "Reply" } else { "Replace reply" }
+          if listed.question.reply is none { "Reply" } else { "Replace reply" }
         </button>
       </form>
     }
