@@ -1,5 +1,5 @@
 import tasks
-import test_tabs { css }
+import test_tabs { BrowserTab, css }
 import server/scenarios
 import ./account { signed_in }
 import ./main { play }
@@ -30,10 +30,24 @@ test "the owner lists, renames, retires and deletes sails" with scenarios, test_
     tab.click("Bring back")
     expect tab.count(css(".badge")) == 0
 
-    tab.click("More for Storm jib")
-    tab.click("Delete…")
-    tab.click("Delete")
+    delete_by_menu(tab, "Storm jib")
     expect tab.texts(css(".sails")) == ["Genoa"]
+  })
+}
+
+fn delete_by_menu(tab: BrowserTab, name: Str) {
+  tab.click("More for {name}")
+  tab.click("Delete…")
+  tab.click("Delete")
+}
+
+test "the owner deletes one set of sails after another" with scenarios, test_tabs {
+  play(() => {
+    (owner, names) = (signed_in("owner"), ["Jib", "Genoa"])
+    for name in names { _ = owner.send(Server.sails.add(name)) }
+    tab = owner.open_tab("/sails")
+    for name in names { delete_by_menu(tab, name) }
+    expect tab.is_visible("No sails have been listed yet.")
   })
 }
 
