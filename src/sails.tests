@@ -1,6 +1,6 @@
 import tasks
 import test_tabs { BrowserTab, css }
-import server/scenarios
+import server/scenarios { wait }
 import ./account { signed_in }
 import ./main { play }
 import ./people { crew }
@@ -48,6 +48,30 @@ test "the owner deletes one set of sails after another" with scenarios, test_tab
     tab = owner.open_tab("/sails")
     for name in names { delete_by_menu(tab, name) }
     expect tab.is_visible("No sails have been listed yet.")
+  })
+}
+
+type Change = rename | retire | delete
+
+test "deleting sails is stopped by a change to those sails, and to no others"
+    with scenarios, test_tabs {
+  set_time_limit(2m)
+  (change, changed) = (each(Change.all), each("Jib", "Genoa", "Yankee"))
+  if change is :delete and changed == "Genoa" { return }
+  play(() => {
+    owner = signed_in("owner")
+    ids = Map.of(["Jib", "Genoa", "Yankee"], it => (Text(it), owner.send(Server.sails.add(it))))
+    tab = owner.open_tab("/sails")
+    match change {
+      :rename => _ = owner.send(Server.sails.rename(ids[changed], Edit.of(changed, "{changed} 2")))
+      :retire => owner.send(Server.sails.set_retired(ids[changed], true))
+      :delete => delete_by_menu(owner.open_tab("/sails"), changed)
+    }
+
+    wait(5s)
+    delete_by_menu(tab, if change is :rename and changed == "Genoa" { "Genoa 2" } else { "Genoa" })
+    left = owner.send(Server.sails.list()).sails
+    expect left.any(it => it.id == ids["Genoa"]) == (changed == "Genoa")
   })
 }
 
