@@ -108,7 +108,7 @@ test "sails and outings can't be deleted while they have readings" with scenario
   play(() => {
     boat = launch()
     id = copy boat.log(boat.jib, 45, [5.0])[0]
-    jib = Seen.of(boat.owner.send(Server.sails.list()).sails[0])
+    jib = Seen.of(sails.Listing { id: boat.jib, name: "Jib", is_retired: false })
     outing = Seen.of(boat.owner.send(Server.outings.report(boat.outing)).outing)
     expect boat.owner.send(Server.sails.delete(jib)) fails e
       and e.message.contains("Retire them instead")

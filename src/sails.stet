@@ -9,6 +9,9 @@ pub type SailsName = state.SailsName
 // `color` numbers the color that these sails have on every screen.
 pub data Sails { key id: Text, name: SailsName, color: Int, is_retired: Bool }
 
+// What the owner goes by when deleting sails. It has no color, since that depends on other sails.
+pub data Listing { key id: Text, name: SailsName, is_retired: Bool }
+
 pub data Locker { sails: List<Sails>, may_change: Bool }
 
 const color_count = 8
@@ -68,9 +71,10 @@ export mutation set_retired(owner: Staff, edit db: State, id: Text, is_retired: 
   db.sail_plans.put(id, SailPlan { ..plan, is_retired })
 }
 
-export mutation delete(owner: Staff, edit db: State, seen: Seen<Sails>) {
+export mutation delete(owner: Staff, edit db: State, seen: Seen<Listing>) {
   (sailor, id) = (access.as_owner(owner), seen.value.id)
-  seen.check_unchanged(find(all(db, sailor), id))
+  plan = access.sail_plan(db, sailor, id)
+  seen.check_unchanged(Listing { id, name: plan.name, is_retired: plan.is_retired })
   if db.readings.count_by(it => it.sails, id) > 0 {
     fail calls.invalid("Readings have been logged with those sails. Retire them instead.")
   }

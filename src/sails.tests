@@ -81,7 +81,7 @@ test "the crew see the sails, but can't change them" with scenarios, test_tabs {
     tab = ann.open_tab("/sails")
     expect tab.texts(css(".sails")) == ["Jib"] and tab.count(css("main button")) == 0
 
-    seen = Seen.of(ann.send(Server.sails.list()).sails[0])
+    seen = Seen.of(Listing { id, name: "Jib", is_retired: false })
     expect ann.send(Server.sails.add("Genoa")) fails e and e.kind is :forbidden
     expect ann.send(Server.sails.rename(id, Edit.of(seen.value.name, "Rag"))) fails e
       and e.kind is :forbidden

@@ -4,7 +4,7 @@ import editing { Draft }
 import icons { Icon }
 import widgets/dialog
 import widgets/menus { Menu, MenuItem }
-import ../../src/sails { Sails }
+import ../../src/sails { Listing, Sails }
 import ./labels { SailsLabel }
 import ./layout { Field, Shell }
 
@@ -47,7 +47,8 @@ view NewSailsForm() {
 }
 
 view SailsRow(listed: Sails, may_change: Bool) {
-  live decision = calls.deciding_on(listed)
+  live decision =
+    calls.deciding_on(Listing { id: listed.id, name: listed.name, is_retired: listed.is_retired })
   var is_renaming = false
 
   action delete() {
