@@ -90,6 +90,16 @@ test "the crew see the sails, but can't change them" with scenarios, test_tabs {
   })
 }
 
+test "the only two sails in use aren't drawn in the same color" with scenarios {
+  play(() => {
+    owner = signed_in("owner")
+    ids = List.filled_by(9, i => owner.send(Server.sails.add("Jib {i}")))
+    for id in ids[1..8] { owner.send(Server.sails.set_retired(id, true)) }
+    expect owner.send(Server.sails.list()).sails.filter(it => not it.is_retired) is [oldest, newest]
+      and oldest.color != newest.color
+  })
+}
+
 test "sails that are added from two devices at once are listed once" with scenarios {
   play(() => {
     owner = signed_in("owner")
