@@ -100,6 +100,24 @@ test "the only two sails in use aren't drawn in the same color" with scenarios {
   })
 }
 
+test "up to twelve sails in use each have their own color" (is_retired: [Bool; 24]) with scenarios {
+  play(() => {
+    owner = signed_in("owner")
+    for i, retires in is_retired {
+      id = owner.send(Server.sails.add("Jib {i}"))
+      owner.send(Server.sails.set_retired(id, retires))
+      listed = owner.send(Server.sails.list()).sails
+      in_use = listed.filter(it => not it.is_retired)
+      expect Set.of(in_use.map(it => it.color)).size == min(in_use.size, 12)
+
+      // Retiring sails doesn't recolor an ordinary boat's, and the style sheet has just twelve.
+      expect listed[..min(listed.size, 12)].map(it => it.color)
+        == List.filled_by(min(listed.size, 12), position => position + 1)
+      expect listed.all(it => 1 <= it.color <= 12)
+    }
+  })
+}
+
 test "sails that are added from two devices at once are listed once" with scenarios {
   play(() => {
     owner = signed_in("owner")
