@@ -37,6 +37,7 @@ The diagram:
 - The best way downwind is recommended too, out of the points at 120° or wider.
 - If two points make the same progress, the one with more readings is recommended.
 - Retired sails are left off the diagram and never recommended. Outings that used them are still compared with their curve.
+- Up to twelve sail combinations in use each have their own color, and beyond that colors repeat. They go by the order of the list, so deleting one recolors those after it.
 - No two sail combinations have the same name, whatever its capitals or spacing.
 - An outing's score is the sum of its speeds over the sum of the shared curve's at the same points. It leaves out readings that are questioned or have no point. The shared curve includes the outing's own readings.
 - An outing can't be dated on a day that hasn't begun anywhere in the world.

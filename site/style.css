@@ -49,6 +49,10 @@ main > .stats { margin-bottom: 1rem }
 .series-6 { --series: light-dark(#6350c9, #a99cf7) }
 .series-7 { --series: light-dark(#c22f4c, #f5839a) }
 .series-8 { --series: light-dark(#55687a, #a3b5c6) }
+.series-9 { --series: light-dark(#4f9a0b, #8fdc4a) }
+.series-10 { --series: light-dark(#6b3a1a, #b8865f) }
+.series-11 { --series: light-dark(#0a9fcf, #8ee9ff) }
+.series-12 { --series: light-dark(#14181c, #f2f5f7) }
 
 .sails::before { content: ""; display: inline-block; width: 0.65em; height: 0.65em; margin-inline-end: 0.45em; border-radius: 50%; background: var(--series); print-color-adjust: exact }
 

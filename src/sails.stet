@@ -14,7 +14,8 @@ pub data Listing { key id: Text, name: SailsName, is_retired: Bool }
 
 pub data Locker { sails: List<Sails>, may_change: Bool }
 
-const color_count = 8
+// site/style.css has this many.
+const color_count = 12
 
 // Whether these are all the saved sails, each with its own name and whether it's retired.
 pub spec fn are_as_saved(listed: [Sails], db: State) -> Bool {
@@ -29,9 +30,12 @@ pub spec fn are_as_saved(listed: [Sails], db: State) -> Bool {
 pub fn all(db: State, sailor: Sailor) -> List<Sails> {
   claim are_as_saved(result, db)
 
-  var listed = List<Sails>()
+  var listed = List<Sails>(), spare_colors = List<Int>()
   for position, (id, plan) in access.sail_plans(db, sailor) {
-    color = position % color_count + 1
+    // Once the colors have run out, sails that are in use borrow those of retired ones.
+    var color = position % color_count + 1
+    if position < color_count and plan.is_retired { spare_colors.push(color) }
+    if position >= color_count and not plan.is_retired { color = spare_colors.pop() else color }
     listed.push(Sails { id, name: plan.name, color, is_retired: plan.is_retired })
   }
 
