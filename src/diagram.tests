@@ -1,5 +1,5 @@
 import test_tabs { css }
-import server/scenarios
+import server/scenarios { becomes_true }
 import ./account { signed_in }
 import ./logbook { rows }
 import ./main { play }
@@ -126,6 +126,22 @@ test "the first screen opens on the fullest band, and gives each band's advice"
       == ["4.20 kn", "2.10 kn", "The median of 3 readings"]
     tab.click(css(".bands strong", text: "14–18 kn"))
     expect tab.is_visible("Nothing to recommend yet")
+  })
+}
+
+test "the advice stays on the band that's open while the crew work on others"
+    with scenarios, test_tabs {
+  set_time_limit(2m)
+  play(() => {
+    boat = launch()
+    _ = boat.log(boat.jib, 45, [5.0, 5.0, 5.0])
+    _ = boat.log(boat.genoa, 40, [6.0, 6.0, 6.0], wind: 20)
+    tab = boat.bo.open_tab("/")
+    expect tab.has_text(css(".best-upwind small"), "10–14 kn")
+
+    _ = boat.log(boat.genoa, 45, [7.0, 7.0, 7.0], wind: 20)
+    expect becomes_true(15s, () => tab.texts(css(".bands small"))[4] == "best at 45°")
+    expect tab.has_text(css(".best-upwind small"), "10–14 kn")
   })
 }
 
