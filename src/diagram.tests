@@ -129,18 +129,29 @@ test "the first screen opens on the fullest band, and gives each band's advice"
   })
 }
 
-test "the advice stays on the band that's open while the crew work on others"
+type Upset = logged | questioned | corrected | deleted | retired
+
+test "the advice stays on the band that's open, whatever makes another the fullest"
     with scenarios, test_tabs {
   set_time_limit(2m)
+  upset = each(Upset.all)
   play(() => {
     boat = launch()
-    _ = boat.log(boat.jib, 45, [5.0, 5.0, 5.0])
+    id = copy boat.log(boat.jib, 45, [5.0, 5.0, 5.0])[0]
     _ = boat.log(boat.genoa, 40, [6.0, 6.0, 6.0], wind: 20)
     tab = boat.bo.open_tab("/")
     expect tab.has_text(css(".best-upwind small"), "10–14 kn")
 
-    _ = boat.log(boat.genoa, 45, [7.0, 7.0, 7.0], wind: 20)
-    expect becomes_true(15s, () => tab.texts(css(".bands small"))[4] == "best at 45°")
+    summaries = tab.texts(css(".bands small"))
+    match upset {
+      :logged => _ = boat.log(boat.genoa, 45, [7.0, 7.0, 7.0], wind: 20)
+      :questioned => ask_as(boat.owner, id)
+      :corrected => correct_as(boat.ann, id, measured(boat.jib, 90, 5.0))
+      :deleted => boat.ann.send(Server.readings.delete(boat.seen(id)))
+      :retired => boat.owner.send(Server.sails.set_retired(boat.jib, true))
+    }
+
+    expect becomes_true(15s, () => tab.texts(css(".bands small")) != summaries)
     expect tab.has_text(css(".best-upwind small"), "10–14 kn")
   })
 }
