@@ -29,6 +29,7 @@ The diagram:
 - Wind and speed are in knots, to one decimal place. Wind is up to 70 knots, and speed is from 0.1 to 30.
 - The diagram uses the true wind. A reading that's marked as apparent wind is converted first, by its own boat speed, to the nearest tenth of a knot and whole degree.
 - The bands of wind begin at 0, 6, 10, 14, 18 and 22 knots, so exactly 10 knots is in 10–14.
+- The diagram opens on the band with the most points, and stays there until another is chosen.
 - An angle goes to the nearest 5° up to 60°, and to the nearest 10° beyond. One that's halfway, such as 65°, goes to the wider.
 - The median of an even number of readings is halfway between the middle two.
 - Progress is shown to the nearest hundredth of a knot, but points are ranked before that rounding. Scores are to the nearest percent. In both, a half goes away from zero.

@@ -12,8 +12,11 @@ import ./point_table { PointTable }
 view DiagramScreen(edit wind: Band? = none) at "/" in Shell {
   live diagrams = await Server.diagram.all()
   live locker = await Server.sails.list()
-  live fullest = @diagrams.max_by(it => (it.points.size, it.gaps.size))?.band else Band.moderate
-  live band = @wind else @fullest
+
+  // This is chosen once, so that a friend's readings can't swap the advice for another band's.
+  var opening = @diagrams.max_by(it => (it.points.size, it.gaps.size))?.band
+    else panic("every band has a diagram")
+  live band = @wind else @opening
   live shown = @diagrams[Int(@band)]
 
   <header>
