@@ -61,6 +61,16 @@ test "the owner invites a friend, makes them an owner, and demotes them" with sc
   })
 }
 
+test "a new owner whose invitation is sent again is still an owner" with scenarios {
+  play(() => {
+    (owner, inviting) = (signed_in("owner"), Server.people.invite("ann", "ann@example.com"))
+    owner.send(inviting)
+    owner.send(Server.people.set_role(id_of(owner, "ann"), :owner))
+    owner.send(inviting)
+    expect owner.send(Server.people.list()).map(it => it.role) == [:owner, :owner]
+  })
+}
+
 test "the crew can't invite anyone, give a role or disable an account" with scenarios {
   play(() => {
     (ann, _) = (crew("ann"), joined("bo"))
