@@ -61,13 +61,15 @@ test "the owner invites a friend, makes them an owner, and demotes them" with sc
   })
 }
 
-test "a new owner whose invitation is sent again is still an owner" with scenarios {
+test "an invitation that's sent again brings someone aboard, and never demotes them"
+    with scenarios {
+  (role, expected) = each((Role.ashore, Role.crew), (:crew, :crew), (:owner, :owner))
   play(() => {
     (owner, inviting) = (signed_in("owner"), Server.people.invite("ann", "ann@example.com"))
     owner.send(inviting)
-    owner.send(Server.people.set_role(id_of(owner, "ann"), :owner))
+    owner.send(Server.people.set_role(id_of(owner, "ann"), role))
     owner.send(inviting)
-    expect owner.send(Server.people.list()).map(it => it.role) == [:owner, :owner]
+    expect owner.send(Server.people.list()).map(it => it.role) == [:owner, expected]
   })
 }
 
