@@ -60,7 +60,8 @@ data Invitation { name: UserName, email: Text }
 Invitation is backend.Change {
   fn save(self, staff: Staff, edit db: State, edit tx: Tx) {
     member = password_reset.invite(edit tx, @email, members.as_staff(staff), database)
-    members.set_role(edit tx, member.id, Role.crew.rank(), members.as_staff(staff), database)
+    rank = max(member.role, Role.crew.rank())  // They may have been made an owner meanwhile.
+    members.set_role(edit tx, member.id, rank, members.as_staff(staff), database)
     db.names.put(member.id, @name)
   }
 }
