@@ -1,11 +1,14 @@
 // What people type has to fit a phone. These tests need a real browser, which makes them slower.
 import calls { Edit }
 import test_tabs { css }
+import time
 import server/scenarios
 import ./account
 import ./main { play }
-import ./questions { ask_as }
-import ./readings { launch }
+import ./outings
+import ./questions { ask_as, first_question }
+import ./readings { launch, measured }
+import ./sails
 
 test "a question fits a phone, though its asker has a long name" with scenarios, test_tabs {
   set_time_limit(2m)
@@ -18,5 +21,39 @@ test "a question fits a phone, though its asker has a long name" with scenarios,
     tab = boat.owner.open_tab("/questions")
     tab.resize(390, 800)
     expect not tab.overflows_horizontally(css("html"))
+  })
+}
+
+test "every screen fits a phone, with the widest text that each field takes"
+    with scenarios, test_tabs {
+  set_time_limit(5m)
+  play(() => {
+    boat = launch()
+    _ = boat.ann.send(Server.account.rename(Edit.of("ann", "W".repeat(100))))
+    sails_id = boat.owner.send(Server.sails.add("W".repeat(40)))
+    outing_id = boat.ann.send(Server.outings.start(outings.Details {
+      title: "W".repeat(80),
+      date: time.date(Clock.now()),
+      notes: "W".repeat(1_000),
+    }))
+
+    logging = Server.readings.log(outing_id, measured(sails_id, 45, 5.0))
+    ids = List.filled_by(4, _ => boat.ann.send(logging))
+    ask_as(boat.ann, ids[0], reason: "W".repeat(300))
+    boat.ann.send(Server.questions.reply(first_question(boat.ann, ids[0]), "W".repeat(300)))
+
+    tab = boat.owner.open_tab("/account")
+    tab.resize(390, 800)
+    addresses: List<Text> = [
+      "/", "/card", "/crew", "/sails", "/questions", "/outings", "/outings/{outing_id}",
+      "/readings/{ids[0]}", "/points/moderate/{sails_id}/45",
+    ]
+
+    too_wide = addresses.filter(address => {
+      tab.visit(address)
+      tab.overflows_horizontally(css("html"))
+    })
+
+    expect too_wide == []
   })
 }
