@@ -11,7 +11,8 @@
 
 /* What people have typed keeps its line breaks, and can't widen the page. */
 .typed { white-space: pre-line }
-.typed, .sails, h1 { overflow-wrap: anywhere }
+.typed, .sails, hgroup, h1, .remark, .closing { overflow-wrap: anywhere }
+.closing { flex-shrink: 1; height: auto; padding-block: 0.35rem; white-space: normal }
 
 /* A tablet's top bar has room for the words, but not their icons. */
 @media (48rem < width < 58rem) {

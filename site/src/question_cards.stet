@@ -63,7 +63,7 @@ pub view QuestionCard(listed: ListedQuestion, children: view()) {
     }
     if listed.may_close {
       <div class="row">
-        <button on.click={await Server.questions.close(@decision.seen)}>
+        <button class="closing" on.click={await Server.questions.close(@decision.seen)}>
           if listed.is_mine { "Withdraw my question" } else { "Close {listed.asker}'s question" }
         </button>
       </div>
