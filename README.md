@@ -18,7 +18,7 @@ To read the code, start with src/state.stet for the data and its rules, and src/
 - A question records when it was asked and what the reading said then, and nobody can alter either.
 - A reading never loses its outing or its sails, and none is logged with retired sails. A question never outlives its reading.
 
-A server that refused every change would keep those too. That a valid one is accepted, and saves what was sent, is only tested.
+Whoever joins ranks below the crew, and the crew below the owner (src/roles.stet). A server that refused every change would keep those rules too. That a valid one is accepted, and saves what was sent, is only tested.
 
 **The diagram** (src/logbook.stet, polar.stet, progress.stet and diagram.stet). Whenever diagrams are sent:
 - They're made from every saved reading, once. A reading is left out of its point exactly when it has an open question.

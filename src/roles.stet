@@ -11,6 +11,10 @@ pub table Role.rank(self) -> Int {
   :owner  => 5
 }
 
+// The rules about who may do what go by these ranks, so a slip in one would leave them proved. The
+// server gives 0 to whoever joins.
+claim 0 == Role.ashore.rank() < Role.crew.rank() < Role.owner.rank()
+
 pub fn with_rank(rank: Int) -> Role {
   Role.all.filter(role => role.rank() <= rank).max_by(role => role.rank()) else :ashore
 }
