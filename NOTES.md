@@ -1,8 +1,12 @@
 # Notes
 
 ## Open questions
-- **How does a question end?** The brief doesn't say. Here its asker withdraws it, or the owner closes it, so that someone who has left can't keep a reading out for good. Correcting a reading doesn't end a question, since its author could then clear any doubt with a tiny edit.
-- **May an author delete a questioned reading?** Here they may, since it's theirs to change. But its questions go with it, so they can log the same figures again, and those count until someone asks afresh.
+- **Should progress go by the angle that was really sailed?** It goes by the point's angle, and that can change the advice. Three readings of 6.0 knots at 64° are pooled at 60° and credited with 3.00 knots, though they made 2.63. They're then recommended over 4.5 knots at 50°, which made 2.89. Likewise, readings at 28° can be recommended as 30°. Steps of 5° all the way round would lessen this, but take more readings to fill. Or each point could use its readings' median angle.
+- **May an author delete a questioned reading?** Here they may, since it's theirs to change. But its questions go with it, and the askers aren't told. The author can log the same figures again, with or without deleting, and those count until someone asks afresh. Refusing the deletion wouldn't stop that, and a bad reading would have to count again before it could go. The alternative is to keep deleted readings and their questions on view.
+- **How does a question end?** The brief doesn't say. Here its asker withdraws it, or the owner closes it, as when the asker has left. Correcting a reading doesn't end a question, since its author could then clear any doubt with a tiny edit.
+- **Who closes a question about the owner's own reading, once its asker has left?** Only a second owner can, so on most boats that reading stays out for good. And an owner can get round the rule by making a second account of their own an owner. Letting the owner close it would be simpler, but they could then clear any doubt by putting the asker ashore.
+- **Must names be different?** They needn't be, since two friends may share one. But anyone can take a friend's name, and their readings and questions then look like the friend's. We could refuse a name that someone aboard already has.
+- **Should readings be logged with no signal?** They can't be. The form says so and keeps that one reading, to be sent later. A queue on the phone would hold a whole outing's.
 - **Who is "aboard"?** We take it to mean the whole crew, and not just those who sailed that day.
 - **Can there be a second owner?** A server starts with one. They may make someone else an owner too, so that the boat can be handed over.
 
@@ -12,8 +16,8 @@ Who may do what:
 - Everyone aboard sees all the sails, outings, readings and questions. Only the owner sees email addresses.
 - Only the owner lists the sail combinations, and only the owner lets people aboard.
 - Anyone aboard can start an outing, and log readings in any outing. Only whoever started it, or the owner, can change or delete it.
-- Only its author can change or delete a reading. Not even the owner can, and nobody can log one in someone else's name.
-- Anyone aboard can question any reading, but only in their own name. Only the reading's author can reply.
+- Only its author can change or delete a reading. Not even the owner can, and nobody can log one under someone else's account.
+- Anyone aboard can question any reading, but only under their own account. Only the reading's author can reply.
 - Nobody can make their own reading count by clearing or rewording someone else's question about it.
 - A question records when it was asked and what the reading said then. Nobody can alter either.
 - A reading never loses its outing or its sails. Neither can be deleted while it has readings.
