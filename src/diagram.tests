@@ -18,11 +18,59 @@ pub fn log_trials(boat: Boat) -> List<Text> {
   boat.log(boat.jib, 44, [5.0, 5.2, 6.9])
 }
 
-fn moderate(boat: Boat) -> Diagram { copy boat.bo.send(Server.diagram.all())[Int(Band.moderate)] }
+fn diagram_for(boat: Boat, band: Band) -> Diagram {
+  copy boat.bo.send(Server.diagram.all())[Int(band)]
+}
 
-fn advice(boat: Boat) -> Text {
-  best = moderate(boat).upwind else return "nothing"
-  "{best.sails.name} at {best.angle}° makes {best.progress}"
+fn moderate(boat: Boat) -> Diagram { diagram_for(boat, :moderate) }
+
+fn course(point: Plotted) -> Text {
+  "{point.sails.name} at {point.angle}° makes {point.progress.abs()}"
+}
+
+fn advice(boat: Boat, band: Band = :moderate) -> Text {
+  diagram_for(boat, band).upwind.map(course) else "nothing"
+}
+
+test "the heading that really made more progress upwind is recommended" with scenarios {
+  play(() => {
+    boat = launch()
+    _ = boat.log(boat.jib, 64, [6.0, 6.0, 6.0])
+    _ = boat.log(boat.jib, 50, [4.5, 4.5, 4.5])
+    expect advice(boat) == "Jib at 50° makes 2.89"
+    expect moderate(boat).points.map(course) == ["Jib at 50° makes 2.89", "Jib at 64° makes 2.63"]
+  })
+}
+
+test "sails that are pooled at the same angle are ranked by how they were sailed" with scenarios {
+  play(() => {
+    boat = launch()
+    _ = boat.log(boat.genoa, 47, [5.1, 5.1, 5.1], wind: 8)
+    _ = boat.log(boat.jib, 43, [4.9, 4.9, 4.9], wind: 8)
+    expect advice(boat, band: :light) == "Jib at 43° makes 3.58"
+    expect diagram_for(boat, :light).runners_up.map(course) == ["Genoa at 47° makes 3.48"]
+  })
+}
+
+test "the heading that really made more progress downwind is recommended" with scenarios {
+  play(() => {
+    boat = launch()
+    _ = boat.log(boat.jib, 145, [6.6, 6.6, 6.6], wind: 20)
+    _ = boat.log(boat.jib, 164, [5.9, 5.9, 5.9], wind: 20)
+    shown = diagram_for(boat, :fresh)
+    expect shown.downwind.map(course) == "Jib at 164° makes 5.67"
+    expect shown.points.map(course) == ["Jib at 145° makes 5.41", "Jib at 164° makes 5.67"]
+  })
+}
+
+test "a point that was sailed closer than 30° is drawn, but not recommended" with scenarios {
+  play(() => {
+    boat = launch()
+    _ = boat.log(boat.jib, 28, [5.0, 5.0, 5.0], wind: 16)
+    _ = boat.log(boat.jib, 45, [5.5, 5.5, 5.5], wind: 16)
+    expect advice(boat, band: :brisk) == "Jib at 45° makes 3.89"
+    expect diagram_for(boat, :brisk).points.map(it => it.angle) == [28, 45]
+  })
 }
 
 test "the advice follows questions, corrections and deletions" with scenarios {
