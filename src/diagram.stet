@@ -47,6 +47,12 @@ export query all(user: User, db: State) -> List<Diagram> {
     every shown in result { draws(shown, logbook.read(db, access.aboard(user))) }
   }
 
+  claim if succeeds {
+    every shown in result {
+      were_sailed(shown.points, logbook.read(db, access.aboard(user)).entries)
+    }
+  }
+
   // The advice is one of the points, so nobody is told to set sails that have been retired.
   claim if succeeds {
     every shown in result {
@@ -59,7 +65,12 @@ export query all(user: User, db: State) -> List<Diagram> {
     db.sail_plans.row(listed.id)?.is_retired == listed.is_retired
   }
 
-  Band.all.map(band => Diagram(book, band))
+  diagrams = Band.all.map(band => Diagram(book, band))
+  prove every shown in diagrams { were_sailed(shown.points, book.entries) } by {
+    drawn_angles_were_sailed(book, shown)
+  }
+
+  diagrams
 }
 
 // `entries` has the slowest reading first, so that one which is out of line is easy to spot.
@@ -207,6 +218,21 @@ spec fn plots(shown: Plotted, book: Logbook, point: Point) -> Bool {
     and shown.speed == point.speed
     and shown.reading_count == point.reading_count
     and shown.progress.units == progress.to_hundredths(made_good(shown.speed, shown.angle, :upwind))
+}
+
+// No point is shown closer to the wind than all of its own unquestioned readings, or wider.
+spec fn were_sailed(shown: [Plotted], entries: [Entry]) -> Bool {
+  opaque
+
+  every point in shown {
+    entries.any(it => counts_toward(it, point) and it.angle <= point.angle)
+      and entries.any(it => counts_toward(it, point) and it.angle >= point.angle)
+  }
+}
+
+spec fn counts_toward(listed: Entry, point: Plotted) -> Bool {
+  listed.cell == Cell { sails_id: point.sails.id, band: point.band, angle: point.angle }
+    and not listed.is_questioned
 }
 
 spec fn reports_on(report: PointReport, book: Logbook, cell: Cell) -> Bool {

@@ -42,6 +42,7 @@ spec fn stands_for(listed: Entry, db: State, id: Str, saved: Reading) -> Bool {
   listed.id == id
     and listed.outing_id == saved.outing_id
     and listed.sails.id == saved.measurement.sails_id
+    and listed.angle == saved.measurement.true_wind().angle
     and listed.speed == saved.measurement.speed
     and listed.cell == polar.cell_of(saved.measurement)
     and listed.is_questioned == access.has_open_question(db, id)
@@ -59,7 +60,7 @@ spec fn is_compared_with(listed: Entry, curve: Curve) -> Bool {
     }
 }
 
-spec fn samples_in(entries: [Entry]) -> [Sample] {
+pub spec fn samples_in(entries: [Entry]) -> [Sample] {
   entries.map(it => Sample { cell: it.cell, speed: it.speed, is_questioned: it.is_questioned })
 }
 

@@ -26,7 +26,7 @@ pub data Model {
 data Place { sails_id: Text, band: Int, angle: Int }
 
 // Speeds count in hundredths of a knot.
-data Dot { place: Place, speed: Int, reading_count: Int }
+data Dot { place: Place, sailed_angle: Int, speed: Int, reading_count: Int }
 
 const band_edges = [60, 100, 140, 180, 220]
 
@@ -53,36 +53,43 @@ fn true_wind(logged: Measurement) -> (Int, Int) {
   (rounded(wind), rounded(cosine.clamp(-1.0, 1.0).acos().to_degrees()))
 }
 
+fn pool_of(angle: Int) -> Int { widest_first.min_by(it => (it - angle).abs()) else never }
+
 fn Logged.place(self) -> Place {
   (wind, angle) = true_wind(@measurement)
   Place {
     sails_id: @measurement.sails_id,
     band: band_edges.count(edge => edge <= wind),
-    angle: widest_first.min_by(it => (it - angle).abs()) else never,
+    angle: pool_of(angle),
   }
 }
 
 fn Logged.speed(self) -> Int { @measurement.speed.units * 10 }
 
 fn Model.dots(self) -> List<Dot> {
-  counted = @readings.filter(it => it.doubts.is_empty()).map(it => (it.place(), it.speed()))
+  counted = @readings
+    .filter(it => it.doubts.is_empty())
+    .map(it => (it.place(), it.speed(), true_wind(it.measurement).1))
   Set.of(counted.map(it => it.0)).into_list().filter_map(place => {
     speeds = counted.filter(it => it.0 == place).map(it => it.1).sorted()
+    angles = counted.filter(it => it.0 == place).map(it => it.2).sorted()
     if speeds.size < 3 { return none }
     middle = speeds.size / 2
     some(Dot {
       place,
+      sailed_angle: rounded(F64(angles[middle] + angles.reversed()[middle]) / 2.0),
       speed: (speeds[middle] + speeds.reversed()[middle]) / 2,
       reading_count: speeds.size,
     })
   })
 }
 
-fn Dot.progress(self) -> F64 { F64(@speed) * F64(@place.angle).to_radians().cos() }
+fn Dot.progress(self) -> F64 { F64(@speed) * F64(@sailed_angle).to_radians().cos() }
 
 fn Dot.new(shown: Plotted) -> Dot {
   Dot {
-    place: Place { sails_id: shown.sails.id, band: Int(shown.band), angle: shown.angle },
+    place: Place { sails_id: shown.sails.id, band: Int(shown.band), angle: pool_of(shown.angle) },
+    sailed_angle: shown.angle,
     speed: shown.speed.units,
     reading_count: shown.reading_count,
   }
@@ -110,9 +117,9 @@ pub fn Model.expect_shown_to(self, sailor: TestClient) {
 
 fn expect_diagram(shown: Diagram, dots: [Dot]) {
   expect_points(shown.points, dots)
-  beats = dots.filter(it => 30 <= it.place.angle < 90)
+  beats = dots.filter(it => 30 <= it.sailed_angle <= 80)
   expect_best(shown.upwind, beats)
-  expect_best(shown.downwind, dots.filter(it => it.place.angle >= 120))
+  expect_best(shown.downwind, dots.filter(it => it.sailed_angle >= 120))
 
   other_ids = beats.map(it => it.place.sails_id).filter(id => id != shown.upwind?.sails.id)
   expect shown.runners_up.map(it => it.sails.id).sorted() == Set.of(other_ids).into_list().sorted()
@@ -126,7 +133,7 @@ fn Model.expect_gaps(self, shown: Diagram, band: Int) {
   counted = @readings.filter(it => it.doubts.is_empty()).map(it => it.place())
   var beside_best = List<Place>()
   if shown.upwind is some(best) {
-    position = widest_first.find(best.angle) else never
+    position = widest_first.find(pool_of(best.angle)) else never
     for angle in [widest_first[position - 1], widest_first[position + 1]] {
       if 30 <= angle < 90 {
         beside_best.push(Place { sails_id: best.sails.id, band, angle })

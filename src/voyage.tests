@@ -18,7 +18,8 @@ table Person | shown_as: Str {
 }
 
 // There are few of these, so that readings are often pooled and points often tie. The first three
-// share a point, unless a reading is far too fast.
+// share a point, unless a reading is far too fast. So do the two broad ones, on either side of
+// 120°.
 table Course   | wind: measurement.WindSpeed | angle: Int | is_apparent: Bool {
   close_hauled | 10.0                        | 43         | false
   eased        | 13.9                        | 47         | false
@@ -26,6 +27,7 @@ table Course   | wind: measurement.WindSpeed | angle: Int | is_apparent: Bool {
   halfway      | 12.0                        | 65         | false
   pinching     | 12.0                        | 27         | false
   broad        | 12.0                        | 115        | false
+  broader      | 12.0                        | 124        | false
   light_air    | 9.9                         | 45         | false
 }
 

@@ -1,5 +1,11 @@
-// Lemmas that carry `progress.best`'s claims from the curve over to the points that are shown.
+// Lemmas that carry the claims about the curve over to the points that are shown.
 part of diagram
+
+proof fn drawn_angles_were_sailed(book: Logbook, shown: Diagram) {
+  require polar.is_curve_of(book.curve, logbook.samples_in(book.entries)) and draws(shown, book)
+
+  claim were_sailed(shown.points, book.entries)
+}
 
 proof fn best_point_is_best_shown(
   book: Logbook,
