@@ -1,7 +1,6 @@
 # Notes
 
 ## Open questions
-- **Should progress go by the angle that was really sailed?** It goes by the point's angle, and that can change the advice. Three readings of 6.0 knots at 64° are pooled at 60° and credited with 3.00 knots, though they made 2.63. They're then recommended over 4.5 knots at 50°, which made 2.89. Likewise, readings at 28° can be recommended as 30°. Steps of 5° all the way round would lessen this, but take more readings to fill. Or each point could use its readings' median angle.
 - **May an author delete a questioned reading?** Here they may, since it's theirs to change. But its questions go with it, and the askers aren't told. The author can log the same figures again, with or without deleting, and those count until someone asks afresh. Refusing the deletion wouldn't stop that, and a bad reading would have to count again before it could go. The alternative is to keep deleted readings and their questions on view.
 - **How does a question end?** The brief doesn't say. Here its asker withdraws it, or the owner closes it, as when the asker has left. Correcting a reading doesn't end a question, since its author could then clear any doubt with a tiny edit.
 - **Who closes a question about the owner's own reading, once its asker has left?** Only a second owner can, so on most boats that reading stays out for good. And an owner can get round the rule by making a second account of their own an owner. Letting the owner close it would be simpler, but they could then clear any doubt by putting the asker ashore.
@@ -25,21 +24,23 @@ Who may do what:
 
 The diagram:
 - Readings on port and on starboard are pooled together.
-- Each point is the median of at least three unquestioned readings with the same sails, band of wind and angle.
-- Progress is a point's speed times the cosine of its angle.
-- What's recommended is a point of the diagram, and no other makes better progress. An angle with no point is never recommended, and no line is drawn across one.
+- Each point is the median of at least three unquestioned readings with the same sails, band of wind and pool of angles.
+- A point's progress is its speed times the cosine of the angle shown for it, and that angle is never outside the angles of its own unquestioned readings.
+- What's recommended is a point of the diagram, and no point that could be recommended makes better progress.
+- An angle with no point is never recommended, and nor is one closer to the wind than 30°.
+- A line joins two points only if their pools are neighbors.
 
 ## Other rules
 - Wind and speed are in knots, to one decimal place. Wind is up to 70 knots, and speed is from 0.1 to 30.
 - The diagram uses the true wind. A reading that's marked as apparent wind is converted first, by its own boat speed, to the nearest tenth of a knot and whole degree.
 - The bands of wind begin at 0, 6, 10, 14, 18 and 22 knots, so exactly 10 knots is in 10–14.
 - The diagram opens on the band with the most points, and stays there until another is chosen.
-- An angle goes to the nearest 5° up to 60°, and to the nearest 10° beyond. One that's halfway, such as 65°, goes to the wider.
-- The median of an even number of readings is halfway between the middle two.
+- Angles are pooled at the nearest 5° up to 60°, and at the nearest 10° beyond. One that's halfway, such as 65°, goes to the wider pool.
+- A point's sailed angle is the median of its unquestioned readings' true angles. That's the angle shown for it everywhere, and the one it's drawn at. A link to a point goes by its pool.
+- The median of an even number of readings is halfway between the middle two. For an angle, a half goes to the wider degree.
 - Progress is shown to the nearest hundredth of a knot, but points are ranked before that rounding. Scores are to the nearest percent. In both, a half goes away from zero.
-- Points closer to the wind than 30° are drawn but never recommended, since only an engine or a mistake gets a sloop there.
-- Up to four places are suggested for measuring next: missing points beside the best upwind one, and then those that need the fewest readings. None is closer to the wind than 30°.
-- The best way downwind is recommended too, out of the points at 120° or wider.
+- Upwind advice and runners-up come only from points sailed at 30° to 80°, and downwind advice only from points sailed at 120° or wider. Other points are still drawn.
+- Up to four pools are suggested for measuring next, by their round angles: those beside the best upwind point's that have no point, and then those that need the fewest readings. None is closer to the wind than 30°.
 - If two points make the same progress, the one with more readings is recommended.
 - Retired sails are left off the diagram and never recommended. Outings that used them are still compared with their curve.
 - Up to twelve sail combinations in use each have their own color, and beyond that colors repeat. They go by the order of the list, so deleting one recolors those after it.

@@ -24,8 +24,9 @@ Whoever joins ranks below the crew, and the crew below the owner (src/roles.stet
 - They're made from every saved reading, once. A reading is left out of its point exactly when it has an open question.
 - A reading is pooled by its own sails, the band of its true wind and the nearest angle, whichever side it's on. Converting an apparent wind is only tested.
 - There's a point exactly where three or more unquestioned readings are pooled, for sails that aren't retired. Its speed is the middle one, or halfway between the middle two.
-- Progress is a point's speed times the cosine of its own angle, which may be up to 5° from its readings'. That's to nine places, and what's sent is that same figure to the nearest hundredth of a knot. That nine places are enough is tested, for every point that could be recommended.
-- The advice is one of that diagram's own points, so it's never for a missing angle or retired sails. No other in its range of angles makes better progress, and there's advice whenever there's such a point. That point is never closer than 30° to the wind.
+- A point's angle is the median of the same readings' true angles, with a half going to the wider degree. It's never outside those readings' angles.
+- Progress is a point's speed times the cosine of that angle. That's to nine places, and what's sent is that same figure to the nearest hundredth of a knot. That nine places are enough is tested, for every point that could be recommended.
+- The advice is one of that diagram's own points, so it's never for a missing angle or retired sails. It was sailed at 30° to 80° for upwind, or at 120° or wider for downwind. No other point in that range makes better progress, and there's advice whenever there's such a point.
 - Each runner-up is the best upwind point for its sails, and the better ones come first. That none is missing is only tested.
 - Nobody is sent to measure closer than 30° to the wind. Which places are suggested is only tested.
 
@@ -41,7 +42,7 @@ Whoever joins ranks below the crew, and the crew below the owner (src/roles.stet
 The compiler checks that an outing's details and a question's words can only be opened for someone aboard.
 
 ## What's only tested
-`stet test --thorough --scripts` covers the rest. Besides what's named above, that's who may let people aboard or see their email addresses, whose turn a question is, an outing's date, the sails' colors, refusing a decision from a screen that's behind, and all that the page shows, including that no line crosses a missing angle. src/model.tests is a plain model of the diagrams, suggestions and scores. The server is compared with it over a whole season (src/season.tests), and after each of a generated list of steps, including refused ones and crashes (src/voyage.tests).
+`stet test --thorough --scripts` covers the rest. Besides what's named above, that's who may let people aboard or see their email addresses, whose turn a question is, an outing's date, the sails' colors, refusing a decision from a screen that's behind, and all that the page shows, including that no line crosses a pool with no point. src/model.tests is a plain model of the diagrams, suggestions and scores. The server is compared with it over a whole season (src/season.tests), and after each of a generated list of steps, including refused ones and crashes (src/voyage.tests).
 
 ## Parts of the page
 It uses Stet's look, data_table, tabs, dialog, menus, toasts, tooltips, avatar and icons. There's no part for charts, so the half circle is our own SVG. We left out combobox, since a phone's own select suits a handful of sails, and sortable, since their order means nothing. We left out zoomable too, since the whole diagram fits a phone, and a table below it has every figure and link.

@@ -11,10 +11,12 @@ import ./progress { Goal, leads_to, made_good }
 import ./sails { Sails }
 import ./state { State }
 
-// A point as it's shown. `progress` is toward the wind, and so is negative when sailing away.
+// A point as it's shown. `angle` is the one that was sailed, and `pool_angle` is the round one that
+// its readings are pooled at. `progress` is toward the wind, and so is negative when sailing away.
 pub data Plotted {
   sails: Sails,
   band: Band,
+  pool_angle: Angle,
   angle: Angle,
   speed: MedianSpeed,
   progress: FineKnots,
@@ -137,7 +139,8 @@ fn Plotted.new(book: Logbook, point: Point) -> Plotted {
   Plotted {
     sails: sails.find(book.sails, point.cell.sails_id),
     band: point.cell.band,
-    angle: point.cell.angle,
+    pool_angle: point.cell.angle,
+    angle: point.sailed_angle,
     speed: point.speed,
     progress: progress.toward(point, :upwind),
     reading_count: point.reading_count,
@@ -162,13 +165,13 @@ fn gaps(book: Logbook, band: Band, best: Point?) -> List<Gap> {
   claim if succeeds { can_be_sailed(result) }
 
   entries = book.entries.filter(it => it.cell.band == band and not it.sails.is_retired)
-  var speeds = polar.pool(logbook.samples(entries))
+  var pools = polar.pool(logbook.samples(entries))
   beside_best = if best is some(point) { upwind_neighbors(point.cell) } else { [] }
   for cell in beside_best {
-    if not speeds.has(cell) { speeds[cell] = [] }
+    if not pools.has(cell) { pools[cell] = [] }
   }
 
-  var found = speeds.map((cell, logged) => Gap {
+  var found = pools.map((cell, logged) => Gap {
     sails: sails.find(book.sails, cell.sails_id),
     angle: cell.angle,
     readings_needed: grid.least_readings - logged.size,
@@ -214,7 +217,8 @@ spec fn are_points_of(shown: [Plotted], book: Logbook, band: Band, sails_ids: [T
 spec fn plots(shown: Plotted, book: Logbook, point: Point) -> Bool {
   book.sails.first_where(it => it.id == point.cell.sails_id) == shown.sails
     and shown.band == point.cell.band
-    and shown.angle == point.cell.angle
+    and shown.pool_angle == point.cell.angle
+    and shown.angle == point.sailed_angle
     and shown.speed == point.speed
     and shown.reading_count == point.reading_count
     and shown.progress.units == progress.to_hundredths(made_good(shown.speed, shown.angle, :upwind))
@@ -222,16 +226,18 @@ spec fn plots(shown: Plotted, book: Logbook, point: Point) -> Bool {
 
 // No point is shown closer to the wind than all of its own unquestioned readings, or wider.
 spec fn were_sailed(shown: [Plotted], entries: [Entry]) -> Bool {
+  every point in shown { was_sailed(point, entries) }
+}
+
+spec fn was_sailed(point: Plotted, entries: [Entry]) -> Bool {
   opaque
 
-  every point in shown {
-    entries.any(it => counts_toward(it, point) and it.angle <= point.angle)
-      and entries.any(it => counts_toward(it, point) and it.angle >= point.angle)
-  }
+  entries.any(it => counts_toward(it, point) and it.angle <= point.angle)
+    and entries.any(it => counts_toward(it, point) and it.angle >= point.angle)
 }
 
 spec fn counts_toward(listed: Entry, point: Plotted) -> Bool {
-  listed.cell == Cell { sails_id: point.sails.id, band: point.band, angle: point.angle }
+  listed.cell == Cell { sails_id: point.sails.id, band: point.band, angle: point.pool_angle }
     and not listed.is_questioned
 }
 

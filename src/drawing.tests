@@ -23,15 +23,14 @@ test "the drawing puts each point at its angle and speed, and leaves gaps open"
 
     // The outer ring is 6 knots and 300 units from the center, so a knot is 50 units.
     expect tab.texts(css(".ring-label")).last() == "6 kn" and tab.count(css(".point")) == 5
-    expect drawn(tab, `[aria-label="Jib at 45°: 5.20 kn"] circle`) == "183.8 -183.8"
+    expect drawn(tab, `[aria-label="Jib at 44°: 5.20 kn"] circle`) == "180.6 -187"
     expect drawn(tab, `.series-2 [aria-label="Genoa at 150°: 6.00 kn"] circle`) == "150 259.8"
-    expect drawn(tab, ".halo") == "183.8 -183.8"
-      and drawn(tab, ".made-good", names: "y2") == "-183.8"
-    expect tab.texts(css(".progress text")) == ["3.68 kn", "upwind"]
+    expect drawn(tab, ".halo") == "180.6 -187" and drawn(tab, ".made-good", names: "y2") == "-187"
+    expect tab.texts(css(".progress text")) == ["3.74 kn", "upwind"]
 
     // The jib's line doesn't go on to its own point at 55°, or to the genoa's at 50°.
     expect tab.count(css(".curve")) == 1
-    expect drawn(tab, ".curve", names: "x1 y1 x2 y2") == "147.8 -176.2 183.8 -183.8"
+    expect drawn(tab, ".curve", names: "x1 y1 x2 y2") == "150.9 -173.6 180.6 -187"
   })
 }
 
@@ -44,8 +43,8 @@ test "a point leads to its readings, and goes when one of three is questioned"
     _ = boat.log(boat.genoa, 45, [4.0])
     _ = boat.log(boat.jib, 45, [4.0], wind: 8)
     tab = boat.bo.open_tab("/")
-    tab.click("Jib at 45°: 5.20 kn")
-    expect tab.texts(css(".stats dd")) == ["5.20 kn", "3.68 kn", "3"]
+    tab.click("Jib at 44°: 5.20 kn")
+    expect tab.texts(css(".stats dd")) == ["5.20 kn", "3.74 kn", "3"]
     expect rows(tab) == [
       "Jib | 12.0 kn | 44° P | 5.0 kn | 5.20 kn | 96% | ann",
       "Jib | 12.0 kn | 44° S | 5.2 kn | 5.20 kn | 100% | ann",

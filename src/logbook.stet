@@ -5,7 +5,7 @@ import ../share/grid { Angle, Knots }
 import ./access { Sailor }
 import ./account
 import ./measurement { BoatSpeed, Side }
-import ./polar { Cell, Curve, MedianSpeed, Sample }
+import ./polar { Cell, Curve, MedianSpeed, Sample, Velocity }
 import ./sails { Sails }
 import ./state { Reading, State }
 
@@ -61,7 +61,11 @@ spec fn is_compared_with(listed: Entry, curve: Curve) -> Bool {
 }
 
 pub spec fn samples_in(entries: [Entry]) -> [Sample] {
-  entries.map(it => Sample { cell: it.cell, speed: it.speed, is_questioned: it.is_questioned })
+  entries.map(it => Sample {
+    cell: it.cell,
+    velocity: Velocity { speed: it.speed, angle: it.angle },
+    is_questioned: it.is_questioned,
+  })
 }
 
 pub fn read(db: State, sailor: Sailor) -> Logbook {
@@ -121,7 +125,11 @@ fn entry(db: State, sailor: Sailor, all_sails: [Sails], id: Str, saved: Reading)
 pub fn samples(entries: [Entry]) -> List<Sample> {
   claim result == samples_in(entries)
 
-  entries.map(it => Sample { cell: it.cell, speed: it.speed, is_questioned: it.is_questioned })
+  entries.map(it => Sample {
+    cell: it.cell,
+    velocity: Velocity { speed: it.speed, angle: it.angle },
+    is_questioned: it.is_questioned,
+  })
 }
 
 // How some readings compare with the curve. `percent` is none if none of them could be compared.

@@ -53,14 +53,12 @@ fn true_wind(logged: Measurement) -> (Int, Int) {
   (rounded(wind), rounded(cosine.clamp(-1.0, 1.0).acos().to_degrees()))
 }
 
-fn pool_of(angle: Int) -> Int { widest_first.min_by(it => (it - angle).abs()) else never }
-
 fn Logged.place(self) -> Place {
   (wind, angle) = true_wind(@measurement)
   Place {
     sails_id: @measurement.sails_id,
     band: band_edges.count(edge => edge <= wind),
-    angle: pool_of(angle),
+    angle: widest_first.min_by(it => (it - angle).abs()) else never,
   }
 }
 
@@ -88,7 +86,7 @@ fn Dot.progress(self) -> F64 { F64(@speed) * F64(@sailed_angle).to_radians().cos
 
 fn Dot.new(shown: Plotted) -> Dot {
   Dot {
-    place: Place { sails_id: shown.sails.id, band: Int(shown.band), angle: pool_of(shown.angle) },
+    place: Place { sails_id: shown.sails.id, band: Int(shown.band), angle: shown.pool_angle },
     sailed_angle: shown.angle,
     speed: shown.speed.units,
     reading_count: shown.reading_count,
@@ -133,7 +131,7 @@ fn Model.expect_gaps(self, shown: Diagram, band: Int) {
   counted = @readings.filter(it => it.doubts.is_empty()).map(it => it.place())
   var beside_best = List<Place>()
   if shown.upwind is some(best) {
-    position = widest_first.find(pool_of(best.angle)) else never
+    position = widest_first.find(best.pool_angle) else never
     for angle in [widest_first[position - 1], widest_first[position + 1]] {
       if 30 <= angle < 90 {
         beside_best.push(Place { sails_id: best.sails.id, band, angle })

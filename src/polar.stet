@@ -7,13 +7,16 @@ pub type FineKnots = Decimal(2)
 
 pub type MedianSpeed = FineKnots where 0.1 <= it <= 30
 
-// Readings in the same cell are pooled.
+// Readings in the same cell are pooled. Its angle is a round one, which nobody need have sailed.
 pub data Cell { sails_id: Text, band: Band, angle: Angle }
 
 // All that the diagram knows about a reading.
-pub data Sample { cell: Cell, speed: BoatSpeed, is_questioned: Bool }
+pub data Sample { cell: Cell, velocity: Velocity, is_questioned: Bool }
 
-pub data Point { cell: Cell, speed: MedianSpeed, reading_count: Int }
+// A reading's speed, and its angle to the true wind.
+pub data Velocity { speed: BoatSpeed, angle: Angle }
+
+pub data Point { cell: Cell, sailed_angle: Angle, speed: MedianSpeed, reading_count: Int }
 
 // The shared curve, for all the sails and bands.
 pub type Curve = Map<Cell, Point>
@@ -35,46 +38,79 @@ pub proof fn port_and_starboard_are_pooled(logged: Measurement, side: Side) {
   claim cell_of(Measurement { ..logged, side }) == cell_of(logged)
 }
 
-// The speeds that the brief says count toward a cell's point.
-spec fn counted(samples: [Sample], cell: Cell) -> [BoatSpeed] {
-  samples.filter(it => it.cell == cell and not it.is_questioned).map(it => it.speed)
+// The readings that the brief says count toward a cell's point.
+spec fn counted(samples: [Sample], cell: Cell) -> [Velocity] {
+  samples.filter(it => it.cell == cell and not it.is_questioned).map(it => it.velocity)
 }
 
 pub spec fn is_curve_of(points: Curve, samples: [Sample]) -> Bool {
   (every cell: Cell { points.has(cell) == (counted(samples, cell).size >= 3) })
     and every cell, point in points {
-      point.cell == cell
-        and point.reading_count == counted(samples, cell).size
-        and point.speed == median(counted(samples, cell))
+      point.cell == cell and has_medians_of(point, counted(samples, cell))
     }
+}
+
+spec fn has_medians_of(point: Point, pooled: [Velocity]) -> Bool {
+  opaque
+
+  not pooled.is_empty()
+    and point.reading_count == pooled.size
+    and point.speed == median_speed(pooled.map(it => it.speed))
+    and point.sailed_angle == median_angle(pooled.map(it => it.angle))
 }
 
 pub fn curve(samples: [Sample]) -> Curve {
   claim is_curve_of(result, samples)
 
   var points = Map<Cell, Point>()
-  for cell, speeds in pool(samples) {
-    if speeds.size >= grid.least_readings {
-      points[cell] = Point { cell, speed: median(speeds), reading_count: speeds.size }
-    }
+  for cell, pooled in pool(samples) {
+    if pooled.size >= grid.least_readings { points[cell] = Point(cell, pooled) }
   }
 
   points
 }
 
-// The unquestioned speeds in each cell that has any.
-pub fn pool(samples: [Sample]) -> Map<Cell, List<BoatSpeed>> {
-  claim every cell: Cell { (result.get(cell) else []) == counted(samples, cell) }
+fn Point.new(cell: Cell, pooled: [Velocity]) -> Point {
+  require not pooled.is_empty()
 
-  var speeds = Map<Cell, List<BoatSpeed>>()
-  for sample in samples {
-    if not sample.is_questioned { speeds.get_or_insert(sample.cell, []).push(sample.speed) }
+  claim result.cell == cell and has_medians_of(result, pooled)
+
+  Point {
+    cell,
+    sailed_angle: median_angle(pooled.map(it => it.angle)),
+    speed: median_speed(pooled.map(it => it.speed)),
+    reading_count: pooled.size,
   }
-
-  speeds
 }
 
-fn median(speeds: [BoatSpeed]) -> MedianSpeed {
+pub proof fn angle_is_among_its_samples(points: Curve, samples: [Sample], point: Point) {
+  require is_curve_of(points, samples) and points.values().has(point)
+
+  claim samples.any(
+    it => it.cell == point.cell and not it.is_questioned and it.velocity.angle <= point.sailed_angle
+  )
+  claim samples.any(
+    it => it.cell == point.cell and not it.is_questioned and it.velocity.angle >= point.sailed_angle
+  )
+
+  prove has_medians_of(point, counted(samples, point.cell))
+  prove counted(samples, point.cell).any(it => it.angle <= point.sailed_angle)
+  prove counted(samples, point.cell).any(it => it.angle >= point.sailed_angle)
+}
+
+// The unquestioned readings in each cell that has any.
+pub fn pool(samples: [Sample]) -> Map<Cell, List<Velocity>> {
+  claim every cell: Cell { (result.get(cell) else []) == counted(samples, cell) }
+
+  var pools = Map<Cell, List<Velocity>>()
+  for sample in samples {
+    if not sample.is_questioned { pools.get_or_insert(sample.cell, []).push(sample.velocity) }
+  }
+
+  pools
+}
+
+fn median_speed(speeds: [BoatSpeed]) -> MedianSpeed {
   require not speeds.is_empty()
 
   // It's halfway between the middle two speeds, which for an odd number are the same one.
@@ -90,14 +126,40 @@ fn median(speeds: [BoatSpeed]) -> MedianSpeed {
   claim 2 * speeds.count(it => it.units * 10 < result.units) <= speeds.size
   claim 2 * speeds.count(it => it.units * 10 > result.units) <= speeds.size
 
-  in_order = speeds.sorted()
-  (lower, upper) = (in_order[(speeds.size - 1) / 2], in_order[speeds.size / 2])
-  prove speeds.has(lower) and has_rank(speeds, lower, (speeds.size - 1) / 2)
-  prove speeds.has(upper) and has_rank(speeds, upper, speeds.size / 2)
+  (lower, upper) = middle_two(speeds)
   FineKnots.units((lower.units + upper.units) * 5)
 }
 
-// Whether `speed` comes at this position, counting from 0 for the slowest.
-spec fn has_rank(speeds: [BoatSpeed], speed: BoatSpeed, rank: Int) -> Bool {
-  speeds.count(it => it < speed) <= rank < speeds.count(it => it <= speed)
+fn median_angle(angles: [Angle]) -> Angle {
+  require not angles.is_empty()
+
+  // It's halfway between the middle two angles, and a half goes to the wider degree.
+  claim any closer in angles {
+    any wider in angles {
+      has_rank(angles, closer, (angles.size - 1) / 2)
+        and has_rank(angles, wider, angles.size / 2)
+        and 0 <= 2 * result - (closer + wider) <= 1
+    }
+  }
+
+  // It's never outside the angles that were sailed.
+  claim angles.any(it => it <= result) and angles.any(it => it >= result)
+
+  (lower, upper) = middle_two(angles)
+  (lower + upper + 1) / 2
+}
+
+fn middle_two<T: Ordered + Copy>(values: [T]) -> (T, T) {
+  require not values.is_empty()
+
+  claim values.has(result.0) and has_rank(values, result.0, (values.size - 1) / 2)
+  claim values.has(result.1) and has_rank(values, result.1, values.size / 2)
+
+  in_order = values.sorted()
+  (in_order[(values.size - 1) / 2], in_order[values.size / 2])
+}
+
+// Whether `value` comes at this position, counting from 0 for the least.
+spec fn has_rank<T: Ordered>(values: [T], value: T, rank: Int) -> Bool {
+  values.count(it => it < value) <= rank < values.count(it => it <= value)
 }

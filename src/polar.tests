@@ -1,20 +1,33 @@
 const close_hauled = Cell { sails_id: "jib", band: :moderate, angle: 45 }
 
 fn samples_of(speeds: [BoatSpeed]) -> List<Sample> {
-  speeds.map(speed => Sample { cell: close_hauled, speed, is_questioned: false })
+  speeds.map(speed => Sample {
+    cell: close_hauled,
+    velocity: Velocity { speed, angle: 44 },
+    is_questioned: false,
+  })
 }
 
 test "a median is the middle speed, or the mean of the middle two" {
-  expect median([5.0, 29.0, 4.8]) == 5.0
-  expect median([5.2, 4.0, 9.0, 5.1]) == 5.15
-  expect median([5.0, 5.0, 5.0, 1.0]) == 5.0
+  expect median_speed([5.0, 29.0, 4.8]) == 5.0
+  expect median_speed([5.2, 4.0, 9.0, 5.1]) == 5.15
+  expect median_speed([5.0, 5.0, 5.0, 1.0]) == 5.0
+}
+
+test median_angle {
+  [47, 43, 44]         => 44
+  [43, 43, 47]         => 43
+  [47, 43, 44, 46]     => 45
+  [47, 43, 44, 47]     => 46
+  [180, 179, 180, 175] => 180
 }
 
 test "a point needs three unquestioned readings" {
   expect curve([]).is_empty() and curve(samples_of([5.0, 5.2])).is_empty()
 
   var samples = samples_of([5.0, 5.9, 5.2])
-  expect curve(samples).values() == [Point { cell: close_hauled, speed: 5.2, reading_count: 3 }]
+  expect curve(samples).values()
+    == [Point { cell: close_hauled, sailed_angle: 44, speed: 5.2, reading_count: 3 }]
   samples[each(0..3)].is_questioned = true
   expect curve(samples).is_empty()
 }
@@ -41,7 +54,7 @@ test "an apparent wind is pooled by its true wind" {
   expect cell_of(logged) == close_hauled
 }
 
-test "a questioned reading makes no difference" (speeds: List<BoatSpeed>, doubtful: BoatSpeed) {
-  questioned = Sample { cell: close_hauled, speed: doubtful, is_questioned: true }
+test "a questioned reading makes no difference" (speeds: List<BoatSpeed>, doubtful: Velocity) {
+  questioned = Sample { cell: close_hauled, velocity: doubtful, is_questioned: true }
   expect curve(samples_of(speeds) + [questioned]) == curve(samples_of(speeds))
 }

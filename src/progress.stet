@@ -47,15 +47,15 @@ pub spec fn made_good(speed: MedianSpeed, angle: Angle, goal: Goal) -> Int {
 
 // The figure that points are ranked by.
 fn exact(point: Point, goal: Goal) -> Int {
-  claim result == made_good(point.speed, point.cell.angle, goal)
+  claim result == made_good(point.speed, point.sailed_angle, goal)
 
-  upwind = point.speed.units * cosine(point.cell.angle)
+  upwind = point.speed.units * cosine(point.sailed_angle)
   if goal is :upwind { upwind } else { -upwind }
 }
 
 // The knots that a point makes toward the goal. It's negative if the boat is sailing away from it.
 pub fn toward(point: Point, goal: Goal) -> FineKnots {
-  claim result.units == to_hundredths(made_good(point.speed, point.cell.angle, goal))
+  claim result.units == to_hundredths(made_good(point.speed, point.sailed_angle, goal))
 
   // The boat is never said to gain ground faster than it moves.
   claim result.units.abs() <= point.speed.units
@@ -75,15 +75,16 @@ pub proof fn better_is_never_shown_as_worse(better: Point, worse: Point, goal: G
   claim toward(better, goal) >= toward(worse, goal)
 }
 
-// If only a reach had been measured, it would otherwise be called the best way downwind.
+// If only a reach had been measured, it would otherwise be called the best way upwind or downwind.
+const widest_upwind_angle = 80
 const least_downwind_angle = 120
 
 // The goal that an angle can be recommended for, if there is one.
 pub fn goal_at(angle: Angle) -> Goal? {
-  claim (result == :upwind) == (30 <= angle < 90)
+  claim (result == :upwind) == (30 <= angle <= 80)
   claim (result == :downwind) == (angle >= 120)
 
-  if grid.closest_heading <= angle < 90 { return :upwind }
+  if grid.closest_heading <= angle <= widest_upwind_angle { return :upwind }
   if angle >= least_downwind_angle { :downwind } else { none }
 }
 
@@ -96,8 +97,8 @@ pub fn best(curve: Curve, band: Band, sails_ids: [Text], goal: Goal) -> Point? {
   claim every point in curve.values() {
     if is_choice(point, band, sails_ids, goal) {
       result is some(chosen)
-        and made_good(chosen.speed, chosen.cell.angle, goal)
-          >= made_good(point.speed, point.cell.angle, goal)
+        and made_good(chosen.speed, chosen.sailed_angle, goal)
+          >= made_good(point.speed, point.sailed_angle, goal)
     }
   }
 
@@ -106,19 +107,19 @@ pub fn best(curve: Curve, band: Band, sails_ids: [Text], goal: Goal) -> Point? {
     if is_choice(point, band, sails_ids, goal)
         and result is some(chosen)
         and point.reading_count > chosen.reading_count {
-      made_good(chosen.speed, chosen.cell.angle, goal)
-        > made_good(point.speed, point.cell.angle, goal)
+      made_good(chosen.speed, chosen.sailed_angle, goal)
+        > made_good(point.speed, point.sailed_angle, goal)
     }
   }
 
   // Nobody is told to steer a course that gets them nowhere.
   claim if result is some(chosen) {
-    made_good(chosen.speed, chosen.cell.angle, goal) > 0 and chosen.cell.angle >= 30
+    made_good(chosen.speed, chosen.sailed_angle, goal) > 0 and chosen.sailed_angle >= 30
   }
 
   curve.values()
     .filter(point => point.cell.band == band and sails_ids.has(point.cell.sails_id))
-    .filter(point => goal_at(point.cell.angle) == goal)
+    .filter(point => goal_at(point.sailed_angle) == goal)
     .max_by(point => (exact(point, goal), point.reading_count))
 }
 
@@ -126,8 +127,8 @@ pub fn best(curve: Curve, band: Band, sails_ids: [Text], goal: Goal) -> Point? {
 pub fn best_first(points: [Point], goal: Goal) -> List<Point> {
   claim is_permutation(result, points)
   claim every i in 1..result.size {
-    (made_good(result[i - 1].speed, result[i - 1].cell.angle, goal), result[i - 1].reading_count)
-      >= (made_good(result[i].speed, result[i].cell.angle, goal), result[i].reading_count)
+    (made_good(result[i - 1].speed, result[i - 1].sailed_angle, goal), result[i - 1].reading_count)
+      >= (made_good(result[i].speed, result[i].sailed_angle, goal), result[i].reading_count)
   }
 
   points.sorted_by(point => (-exact(point, goal), -point.reading_count))
@@ -135,9 +136,9 @@ pub fn best_first(points: [Point], goal: Goal) -> List<Point> {
 
 spec fn is_choice(point: Point, band: Band, sails_ids: [Text], goal: Goal) -> Bool {
   cell = point.cell
-  cell.band == band and sails_ids.has(cell.sails_id) and leads_to(cell.angle, goal)
+  cell.band == band and sails_ids.has(cell.sails_id) and leads_to(point.sailed_angle, goal)
 }
 
 pub spec fn leads_to(angle: Angle, goal: Goal) -> Bool {
-  if goal is :upwind { 30 <= angle < 90 } else { angle >= 120 }
+  if goal is :upwind { 30 <= angle <= 80 } else { angle >= 120 }
 }

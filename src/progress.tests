@@ -1,7 +1,8 @@
 import ./polar { Cell, MedianSpeed }
 
 fn point(sails_id: Str, angle: Angle, speed: MedianSpeed, reading_count: Int = 3) -> Point {
-  Point { cell: Cell { sails_id, band: :moderate, angle }, speed, reading_count }
+  cell = Cell { sails_id, band: :moderate, angle: grid.nearest(angle) }
+  Point { cell, sailed_angle: angle, speed, reading_count }
 }
 
 fn best_of(points: [Point], goal: Goal, band: Band = :moderate) -> Point? {
@@ -26,8 +27,8 @@ test "the best heading needn't be the closest or the fastest" {
 
 test "nothing is recommended if no point leads that way" {
   expect best_of([], each(:upwind, :downwind)) is none
-  expect best_of([point("jib", each(0, 25, 90, 100), 6.0)], :upwind) is none
-  expect best_of([point("jib", each(45, 90, 110), 6.0)], :downwind) is none
+  expect best_of([point("jib", each(0, 25, 29, 81, 89, 90, 100), 6.0)], :upwind) is none
+  expect best_of([point("jib", each(45, 90, 110, 119), 6.0)], :downwind) is none
 }
 
 test "points in another band, or for other sails, aren't recommended" {
@@ -51,7 +52,7 @@ test "rounding the cosines never changes which point is better, or the figure th
   goal = each(Goal.upwind, :downwind)
   var ranked = List<(Int, F64)>()
   for angle in 0..=180 {
-    if grid.nearest(angle) != angle or goal_at(angle) != goal { continue }
+    if goal_at(angle) != goal { continue }
     for hundredths in 10..=3_000 by 5 {
       candidate = point("jib", angle, FineKnots.units(hundredths))
       unrounded = F64(hundredths) * F64(angle).to_radians().cos().abs()

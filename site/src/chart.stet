@@ -54,12 +54,12 @@ view Grid(scale: Scale) {
   </g>
 }
 
-// A line joins two points only if their angles are neighbors, so a missing angle shows as a gap.
+// A line joins two points only if their pools are neighbors, so a missing angle shows as a gap.
 view Curves(points: List<Plotted>, scale: Scale) {
-  for point in points key (point.sails.id, point.angle) {
+  for point in points key (point.sails.id, point.pool_angle) {
     spot = scale.spot(point.angle, knots(point.speed))
     next = points.first_where(
-      it => it.sails.id == point.sails.id and grid.wider(point.angle) == it.angle
+      it => it.sails.id == point.sails.id and grid.wider(point.pool_angle) == it.pool_angle
     )
     <g class="series-{point.sails.color}">
       if next is some(neighbor) {

@@ -26,6 +26,7 @@ pub fn direction(point: Plotted) -> Str {
   if point.angle <= 90 { "upwind" } else { "downwind" }
 }
 
+// This goes by the pool, so that a link still works after more readings have moved the point.
 pub fn link_to(point: Plotted) -> Href {
-  "/points/{point.band.name}/{point.sails.id}/{point.angle}"
+  "/points/{point.band.name}/{point.sails.id}/{point.pool_angle}"
 }

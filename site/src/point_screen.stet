@@ -8,14 +8,15 @@ import ./reading_table { ReadingTable }
 view PointScreen(
   band: Band,
   sails_id: Text,
-  angle: Angle,
-) at "/points/{band}/{sails_id}/{angle}" in Shell {
-  live report = await Server.diagram.point_report(band, sails_id, angle)
+  pool_angle: Angle,
+) at "/points/{band}/{sails_id}/{pool_angle}" in Shell {
+  live report = await Server.diagram.point_report(band, sails_id, pool_angle)
+  live heading = "{@report.sails.name} at {@report.point?.angle else pool_angle}°"
 
-  <title>"{@report.sails.name} at {angle}°"</title>
+  <title>{@heading}</title>
   <header>
     <hgroup>
-      <h1>"{@report.sails.name} at {angle}°"</h1>
+      <h1>{@heading}</h1>
       <p>"On the diagram for " <a href="/?wind={band.name}">{band.label}</a></p>
     </hgroup>
   </header>

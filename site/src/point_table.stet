@@ -11,7 +11,7 @@ pub view PointTable(points: List<Plotted>) {
     column("progress", "Progress"),
     column("reading_count", "Readings"),
   ]
-  live table = data_table.table(points, point => "{point.sails.id} {point.angle}", @columns)
+  live table = data_table.table(points, point => "{point.sails.id} {point.pool_angle}", @columns)
 
   <data_table.DataTable table={@table} label="Points">
     view cell(point, field) {

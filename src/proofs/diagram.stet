@@ -5,6 +5,20 @@ proof fn drawn_angles_were_sailed(book: Logbook, shown: Diagram) {
   require polar.is_curve_of(book.curve, logbook.samples_in(book.entries)) and draws(shown, book)
 
   claim were_sailed(shown.points, book.entries)
+
+  prove every plotted in shown.points { was_sailed(plotted, book.entries) } by {
+    plotted_angle_was_sailed(book, plotted)
+  }
+}
+
+proof fn plotted_angle_was_sailed(book: Logbook, shown: Plotted) {
+  require polar.is_curve_of(book.curve, logbook.samples_in(book.entries))
+  require book.curve.values().any(it => plots(shown, book, it))
+
+  claim was_sailed(shown, book.entries)
+
+  point = book.curve.values().first_where(it => plots(shown, book, it)) else never
+  polar.angle_is_among_its_samples(book.curve, logbook.samples_in(book.entries), point)
 }
 
 proof fn best_point_is_best_shown(
