@@ -3,6 +3,7 @@ import server/scenarios { becomes_true }
 import ./account { signed_in }
 import ./logbook { rows }
 import ./main { play }
+import ./measurement { Measurement }
 import ./questions { ask_as, first_question }
 import ./readings { Boat, correct_as, launch, measured }
 
@@ -70,6 +71,49 @@ test "a point that was sailed closer than 30° is drawn, but not recommended" wi
     _ = boat.log(boat.jib, 45, [5.5, 5.5, 5.5], wind: 16)
     expect advice(boat, band: :brisk) == "Jib at 45° makes 3.89"
     expect diagram_for(boat, :brisk).points.map(it => it.angle) == [28, 45]
+  })
+}
+
+test "advice reaches to 80° upwind and 120° downwind, as they were sailed" with scenarios {
+  play(() => {
+    boat = launch()
+    for angle in [81, 119] { _ = boat.log(boat.jib, angle, [6.0, 6.0, 6.0]) }
+    for angle in [80, 120] { _ = boat.log(boat.jib, angle, [6.0, 6.0, 6.0], wind: 16) }
+    _ = boat.log(boat.genoa, 81, [7.0, 7.0, 7.0], wind: 16)
+
+    (outside, inside) = (moderate(boat), diagram_for(boat, :brisk))
+    expect outside.points.map(it => it.angle) == [81, 119]
+    expect outside.upwind is none and outside.downwind is none
+    expect inside.upwind.map(course) == "Jib at 80° makes 1.04" and inside.runners_up.is_empty()
+    expect inside.downwind.map(course) == "Jib at 120° makes 3.00"
+  })
+}
+
+test "a point's angle is the median from both sides, without what's questioned" with scenarios {
+  play(() => {
+    boat = launch()
+    ids = [
+      measured(boat.jib, 43, 5.0),
+      measured(boat.jib, 44, 5.1, side: :starboard),
+      measured(boat.jib, 47, 5.2),
+      measured(boat.jib, 47, 5.3, side: :starboard),
+    ].map(logged => boat.ann.send(Server.readings.log(boat.outing, logged)))
+    before = moderate(boat)
+    expect advice(boat) == "Jib at 46° makes 3.58" and before.upwind?.speed == 5.15
+
+    ask_as(boat.bo, ids[3])
+    expect advice(boat) == "Jib at 44° makes 3.67" and moderate(boat).upwind?.speed == 5.1
+    boat.bo.send(Server.questions.close(first_question(boat.bo, ids[3])))
+    expect moderate(boat) == before
+  })
+}
+
+test "readings in apparent wind give their true angle to a point" with scenarios {
+  play(() => {
+    boat = launch()
+    logged = Measurement { ..measured(boat.jib, 32, 6.0, wind: 20), is_apparent: true }
+    for _ in 0..3 { _ = boat.ann.send(Server.readings.log(boat.outing, logged)) }
+    expect advice(boat, band: :brisk) == "Jib at 44° makes 4.32"
   })
 }
 
@@ -213,6 +257,25 @@ test "the cockpit card has a line for each band, upwind and then downwind"
     expect lines.size == 12 and lines.count(it => it.contains("No advice yet")) == 10
     expect lines[2] == "10–14 kn | Jib | 44° | 5.20 kn | 3.74 kn"
     expect lines[8] == "10–14 kn | Genoa | 150° | 6.00 kn | 5.20 kn"
+  })
+}
+
+test "the card and the advice name the sailed angle, and the suggestions name round ones"
+    with scenarios, test_tabs {
+  set_time_limit(2m)
+  play(() => {
+    boat = launch()
+    _ = boat.log(boat.genoa, 47, [5.1, 5.1, 5.1], wind: 8)
+    _ = boat.log(boat.jib, 43, [4.9, 4.9, 4.9], wind: 8)
+    tab = boat.bo.open_tab("/card")
+    expect tab.texts(css("tbody tr > *"))[5..10].join(" | ")
+      == "6–10 kn | Jib | 43° | 4.90 kn | 3.58 kn"
+
+    tab.visit("/")
+    expect tab.texts(css(".best-upwind :is(h2, dt, dd)"))
+      == ["Jib at 43°", "Speed to aim for", "4.90 kn", "× cos 43° = progress", "3.58 kn"]
+    expect tab.texts(css(".runners-up li :is(div > span, strong)")) == ["Genoa at 47°", "3.48 kn"]
+    expect tab.texts(css(".gaps li div > span")) == ["Jib at 40°", "Jib at 50°"]
   })
 }
 

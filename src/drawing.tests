@@ -34,6 +34,24 @@ test "the drawing puts each point at its angle and speed, and leaves gaps open"
   })
 }
 
+test "a line joins points in neighboring pools, however far apart they were sailed"
+    with scenarios, test_tabs {
+  set_time_limit(2m)
+  play(() => {
+    boat = launch()
+    _ = boat.log(boat.jib, 47, [5.0, 5.0, 5.0])
+    _ = boat.log(boat.jib, 53, [5.5, 5.5, 5.5])
+    _ = boat.log(boat.jib, 43, [4.0, 4.0, 4.0], wind: 8)
+    _ = boat.log(boat.jib, 52, [4.5, 4.5, 4.5], wind: 8)
+    tab = boat.bo.open_tab("/?wind=moderate")
+    expect tab.count(css(".point")) == 2 and tab.count(css(".curve")) == 0
+
+    // The outer ring is 5 knots, so a knot is 60 units.
+    tab.visit("/?wind=light")
+    expect drawn(tab, ".curve", names: "x1 y1 x2 y2") == "163.7 -175.5 212.8 -166.2"
+  })
+}
+
 test "a point leads to its readings, and goes when one of three is questioned"
     with scenarios, test_tabs {
   set_time_limit(2m)
