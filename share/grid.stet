@@ -47,6 +47,17 @@ pub fn nearest(angle: Angle) -> Angle {
 
 spec fn is_on_grid(angle: Int) -> Bool { angle % 10 == 0 or (angle < 60 and angle % 5 == 0) }
 
+// The closest and the widest angle that are pooled at this one, if it's one of the diagram's.
+pub fn pooled_at(pool_angle: Angle) -> (Angle, Angle)? {
+  claim every angle in 0..=180 {
+    (nearest(angle) == pool_angle)
+      == (result is some((closest, widest)) and closest <= angle <= widest)
+  }
+
+  angles = List.filled_by(181, i => Angle(i)).filter(it => nearest(it) == pool_angle)
+  (try angles.min(), try angles.max())
+}
+
 // The diagram's next angle away from the wind.
 pub fn wider(angle: Angle) -> Angle? {
   // A line joins a point only to this one, so skipping an angle would draw across a gap.

@@ -12,6 +12,15 @@ test "an angle goes to the nearest 5° upwind, and to the nearest 10° beyond" {
   expect angles.map(nearest) == [0, 40, 45, 60, 60, 70, 90, 100, 170, 180, 180]
 }
 
+test pooled_at {
+  0   => some((0, 2))
+  45  => some((43, 47))
+  60  => some((58, 64))
+  70  => some((65, 74))
+  180 => some((175, 180))
+  64  => none
+}
+
 test "wider and closer step through just the diagram's angles" {
   angle = nearest(each(0..175))
   next = wider(angle) else panic("only 180° has no wider angle")

@@ -299,3 +299,27 @@ test "the table of points has each one's figures, and leads to its readings"
       and tab.texts(css(".stats dd")) == ["6.00 kn", "5.20 kn", "3"]
   })
 }
+
+test "a point's page has its sailed angle and its pool, at an address that stays the same"
+    with scenarios, test_tabs {
+  set_time_limit(2m)
+  play(() => {
+    boat = launch()
+    ids = boat.log(boat.jib, 64, [6.0, 6.0, 6.0])
+    _ = boat.log(boat.jib, 50, [4.5, 4.5, 4.5])
+    tab = boat.bo.open_tab("/")
+    expect rows(tab)
+      == ["Jib | 50° | 4.50 kn | 2.89 kn upwind | 3", "Jib | 64° | 6.00 kn | 2.63 kn upwind | 3"]
+
+    tab.click(css("tbody tr:last-child a"))
+    expect tab.address() == "/points/moderate/{boat.jib}/60"
+    expect tab.texts(css("h1")) == ["Jib at 64°"]
+    expect tab.is_visible("Pools the readings from 58° to 64°")
+    expect tab.texts(css(".stats dd")) == ["6.00 kn", "2.63 kn", "3"]
+
+    // With no point, there's only the pool's angle to go by.
+    ask_as(boat.owner, ids[0])
+    expect becomes_true(15s, () => tab.texts(css("h1")) == ["Jib at 60°"])
+    expect tab.is_visible("Pools the readings from 58° to 64°")
+  })
+}

@@ -18,6 +18,9 @@ view PointScreen(
     <hgroup>
       <h1>{@heading}</h1>
       <p>"On the diagram for " <a href="/?wind={band.name}">{band.label}</a></p>
+      if grid.pooled_at(pool_angle) is some((closest, widest)) {
+        <p>"Pools the readings from {closest}° to {widest}°"</p>
+      }
     </hgroup>
   </header>
   if @report.point is some(point) {
