@@ -1,13 +1,7 @@
 # Notes
 
 ## Open questions
-- **May an author delete a questioned reading?** Here they may, since it's theirs to change. But its questions go with it, and the askers aren't told. The author can log the same figures again, with or without deleting, and those count until someone asks afresh. Refusing the deletion wouldn't stop that, and a bad reading would have to count again before it could go. The alternative is to keep deleted readings and their questions on view.
-- **How does a question end?** The brief doesn't say. Here its asker withdraws it, or the owner closes it, as when the asker has left. Correcting a reading doesn't end a question, since its author could then clear any doubt with a tiny edit.
-- **Who closes a question about the owner's own reading, once its asker has left?** Only a second owner can, so on most boats that reading stays out for good. And an owner can get round the rule by making a second account of their own an owner. Letting the owner close it would be simpler, but they could then clear any doubt by putting the asker ashore.
-- **Must names be different?** They needn't be, since two friends may share one. But anyone can take a friend's name, and their readings and questions then look like the friend's. We could refuse a name that someone aboard already has.
-- **Should readings be logged with no signal?** They can't be. The form says so and keeps that one reading, to be sent later. A queue on the phone would hold a whole outing's.
-- **Who is "aboard"?** We take it to mean the whole crew, and not just those who sailed that day.
-- **Can there be a second owner?** A server starts with one. They may make someone else an owner too, so that the boat can be handed over.
+None.
 
 ## Rules that must always hold
 Who may do what:
@@ -49,7 +43,13 @@ The diagram:
 - An outing's score is the sum of its speeds over the sum of the shared curve's at the same points. It leaves out readings that are questioned or have no point. The shared curve includes the outing's own readings.
 - An outing can't be dated on a day that hasn't begun anywhere in the world.
 - An outing's drawing leaves out its questioned readings, though its table lists them.
+- A question ends when its asker withdraws it, or when an owner who isn't the reading's author closes it. Correcting the reading or replying doesn't end it.
 - A question is the author's turn until they reply or correct the reading, and is then the asker's.
 - A second reply replaces the first. Closing a question or replying to it is stopped once if the reading or the reply has changed since it was shown.
-- Each person has at most one open question about a reading. Deleting a reading deletes its questions.
+- Each person has at most one open question about a reading.
+- An author may delete a questioned reading, and its questions go with it.
+- "Aboard" is the whole crew, and not just those who sailed that day.
+- A server starts with one owner, who may make someone else an owner too.
+- Two people may have the same name.
+- The form for a reading needs a signal. Without one, it says so and keeps that one reading, to be sent later.
 - Someone who is put ashore or disabled keeps their readings in the diagram.

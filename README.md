@@ -6,6 +6,8 @@ Friends who share a sailboat log steady readings of wind, angle, speed and sails
 
 Open http://127.0.0.1:8081 and sign in with those, as the owner. List the sails, and then invite your friends under Crew, or let them aboard once they've joined. `stet run` prints the mail that it would send, and needs Node 22.15 or later. The server also starts with no settings, but then has no owner to let anyone aboard.
 
+A question ends when its asker withdraws it, or when an owner who isn't the reading's author closes it. So if you're the only owner, and someone who has left questioned a reading of yours, delete the reading and log it again. Its questions go with it.
+
 To read the code, start with src/state.stet for the data and its rules, and src/access.stet for who may do what. src/polar.stet makes the points, src/progress.stet picks the best, and the screens are in site/src/.
 
 ## What's proved

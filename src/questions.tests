@@ -2,7 +2,9 @@ import tasks
 import test_tabs { css }
 import server/scenarios { TestClient, becomes_true }
 import ./main { play }
+import ./people { id_of }
 import ./readings { Boat, correct_as, launch, measured }
+import ./outings
 
 pub fn ask_as(sailor: TestClient, reading_id: Str, reason: Remark = "Surfing?") {
   seen = Seen.of(sailor.send(Server.readings.report(reading_id)).reading)
@@ -142,6 +144,21 @@ test "a deleted reading takes its own questions with it, and no others" with sce
     ask_as(boat.owner, ids[0])
     boat.ann.send(Server.readings.delete(boat.seen(ids[0])))
     expect ids.map(id => questions_about(boat, id).size) == [0, 1]
+  })
+}
+
+test "a sole owner whose asker has left can delete the reading and log it again" with scenarios {
+  play(() => {
+    boat = launch()
+    logging = Server.readings.log(boat.outing, measured(boat.jib, 45, 9.0))
+    id = boat.owner.send(logging)
+    ask_as(boat.bo, id)
+    boat.owner.send(Server.people.set_role(id_of(boat.owner, "bo"), :ashore))
+    boat.owner.send(Server.readings.delete(boat.seen(id)))
+    _ = boat.owner.send(logging)
+    expect boat.owner.send(Server.questions.all()).is_empty()
+    expect boat.owner.send(Server.outings.report(boat.outing)).entries.map(it => it.is_questioned)
+      == [false]
   })
 }
 
