@@ -7,7 +7,7 @@ pub type FineKnots = Decimal(2)
 
 pub type MedianSpeed = FineKnots where 0.1 <= it <= 30
 
-// Readings in the same cell are pooled. Its angle is a round one, which nobody need have sailed.
+// Readings in the same cell are pooled. A cell's angle is round, and may never have been sailed.
 pub data Cell { sails_id: Text, band: Band, angle: Angle }
 
 // All that the diagram knows about a reading.
@@ -16,6 +16,7 @@ pub data Sample { cell: Cell, velocity: Velocity, is_questioned: Bool }
 // A reading's speed, and its angle to the true wind.
 pub data Velocity { speed: BoatSpeed, angle: Angle }
 
+// `sailed_angle` and `speed` are each the median of the cell's unquestioned readings.
 pub data Point { cell: Cell, sailed_angle: Angle, speed: MedianSpeed, reading_count: Int }
 
 // The shared curve, for all the sails and bands.
@@ -83,6 +84,7 @@ fn Point.new(cell: Cell, pooled: [Velocity]) -> Point {
   }
 }
 
+// A point's angle is never outside those of its own unquestioned readings.
 pub proof fn angle_is_among_its_samples(points: Curve, samples: [Sample], point: Point) {
   require is_curve_of(points, samples) and points.values().has(point)
 
@@ -149,6 +151,7 @@ fn median_angle(angles: [Angle]) -> Angle {
   (lower + upper + 1) / 2
 }
 
+// For an odd number of values, these are the same one.
 fn middle_two<T: Ordered + Copy>(values: [T]) -> (T, T) {
   require not values.is_empty()
 
