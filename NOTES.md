@@ -5,8 +5,8 @@ None.
 
 ## Rules that must always hold
 Who may do what:
-- A visitor, or someone whom the owner hasn't let aboard, sees nothing of the boat and changes nothing in it. No reply to them depends on its sails, outings, readings or questions.
-- Everyone aboard sees all the sails, outings, readings and questions. Only the owner sees email addresses.
+- A visitor, or someone whom the owner hasn't let aboard, sees nothing of the boat and changes nothing in it. No reply to them depends on its sails, outings, readings, logs or questions, or on which minutes are in.
+- Everyone aboard sees all the sails, outings, readings, logs and questions. Only the owner sees email addresses.
 - Only the owner lists the sail combinations, and only the owner lets people aboard.
 - Anyone aboard can start an outing, and log readings in any outing. Only whoever started it, or the owner, can change or delete it.
 - Only its author can change or delete a reading. Not even the owner can, and nobody can log one under someone else's account.
@@ -23,6 +23,12 @@ The diagram:
 - What's recommended is a point of the diagram, and no point that could be recommended makes better progress.
 - An angle with no point is never recommended, and nor is one closer to the wind than 30°.
 - A line joins two points only if their pools are neighbors.
+
+The instruments' logs:
+- No minute ever has two readings from logs, whoever brings them in, and however often. A reading keeps its minute and its log until it's deleted.
+- A reading is made only from a steady minute, with the sails given for it, and every such minute that isn't already in gets one.
+- Saving a log makes all of its readings or none, and whoever saves it is their author. The file isn't kept.
+- Only whoever brought a log can take it back. That deletes that log's readings and their questions, and no others.
 
 ## Other rules
 - Wind and speed are in knots, to one decimal place. Wind is up to 70 knots, and speed is from 0.1 to 30.
@@ -53,3 +59,9 @@ The diagram:
 - Two people may have the same name.
 - The form for a reading needs a signal. Without one, it says so and keeps that one reading, to be sent later.
 - Someone who is put ashore or disabled keeps their readings in the diagram.
+- The form for a reading starts from the person's last typed reading, and never from one that a log made.
+- A minute is a date and a time as the log wrote them. It stays in when its reading is questioned or corrected, or its outing's date changes, and is freed when the reading is deleted. A typed reading has no minute.
+- Before a log is saved, its first and last times are those of the rows that aren't ignored. In an outing's list of logs, its times and its count are those of the readings that it still has.
+- Steps can be given in any order, and each lasts until the next one's minute. A log is refused if any step has sails that are retired or deleted, even one that would make no reading.
+- A log is refused if its outing's date isn't the one that it was looked at with.
+- Saving skips the minutes that came in since the look, and takes those that were freed. If it makes no readings, it says so, and no log is listed.
