@@ -1,9 +1,9 @@
 import test_tabs { css }
 import server/scenarios { becomes_true }
+import ../share/measurement { Measurement }
 import ./account { signed_in }
 import ./logbook { rows }
 import ./main { play }
-import ./measurement { Measurement }
 import ./questions { ask_as, first_question }
 import ./readings { Boat, correct_as, launch, measured }
 

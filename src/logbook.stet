@@ -2,9 +2,9 @@
 // behind a correction or a question.
 import fields
 import ../share/grid { Angle, Knots }
+import ../share/measurement { BoatSpeed, Side }
 import ./access { Sailor }
 import ./account
-import ./measurement { BoatSpeed, Side }
 import ./polar { Cell, Curve, MedianSpeed, Sample, Velocity }
 import ./sails { Sails }
 import ./state { Reading, State }

@@ -2,9 +2,9 @@
 // that it checks. A scene tells it what has happened, and `expect_shown_to` compares the server's
 // replies.
 import server/scenarios { TestClient }
+import ../share/measurement { Measurement }
 import ./diagram { Diagram, Plotted }
 import ./logbook { Score }
-import ./measurement { Measurement }
 import ./outings
 
 pub data Doubt { asker: Text, about: Measurement, has_reply: Bool = false }

@@ -1,6 +1,7 @@
 // Pools readings into the points of the diagram, which sailors call a polar.
 import ../share/grid { Angle, Band }
-import ./measurement { BoatSpeed, Measurement, Side }
+import ../share/measurement { BoatSpeed, Measurement, Side }
+import ../share/ranks { has_rank, middle_two }
 
 // A second decimal place holds the mean of two readings exactly.
 pub type FineKnots = Decimal(2)
@@ -149,20 +150,4 @@ fn median_angle(angles: [Angle]) -> Angle {
 
   (lower, upper) = middle_two(angles)
   (lower + upper + 1) / 2
-}
-
-// For an odd number of values, these are the same one.
-fn middle_two<T: Ordered + Copy>(values: [T]) -> (T, T) {
-  require not values.is_empty()
-
-  claim values.has(result.0) and has_rank(values, result.0, (values.size - 1) / 2)
-  claim values.has(result.1) and has_rank(values, result.1, values.size / 2)
-
-  in_order = values.sorted()
-  (in_order[(values.size - 1) / 2], in_order[values.size / 2])
-}
-
-// Whether `value` comes at this position, counting from 0 for the least.
-spec fn has_rank<T: Ordered>(values: [T], value: T, rank: Int) -> Bool {
-  values.count(it => it < value) <= rank < values.count(it => it <= value)
 }

@@ -3,9 +3,9 @@
 import calls { CallError, Edit, Seen }
 import server/backend { Now, Tx, User }
 import ../share/grid { Angle, Band }
+import ../share/measurement { Measurement }
 import ./account { UserName }
 import ./diagram
-import ./measurement { Measurement }
 import ./outings { Details, Outing }
 import ./questions { Question, Remark }
 import ./readings { Reading }

@@ -2,9 +2,9 @@
 import calls { Seen }
 import server/backend { Tx, User }
 import server/private_rows { Private }
+import ../share/measurement { Measurement }
 import ./access { Sailor }
 import ./account
-import ./measurement { Measurement }
 import ./readings { Reading }
 import ./sails { Sails }
 import ./state { State }

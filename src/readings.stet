@@ -1,9 +1,9 @@
 // Logging a reading, and its author's changes to it.
 import calls { Edit, Seen }
 import server/backend { Tx, User }
+import ../share/measurement { Measurement, TrueWind }
 import ./access { Sailor }
 import ./account
-import ./measurement { Measurement, TrueWind }
 import ./sails { Sails }
 import ./state { State }
 

@@ -2,9 +2,9 @@ import tasks
 import test_tabs { css }
 import server/scenarios { TestClient, kill, start }
 import ../share/grid { Angle }
+import ../share/measurement { BoatSpeed, Side, WindSpeed }
 import ./account { signed_in }
 import ./main { play }
-import ./measurement { BoatSpeed, Side, WindSpeed }
 import ./outings { start_outing }
 import ./people { crew }
 

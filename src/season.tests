@@ -4,8 +4,8 @@ import calls { Seen }
 import random
 import server/scenarios
 import ../share/grid { Angle, Knots }
+import ../share/measurement { Measurement, Side }
 import ./main { play }
-import ./measurement { Measurement, Side }
 import ./model { Doubt, Logged, Model }
 import ./outings { start_outing }
 import ./people { crew }

@@ -6,7 +6,7 @@ import server/members
 import server/private_rows { Private }
 import server/saved_state
 import server/store
-import ./measurement { Measurement }
+import ../share/measurement { Measurement }
 import ./roles { Role }
 
 // A form shows the message that follows each `where`.

@@ -2,8 +2,8 @@
 // NOTES.md allows, and then show what the model does.
 import calls { Edit, Seen }
 import server/scenarios { Reply, TestClient, kill, start }
+import ../share/measurement { Measurement, Side }
 import ./main { play }
-import ./measurement { Measurement, Side }
 import ./model { Doubt, Logged, Model }
 import ./outings { start_outing }
 import ./people { id_of }

@@ -1,6 +1,6 @@
 // How things are named and written, so that they read the same on every screen.
+import ../../share/measurement { Measurement }
 import ../../src/diagram { Plotted }
-import ../../src/measurement { Measurement }
 import ../../src/sails { Sails }
 
 // The sails' name, after a dot in the color of their curve.

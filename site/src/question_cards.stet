@@ -2,7 +2,7 @@
 import avatar { Avatar }
 import calls
 import widgets/relative_time { RelativeTime }
-import ../../src/measurement { Measurement }
+import ../../share/measurement { Measurement }
 import ../../src/questions { ListedQuestion }
 import ../../src/readings { Reading }
 import ./labels

@@ -2,7 +2,7 @@
 import editing { Draft }
 import widgets/dialog { Dialog }
 import widgets/toasts
-import ../../src/measurement { Measurement, Side }
+import ../../share/measurement { Measurement, Side }
 import ../../src/readings { Reading }
 import ../../src/sails { Sails }
 import ./layout { Field }

@@ -1,5 +1,5 @@
 // What someone reads off the instruments, and the true wind that it stands for.
-import ../share/grid { Angle, Knots }
+import ./grid { Angle, Knots }
 
 pub type WindSpeed = Knots where 0.1 <= it <= 70, "Enter a wind of 0.1 to 70 knots."
 pub type BoatSpeed = Knots where 0.1 <= it <= 30, "Enter a speed of 0.1 to 30 knots."
