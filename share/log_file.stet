@@ -1,0 +1,142 @@
+// Reads the CSV file that the instruments record. The page does this to show what a log would make,
+// and the server does it again to save that.
+import csv
+import time { Date, TimeOfDay }
+import ./grid { Angle, Knots }
+import ./measurement { BoatSpeed, Side, WindSpeed }
+import ./minutes { Figures, Row, Summaries }
+
+pub const max_bytes = 10_000_000
+
+// One day of a file. `times` are the first and the last of the rows that aren't ignored.
+pub data Log {
+  is_apparent: Bool,
+  times: (TimeOfDay, TimeOfDay)?,
+  ignored_count: Int,
+  summaries: Summaries,
+}
+
+pub data Refusal { reason: Text }
+
+pub fn read(file: [u8], day: Date) -> Log {
+  Contents { is_apparent, rows, ignored_count } = contents(file, day)
+  Log { is_apparent, times: times_of(rows), ignored_count, summaries: minutes.summarize(rows) }
+}
+
+fn times_of(rows: [Row]) -> (TimeOfDay, TimeOfDay)? {
+  clock_times =
+    rows.map(it => TimeOfDay.from_ms_since_midnight((it.minute * 60 + it.second) * 1_000))
+  (try clock_times.min(), try clock_times.max())
+}
+
+data Contents { is_apparent: Bool, rows: List<Row> = [], ignored_count: Int = 0 }
+
+// A position's seconds are often written with a quote, as in 50°45'30"N.
+const leniency = csv.Leniency { quotes: :allow_stray, trim_around_quotes: true }
+
+fn contents(file: [u8], day: Date) -> Contents {
+  // The columns that we read are ASCII, so the others may be in any encoding that extends it.
+  text = csv.repair(file.utf8_lossy(), ',', leniency)
+  var lines = text.bytes.split('\n'), reader = csv.line_reader(',')
+
+  // A quote that's never closed then costs only its own row.
+  (reader.reread_after_error, reader.max_row_bytes) = (true, text.size + 1)
+
+  has_names = next_row(edit reader, edit lines) is some(:row)
+  columns = Columns(if has_names { reader.row } else { [] })
+  var found = Contents { is_apparent: columns.is_apparent }
+  while next_row(edit reader, edit lines) is some(outcome) {
+    if outcome is :row and columns.read(reader.row, day) is some(row) {
+      found.rows.push(row)
+    } else {
+      found.ignored_count += 1
+    }
+  }
+
+  found
+}
+
+// Skips blank lines, and returns none at the end of the file.
+fn next_row(edit reader: csv.LineReader, edit lines: ByteParts) -> csv.LineResult? {
+  loop {
+    outcome = if reader.reread_next() is some(again) {
+      again
+    } else if lines.next() is some(line) {
+      reader.add_line(line)
+    } else if reader.is_mid_row() {
+      reader.end()
+    } else {
+      return none
+    }
+
+    if outcome is not :need_input { return outcome }
+  }
+}
+
+// ## The first line
+
+// Where each of a row's four values is.
+data Columns { time: Int, speed: Int, wind: Int, angle: Int, is_apparent: Bool }
+
+fn Columns.new(first_line: [Text]) -> Columns {
+  names = first_line.map(it => it.trim().lower_ascii())
+  is_apparent = not (names.has("tws") and names.has("twa"))
+  (wind_name, angle_name) = if is_apparent { ("aws", "awa") } else { ("tws", "twa") }
+  [time, speed, wind, angle] = ["time", "speed", wind_name, angle_name].filter_map(
+    it => names.find(it)
+  ) else fail Refusal { reason: "The file's first line is missing {missing_from(names)}." }
+  Columns { time, speed, wind, angle, is_apparent }
+}
+
+fn missing_from(names: [Text]) -> Text {
+  [basics, for_true, for_apparent] = [["time", "speed"], ["tws", "twa"], ["aws", "awa"]].map(
+    pair => pair.filter(it => not names.has(it)).join(" and ")
+  ) else never
+  if for_true.is_empty() or for_apparent.is_empty() { return basics }
+  wind = "either {for_true} (for true wind) or {for_apparent} (for apparent wind)"
+  if basics.is_empty() { wind } else { "{basics}, and {wind}" }
+}
+
+// ## A row
+
+// Returns none if the row is to be ignored.
+fn Columns.read(self, cells: [Text], day: Date) -> Row? {
+  clock = try time_on(day, (try cells.get(@time)).trim())
+  speed = try BoatSpeed.of(try rounded<Knots>(try cells.get(@speed)))
+  wind = try WindSpeed.of(try rounded<Knots>(try cells.get(@wind)))
+  (angle, side) = try off_the_bow((try rounded<Degrees>(try cells.get(@angle))).units)
+  Row {
+    minute: minutes.of(clock),
+    second: clock.second,
+    figures: Figures { speed, wind, angle, side },
+  }
+}
+
+fn time_on(day: Date, cell: Str) -> TimeOfDay? {
+  (date, some(clock)) = cell.cut(' ') else return none
+  if Date.parse(date) != day or clock.size != "14:03:10".size { return none }
+  TimeOfDay.parse(clock)
+}
+
+type Degrees = Decimal(0)
+
+// A half goes away from zero.
+fn rounded<D: Decimal>(cell: Str) -> D? {
+  D.from_float(try without_excess_places(cell.trim()).to_float(), :half_up)
+}
+
+// Places after the second can't change the rounding, but a float could carry a run of nines.
+fn without_excess_places(number: Str) -> Str {
+  (whole, some(places)) = number.cut('.') else return number
+  if places.bytes.all(it => it.is_digit()) { number.first_bytes(whole.size + 3) } else { number }
+}
+
+fn off_the_bow(degrees: Int) -> (Angle, Side)? {
+  match degrees {
+    0..=180 => (degrees, :starboard)
+    -180..=-1 => (-degrees, :port)
+    181..=359 => (360 - degrees, :port)
+    360 => (0, :starboard)
+    else => none
+  }
+}

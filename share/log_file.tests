@@ -1,0 +1,119 @@
+import ./minutes { showing }
+
+pub const june_first = Date { year: 2026, month: 6, day: 1 }
+
+pub const usual_columns = "time,speed,tws,twa\n"
+
+// The lines for a minute such as "14:00", with these values at seconds 0, 15, 30 and 45.
+pub fn minute_of(minute: Str, values: [Str]) -> Text {
+  List.filled_by(4, i => "2026-06-01 {minute}:{(15 * i).zero_pad(2)},{values[i]}\n").join("")
+}
+
+pub fn four_of(minute: Str, values: Str = "5.0,12,45") -> Text { minute_of(minute, [values; 4]) }
+
+fn refusal(file: Str) -> Text {
+  _ = read(file, june_first) catch refused { return refused.reason }
+  "accepted"
+}
+
+// What's made of one row's values, or none if the row is ignored.
+fn figures(values: Str) -> Figures? {
+  found = contents("{usual_columns}2026-06-01 14:03:10,{values}", june_first)
+  expect found.rows.size + found.ignored_count == 1
+  found.rows.first()?.figures
+}
+
+// How many rows are used, and how many are ignored.
+fn counts(file: [u8]) -> (Int, Int) {
+  found = contents(file, june_first)
+  (found.rows.size, found.ignored_count)
+}
+
+test "a spreadsheet's file is read, with its columns in any order and capitals" {
+  rows = [0, 15, 30, 45].map(it => "31.5,\"4,2\",2026-06-01 14:00:{it.zero_pad(2)},19.96,5.95")
+  ending = each("\r\n", "\n", "\r")
+  log = read("\u{feff}AWA,Depth,Time,AWS,Speed{ending}{rows.join(ending)}{ending}", june_first)
+  expect log.is_apparent and log.ignored_count == 0
+  expect log.summaries[840] == :steady(showing(6.0, 20.0, 32))
+}
+
+test "the true wind is used if it has both its columns" {
+  rows = four_of("14:00", values: "5,16,30,12,42")
+  both = read("time,speed,aws,awa,tws,twa\n{rows}", june_first)
+  expect not both.is_apparent and both.summaries[840] == :steady(showing(5, 12, 42))
+  half = read("time, speed, aws, awa, tws, twd\n{rows}", june_first)
+  expect half.is_apparent and half.summaries[840] == :steady(showing(5, 16, 30))
+}
+
+test "a file is refused with the columns that it's missing" {
+  missing = "The file's first line is missing"
+  expect refusal("time,speed,tws,awa")
+    == "{missing} either twa (for true wind) or aws (for apparent wind)."
+  expect refusal("time,sog,aws,awa") == "{missing} speed."
+  expect refusal(each("", "\"", "time;speed;tws;twa", four_of("14:00")))
+    == "{missing} time and speed, and either tws and twa (for true wind) or aws and awa (for apparent wind)."
+}
+
+test "each number is rounded first, with a half going away from zero" {
+  expect figures("5.05,12.049,44.5") == showing(5.1, 12.0, 45)
+  expect figures("1.15,8.35,-44.5") == showing(1.2, 8.4, -45)
+  expect figures("5.04999999999999999999,1.205e1,44.49999999999999999999") == showing(5.0, 12.1, 44)
+  expect figures(" +5 , \"12.\" ,.5") == showing(5, 12, 1)
+  expect figures("0.05,0.05,-0.4") == showing(0.1, 0.1, 0)
+  expect figures("30.049,70.049,360.4") == showing(30, 70, 0)
+}
+
+test "port is −1 to −180, or 181 to 359" {
+  given = [0, 180, -1, -180, 181, 317, 359, 360]
+  expect given.map(it => figures("5,12,{it}"))
+    == [0, 180, -1, -180, -179, -43, -1, 0].map(it => some(showing(5, 12, it)))
+}
+
+test "a row is ignored if a value is blank, unreadable or outside a reading's limits" {
+  expect figures(each(",12,45", "5,,45", "5,12,", "5,12", "5 kn,12,45", "5,NaN,45", "5,12,4.5.6"))
+    is none
+  expect figures(each("0.04,12,45", "-5,12,45", "30.05,12,45", "5,0,45", "5,70.05,45")) is none
+  expect figures(each("5,12,360.5", "5,12,-180.5", "1e999,12,45", "5,12,{"9".repeat(30)}")) is none
+}
+
+test "a row is ignored unless its time is readable, and on the outing's day" {
+  written = each(
+    "",
+    "2026-06-01",
+    "2026-06-01 14:03",
+    "2026-06-01 24:00:00",
+    "2026-06-01 14:03:10Z",
+    "2026-05-31 23:59:59",
+    "2026-06-02 00:00:00",
+    "01/06/2026 14:03:10",
+  )
+  log = read("{usual_columns}{written},5,12,45", june_first)
+  expect log.times is none and log.ignored_count == 1
+}
+
+test "a log's times are those of its earliest and latest rows that aren't ignored" {
+  rows = four_of("15:07") + four_of("09:30") + four_of("08:00", values: "0,12,45")
+  (first, last) = read(usual_columns + rows, june_first).times else panic("it has rows")
+  expect "{first} to {last}" == "09:30:00 to 15:07:45"
+}
+
+test "other columns may have anything in them, and blank lines aren't rows" {
+  note = each("50°45'30\"N", "\"Tacked,\nand \"\"reefed\"\"\"", "\"Ann\" at the helm", "a,b", "")
+  expect counts("time,speed,tws,twa,note\n\n{four_of("14:00", values: "5,12,45,{note}")}\r\n")
+    == (4, 0)
+  latin_1: [u8] = [0xb0]
+  expect counts(concat([
+    "time,speed,tws,twa,",
+    latin_1,
+    "C\n2026-06-01 14:00:00,5,12,45,",
+    latin_1,
+  ])) == (1, 0)
+}
+
+test "a quote that's never closed costs only its own row" {
+  expect counts("{usual_columns}2026-06-01 13:59:59,\"5\n{four_of("14:00")}") == (4, 1)
+}
+
+test "no bytes after the first line get a file refused" (bytes: List<u8>) {
+  _ = read(concat([usual_columns, bytes]), june_first)
+}
