@@ -1,8 +1,10 @@
 // Who may see and do what. Queries and mutations get their rows from these functions, and don't
 // test the user themselves.
 import calls
+import time { Date }
 import server/backend { Staff, User }
 import server/private_rows { Private }
+import ../share/minutes { Minute }
 import ./roles { Role }
 import ./state { Outing, Question, Reading, SailPlan, State }
 
@@ -89,12 +91,20 @@ pub fn own_reading(db: State, sailor: Sailor, id: Str) -> Reading {
   saved
 }
 
-pub fn latest_own_reading(db: State, sailor: Sailor) -> (Text, Reading)? {
+pub fn latest_typed_reading(db: State, sailor: Sailor) -> (Text, Reading)? {
   for row in db.readings.all().reversed() {
-    if sailor.is_author_of(row.value()) { return (row.key(), row.value()) }
+    saved = row.value()
+    if sailor.is_author_of(saved) and saved.origin is none { return (row.key(), saved) }
   }
 
   none
+}
+
+// ## Logs
+
+// Whether this minute has a reading from any log.
+pub fn is_in(db: State, _sailor: Sailor, day: Date, minute: Minute) -> Bool {
+  db.readings.count_by(it => it.minute, (day, minute)) > 0
 }
 
 // ## Questions

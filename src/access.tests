@@ -2,7 +2,9 @@ import time
 import server/access_test { Customer }
 import server/scenarios { anonymous }
 import server/two_worlds
+import ../share/log_file { june_first }
 import ./account { joined, signed_in }
+import ./logs { case_1, saving, set_from }
 import ./main { play }
 import ./outings { start_outing }
 import ./people { crew, invited }
@@ -24,24 +26,32 @@ test "only the owner can tell what someone's email address is" with scenarios {
   set_time_limit(5m)
   two_worlds.run(play, worlds => {
     (owner, bo) = (signed_in("owner"), crew("bo"))
+    outsiders = [bo, anonymous()]
+    jib = owner.send(Server.sails.add("Jib"))
+    bringing = saving(start_outing(bo, "Race", day: "2026-06-01"), case_1(), set_from(jib))
     _ = worlds.secretly_either(
       owner: owner,
-      outsiders: [bo, anonymous()],
+      outsiders: outsiders,
       () => owner.post_call(Server.people.invite("Ann", "ann@example.com")),
       () => owner.post_call(Server.people.invite("Ann", "amy@example.com")),
     )
+
+    // two_worlds can't make up a file.
+    for outsider in outsiders { _ = outsider.post_call(bringing) }
   })
 }
 
-type Secret = sails | outing | reading | question
+type Secret = sails | outing | reading | log | question
 
 // Unlike the proof in privacy.stet, this finds each route by itself, and covers visitors too.
-test "nobody ashore can tell what sails, outings, readings or questions there are" with scenarios {
+test "nobody ashore can tell what sails, outings, readings, logs or questions there are"
+    with scenarios {
   set_time_limit(5m)
-  secret = each(Secret.sails, :outing, :reading, :question)
+  secret = each(Secret.sails, :outing, :reading, :log, :question)
   two_worlds.run(play, worlds => {
     (boat, (former, former_id)) = (launch(), invited("cy"))
-    logging = Server.readings.log(start_outing(former, "Cy's last"), measured(boat.jib, 45, 5.0))
+    outing_id = start_outing(former, "Cy's last", day: "2026-06-01")
+    logging = Server.readings.log(outing_id, measured(boat.jib, 45, 5.0))
     seen = boat.seen(former.send(logging))
     boat.owner.send(Server.people.set_role(former_id, :ashore))
     outsiders = [former, joined("dee"), anonymous()]
@@ -52,12 +62,15 @@ test "nobody ashore can tell what sails, outings, readings or questions there ar
         date: time.date(Clock.now()),
       }))
       :reading => boat.ann.post_call(logging)
+      :log => boat.ann.post_call(saving(outing_id, case_1(), set_from(boat.jib)))
       :question => boat.ann.post_call(Server.questions.ask(seen, "Motoring?"))
     })
 
-    // This has too many inputs for two_worlds to try them in every combination.
+    // These have too many inputs for two_worlds to try them in every combination.
     for outsider in outsiders {
       _ = outsider.post_call(Server.diagram.point_report(:moderate, boat.jib, 45))
+      _ = outsider.post_call(Server.logs.minutes_in(june_first))
+      _ = outsider.post_call(saving(outing_id, case_1(), set_from(boat.jib)))
     }
   })
 }
@@ -74,10 +87,11 @@ fn set_up_users(name: Str) -> Customer {
   owner.send(Server.people.set_disabled(leaver_id, true))
   _ = start_outing(sailor, "{name}'s outing")
   sails_id = owner.send(Server.sails.add("{name}'s sails"))
-  outing_id = start_outing(sailor, "{name}'s race")
+  outing_id = start_outing(sailor, "{name}'s race", day: "2026-06-01")
   logging = Server.readings.log(outing_id, measured(sails_id, 45, 5.0))
   ask_as(sailor, sailor.send(logging), reason: "{name}'s doubt")
   _ = sailor.send(logging)
+  _ = sailor.send(saving(outing_id, case_1(), set_from(sails_id)))
   Customer {
     people: [sailor],
     staff: [owner],

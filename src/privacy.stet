@@ -1,11 +1,14 @@
-// Proves that no reply to someone ashore depends on the boat's sails, outings, readings or
+// Proves that no reply to someone ashore depends on the boat's sails, outings, readings, logs or
 // questions. Nothing calls this code, and main.stet imports it only so that it's proved.
 import calls { CallError, Edit, Seen }
+import time { Date }
 import server/backend { Now, Tx, User }
 import ../share/grid { Angle, Band }
+import ../share/log_plan { Steps }
 import ../share/measurement { Measurement }
 import ./account { UserName }
 import ./diagram
+import ./logs { LogFile }
 import ./outings { Details, Outing }
 import ./questions { Question, Remark }
 import ./readings { Reading }
@@ -29,6 +32,8 @@ pub type Call =
   | log_reading(outing_id: Text, logged: Measurement)
   | correct_reading(id: Text, change: Edit<Measurement>)
   | delete_reading(Seen<Reading>)
+  | minutes_in(Date)
+  | save_log(outing_id: Text, day: Date, file: LogFile, steps: Steps)
   | questions_about(reading_id: Text)
   | all_questions
   | waiting_count
@@ -52,6 +57,9 @@ fn make(call: Call, user: User, now: Now, edit db: State, edit tx: Tx) {
     :log_reading(outing_id, logged) => _ = readings.log(user, edit db, edit tx, outing_id, logged)
     :correct_reading(id, change) => _ = readings.correct(user, edit db, id, change)
     :delete_reading(seen) => readings.delete(user, edit db, seen)
+    :minutes_in(day) => _ = logs.minutes_in(user, db, day)
+    :save_log(outing_id, day, file, steps) =>
+      _ = logs.save(user, edit db, edit tx, outing_id, day, file, steps)
     :questions_about(reading_id) => _ = questions.about(user, db, reading_id)
     :all_questions => _ = questions.all(user, db)
     :waiting_count => _ = questions.waiting_count(user, db)

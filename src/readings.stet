@@ -39,9 +39,9 @@ export query report(user: User, db: State, id: Text) -> ReadingReport {
   }
 }
 
-// The form for the user's next reading starts from this one.
+// The form for the user's next reading starts from the last one that they typed.
 export query my_latest(user: User, db: State) -> Reading? {
-  access.latest_own_reading(db, access.aboard(user)).map(((id, saved)) => Reading(id, saved))
+  access.latest_typed_reading(db, access.aboard(user)).map(((id, saved)) => Reading(id, saved))
 }
 
 export mutation log(
@@ -91,7 +91,7 @@ export mutation delete(user: User, edit db: State, seen: Seen<Reading>) {
   db.readings.remove(id)
 }
 
-fn check_sails_are_in_use(db: State, sailor: Sailor, sails_id: Str) {
+pub fn check_sails_are_in_use(db: State, sailor: Sailor, sails_id: Str) {
   if access.sail_plan(db, sailor, sails_id).is_retired {
     // A message at the field would go unseen, since the page drops it along with the option.
     fail calls.invalid("The owner has retired those sails.")

@@ -18,10 +18,10 @@ pub data Boat {
   outing: Text,
 }
 
-pub fn launch() -> Boat {
+pub fn launch(day: Str = "2027-03-01") -> Boat {
   (owner, ann, bo) = (signed_in("owner"), crew("ann"), crew("bo"))
   (jib, genoa) = (owner.send(Server.sails.add("Jib")), owner.send(Server.sails.add("Genoa")))
-  outing = start_outing(ann, "Shakedown")
+  outing = start_outing(ann, "Shakedown", day: day)
   Boat { owner, ann, bo, jib, genoa, outing }
 }
 

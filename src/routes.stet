@@ -4,6 +4,7 @@ import server/http
 import ./account
 import ./account_mail
 import ./diagram
+import ./logs
 import ./outings
 import ./people
 import ./questions
@@ -29,6 +30,10 @@ pub fn add(edit router: backend.Router) {
   readings.add_routes(edit router)
   reset.add_routes(edit router)
   sails.add_routes(edit router)
+
+  // A log may be 10 MB, and come over a phone's connection.
+  router.with(http.Options { time_limit: 5m }, group => logs.add_routes(edit group))
+
   backend.add_sign_out(edit router, database)
   router.background(() => account_mail.send_codes(database))
   router.background(() => account_mail.send_links(database))

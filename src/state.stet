@@ -7,6 +7,7 @@ import server/private_rows { Private }
 import server/saved_state
 import server/store
 import ../share/measurement { Measurement }
+import ../share/minutes { Minute }
 import ./roles { Role }
 
 // A form shows the message that follows each `where`.
@@ -35,14 +36,31 @@ pub type OutingNotes = Text where it.char_count() <= 1_000, "Keep the notes to 1
 
 pub data Outing { title: OutingTitle, date: time.Date, notes: OutingNotes }
 
-pub data Reading { outing_id: Text, author_id: Text, logged_at: Moment, measurement: Measurement }
+// The log that a reading was made from, and its minute. It has its own day, since the outing's date
+// may be changed.
+pub data Origin { log_id: Text, day: time.Date, minute: Minute }
 
-pub data ReadingIndexes { outing: store.Index<Text>, sails: store.Index<Text> }
+// A typed reading has no `origin`.
+pub data Reading {
+  outing_id: Text,
+  author_id: Text,
+  logged_at: Moment,
+  measurement: Measurement,
+  origin: Origin? = none,
+}
+
+pub data ReadingIndexes {
+  outing: store.Index<Text>,
+  sails: store.Index<Text>,
+  minute: store.Index<(time.Date, Int)>,
+}
 
 pub ReadingIndexes is store.Indexes<Text, Reading> {
   fn add_keys(edit self, _id: Text, reading: Reading) {
     @outing.add(reading.outing_id)
     @sails.add(reading.measurement.sails_id)
+    origin = reading.origin else return
+    @minute.add((origin.day, origin.minute))
   }
 }
 
@@ -132,6 +150,13 @@ pub State is saved_state.Stored {
     kept_in_use = tx.keeps_rule("no reading is logged with retired sails", sails_are_in_use)
     proved require kept_in_use
 
+    same_origin = readings.all_changes(before.readings, (_, was, now) => {
+      was is none or now is none or was?.origin == now?.origin
+    })
+
+    kept_origin = tx.keeps_rule("a reading keeps its log and its minute", same_origin)
+    proved require kept_origin
+
     only_own_words = questions.all_changes(before.questions, (key, was, now) => {
       (reading_id, asker_id) = key
       asked = now else return true
@@ -189,6 +214,18 @@ pub State is saved_state.Stored {
 
     kept_sails = checks.keeps_rule("a reading never loses its sails", has_sails)
     proved require kept_sails
+
+    has_own_minute = readings.all_new_values(
+      before.readings,
+      it => it.origin,
+      origin => {
+        logged = origin else return true
+        readings.count_by(it => it.minute, (logged.day, logged.minute)) <= 1
+      },
+    )
+
+    kept_minute = checks.keeps_rule("no minute has two readings from logs", has_own_minute)
+    proved require kept_minute
 
     has_reading = questions.all_changes(
       before.questions,

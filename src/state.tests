@@ -10,6 +10,13 @@ fn reading_by(author_id: Str, outing_id: Str = "race", sails_id: Str = "jib") ->
   Reading { outing_id, author_id, logged_at: Moment.epoch(), measurement }
 }
 
+fn from_log(author_id: Str, minute: Minute, log_id: Str = "first") -> Reading {
+  Reading {
+    ..reading_by(author_id),
+    origin: Origin { log_id, day: time.date(Moment.epoch()), minute },
+  }
+}
+
 fn question_by(asker_id: Str, reason: Remark = "Surfing?") -> Question {
   Question {
     reason: Private(asker_id, reason),
@@ -19,7 +26,7 @@ fn question_by(asker_id: Str, reason: Remark = "Surfing?") -> Question {
 }
 
 // Ann has started two outings. In one, she and the owner each have a reading that Bo has
-// questioned.
+// questioned. She also has a reading from a log.
 fn sample_state() -> State {
   var sample = State {}
   sample.sail_plans.insert("jib", SailPlan { name: "Main + jib" })
@@ -27,6 +34,7 @@ fn sample_state() -> State {
   sample.outings.insert("race", outing_by("ann"))
   sample.outings.insert("empty", outing_by("ann"))
   sample.readings.insert("anns", reading_by("ann"))
+  sample.readings.insert("logged", from_log("ann", 840))
   for author_id in ["ann", "owner"] {
     sample.readings.insert("doubted-{author_id}", reading_by(author_id))
     sample.questions.insert(("doubted-{author_id}", "bo"), question_by("bo"))
@@ -92,6 +100,24 @@ test "only its author can log or change a reading" {
 test "no reading is logged with retired sails" {
   retired = reading_by("ann", sails_id: "torn")
   expect not is_allowed("ann", db => db.readings.put(each("anns", "new"), retired))
+}
+
+test "no minute has two readings from logs" {
+  author_id = each("ann", "bo")
+  expect is_allowed(
+    author_id,
+    db => db.readings.put("new", from_log(author_id, 841, log_id: "next")),
+  )
+  again = from_log(author_id, 840, log_id: each("first", "next"))
+  expect not is_allowed(author_id, db => db.readings.put("new", again))
+}
+
+test "a reading keeps its log and its minute" {
+  expect is_allowed("ann", db => _ =
+    db.readings.update("logged", it => { it.measurement.speed = 6 }))
+  changed = each(from_log("ann", 841), from_log("ann", 840, log_id: "next"), reading_by("ann"))
+  expect not is_allowed("ann", db => db.readings.put("logged", changed))
+  expect not is_allowed("ann", db => db.readings.put("anns", from_log("ann", 841)))
 }
 
 test "a reading never loses its outing or its sails" {

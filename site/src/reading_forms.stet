@@ -7,7 +7,7 @@ import ../../src/readings { Reading }
 import ../../src/sails { Sails }
 import ./layout { Field }
 
-// `latest` is the person's own latest reading, in any outing.
+// `latest` is the person's own latest typed reading, in any outing.
 pub view LogForm(outing_id: Text, choices: List<Sails>, latest: Reading?) {
   var draft = Draft<Measurement>.blank()
     .preset((edit new) => carry_over(edit new, latest, outing_id, choices))

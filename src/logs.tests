@@ -1,0 +1,180 @@
+// The cases are those of the ticket "Make readings from the instruments' log".
+import calls { Edit, ExportCall }
+import tasks
+import server/scenarios { TestClient, kill, start }
+import ../share/log_file { four_of, june_first, minute_of, usual_columns }
+import ../share/log_plan { Step, two_pm }
+import ./diagram
+import ./main { play }
+import ./outings { Details, start_outing }
+import ./questions { ask_as }
+import ./readings { Boat, correct_as, launch, measured }
+import ./sails
+
+pub fn launch_in_june() -> Boat { launch(day: "2026-06-01") }
+
+pub fn set_from(sails_id: Str, minute: Minute = two_pm) -> Steps {
+  [Step { from: minute, sails_id }]
+}
+
+pub fn saving(outing_id: Str, text: Str, steps: Steps, day: Date = june_first) -> ExportCall<Int> {
+  file = LogFile { client_file_name: "log.csv", client_content_type: "text/csv", bytes: text.bytes }
+  Server.logs.save(outing_id, day, file, steps)
+}
+
+// Has the sailor save a log in the boat's outing, with the jib set from 14:00.
+pub fn bring(boat: Boat, sailor: TestClient, text: Str) -> Int {
+  sailor.send(saving(boat.outing, text, set_from(boat.jib)))
+}
+
+pub fn case_1() -> Text {
+  usual_columns
+    + minute_of("14:00", ["5.0,12,44", "5.1,12,45", "5.2,13,46", "5.4,13,47"])
+    + four_of("14:01", values: "5.0,12,-44")
+    + four_of("14:02", values: "5.4,12,317")
+}
+
+pub fn case_4() -> Text {
+  usual_columns
+    + List.filled_by(10, i => four_of("14:0{i}")).join("")
+    + four_of("14:20").replace("06-01", "06-02")
+}
+
+// The ids of an outing's readings, in the order that they were made.
+pub fn reading_ids(boat: Boat) -> List<Text> {
+  boat.ann.send(Server.outings.report(boat.outing)).entries.reversed().map(it => it.id)
+}
+
+fn Boat.minutes_in(self) -> List<Text> {
+  @ann.send(Server.logs.minutes_in(june_first)).map(it => minutes.label(it))
+}
+
+fn Boat.advice(self, band: Int) -> Text? {
+  best = try @bo.send(Server.diagram.all())[band].upwind
+  "{best.sails.name} at {best.angle}°, {best.speed} kn, progress {best.progress}"
+}
+
+test "case 1: a log's readings count like typed ones, in either order of its rows" with scenarios {
+  lines = case_1().lines()
+  text = each(case_1(), usual_columns + lines[1..].reversed().join("\n"))
+  play(() => {
+    boat = launch_in_june()
+    expect bring(boat, boat.ann, text) == 3
+    expect reading_ids(boat).map(id => boat.seen(id).value.measurement) == [
+      measured(boat.jib, 46, 5.2, wind: 12.5, side: :starboard),
+      measured(boat.jib, 44, 5.0),
+      measured(boat.jib, 43, 5.4),
+    ]
+    expect boat.advice(2) == "Jib at 44°, 5.20 kn, progress 3.74"
+  })
+}
+
+test "case 3: an apparent wind is converted, and half of each pair is refused" with scenarios {
+  play(() => {
+    boat = launch_in_june()
+    rows = List.filled_by(
+      12,
+      i => "31.5,4.2,2026-06-01 14:0{i / 4}:{(i % 4 * 15).zero_pad(2)},19.96,5.95\r\n",
+    )
+    expect bring(boat, boat.ann, "\u{feff}AWA,Depth,Time,AWS,Speed\r\n{rows.join("")}") == 3
+    var expected = measured(boat.jib, 32, 6.0, wind: 20.0, side: :starboard)
+    expected.is_apparent = true
+    expect reading_ids(boat).all(id => boat.seen(id).value.measurement == expected)
+    expect boat.advice(3) == "Jib at 44°, 6.00 kn, progress 4.32"
+    expect bring(boat, boat.ann, "time,speed,tws,awa\n{four_of("15:00")}") fails e
+      and e.message.contains("missing either twa (for true wind) or aws")
+  })
+}
+
+test "case 4: each minute has its step's sails, and none is saved if any are retired"
+    with scenarios {
+  play(() => {
+    boat = launch_in_june()
+    call = saving(boat.outing, case_4(), [
+      Step { from: two_pm + 1, sails_id: boat.jib },
+      Step { from: two_pm + 4, sails_id: none },
+      Step { from: two_pm + 6, sails_id: boat.genoa },
+    ])
+
+    boat.owner.send(Server.sails.set_retired(boat.genoa, true))
+    expect boat.ann.send(call) fails e and e.message == "The owner has retired those sails."
+    expect reading_ids(boat) == []
+
+    boat.owner.send(Server.sails.set_retired(boat.genoa, false))
+    expect boat.ann.send(call) == 7
+    expect boat.minutes_in() == ["14:01", "14:02", "14:03", "14:06", "14:07", "14:08", "14:09"]
+    expect reading_ids(boat).map(id => boat.seen(id).value.measurement.sails_id)
+      == List.filled(3, boat.jib) + List.filled(4, boat.genoa)
+  })
+}
+
+test "case 5: only deleting a reading frees its minute, for any outing" with scenarios {
+  play(() => {
+    boat = launch_in_june()
+    _ = bring(boat, boat.ann, case_1())
+    ids = reading_ids(boat)
+    ask_as(boat.bo, ids[0])
+    correct_as(boat.ann, ids[1], measured(boat.genoa, 50, 5.5))
+    boat.ann.send(Server.readings.delete(boat.seen(ids[2])))
+    expect boat.minutes_in() == ["14:00", "14:01"]
+
+    other = start_outing(boat.bo, "The same day", day: "2026-06-01")
+    expect boat.bo.send(saving(other, case_1(), set_from(boat.jib))) == 1
+    expect boat.bo.send(Server.outings.report(other)).entries.map(it => (it.author, it.angle))
+      == [("bo", 43)]
+    expect boat.minutes_in() == ["14:00", "14:01", "14:02"]
+  })
+}
+
+test "case 6: a log that's saved twice makes its readings once, even after a restart"
+    with scenarios {
+  play(() => {
+    boat = launch_in_june()
+    expect [boat.ann, boat.bo].map(sailor => bring(boat, sailor, case_1())) == [3, 0]
+    kill()
+    start([])
+    expect boat.minutes_in() == ["14:00", "14:01", "14:02"]
+    expect bring(boat, boat.ann, case_1()) == 0 and reading_ids(boat).size == 3
+  })
+}
+
+test "three people who save overlapping logs at once make one reading for each minute"
+    with scenarios {
+  play(() => {
+    boat = launch_in_june()
+    sailors = [boat.ann, boat.bo, boat.owner]
+    simulate(only: [], () => {
+      counts = tasks.map_index(3, i => bring(boat, sailors[i], case_1() + four_of("15:0{i}")))
+      expect counts.sorted() == [1, 1, 4] and reading_ids(boat).size == 6
+    })
+  })
+}
+
+test "a minute keeps its own day when its outing's date is changed" with scenarios {
+  play(() => {
+    boat = launch_in_june()
+    two_days = case_1() + four_of("14:00").replace("06-01", "06-02")
+    expect bring(boat, boat.ann, two_days) == 3
+    was = Details { title: "Shakedown", date: june_first }
+    next_day = Date { ..june_first, day: 2 }
+    _ = boat.ann.send(Server.outings.update(boat.outing, Edit.of(was, Details {
+      ..was,
+      date: next_day,
+    })))
+
+    expect bring(boat, boat.ann, two_days) fails e and e.message.contains("date has changed")
+
+    other = start_outing(boat.bo, "The first day", day: "2026-06-01")
+    expect boat.bo.send(saving(other, two_days, set_from(boat.jib))) == 0
+    expect boat.bo.send(saving(boat.outing, two_days, set_from(boat.jib), day: next_day)) == 1
+  })
+}
+
+test "the form for typing starts from the last typed reading" with scenarios {
+  play(() => {
+    boat = launch_in_june()
+    typed = boat.log(boat.genoa, 90, [6.0])
+    _ = bring(boat, boat.ann, case_1())
+    expect boat.ann.send(Server.readings.my_latest())?.id == typed[0]
+  })
+}
