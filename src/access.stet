@@ -76,6 +76,10 @@ pub fn Sailor.is_author_of(self, saved: Reading) -> Bool { saved.author_id == @i
 // The readings with their ids, in the order that they were logged.
 pub fn readings(db: State, _sailor: Sailor) -> List<(Text, Reading)> { db.readings.all().to_list() }
 
+pub fn outing_readings(db: State, _sailor: Sailor, outing_id: Str) -> List<Reading> {
+  db.readings.all_with_key(it => it.outing, outing_id).values()
+}
+
 pub fn reading(db: State, _sailor: Sailor, id: Str) -> Reading {
   db.readings.get(id) else fail calls.not_found("That reading has been deleted.")
 }
@@ -105,6 +109,17 @@ pub fn latest_typed_reading(db: State, sailor: Sailor) -> (Text, Reading)? {
 // Whether this minute has a reading from any log.
 pub fn is_in(db: State, _sailor: Sailor, day: Date, minute: Minute) -> Bool {
   db.readings.count_by(it => it.minute, (day, minute)) > 0
+}
+
+// The readings that a log still has, with their ids.
+pub fn own_log(db: State, sailor: Sailor, log_id: Str) -> List<(Text, Reading)> {
+  remaining = db.readings.all_with_key(it => it.log, log_id).to_list()
+  if remaining.is_empty() { fail calls.not_found("That log has no readings left.") }
+  if not remaining.all(((_, saved)) => sailor.is_author_of(saved)) {
+    fail calls.forbidden("Only the person who brought a log can take it back.")
+  }
+
+  remaining
 }
 
 // ## Questions

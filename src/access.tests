@@ -36,8 +36,11 @@ test "only the owner can tell what someone's email address is" with scenarios {
       () => owner.post_call(Server.people.invite("Ann", "amy@example.com")),
     )
 
-    // two_worlds can't make up a file.
-    for outsider in outsiders { _ = outsider.post_call(bringing) }
+    // two_worlds can't make up a file, or try every combination of a point's inputs.
+    for outsider in outsiders {
+      _ = outsider.post_call(bringing)
+      _ = outsider.post_call(Server.diagram.point_report(:moderate, jib, 45))
+    }
   })
 }
 

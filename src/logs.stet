@@ -1,16 +1,49 @@
 // The readings that are made from the instruments' logs. A log isn't saved itself, and lasts only
 // as long as some reading names it.
-import calls
+import calls { Seen }
 import time { Date }
 import server/backend { Tx, User }
 import ../share/log_file { Log }
 import ../share/log_plan { Steps }
 import ../share/minutes { Minute }
 import ./access { Sailor }
+import ./account
 import ./readings
 import ./state { Origin, State }
 
 pub type LogFile = calls.Upload<log_file.max_bytes>
+
+// What's left of a log, as someone saw it when they took it back.
+pub data SavedLog { key id: Text, day: Date, first: Minute, last: Minute, reading_count: Int }
+
+pub data ListedLog { log: SavedLog, brought_by: Text, may_take_back: Bool }
+
+fn SavedLog.new(remaining: [state.Reading]) -> SavedLog {
+  origins = remaining.filter_map(it => it.origin).sorted_by(it => it.minute)
+  (some(first), some(last)) = (origins.first(), origins.last()) else panic("a log has a reading")
+  SavedLog {
+    id: first.log_id,
+    day: first.day,
+    first: first.minute,
+    last: last.minute,
+    reading_count: origins.size,
+  }
+}
+
+// Gives an outing's logs in the order that they were brought.
+export query list(user: User, db: State, outing_id: Text) -> List<ListedLog> {
+  sailor = access.aboard(user)
+  var by_log = Map<Text, List<state.Reading>>()
+  for saved in access.outing_readings(db, sailor, outing_id) {
+    if saved.origin is some(origin) { by_log.get_or_insert(origin.log_id, []).push(saved) }
+  }
+
+  by_log.map((_, remaining) => ListedLog {
+    log: SavedLog(remaining),
+    brought_by: account.name_of(db, remaining[0].author_id),
+    may_take_back: sailor.is_author_of(remaining[0]),
+  })
+}
 
 // The minutes of a day that have a reading from any log, in any outing.
 export query minutes_in(user: User, db: State, day: Date) -> List<Minute> {
@@ -70,4 +103,10 @@ fn add_readings(
   }
 
   count
+}
+
+export mutation take_back(user: User, edit db: State, seen: Seen<SavedLog>) {
+  remaining = access.own_log(db, access.aboard(user), seen.value.id)
+  seen.check_unchanged(SavedLog(remaining.map(it => it.1)))
+  for (id, _) in remaining { readings.remove(edit db, id) }
 }

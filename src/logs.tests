@@ -7,6 +7,7 @@ import ../share/log_plan { Step, two_pm }
 import ./diagram
 import ./main { play }
 import ./outings { Details, start_outing }
+import ./people { invited }
 import ./questions { ask_as }
 import ./readings { Boat, correct_as, launch, measured }
 import ./sails
@@ -48,6 +49,15 @@ pub fn reading_ids(boat: Boat) -> List<Text> {
 fn Boat.minutes_in(self) -> List<Text> {
   @ann.send(Server.logs.minutes_in(june_first)).map(it => minutes.label(it))
 }
+
+fn Boat.logs(self) -> List<Text> {
+  @bo.send(Server.logs.list(@outing)).map(listed => {
+    SavedLog { first, last, reading_count, .. } = listed.log
+    "{listed.brought_by}: {minutes.label(first)} to {minutes.label(last)}, {reading_count}"
+  })
+}
+
+fn Boat.first_log(self) -> Seen<SavedLog> { Seen.of(@bo.send(Server.logs.list(@outing))[0].log) }
 
 fn Boat.advice(self, band: Int) -> Text? {
   best = try @bo.send(Server.diagram.all())[band].upwind
@@ -116,7 +126,7 @@ test "case 5: only deleting a reading frees its minute, for any outing" with sce
     ask_as(boat.bo, ids[0])
     correct_as(boat.ann, ids[1], measured(boat.genoa, 50, 5.5))
     boat.ann.send(Server.readings.delete(boat.seen(ids[2])))
-    expect boat.minutes_in() == ["14:00", "14:01"]
+    expect boat.minutes_in() == ["14:00", "14:01"] and boat.logs() == ["ann: 14:00 to 14:01, 2"]
 
     other = start_outing(boat.bo, "The same day", day: "2026-06-01")
     expect boat.bo.send(saving(other, case_1(), set_from(boat.jib))) == 1
@@ -131,10 +141,64 @@ test "case 6: a log that's saved twice makes its readings once, even after a res
   play(() => {
     boat = launch_in_june()
     expect [boat.ann, boat.bo].map(sailor => bring(boat, sailor, case_1())) == [3, 0]
+    expect boat.logs() == ["ann: 14:00 to 14:02, 3"]
     kill()
     start([])
     expect boat.minutes_in() == ["14:00", "14:01", "14:02"]
     expect bring(boat, boat.ann, case_1()) == 0 and reading_ids(boat).size == 3
+  })
+}
+
+test "case 7: only whoever brought a log takes it back, and no other readings go" with scenarios {
+  play(() => {
+    boat = launch_in_june()
+    _ = boat.log(boat.jib, 45, [5.0])
+    _ = bring(boat, boat.ann, case_1())
+    _ = bring(boat, boat.ann, usual_columns + four_of("15:00") + four_of("15:01"))
+    ids = reading_ids(boat)
+    ask_as(boat.bo, ids[1])
+    ask_as(boat.bo, ids[4])
+    expect boat.logs() == ["ann: 14:00 to 14:02, 3", "ann: 15:00 to 15:01, 2"]
+
+    taking_back = Server.logs.take_back(boat.first_log())
+    for other in [boat.bo, boat.owner] {
+      expect other.send(taking_back) fails e and e.kind is :forbidden
+    }
+
+    boat.ann.send(taking_back)
+    expect reading_ids(boat) == [ids[0], ids[4], ids[5]]
+    expect boat.bo.send(Server.questions.all()).map(it => it.listed.question.reading.id) == [ids[4]]
+    expect boat.logs() == ["ann: 15:00 to 15:01, 2"] and boat.minutes_in() == ["15:00", "15:01"]
+    expect boat.ann.send(taking_back) fails e and e.message == "That log has no readings left."
+  })
+}
+
+test "case 7: someone ashore can do nothing with a log, even their own" with scenarios {
+  play(() => {
+    (boat, (cy, cy_id)) = (launch_in_june(), invited("cy"))
+    _ = bring(boat, cy, case_1())
+    boat.owner.send(Server.people.set_role(cy_id, :ashore))
+    replies = [
+      cy.post_call(Server.logs.minutes_in(june_first)),
+      cy.post_call(Server.logs.list(boat.outing)),
+      cy.post_call(saving(boat.outing, case_4(), set_from(boat.jib))),
+      cy.post_call(Server.logs.take_back(boat.first_log())),
+    ]
+
+    expect replies.all(it => it.status() == 403) and boat.logs() == ["cy: 14:00 to 14:02, 3"]
+  })
+}
+
+test "a log goes with its last reading, and isn't taken back from a screen that's behind"
+    with scenarios {
+  play(() => {
+    boat = launch_in_june()
+    _ = bring(boat, boat.ann, case_1())
+    (stale, ids) = (boat.first_log(), reading_ids(boat))
+    boat.ann.send(Server.readings.delete(boat.seen(ids[0])))
+    expect boat.ann.send(Server.logs.take_back(stale)) fails e and e.code == "changed_elsewhere"
+    for id in ids[1..] { boat.ann.send(Server.readings.delete(boat.seen(id))) }
+    expect boat.logs() == []
   })
 }
 

@@ -8,7 +8,7 @@ import ../share/log_plan { Steps }
 import ../share/measurement { Measurement }
 import ./account { UserName }
 import ./diagram
-import ./logs { LogFile }
+import ./logs { LogFile, SavedLog }
 import ./outings { Details, Outing }
 import ./questions { Question, Remark }
 import ./readings { Reading }
@@ -32,8 +32,10 @@ pub type Call =
   | log_reading(outing_id: Text, logged: Measurement)
   | correct_reading(id: Text, change: Edit<Measurement>)
   | delete_reading(Seen<Reading>)
+  | list_logs(outing_id: Text)
   | minutes_in(Date)
   | save_log(outing_id: Text, day: Date, file: LogFile, steps: Steps)
+  | take_back_log(Seen<SavedLog>)
   | questions_about(reading_id: Text)
   | all_questions
   | waiting_count
@@ -57,9 +59,11 @@ fn make(call: Call, user: User, now: Now, edit db: State, edit tx: Tx) {
     :log_reading(outing_id, logged) => _ = readings.log(user, edit db, edit tx, outing_id, logged)
     :correct_reading(id, change) => _ = readings.correct(user, edit db, id, change)
     :delete_reading(seen) => readings.delete(user, edit db, seen)
+    :list_logs(outing_id) => _ = logs.list(user, db, outing_id)
     :minutes_in(day) => _ = logs.minutes_in(user, db, day)
     :save_log(outing_id, day, file, steps) =>
       _ = logs.save(user, edit db, edit tx, outing_id, day, file, steps)
+    :take_back_log(seen) => logs.take_back(user, edit db, seen)
     :questions_about(reading_id) => _ = questions.about(user, db, reading_id)
     :all_questions => _ = questions.all(user, db)
     :waiting_count => _ = questions.waiting_count(user, db)

@@ -87,6 +87,11 @@ export mutation correct(
 export mutation delete(user: User, edit db: State, seen: Seen<Reading>) {
   (sailor, id) = (access.aboard(user), seen.value.id)
   seen.check_unchanged(Reading(id, access.own_reading(db, sailor, id)))
+  remove(edit db, id)
+}
+
+// A reading's questions go with it.
+pub fn remove(edit db: State, id: Str) {
   _ = db.questions.remove_range(:under(id))
   db.readings.remove(id)
 }

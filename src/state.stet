@@ -52,6 +52,7 @@ pub data Reading {
 pub data ReadingIndexes {
   outing: store.Index<Text>,
   sails: store.Index<Text>,
+  log: store.Index<Text>,
   minute: store.Index<(time.Date, Int)>,
 }
 
@@ -60,6 +61,7 @@ pub ReadingIndexes is store.Indexes<Text, Reading> {
     @outing.add(reading.outing_id)
     @sails.add(reading.measurement.sails_id)
     origin = reading.origin else return
+    @log.add(origin.log_id)
     @minute.add((origin.day, origin.minute))
   }
 }
