@@ -3,6 +3,7 @@
 import fields
 import ../share/grid { Angle, Knots }
 import ../share/measurement { BoatSpeed, Side }
+import ../share/minutes { Minute }
 import ./access { Sailor }
 import ./account
 import ./polar { Cell, Curve, MedianSpeed, Sample, Velocity }
@@ -10,11 +11,12 @@ import ./sails { Sails }
 import ./state { Reading, State }
 
 // A reading as it's listed, with its true wind. `percent` compares its speed with the curve's, and
-// is none if it's questioned or the curve has no point there.
+// is none if it's questioned or the curve has no point there. A typed reading has no `minute`.
 pub data Entry {
   key id: Text,
   outing_id: Text,
   author: Text,
+  minute: Minute?,
   sails: Sails,
   wind: Knots,
   angle: Angle,
@@ -112,6 +114,7 @@ fn entry(db: State, sailor: Sailor, all_sails: [Sails], id: Str, saved: Reading)
     id,
     outing_id: saved.outing_id,
     author: account.name_of(db, saved.author_id),
+    minute: saved.origin?.minute,
     sails: sails.find(all_sails, logged.sails_id),
     wind: wind.speed,
     angle: wind.angle,

@@ -1,7 +1,9 @@
 // Logging a reading, and its author's changes to it.
 import calls { Edit, Seen }
+import time { Date }
 import server/backend { Tx, User }
 import ../share/measurement { Measurement, TrueWind }
+import ../share/minutes { Minute }
 import ./access { Sailor }
 import ./account
 import ./sails { Sails }
@@ -10,12 +12,14 @@ import ./state { State }
 // A reading as someone saw it when they decided something about it.
 pub data Reading { key id: Text, outing_id: Text, measurement: Measurement }
 
+// A typed reading has no `minute`.
 pub data ReadingReport {
   reading: Reading,
   true_wind: TrueWind,
   sails: Sails,
   author: Text,
   logged_at: Moment,
+  minute: (Date, Minute)?,
   outing_title: Text,
   may_change: Bool,
 }
@@ -34,6 +38,7 @@ export query report(user: User, db: State, id: Text) -> ReadingReport {
     sails: sails.find(sails.all(db, sailor), saved.measurement.sails_id),
     author: account.name_of(db, saved.author_id),
     logged_at: saved.logged_at,
+    minute: saved.origin.map(it => (it.day, it.minute)),
     outing_title: outing.title,
     may_change: sailor.is_author_of(saved),
   }

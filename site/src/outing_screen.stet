@@ -40,7 +40,7 @@ view OutingScreen(id: Text) at "/outings/{id}" in Shell {
   </div>
   <section>
     <h2>"Readings"</h2>
-    <ReadingTable entries={@report.entries}/>
+    <ReadingTable entries={@report.entries} shows_minutes={@report.entries.any(it => it.minute is not none)}/>
   </section>
 }
 

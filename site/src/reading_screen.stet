@@ -4,6 +4,7 @@ import icons { Icon }
 import locale
 import router
 import widgets/dialog
+import ../../share/minutes
 import ../../src/questions
 import ../../src/readings { Reading, ReadingReport }
 import ../../src/sails { Sails }
@@ -26,6 +27,9 @@ view ReadingScreen(id: Text) at "/readings/{id}" in Shell {
         <a href="/outings/{@reading.outing_id}">{@report.outing_title}</a>
         " · logged {locale.date_time(@report.logged_at)}"
       </p>
+      if @report.minute is some((day, minute)) {
+        <p>"From the instruments' log, for {minutes.label(minute)} on {locale.date(day)}"</p>
+      }
     </hgroup>
     if @report.may_change {
       <AuthorButtons reading={@reading} all_sails={@locker.sails}/>

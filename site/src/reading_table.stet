@@ -1,13 +1,15 @@
 // A table of readings, each beside the shared curve's speed at the same point.
 import extra/data_table { column }
+import ../../share/minutes
 import ../../src/logbook { Entry }
 import ./labels { Percent, SailsLabel }
 
 const one_page = data_table.Query {}.page_size
 
-pub view ReadingTable(entries: List<Entry>) {
+pub view ReadingTable(entries: List<Entry>, shows_minutes: Bool = false) {
   live columns = [
     column("sails.name", "Sails"),
+    column("minute", "Minute", hidden: not shows_minutes),
     column("wind", "True wind"),
     column("angle", "True angle"),
     column("speed", "Speed"),
@@ -23,6 +25,11 @@ pub view ReadingTable(entries: List<Entry>) {
         "sails.name" => <a class="row-link" href="/readings/{entry.id}">
           <SailsLabel of={entry.sails}/>
         </a>
+        "minute" => if entry.minute is some(minute) {
+          {minutes.label(minute)}
+        } else {
+          <span class="muted">"Typed"</span>
+        }
         "wind" => "{entry.wind} kn"
         "angle" => <span>
           "{entry.angle}° "
