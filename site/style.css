@@ -111,6 +111,13 @@ abbr[class^="side-"] { color: var(--side); font-size: 0.8em; font-weight: 700; t
 .sides label:has(:checked) { border-color: var(--side); background: var(--side-soft) }
 .sides .field-error { grid-column: 1 / -1; order: 1 }
 
+/* ## The instruments' logs */
+
+.log-review > * { min-width: 0 }
+.steps { display: grid; gap: 0.5rem; max-width: 32rem }
+.step { display: grid; grid-template-columns: auto minmax(0, 1fr) auto; gap: 0.5rem; align-items: center }
+.step .field-error { grid-column: 1 / -1; order: 1; margin: 0 }
+
 /* ## Questions */
 
 nav a:has(.waiting) { position: relative }

@@ -1,9 +1,44 @@
 // What the page shows of the instruments' logs. logs.tests has the same cases without the page.
-import test_tabs { css }
-import server/scenarios { becomes_true }
+import test_tabs { BrowserTab, css }
+import server/scenarios { TestClient, becomes_true }
+import ../share/log_file { four_of, minute_of, usual_columns }
 import ./logbook { rows }
-import ./logs { bring, case_1, launch_in_june }
+import ./logs { bring, case_1, case_3, case_4, launch_in_june, reading_ids }
 import ./main { play }
+import ./readings { Boat }
+import ./sails
+
+pub fn choose(tab: BrowserTab, text: Str, name: Str = "log.csv") {
+  tab.add_file(name, "text/csv", text)
+  tab.click("Choose a log")
+  tab.type(css("input[type=file]"), name)
+}
+
+// Opens the boat's outing, and looks at a log with the jib set from its first minute.
+fn look(boat: Boat, sailor: TestClient, text: Str) -> BrowserTab {
+  tab = sailor.open_tab("/outings/{boat.outing}")
+  choose(tab, text)
+  tab.type("Sails for step 1", "Jib")
+  tab
+}
+
+fn add_step(tab: BrowserTab, from: Str, choice: Str) {
+  tab.click("Add a step")
+  number = tab.count(css(".step"))
+  tab.type("Start of step {number}", from)
+  tab.type("Sails for step {number}", choice)
+}
+
+fn counts(tab: BrowserTab) -> List<Text> {
+  tab.texts(css(".log-review .stats :is(dt, dd)"))
+    .chunks(2)
+    .map(it => it.join(": "))
+    .filter(it => not it.ends_with(": 0"))
+}
+
+fn planned(tab: BrowserTab) -> List<Text> {
+  tab.texts(css(".log-review tbody tr > *")).chunks(5).map(cells => cells.join(" | "))
+}
 
 test "an outing's table and a reading's page show its minute" with scenarios, test_tabs {
   set_time_limit(2m)
@@ -23,5 +58,122 @@ test "an outing's table and a reading's page show its minute" with scenarios, te
 
     tab.click(css("tbody tr:first-child a"))
     expect tab.is_visible("From the instruments' log, for 14:02 on Jun 1, 2026")
+  })
+}
+
+test "case 1: a log's readings are shown first, and count once they're saved"
+    with scenarios, test_tabs {
+  set_time_limit(2m)
+  play(() => {
+    boat = launch_in_june()
+    tab = look(boat, boat.ann, case_1())
+    expect tab.is_visible("From 14:00:00 to 14:02:45 on Jun 1, 2026")
+    expect counts(tab) == ["Readings to make: 3"] and reading_ids(boat) == []
+    expect planned(tab) == [
+      "14:00 | Jib | 12.5 kn | 46° S | 5.2 kn",
+      "14:01 | Jib | 12.0 kn | 44° P | 5.0 kn",
+      "14:02 | Jib | 12.0 kn | 43° P | 5.4 kn",
+    ]
+
+    tab.click("Save readings")
+    expect tab.is_visible("Made 3 readings.") and tab.is_visible("Choose a log")
+    expect rows(tab).size == 3 and tab.value("Wind (kn)") == ""
+  })
+}
+
+test "case 2: unsteady minutes and ignored rows are counted" with scenarios, test_tabs {
+  var text =
+    usual_columns + minute_of("14:00", ["5.0,10,40", "5.0,10,40", "6.0,14,55", "6.0,14,55"])
+  for i, odd in ["6.1,12,45", "5.0,16.1,45", "5.0,12,61", "5.0,12,-45", ",12,45"] {
+    text += minute_of("14:0{i + 1}", ["5.0,12,45", "5.0,12,45", "5.0,12,45", odd])
+  }
+
+  text += minute_of("14:06", ["5.0,12,-176", "5.0,12,178", "5.0,12,175", "5.0,12,184"])
+  play(() => {
+    boat = launch_in_june()
+    tab = look(boat, boat.ann, text)
+    expect counts(tab) == ["Readings to make: 2", "Minutes unsteady: 5", "Rows ignored: 1"]
+    expect planned(tab)
+      == ["14:00 | Jib | 12.0 kn | 48° S | 5.5 kn", "14:06 | Jib | 12.0 kn | 176° P | 5.0 kn"]
+  })
+}
+
+test "case 3: a file is refused with the reason, and an apparent wind is named"
+    with scenarios, test_tabs {
+  play(() => {
+    boat = launch_in_june()
+    tab = boat.ann.open_tab("/outings/{boat.outing}")
+    choose(tab, "time,speed,tws,awa\n{four_of("14:00")}", name: "mixed.csv")
+    expect tab.has_text(css(".alert"), "missing either twa (for true wind) or aws")
+    choose(tab, case_3())
+    tab.type("Sails for step 1", "Jib")
+    expect tab.count(css(".alert")) == 0 and tab.is_visible("Apparent wind")
+    expect planned(tab) == [0, 1, 2].map(it => "14:0{it} | Jib | 20.0 kn | 32° S | 6.0 kn")
+  })
+}
+
+test "case 4: steps give the sails, and retiring some stops the save" with scenarios, test_tabs {
+  set_time_limit(2m)
+  play(() => {
+    boat = launch_in_june()
+    tab = look(boat, boat.ann, case_4())
+    tab.type("Start of step 1", "14:01")
+    add_step(tab, "14:06", "Genoa")
+    add_step(tab, "14:06", "Jib")
+    expect tab.is_visible("Two steps can't start at the same minute.")
+      and tab.is_disabled("Save readings")
+    add_step(tab, "14:04", "Not sailing")
+    tab.click("Remove step 3")
+    expect counts(tab) == ["Readings to make: 7", "Minutes not sailing: 3", "Rows ignored: 4"]
+    expect planned(tab).map(it => it.first_bytes(9))
+      == ["14:01 | J", "14:02 | J", "14:03 | J", "14:06 | G", "14:07 | G", "14:08 | G", "14:09 | G"]
+
+    boat.owner.send(Server.sails.set_retired(boat.genoa, true))
+    expect becomes_true(15s, () => tab.count(css(".step option", text: "Genoa")) == 1)
+    tab.click("Save readings")
+    expect tab.is_visible("The owner has retired those sails.") and reading_ids(boat) == []
+  })
+}
+
+test "case 6: whoever saves the same log second is told that none was made"
+    with scenarios, test_tabs {
+  set_time_limit(2m)
+  play(() => {
+    boat = launch_in_june()
+    (ann, bo) = (look(boat, boat.ann, case_1()), look(boat, boat.bo, case_1()))
+    expect counts(ann) == ["Readings to make: 3"] and counts(bo) == ["Readings to make: 3"]
+    ann.click("Save readings")
+    expect becomes_true(15s, () => counts(bo) == ["Minutes already in: 3"])
+    bo.click("Save readings")
+    expect bo.is_visible("No readings were made.") and rows(bo).size == 3
+  })
+}
+
+test "a save whose reply is lost still says how many it made" with scenarios, test_tabs {
+  set_time_limit(2m)
+  play(() => {
+    boat = launch_in_june()
+    tab = look(boat, boat.ann, case_1())
+    tab.set_network(:lost_reply(1))
+    tab.click("Save readings")
+    expect becomes_true(30s, () => tab.is_visible("Made 3 readings."))
+    expect reading_ids(boat).size == 3
+  })
+}
+
+test "a log isn't saved while a step is unfinished, or if it has no rows on the day"
+    with scenarios, test_tabs {
+  play(() => {
+    boat = launch_in_june()
+    tab = look(boat, boat.ann, case_1())
+    tab.click("Add a step")
+    tab.type("Sails for step 2", "Genoa")
+    tab.click("Save readings")
+    expect reading_ids(boat) == []
+
+    tab.click("Cancel")
+    choose(tab, case_1().replace("06-01", "06-02"), name: "next.csv")
+    expect tab.has_text(css(".log-review"), "It has no rows that can be used on Jun 1, 2026")
+    expect counts(tab) == ["Rows ignored: 12"] and not tab.is_visible("Save readings")
   })
 }

@@ -35,6 +35,11 @@ pub fn case_1() -> Text {
     + four_of("14:02", values: "5.4,12,317")
 }
 
+pub fn case_3() -> Text {
+  times = List.filled_by(12, i => "2026-06-01 14:0{i / 4}:{(i % 4 * 15).zero_pad(2)}")
+  "\u{feff}AWA,Depth,Time,AWS,Speed\r\n" + times.map(it => "31.5,4.2,{it},19.96,5.95\r\n").join("")
+}
+
 pub fn case_4() -> Text {
   usual_columns
     + List.filled_by(10, i => four_of("14:0{i}")).join("")
@@ -82,11 +87,7 @@ test "case 1: a log's readings count like typed ones, in either order of its row
 test "case 3: an apparent wind is converted, and half of each pair is refused" with scenarios {
   play(() => {
     boat = launch_in_june()
-    rows = List.filled_by(
-      12,
-      i => "31.5,4.2,2026-06-01 14:0{i / 4}:{(i % 4 * 15).zero_pad(2)},19.96,5.95\r\n",
-    )
-    expect bring(boat, boat.ann, "\u{feff}AWA,Depth,Time,AWS,Speed\r\n{rows.join("")}") == 3
+    expect bring(boat, boat.ann, case_3()) == 3
     var expected = measured(boat.jib, 32, 6.0, wind: 20.0, side: :starboard)
     expected.is_apparent = true
     expect reading_ids(boat).all(id => boat.seen(id).value.measurement == expected)

@@ -1,10 +1,18 @@
 // How things are named and written, so that they read the same on every screen.
-import ../../share/measurement { Measurement }
+import ../../share/grid { Angle }
+import ../../share/measurement { Measurement, Side }
 import ../../src/diagram { Plotted }
 import ../../src/sails { Sails }
 
 // The sails' name, after a dot in the color of their curve.
 pub view SailsLabel(of: Sails) { <span class="sails series-{of.color}">{of.name}</span> }
+
+pub view AngleLabel(angle: Angle, side: Side) {
+  <span>
+    "{angle}° "
+    <abbr class="side-{side.name}" title={side.label}>{side.label.first_bytes(1)}</abbr>
+  </span>
+}
 
 // A speed as a percentage of the shared curve's. Within 3% is no more than the instruments' noise.
 pub view Percent(of_curve: Int?) {

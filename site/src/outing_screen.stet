@@ -10,6 +10,7 @@ import ../../src/readings
 import ../../src/sails
 import ./comparison { Comparison }
 import ./layout { Shell }
+import ./log_section { LogSection }
 import ./outing_forms { EditOutingDialog }
 import ./reading_forms { LogForm }
 import ./reading_table { ReadingTable }
@@ -38,9 +39,13 @@ view OutingScreen(id: Text) at "/outings/{id}" in Shell {
     }
     <Comparison report={@report}/>
   </div>
+  <LogSection outing_id={id} day={@details.date} all_sails={@locker.sails}/>
   <section>
     <h2>"Readings"</h2>
-    <ReadingTable entries={@report.entries} shows_minutes={@report.entries.any(it => it.minute is not none)}/>
+    <ReadingTable
+      entries={@report.entries}
+      shows_minutes={@report.entries.any(it => it.minute is not none)}
+    />
   </section>
 }
 

@@ -2,7 +2,7 @@
 import extra/data_table { column }
 import ../../share/minutes
 import ../../src/logbook { Entry }
-import ./labels { Percent, SailsLabel }
+import ./labels { AngleLabel, Percent, SailsLabel }
 
 const one_page = data_table.Query {}.page_size
 
@@ -31,12 +31,7 @@ pub view ReadingTable(entries: List<Entry>, shows_minutes: Bool = false) {
           <span class="muted">"Typed"</span>
         }
         "wind" => "{entry.wind} kn"
-        "angle" => <span>
-          "{entry.angle}° "
-          <abbr class="side-{entry.side.name}" title={entry.side.label}>
-            {entry.side.label.first_bytes(1)}
-          </abbr>
-        </span>
+        "angle" => <AngleLabel angle={entry.angle} side={entry.side}/>
         "speed" => <strong>"{entry.speed} kn"</strong>
         "curve_speed" => if entry.curve_speed is some(speed) {
           "{speed} kn"

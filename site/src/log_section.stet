@@ -1,0 +1,69 @@
+// The part of an outing's page for the instruments' logs.
+import icons { Icon }
+import page { Files }
+import time { Date }
+import uploads
+import ../../share/log_file
+import ../../src/sails { Sails }
+import ./log_review { Chosen, LogReview }
+
+pub view LogSection(outing_id: Text, day: Date, all_sails: List<Sails>) {
+  var chosen: Chosen? = none
+  var refusal: Text? = none
+
+  action choose(file: File) {
+    restart if running
+
+    @refusal = none
+    @chosen = await look_at(file, day) catch refused {
+      @refusal = refused.reason
+      return
+    }
+  }
+
+  <section class="stack">
+    <h2>"The instruments' logs"</h2>
+    if @chosen is some(chosen) {
+      <LogReview
+        outing_id={outing_id}
+        chosen={chosen}
+        all_sails={all_sails}
+        on.close={@chosen = none}
+      />
+    } else {
+      <p class="muted">
+        "Get a reading for each steady minute of a CSV file. It needs the columns time and speed, and either tws and twa or aws and awa."
+      </p>
+      if @refusal is some(reason) { <p class="alert danger" role="alert">{reason}</p> }
+      <div>
+        <uploads.FileButton
+          accept=".csv,text/*"
+          multiple={false}
+          disabled={choose.running}
+          on.files={if value.first() is some(file) { choose(file) }}
+        >
+          <Icon name={icons.file_up}/>
+          if choose.running { "Reading the log…" } else { "Choose a log" }
+        </uploads.FileButton>
+      </div>
+    }
+  </section>
+}
+
+fn look_at(file: File, day: Date) -> Chosen {
+  if Files.size(file) > log_file.max_bytes {
+    fail log_file.Refusal { reason: "That file is over 10 MB." }
+  }
+
+  bytes = await Files.read_bytes(file)
+    else fail log_file.Refusal { reason: "That file can't be read." }
+  name = Files.name(file)
+
+  // This copy is what's sent, since the file may be changed or unplugged before it's saved.
+  Chosen {
+    name,
+    file: Files.from_bytes(name, "text/csv", bytes),
+    day,
+    log: log_file.read(bytes, day),
+  }
+}
