@@ -11,7 +11,7 @@
 
 /* What people have typed keeps its line breaks, and can't widen the page. */
 .typed { white-space: pre-line }
-.typed, .sails, hgroup, h1, .remark, .closing { overflow-wrap: anywhere }
+.typed, .sails, hgroup, h1, .remark, .closing, .logs { overflow-wrap: anywhere }
 .closing { flex-shrink: 1; height: auto; padding-block: 0.35rem; white-space: normal }
 
 /* A tablet's top bar has room for the words, but not their icons. */
@@ -113,6 +113,7 @@ abbr[class^="side-"] { color: var(--side); font-size: 0.8em; font-weight: 700; t
 
 /* ## The instruments' logs */
 
+.log-review { max-width: none }
 .log-review > * { min-width: 0 }
 .steps { display: grid; gap: 0.5rem; max-width: 32rem }
 .step { display: grid; grid-template-columns: auto minmax(0, 1fr) auto; gap: 0.5rem; align-items: center }

@@ -1,9 +1,11 @@
 // What people type has to fit a phone. These tests need a real browser, which makes them slower.
 import calls { Edit }
 import test_tabs { css }
-import time
 import server/scenarios
+import ../share/log_file { june_first }
 import ./account
+import ./log_screens { choose }
+import ./logs { case_1, case_4, saving, set_from }
 import ./main { play }
 import ./outings
 import ./questions { ask_as, first_question }
@@ -33,7 +35,7 @@ test "every screen fits a phone, with the widest text that each field takes"
     sails_id = boat.owner.send(Server.sails.add("W".repeat(40)))
     outing_id = boat.ann.send(Server.outings.start(outings.Details {
       title: "W".repeat(80),
-      date: time.date(Clock.now()),
+      date: june_first,
       notes: "W".repeat(1_000),
     }))
 
@@ -41,6 +43,8 @@ test "every screen fits a phone, with the widest text that each field takes"
     ids = List.filled_by(4, _ => boat.ann.send(logging))
     ask_as(boat.ann, ids[0], reason: "W".repeat(300))
     boat.ann.send(Server.questions.reply(first_question(boat.ann, ids[0]), "W".repeat(300)))
+
+    _ = boat.ann.send(saving(outing_id, case_1(), set_from(sails_id)))
 
     tab = boat.owner.open_tab("/account")
     tab.resize(390, 800)
@@ -55,5 +59,10 @@ test "every screen fits a phone, with the widest text that each field takes"
     })
 
     expect too_wide == []
+
+    tab.visit("/outings/{outing_id}")
+    choose(tab, case_4(), name: "W".repeat(200))
+    tab.type("Sails for step 1", "W".repeat(40))
+    expect not tab.overflows_horizontally(css("html"))
   })
 }

@@ -177,3 +177,26 @@ test "a log isn't saved while a step is unfinished, or if it has no rows on the 
     expect counts(tab) == ["Rows ignored: 12"] and not tab.is_visible("Save readings")
   })
 }
+
+test "case 7: an outing lists its logs, and whoever brought one takes it back"
+    with scenarios, test_tabs {
+  set_time_limit(2m)
+  play(() => {
+    boat = launch_in_june()
+    _ = bring(boat, boat.ann, case_1())
+    _ = bring(boat, boat.bo, usual_columns + four_of("15:00"))
+    tab = boat.ann.open_tab("/outings/{boat.outing}")
+    expect tab.texts(css(".logs small"))
+      == ["3 readings · brought by ann", "1 reading · brought by bo"]
+    expect tab.has_text(css(".logs li:first-child"), "14:00 to 14:02 on Jun 1, 2026")
+    expect tab.count(css(".logs button")) == 1
+
+    tab.click("Take back the log from 14:00 to 14:02")
+    expect tab.has_text(css("dialog"), "That deletes its 3 readings")
+    tab.click("Cancel")
+    expect rows(tab).size == 4
+    tab.click("Take back the log from 14:00 to 14:02")
+    tab.click("Take back")
+    expect tab.texts(css(".logs small")) == ["1 reading · brought by bo"] and rows(tab).size == 1
+  })
+}

@@ -39,7 +39,7 @@ pub view LogReview(outing_id: Text, chosen: Chosen, all_sails: List<Sails>, on.c
   live minutes_in = Server.logs.minutes_in(chosen.day)
 
   <form
-    class="log-review"
+    class="card log-review"
     data-never-store=""
     on.submit={
       given = @steps else return
@@ -181,7 +181,7 @@ view PlannedTable(planned: List<Planned>, is_apparent: Bool) {
     column("sails", "Sails", cell_class: "wrap"),
     column("wind", "{@kind} wind"),
     column("angle", "{@kind} angle"),
-    column("speed", "Speed"),
+    column("speed", "Speed", cell_class: "card-top"),
   ]
   live table =
     data_table.table(planned, it => "{it.minute}", @columns, @query, on.query: @query = value)

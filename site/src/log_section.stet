@@ -1,13 +1,18 @@
 // The part of an outing's page for the instruments' logs.
+import calls
 import icons { Icon }
+import locale
 import page { Files }
 import time { Date }
 import uploads
+import widgets/dialog
 import ../../share/log_file
+import ../../share/minutes
+import ../../src/logs { ListedLog }
 import ../../src/sails { Sails }
 import ./log_review { Chosen, LogReview }
 
-pub view LogSection(outing_id: Text, day: Date, all_sails: List<Sails>) {
+pub view LogSection(outing_id: Text, day: Date, saved: List<ListedLog>, all_sails: List<Sails>) {
   var chosen: Chosen? = none
   var refusal: Text? = none
 
@@ -23,6 +28,11 @@ pub view LogSection(outing_id: Text, day: Date, all_sails: List<Sails>) {
 
   <section class="stack">
     <h2>"The instruments' logs"</h2>
+    if not saved.is_empty() {
+      <ul class="list logs" tabindex="-1">
+        for listed in saved key listed.log.id { <LogRow listed={listed}/> }
+      </ul>
+    }
     if @chosen is some(chosen) {
       <LogReview
         outing_id={outing_id}
@@ -48,6 +58,34 @@ pub view LogSection(outing_id: Text, day: Date, all_sails: List<Sails>) {
       </div>
     }
   </section>
+}
+
+view LogRow(listed: ListedLog) {
+  live decision = calls.deciding_on(listed.log)
+  live times = "{minutes.label(listed.log.first)} to {minutes.label(listed.log.last)}"
+  live readings = listed.log.reading_count.with_noun("reading", "readings")
+
+  action take_back() {
+    skip if running
+
+    question =
+      "Take back the log from {@times}? That deletes its {@readings}, along with any questions."
+    if await dialog.confirm(question, accept: "Take back", is_destructive: true) {
+      await Server.logs.take_back(@decision.seen)
+    }
+  }
+
+  <li>
+    <div>
+      "{@times} on {locale.date(listed.log.day)}"
+      <small>"{@readings} · brought by {listed.brought_by}"</small>
+    </div>
+    if listed.may_take_back {
+      <button class="ghost" aria-label="Take back the log from {@times}" on.click={take_back()}>
+        "Take back…"
+      </button>
+    }
+  </li>
 }
 
 fn look_at(file: File, day: Date) -> Chosen {

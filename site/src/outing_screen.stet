@@ -5,6 +5,7 @@ import locale
 import router
 import widgets/dialog
 import widgets/menus { Menu, MenuItem }
+import ../../src/logs
 import ../../src/outings { Outing }
 import ../../src/readings
 import ../../src/sails
@@ -17,6 +18,7 @@ import ./reading_table { ReadingTable }
 
 view OutingScreen(id: Text) at "/outings/{id}" in Shell {
   live report = await Server.outings.report(id)
+  live saved_logs = await Server.logs.list(id)
   live locker = await Server.sails.list()
   live latest = await Server.readings.my_latest()
   live sails_in_use = @locker.sails.filter(it => not it.is_retired)
@@ -39,7 +41,7 @@ view OutingScreen(id: Text) at "/outings/{id}" in Shell {
     }
     <Comparison report={@report}/>
   </div>
-  <LogSection outing_id={id} day={@details.date} all_sails={@locker.sails}/>
+  <LogSection outing_id={id} day={@details.date} saved={@saved_logs} all_sails={@locker.sails}/>
   <section>
     <h2>"Readings"</h2>
     <ReadingTable
