@@ -34,10 +34,14 @@ data Contents { is_apparent: Bool, rows: List<Row> = [], ignored_count: Int = 0 
 // A position's seconds are often written with a quote, as in 50°45'30"N.
 const leniency = csv.Leniency { quotes: :allow_stray, trim_around_quotes: true }
 
+// No spreadsheet has more. Without this, 10 MB of commas would fill the memory with empty cells.
+const max_columns = 16_384
+
 fn contents(file: [u8], day: Date) -> Contents {
   // The columns that we read are ASCII, so the others may be in any encoding that extends it.
   text = csv.repair(file.utf8_lossy(), ',', leniency)
   var lines = text.bytes.split('\n'), reader = csv.line_reader(',')
+  reader.max_cells = max_columns
 
   // A quote that's never closed then costs only its own row.
   (reader.reread_after_error, reader.max_row_bytes) = (true, text.size + 1)

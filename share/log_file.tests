@@ -117,3 +117,8 @@ test "a quote that's never closed costs only its own row" {
 test "no bytes after the first line get a file refused" (bytes: List<u8>) {
   _ = read(concat([usual_columns, bytes]), june_first)
 }
+
+test "a row with more cells than any spreadsheet's is unreadable" {
+  row = "{usual_columns}2026-06-01 14:00:00,5,12,45{",".repeat(16_380)}"
+  expect counts(row) == (1, 0) and counts("{row},\n{four_of("14:01")}") == (4, 1)
+}

@@ -2,6 +2,7 @@
 import test_tabs { BrowserTab, css }
 import server/scenarios { TestClient, becomes_true }
 import ../share/log_file { four_of, minute_of, usual_columns }
+import ../share/minutes
 import ./logbook { rows }
 import ./logs { bring, case_1, case_3, case_4, launch_in_june, reading_ids }
 import ./main { play }
@@ -198,5 +199,33 @@ test "case 7: an outing lists its logs, and whoever brought one takes it back"
     tab.click("Take back the log from 14:00 to 14:02")
     tab.click("Take back")
     expect tab.texts(css(".logs small")) == ["1 reading · brought by bo"] and rows(tab).size == 1
+  })
+}
+
+// test/whole_day.py times the server, with a row for every second.
+test "case 8: a whole day's readings are shown a page at a time" with scenarios, test_tabs {
+  set_time_limit(5m)
+  text = usual_columns + List.filled_by(1_440, it => four_of(minutes.label(it))).join("")
+  play(() => {
+    boat = launch_in_june()
+    tab = look(boat, boat.ann, text)
+    expect counts(tab) == ["Readings to make: 1,440"] and planned(tab).size == 10
+    tab.click("Next page")
+    expect planned(tab)[0].starts_with("00:10") and reading_ids(boat) == []
+
+    tab.click("Save readings")
+    expect tab.is_visible("Made 1,440 readings.") and rows(tab).size == 25
+    tab.visit("/points/moderate/{boat.jib}/45")
+    expect rows(tab).size == 25 and tab.is_visible("Next page")
+  })
+}
+
+test "a file of over 10 MB is refused" with scenarios, test_tabs {
+  set_time_limit(2m)
+  play(() => {
+    boat = launch_in_june()
+    tab = boat.ann.open_tab("/outings/{boat.outing}")
+    choose(tab, case_1() + "\n".repeat(10_000_001 - case_1().size))
+    expect tab.is_visible("That file is over 10 MB.")
   })
 }

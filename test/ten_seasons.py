@@ -1,42 +1,11 @@
 #!/usr/bin/env python3
 # Logs ten busy seasons in the built server, kills it, and reads the same diagrams back.
-import json, os, subprocess, time, urllib.request, uuid
+import time
 from concurrent.futures import ThreadPoolExecutor
 
+from client import OWNER, call, start, wait_until_up
+
 OUTINGS, READINGS_EACH = 250, 40
-URL = os.environ["URL"].rstrip("/")
-OWNER = {"email": "owner@example.com", "password": "a-long-test-password"}
-cookie = ""
-
-
-def start():
-    settings = {"ADMIN_EMAIL": OWNER["email"], "ADMIN_PASSWORD": OWNER["password"]}
-    return subprocess.Popen(
-        [os.environ["PROGRAM"]], env=os.environ | settings, stderr=open("server.log", "a")
-    )
-
-
-def wait_until_up():
-    for _ in range(300):
-        try:
-            return urllib.request.urlopen(f"{URL}/healthz").close()
-        except OSError:
-            time.sleep(0.1)
-    raise SystemExit("The server didn't start.")
-
-
-def call(path, **arguments):
-    global cookie
-    headers = {
-        "Content-Type": "application/json",
-        "Cookie": cookie,
-        "Idempotency-Key": str(uuid.uuid4()),
-        "Origin": URL,
-    }
-    request = urllib.request.Request(f"{URL}/_calls/{path}", json.dumps(arguments).encode(), headers)
-    with urllib.request.urlopen(request, timeout=30) as reply:
-        cookie = reply.headers.get("Set-Cookie", cookie).split(";")[0]
-        return json.loads(reply.read() or "null")
 
 
 # The boat always makes 5 knots, so the closest angle that's logged is the best.

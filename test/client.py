@@ -1,0 +1,50 @@
+# What the scripts here use to start the built server and call it.
+import json, os, subprocess, time, urllib.request, uuid
+
+URL = os.environ["URL"].rstrip("/")
+OWNER = {"email": "owner@example.com", "password": "a-long-test-password"}
+cookie = ""
+
+
+def start():
+    settings = {"ADMIN_EMAIL": OWNER["email"], "ADMIN_PASSWORD": OWNER["password"]}
+    return subprocess.Popen(
+        [os.environ["PROGRAM"]], env=os.environ | settings, stderr=open("server.log", "a")
+    )
+
+
+def wait_until_up():
+    for _ in range(300):
+        try:
+            return urllib.request.urlopen(f"{URL}/healthz").close()
+        except OSError:
+            time.sleep(0.1)
+    raise SystemExit("The server didn't start.")
+
+
+def call(path, **arguments):
+    return post(path, json.dumps(arguments).encode(), "application/json")
+
+
+# Calls a mutation that takes a `file`.
+def upload(path, file, **arguments):
+    parts = [
+        (b'name="arguments"', json.dumps(arguments | {"file": 1}).encode()),
+        (b'name="file"; filename="log.csv"', file),
+    ]
+    body = b"".join(b"--part\r\nContent-Disposition: form-data; %b\r\n\r\n%b\r\n" % it for it in parts)
+    return post(path, body + b"--part--\r\n", "multipart/form-data; boundary=part")
+
+
+def post(path, body, content_type):
+    global cookie
+    headers = {
+        "Content-Type": content_type,
+        "Cookie": cookie,
+        "Idempotency-Key": str(uuid.uuid4()),
+        "Origin": URL,
+    }
+    request = urllib.request.Request(f"{URL}/_calls/{path}", body, headers)
+    with urllib.request.urlopen(request, timeout=30) as reply:
+        cookie = reply.headers.get("Set-Cookie", cookie).split(";")[0]
+        return json.loads(reply.read() or "null")

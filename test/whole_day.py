@@ -1,0 +1,91 @@
+#!/usr/bin/env python3
+# Brings the largest logs into the built server: a row for every second of a day (the ticket's case
+# 8), and files of 10 MB that are made to be slow to read.
+import json, os, pathlib, time, urllib.error
+
+from client import OWNER, call, start, upload, wait_until_up
+
+DAY, MAX_BYTES, A_FEW_SECONDS = "2026-06-01", 10_000_000, 5
+COLUMNS = b"time,speed,tws,twa\n"
+
+
+def row(second):
+    return f"{DAY} {second // 3600:02}:{second // 60 % 60:02}:{second % 60:02},5.0,12,45\n".encode()
+
+
+def filled(start, repeated):
+    return (start + repeated * (MAX_BYTES // len(repeated) + 1))[:MAX_BYTES]
+
+
+def timed(label, work, limit=A_FEW_SECONDS):
+    began = time.monotonic()
+    result = work()
+    took = time.monotonic() - began
+    print(f"{label} took {took:.2f} s.")
+    assert took < limit
+    return result
+
+
+def save(file, step_count=1):
+    steps = [{"from": minute, "sails_id": jib} for minute in range(step_count)]
+    return upload("logs/save", file, outing_id=outing_id, day=DAY, steps=steps)
+
+
+def take_back():
+    for listed in call("logs/list", outing_id=outing_id):
+        call("logs/take_back", seen=listed["log"])
+
+
+def refusal(file):
+    try:
+        save(file)
+    except urllib.error.HTTPError as error:
+        assert error.code == 400
+        return json.load(error)["message"]
+
+
+server = start()
+try:
+    wait_until_up()
+    call("account/sign_in", **OWNER)
+    jib = call("sails/add", name="Main + jib")
+    outing_id = call("outings/start", details={"title": "All day", "date": DAY, "notes": ""})
+
+    whole_day = COLUMNS + b"".join(map(row, range(86_400)))
+    assert timed("Saving a whole day", lambda: save(whole_day)) == 1_440
+    report = timed("Its outing", lambda: call("outings/report", id=outing_id))
+    assert [it["minute"] for it in report["entries"]] == list(reversed(range(1_440)))
+    place = {"band": "moderate", "sails_id": jib, "angle": 45}
+    point = timed("Its point", lambda: call("diagram/point_report", **place))["point"]
+    assert point["reading_count"] == 1_440
+
+    server.kill()
+    server.wait()
+    data = pathlib.Path(os.environ.get("DATA", "data"))
+    saved = [it.read_bytes() for it in data.rglob("*") if it.is_file()]
+    assert saved and not any(row(50_000) in it for it in saved), "The file was kept."
+    server = start()
+    wait_until_up()
+    assert save(whole_day) == 0
+    timed("Taking it back", take_back)
+    assert call("logs/minutes_in", day=DAY) == []
+    assert timed("A step for every minute", lambda: save(whole_day, step_count=1_440)) == 1_440
+
+    one_minute = b"".join(map(row, range(60)))
+    for label, file in {
+        "One minute over and over": filled(COLUMNS, one_minute),
+        "Tiny rows": filled(COLUMNS + one_minute, b"x\n"),
+        "A row of commas": filled(COLUMNS + one_minute, b","),
+        "A quote that's never closed": filled(COLUMNS + b'"\n', one_minute),
+        "A quote on every line": filled(COLUMNS + one_minute, b'x,"x\n'),
+        "One long number": filled(COLUMNS + one_minute + row(0).rstrip(), b"5"),
+        "Bytes that aren't text": filled(COLUMNS + one_minute, b"\xff"),
+    }.items():
+        take_back()
+        assert timed(label, lambda: save(file), limit=15) == 1, label
+
+    assert refusal(filled(b"", b",")).startswith("The file's first line is missing time")
+    assert refusal(filled(COLUMNS, one_minute) + b"\n") == "That file is too large."
+finally:
+    server.kill()
+    server.wait()
