@@ -5,16 +5,20 @@ import server/scenarios { TestClient }
 import ../share/measurement { Measurement }
 import ./diagram { Diagram, Plotted }
 import ./logbook { Score }
+import ./logs
 import ./outings
 
 pub data Doubt { asker: Text, about: Measurement, has_reply: Bool = false }
 
+// `log` numbers the log that the reading was made from, and `minute` is its minute.
 pub data Logged {
   id: Text,
   outing_id: Text,
   author: Text,
   measurement: Measurement,
   doubts: List<Doubt> = [],
+  log: Int? = none,
+  minute: Int? = none,
 }
 
 pub data Model {
@@ -110,6 +114,22 @@ pub fn Model.expect_shown_to(self, sailor: TestClient) {
     logged = @readings.filter(it => it.outing_id == row.id)
     expect (row.percent, row.reading_count) == (score(logged, dots).percent, logged.size)
     expect_report(sailor.send(Server.outings.report(row.id)), logged, dots)
+    expect_logs(sailor.send(Server.logs.list(row.id)), logged, @logs_in(row.id))
+  }
+}
+
+// The numbers of an outing's logs that still have readings, in the order that they were brought.
+pub fn Model.logs_in(self, outing_id: Str) -> List<Int> {
+  Set.of(@readings.filter(it => it.outing_id == outing_id).filter_map(it => it.log)).into_list()
+}
+
+fn expect_logs(shown: [logs.ListedLog], logged: [Logged], numbers: [Int]) {
+  expect shown.size == numbers.size
+  for i, listed in shown {
+    remaining = logged.filter(it => it.log == numbers[i])
+    expect (listed.brought_by, listed.log.reading_count) == (remaining[0].author, remaining.size)
+    expect remaining.first()?.minute == Int(listed.log.first)
+    expect remaining.last()?.minute == Int(listed.log.last)
   }
 }
 
@@ -172,6 +192,7 @@ fn expect_best(advice: Plotted?, choices: [Dot]) {
 fn expect_report(shown: outings.OutingReport, logged: [Logged], dots: [Dot]) {
   expect shown.entries.reversed().map(it => (it.id, it.is_questioned, it.percent))
     == logged.map(it => (it.id, not it.doubts.is_empty(), score([it], dots).percent))
+  expect shown.entries.reversed().map(it => it.minute.map(minute => Int(minute))) == logged.map(it => it.minute)
   expect shown.scores == outings.OutingScores {
     overall: score(logged, dots),
     beating: score(logged.filter(it => it.place().angle is 0..=60), dots),

@@ -2,13 +2,16 @@
 // NOTES.md allows, and then show what the model does.
 import calls { Edit, Seen }
 import server/scenarios { Reply, TestClient, kill, start }
+import ../share/log_file { four_of }
+import ../share/log_plan { two_pm }
 import ../share/measurement { Measurement, Side }
+import ./logs { launch_in_june, saving, set_from }
 import ./main { play }
 import ./model { Doubt, Logged, Model }
 import ./outings { start_outing }
 import ./people { id_of }
 import ./questions
-import ./readings { Boat, launch }
+import ./readings { Boat }
 import ./sails
 
 table Person | shown_as: Str {
@@ -40,10 +43,17 @@ table Pace | speed: measurement.BoatSpeed {
 
 data Sailing { is_genoa: Bool, course: Course, side: Side, pace: Pace }
 
-type Deed = correct(Sailing) | delete | ask | reply(asker: u8) | close(asker: u8)
+type Deed =
+  | correct(Sailing)
+  | delete
+  | ask
+  | reply(asker: u8)
+  | close(asker: u8)
+  | take_back_its_log
 
 type Step =
   | log(Person, Sailing, outing: u8)
+  | bring_log(Person, Sailing, outing: u8, start: u8)
   | act(Person, Deed, reading: u8)
   | retire_or_bring_back(Person, is_genoa: Bool)
   | put_bo_ashore_or_aboard
@@ -51,14 +61,14 @@ type Step =
 
 type Steps = List<Step> where it.size <= 24
 
-data Voyage { boat: Boat, model: Model, is_bo_ashore: Bool = false }
+data Voyage { boat: Boat, model: Model, log_count: Int = 0, is_bo_ashore: Bool = false }
 
 // At the start, Bo has questioned a reading of Ann's and one of the owner's. The two sails each
-// have a point with just three readings, and those tie.
+// have a point with just three readings, and those tie. Bo has also brought a log.
 fn Voyage.new() -> Voyage {
-  boat = launch()
+  boat = launch_in_june()
   var voyage = Voyage {
-    model: Model { outing_ids: [boat.outing, start_outing(boat.bo, "Race")] },
+    model: Model { outing_ids: [boat.outing, start_outing(boat.bo, "Race", day: "2026-06-01")] },
     boat,
   }
 
@@ -73,6 +83,7 @@ fn Voyage.new() -> Voyage {
     voyage.take_step(:log(person, Sailing { ..usual, is_genoa: true }, 1))
   }
 
+  voyage.take_step(:bring_log(:bo, Sailing { ..usual, course: :light_air }, 0, 0))
   voyage
 }
 
@@ -112,6 +123,12 @@ fn Voyage.take_step(edit self, step: Step) {
   match step {
     :log(person, sailing, outing) =>
       @log(person, @measure(sailing), copy @model.outing_ids[outing % 2])
+    :bring_log(person, sailing, outing, start) => @bring_log(
+      person,
+      @measure(sailing),
+      copy @model.outing_ids[outing % 2],
+      two_pm + Int(start % 6),
+    )
     :act(person, deed, reading) => if not @model.readings.is_empty() {
       @act(person, deed, Int(reading) % @model.readings.size)
     }
@@ -141,6 +158,42 @@ fn Voyage.log(edit self, person: Person, measurement: Measurement, outing_id: St
   }
 }
 
+// The log has three steady minutes from `first` on, and the two outings are on the same day.
+fn Voyage.bring_log(
+  edit self,
+  person: Person,
+  measurement: Measurement,
+  outing_id: Str,
+  first: Int,
+) {
+  Measurement { sails_id, wind, angle, side, speed, is_apparent } = measurement
+  columns = if is_apparent { "time,speed,aws,awa\n" } else { "time,speed,tws,twa\n" }
+  values = "{speed},{wind},{if side is :port { -angle } else { angle }}"
+  steady = [first, first + 1, first + 2]
+  text = columns + steady.map(it => four_of("14:0{it - two_pm}", values: values)).join("")
+  call = saving(outing_id, text, set_from(sails_id))
+  reply = @client(person).post_call(call)
+  if not is_accepted(reply, @is_aboard(person), is_valid: not @model.retired_ids.has(sails_id)) {
+    return
+  }
+
+  free = steady.filter(minute => not @model.readings.any(it => it.minute == minute))
+  expect call.result_in(reply.body) == free.size
+  entries = @boat.ann.send(Server.outings.report(outing_id)).entries
+  @log_count += 1
+  for minute in free {
+    id = entries.first_where(it => it.minute == minute)?.id else panic("a minute has no reading")
+    @model.readings.push(Logged {
+      id,
+      outing_id,
+      author: person.shown_as,
+      measurement,
+      log: @log_count,
+      minute,
+    })
+  }
+}
+
 fn Voyage.retire_or_bring_back(edit self, person: Person, id: Str) {
   was_retired = @model.retired_ids.has(id)
   reply = @client(person).post_call(Server.sails.set_retired(id, not was_retired))
@@ -164,6 +217,13 @@ fn Voyage.act(edit self, person: Person, deed: Deed, position: Int) {
     :delete => {
       reply = client.post_call(Server.readings.delete(@boat.seen(logged.id)))
       if is_accepted(reply, is_author) { @model.readings.remove(position) }
+    }
+    :take_back_its_log => {
+      number = logged.log else return
+      which = @model.logs_in(logged.outing_id).find(number) else never
+      listed = copy @boat.ann.send(Server.logs.list(logged.outing_id))[which]
+      reply = client.post_call(Server.logs.take_back(Seen.of(listed.log)))
+      if is_accepted(reply, is_author) { @model.readings.retain(it => it.log != logged.log) }
     }
     :ask => {
       reply = client.post_call(Server.questions.ask(@boat.seen(logged.id), "Really?"))
