@@ -19,6 +19,10 @@ pub data Log {
 pub data Refusal { reason: Text }
 
 pub fn read(file: [u8], day: Date) -> Log {
+  claim if succeeds {
+    minutes.are_summaries_of(result.summaries, contents(file, day).rows)
+  }
+
   Contents { is_apparent, rows, ignored_count } = contents(file, day)
   Log { is_apparent, times: times_of(rows), ignored_count, summaries: minutes.summarize(rows) }
 }

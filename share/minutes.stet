@@ -104,10 +104,24 @@ fn is_steady(rows: [Row]) -> Bool {
   [0, 1, 2, 3].all(quarter => rows.any(it => it.second / 15 == quarter))
     and is_within(rows.map(it => it.figures.speed.units), most_speed_spread.units)
     and is_within(rows.map(it => it.figures.wind.units), most_wind_spread.units)
-    and is_within(rows.map(it => turn(rows[0].figures, it.figures)), most_angle_spread)
+    and holds_its_angle(rows)
+}
+
+fn holds_its_angle(rows: [Row]) -> Bool {
+  require not rows.is_empty()
+
+  claim result == every one in rows {
+    every other in rows { degrees_between(one.figures, other.figures) <= 15 }
+  }
+
+  is_within(rows.map(it => turn(rows[0].figures, it.figures)), most_angle_spread)
 }
 
 fn is_within(values: [Int], spread: Int) -> Bool {
+  claim result == every one in values {
+    every other in values { one - other <= spread }
+  }
+
   least = values.min() else return true
   values.all(it => it <= least + spread)
 }

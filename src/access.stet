@@ -106,8 +106,18 @@ pub fn latest_typed_reading(db: State, sailor: Sailor) -> (Text, Reading)? {
 
 // ## Logs
 
+pub spec fn is_for(saved: Reading?, day: Date, minute: Int) -> Bool {
+  saved?.origin is some(origin) and origin.day == day and origin.minute == minute
+}
+
+pub spec fn has_minute(db: State, day: Date, minute: Int) -> Bool {
+  any id: Text { is_for(db.readings.row(id), day, minute) }
+}
+
 // Whether this minute has a reading from any log.
 pub fn is_in(db: State, _sailor: Sailor, day: Date, minute: Minute) -> Bool {
+  claim result == has_minute(db, day, minute)
+
   db.readings.count_by(it => it.minute, (day, minute)) > 0
 }
 

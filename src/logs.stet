@@ -4,7 +4,7 @@ import calls { Seen }
 import time { Date }
 import server/backend { Tx, User }
 import ../share/log_file { Log }
-import ../share/log_plan { Steps }
+import ../share/log_plan { Outcome, Steps }
 import ../share/minutes { Minute }
 import ./access { Sailor }
 import ./account
@@ -51,6 +51,36 @@ export query minutes_in(user: User, db: State, day: Date) -> List<Minute> {
   List.filled_by(minutes.per_day, i => Minute(i)).filter(it => access.is_in(db, sailor, day, it))
 }
 
+// Whether the log's readings were added, and no reading was otherwise added, changed or deleted.
+spec fn is_saving_of(
+  log: Log,
+  steps: Steps,
+  outing_id: Str,
+  day: Date,
+  before: State,
+  after: State,
+) -> Bool {
+  (every minute in 0..minutes.per_day {
+    if planned(log, steps, day, minute, before) is :reading(_) {
+      access.has_minute(after, day, minute)
+    }
+  })
+    and every id: Text {
+      if after.readings.row(id) is some(made) and before.readings.row(id) is none {
+        made.origin is some(origin)
+          and made.outing_id == outing_id
+          and origin.day == day
+          and planned(log, steps, day, origin.minute, before) == :reading(made.measurement)
+      } else {
+        after.readings.row(id) == before.readings.row(id)
+      }
+    }
+}
+
+spec fn planned(log: Log, steps: Steps, day: Date, minute: Minute, db: State) -> Outcome {
+  log_plan.outcome(log, steps, minute, access.has_minute(db, day, minute))
+}
+
 // `day` is the outing's date as it was shown. Returns how many readings were made.
 export mutation save(
   user: User,
@@ -61,6 +91,12 @@ export mutation save(
   file: LogFile,
   steps: Steps,
 ) -> Int {
+  claim if succeeds {
+    is_saving_of(log_file.read(file.bytes, day), steps, outing_id, day, before: old db, after: db)
+  }
+
+  claim if succeeds { result == db.readings.size() - (old db).readings.size() }
+
   sailor = access.aboard(user)
   (_, outing) = access.outing(db, sailor, outing_id)
 
@@ -86,6 +122,18 @@ fn add_readings(
   log: Log,
   steps: Steps,
 ) -> Int {
+  claim is_saving_of(log, steps, outing_id, day, before: old db, after: db)
+  claim result == db.readings.size() - (old db).readings.size()
+
+  // The store's rule, that no minute has two readings, rests on this.
+  claim every one: Text {
+    if db.readings.row(one)?.origin is some(origin) and (old db).readings.row(one) is none {
+      every other: Text {
+        other == one or not access.is_for(db.readings.row(other), origin.day, origin.minute)
+      }
+    }
+  }
+
   log_id = tx.new_id()
   var count = 0
   for minute in 0..minutes.per_day {
@@ -106,7 +154,22 @@ fn add_readings(
 }
 
 export mutation take_back(user: User, edit db: State, seen: Seen<SavedLog>) {
+  claim if succeeds {
+    every id: Text {
+      was = (old db).readings.row(id)
+      db.readings.row(id) == if was?.origin?.log_id == seen.value.id { none } else { was }
+    }
+  }
+
   remaining = access.own_log(db, access.aboard(user), seen.value.id)
   seen.check_unchanged(SavedLog(remaining.map(it => it.1)))
-  for (id, _) in remaining { readings.remove(edit db, id) }
+  ids = remaining.map(it => it.0)
+  for done, id in ids {
+    invariant every other: Text {
+      db.readings.row(other)
+        == if ids[..done].has(other) { none } else { (old db).readings.row(other) }
+    }
+
+    readings.remove(edit db, id)
+  }
 }

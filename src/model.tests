@@ -192,7 +192,8 @@ fn expect_best(advice: Plotted?, choices: [Dot]) {
 fn expect_report(shown: outings.OutingReport, logged: [Logged], dots: [Dot]) {
   expect shown.entries.reversed().map(it => (it.id, it.is_questioned, it.percent))
     == logged.map(it => (it.id, not it.doubts.is_empty(), score([it], dots).percent))
-  expect shown.entries.reversed().map(it => it.minute.map(minute => Int(minute))) == logged.map(it => it.minute)
+  expect shown.entries.reversed().map(it => it.minute.map(minute => Int(minute)))
+    == logged.map(it => it.minute)
   expect shown.scores == outings.OutingScores {
     overall: score(logged, dots),
     beating: score(logged.filter(it => it.place().angle is 0..=60), dots),

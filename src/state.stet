@@ -217,14 +217,14 @@ pub State is saved_state.Stored {
     kept_sails = checks.keeps_rule("a reading never loses its sails", has_sails)
     proved require kept_sails
 
-    has_own_minute = readings.all_new_values(
-      before.readings,
-      it => it.origin,
-      origin => {
-        logged = origin else return true
-        readings.count_by(it => it.minute, (logged.day, logged.minute)) <= 1
-      },
-    )
+    has_own_minute = readings.all_changes(before.readings, (id, was, now) => {
+      origin = now?.origin else return true
+      was?.origin == origin
+        or readings
+          .all_with_key(it => it.minute, (origin.day, origin.minute))
+          .keys()
+          .all(it => it == id)
+    })
 
     kept_minute = checks.keeps_rule("no minute has two readings from logs", has_own_minute)
     proved require kept_minute
