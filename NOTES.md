@@ -61,7 +61,9 @@ The instruments' logs:
 - Someone who is put ashore or disabled keeps their readings in the diagram.
 - The form for a reading starts from the person's last typed reading, and never from one that a log made.
 - A minute is a date and a time as the log wrote them. It stays in when its reading is questioned or corrected, or its outing's date changes, and is freed when the reading is deleted. A typed reading has no minute.
+- If a minute's earliest rows have the same second and are on both sides, its reading is on starboard. Rows with the same time all count.
 - Before a log is saved, its first and last times are those of the rows that aren't ignored. In an outing's list of logs, its times and its count are those of the readings that it still has.
 - Steps can be given in any order, and each lasts until the next one's minute. A log is refused if any step has sails that are retired or deleted, even one that would make no reading.
 - A log is refused if its outing's date isn't the one that it was looked at with.
+- An outing's table has a column of minutes once it has a reading from a log. A point's table doesn't.
 - Saving skips the minutes that came in since the look, and takes those that were freed. If it makes no readings, it says so, and no log is listed.

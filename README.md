@@ -1,6 +1,6 @@
 # What Our Sloop Can Do
 
-Friends who share a sailboat log steady readings of wind, angle, speed and sails. The app pools them into a half-circle diagram for each band of wind, and says which sails and heading make the best progress upwind. Each outing is compared with the shared curve, anyone aboard can question a reading, and there's a card to print for the cockpit. NOTES.md has the rules.
+Friends who share a sailboat log steady readings of wind, angle, speed and sails. The app pools them into a half-circle diagram for each band of wind, and says which sails and heading make the best progress upwind. Readings can be typed, or made from the instruments' log. Each outing is compared with the shared curve, anyone aboard can question a reading, and there's a card to print for the cockpit. NOTES.md has the rules.
 
     ADMIN_EMAIL=you@example.com ADMIN_PASSWORD=a-long-password stet run --watch
 
@@ -8,7 +8,21 @@ Open http://127.0.0.1:8081 and sign in with those, as the owner. List the sails,
 
 A question ends when its asker withdraws it, or when an owner who isn't the reading's author closes it. So if you're the only owner, and someone who has left questioned a reading of yours, delete the reading and log it again. Its questions go with it.
 
-To read the code, start with src/state.stet for the data and its rules, and src/access.stet for who may do what. src/polar.stet makes the points, src/progress.stet picks the best, and the screens are in site/src/.
+To read the code, start with src/state.stet for the data and its rules, and src/access.stet for who may do what. src/polar.stet makes the points, src/progress.stet picks the best, and the screens are in site/src/. A log goes through share/log_file.stet, minutes.stet and log_plan.stet, first in the page to show it, and then in src/logs.stet to save it.
+
+## The instruments' log
+On an outing's page, press "Choose a log", say which sails were set from which minute, look over the readings, and save them. The file is only sent when you save, and isn't kept. It's a CSV file of up to 10 MB (10,000,000 bytes), such as:
+
+    time,speed,tws,twa
+    2026-06-01 14:03:10,5.2,12.4,-44
+
+- **The first line** names the columns, in any order and capitals. It needs `time`, `speed`, and either `tws` and `twa` (true wind and angle) or `aws` and `awa` (apparent). With both pairs, the true one is used. Other columns are ignored, and so is a second one with the same name.
+- **Cells** are separated by commas, and numbers have a decimal point. The text is ASCII or UTF-8, with or without a byte-order mark. Blank lines are skipped, and rows may come in any order.
+- **A time** has just the form above, with whole seconds. It's taken as written, with no time zone.
+- **Speeds** are in knots, from 0.1 to 30 for the boat and from 0.1 to 70 for the wind. **Angles** from 0 to 180 are starboard, port is −1 to −180 or 181 to 359, and 360 is 0. Each number is first rounded to a tenth of a knot or a whole degree, a half away from zero.
+- **A row is ignored** if it isn't on the outing's day, or one of its four values is blank, unreadable or outside those limits. A row with a quote that's never closed, or with over 16,384 cells, is unreadable.
+
+A minute of the clock is steady if each of its quarters has a row, and no two rows differ by more than 1.0 kn of speed, 4.0 kn of wind or 15°. Its reading has the medians of its rows, and the side of the earliest. A minute gets one reading at most, whoever brings it into whichever outing, until that reading is deleted. Whoever brought a log can take it back, which deletes its readings and their questions.
 
 ## What's proved
 `stet prove` shows all of this, for calls that don't panic. It takes Stet's store and sign-in on trust, and stops at the server's replies. A person here is an account, since two can have the same name.
@@ -18,6 +32,7 @@ To read the code, start with src/state.stet for the data and its rules, and src/
 - Only its author logs, changes or deletes a reading, and only its starter or the owner changes an outing.
 - Only its asker words a question, and only the reading's author replies. While the reading stands, a question is closed only by its asker, or by an owner who isn't the author.
 - A question records when it was asked and what the reading said then, and nobody can alter either.
+- No minute has two readings from logs, and a reading's log and minute never change.
 - A reading never loses its outing or its sails, and none is logged with retired sails. A question never outlives its reading, so an author who deletes one ends its questions too.
 
 Whoever joins ranks below the crew, and the crew below the owner (src/roles.stet). A server that refused every change would keep those rules too. That a valid one is accepted, and saves what was sent, is only tested.
@@ -34,25 +49,31 @@ Whoever joins ranks below the crew, and the crew below the owner (src/roles.stet
 
 **Outings** (src/logbook.stet and outings.stet). An outing's report has just its own readings. Each percent and score, there and in the list of outings, is the sum of the speeds over the sum of the shared curve's, to the nearest percent. It leaves out just the readings that are questioned or have no point. Which outings are listed, and which points are drawn behind one, are only tested.
 
-**Someone ashore** (src/privacy.stet) gets the same refusal from each export that's listed there, whatever sails, outings, readings and questions the boat has. Reading or changing their own name tells them nothing of those either. The list is kept by hand, and leaves out visitors, signing in and the owner's exports. For those, and for any export that's added later, src/access.tests compares each route's replies with and without a secret. Neither covers how long a reply takes.
+**Logs** (share/minutes.stet, share/log_plan.stet and src/logs.stet). These start from a file's rows. Reading those, which includes the columns, the rounding and which rows are ignored, is only tested. Whenever a log is saved:
+- Each reading that's added is for a steady minute that wasn't already in, and has the sails of the last step that had begun by then. It has the medians of that minute's rows, with a half going up, and the side of an earliest row.
+- Every steady minute that has sails and wasn't already in gets a reading. No other reading is added, changed or deleted, and the reply is how many were made.
+
+Taking a log back deletes exactly the readings that name that log. That each save's readings name a log of their own is only tested. So are which questions stay, the list of logs, and what's shown before saving.
+
+**Someone ashore** (src/privacy.stet) gets the same refusal from each export that's listed there, whatever sails, outings, readings, logs and questions the boat has. Reading or changing their own name tells them nothing of those either. The list is kept by hand, and leaves out visitors, signing in and the owner's exports. For those, and for any export that's added later, src/access.tests compares each route's replies with and without a secret. Neither covers how long a reply takes.
 
 ## What's checked at run time
 - The rules about changes are also checked before each one is saved. None is left as a `guard_rule`, which would only be checked then.
-- Rows that an earlier release saved are outside the proofs. A new release checks as it starts that each reading has its outing and sails, and each question its reading.
-- The limits on numbers and text are checked as a call arrives, and the store refuses a second set of sails with the same name.
+- Rows that an earlier release saved are outside the proofs. A new release checks as it starts that each reading has its outing and sails, that each question has its reading, and that no minute has two readings.
+- The limits on numbers, text and a file's size are checked as a call arrives, as is that no two steps share a minute, and the store refuses a second set of sails with the same name.
 
 The compiler checks that an outing's details and a question's words can only be opened for someone aboard.
 
 ## What's only tested
-`stet test --thorough --scripts` covers the rest. Besides what's named above, that's who may let people aboard or see their email addresses, whose turn a question is, an outing's date, the sails' colors, refusing a decision from a screen that's behind, and all that the page shows, including that no line crosses a pool with no point. src/model.tests is a plain model of the diagrams, suggestions and scores. The server is compared with it over a whole season (src/season.tests), and after each of a generated list of steps, including refused ones and crashes (src/voyage.tests).
+`stet test --thorough --scripts` covers the rest. Besides what's named above, that's who may let people aboard or see their email addresses, whose turn a question is, an outing's date, the sails' colors, refusing a decision from a screen that's behind, and all that the page shows, including that no line crosses a pool with no point. src/model.tests is a plain model of the diagrams, suggestions and scores. The server is compared with it over a whole season (src/season.tests), and after each of a generated list of steps, including logs, refused steps and crashes (src/voyage.tests). share/log_plan.tests has a plain model of a log's minute, and test/whole_day.py gives the built server the largest logs.
 
 ## Parts of the page
-It uses Stet's look, data_table, tabs, dialog, menus, toasts, tooltips, avatar and icons. There's no part for charts, so the half circle is our own SVG. We left out combobox, since a phone's own select suits a handful of sails, and sortable, since their order means nothing. We left out zoomable too, since the whole diagram fits a phone, and a table below it has every figure and link.
+It uses Stet's look, data_table, tabs, dialog, menus, toasts, tooltips, avatar, icons, and the file button and progress of uploads. We left out its queue and drop zone, since one log is looked at before anything is sent. There's no part for charts, so the half circle is our own SVG. We left out combobox, since a phone's own select suits a handful of sails, and sortable, since their order means nothing. We left out zoomable too, since the whole diagram fits a phone, and a table below it has every figure and link.
 
 ## Putting it online
 Stet's pages are experimental, and `stet doc KNOWN.pages` lists their known bugs.
 
-For a hosting service, run `stet release --verify --target x86_64-linux-gnu` and then `stet deploy docker`, which adds a Dockerfile and out/backup. Ship everything in out/, and give it these settings. `stet doc DEPLOY BACKUPS` has the rest.
+For a hosting service, run `stet release --verify --target x86_64-linux-gnu` and then `stet deploy docker`, which adds a Dockerfile and out/backup. Ship everything in out/, and give it these settings. If a proxy is in front of it, that has to let through a request of a little over 10 MB, for a log. Once a log has been saved, a release from before logs can't open the data. `stet doc DEPLOY BACKUPS` has the rest.
 - HOST=0.0.0.0 serves other machines, and PORT is 8080 by default. HOSTS lists the names that people call it by, separated by commas, such as notes.example.com or a router's nas.lan or nas.fritz.box. The server refuses any other, apart from an address or a local name such as localhost.
 - STET_BEHIND_PROXY=https says that a proxy in front of it handles TLS. With no proxy, as on a local network, set it to `none`. Passwords and cookies then travel unencrypted.
 - DATA is the folder that it saves in, which has to be on a disk that lasts. After the first start, set DATA_THERE=1, so that it won't start empty if that disk is missing. Back it up with `out/backup --from FOLDER --to NEW_FOLDER`, and never with cp.

@@ -26,8 +26,8 @@ def timed(label, work, limit=A_FEW_SECONDS):
     return result
 
 
-def save(file, step_count=1):
-    steps = [{"from": minute, "sails_id": jib} for minute in range(step_count)]
+def save(file, starts=(0,)):
+    steps = [{"from": minute, "sails_id": jib} for minute in starts]
     return upload("logs/save", file, outing_id=outing_id, day=DAY, steps=steps)
 
 
@@ -36,9 +36,9 @@ def take_back():
         call("logs/take_back", seen=listed["log"])
 
 
-def refusal(file):
+def refusal(file, starts=(0,)):
     try:
-        save(file)
+        save(file, starts)
     except urllib.error.HTTPError as error:
         assert error.code == 400
         return json.load(error)["message"]
@@ -69,7 +69,7 @@ try:
     assert save(whole_day) == 0
     timed("Taking it back", take_back)
     assert call("logs/minutes_in", day=DAY) == []
-    assert timed("A step for every minute", lambda: save(whole_day, step_count=1_440)) == 1_440
+    assert timed("A step for every minute", lambda: save(whole_day, range(1_440))) == 1_440
 
     one_minute = b"".join(map(row, range(60)))
     for label, file in {
@@ -86,6 +86,7 @@ try:
 
     assert refusal(filled(b"", b",")).startswith("The file's first line is missing time")
     assert refusal(filled(COLUMNS, one_minute) + b"\n") == "That file is too large."
+    assert "same minute" in refusal(whole_day, starts=[840, 0, 840])
 finally:
     server.kill()
     server.wait()
