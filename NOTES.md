@@ -1,7 +1,7 @@
 # Notes
 
 ## Open questions
-None.
+- Should putting a stretch's sails right also change readings that someone else brought? Its ticket says that "the outing's readings in that stretch" change, but SPEC.md says that only its author can change a reading. We kept SPEC.md's rule. Your own readings change, and you're told beforehand how many of other people's are left for them to put right.
 
 ## Rules that must always hold
 Who may do what:
@@ -29,6 +29,11 @@ The instruments' logs:
 - A reading is made only from a steady minute, with the sails given for it, and every such minute that isn't already in gets one.
 - Saving a log makes all of its readings or none, and whoever saves it is their author. The file isn't kept.
 - Only whoever brought a log can take it back. That deletes that log's readings and their questions, and no others.
+
+Putting a stretch's sails right:
+- Only a reading's sails change. It keeps its figures, its minute, its log and its open questions.
+- No reading outside the stretch or in another outing changes, and nor does a typed one or someone else's.
+- The change is saved whole or not at all.
 
 ## Other rules
 - Wind and speed are in knots, to one decimal place. Wind is up to 70 knots, and speed is from 0.1 to 30.
@@ -67,3 +72,6 @@ The instruments' logs:
 - A log is refused if its outing's date isn't the one that it was looked at with.
 - An outing's table has a column of minutes once it has a reading from a log. A point's table doesn't.
 - Saving skips the minutes that came in since the look, and takes those that were freed. If it makes no readings, it says so, and no log is listed.
+- Only someone who brought one of an outing's logs is offered the form for a stretch. Anyone else is told who can use it.
+- Confirming a stretch goes by the readings as they are then, so it may change more or fewer than were shown.
+- A stretch is refused if its sails are retired or deleted, even if it would change no reading.
