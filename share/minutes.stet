@@ -14,6 +14,10 @@ pub fn of(clock: TimeOfDay) -> Minute { clock.hour * 60 + clock.minute }
 // As in 14:03.
 pub fn label(minute: Minute) -> Text { "{(minute / 60).zero_pad(2)}:{(minute % 60).zero_pad(2)}" }
 
+// Both ends are included.
+pub data Stretch { first: Minute, last: Minute }
+  where first <= last, "The last minute can't be before the first."
+
 // What the instruments showed. `angle` is off the bow.
 pub data Figures { speed: BoatSpeed, wind: WindSpeed, angle: Angle, side: Side }
 

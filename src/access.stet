@@ -76,8 +76,8 @@ pub fn Sailor.is_author_of(self, saved: Reading) -> Bool { saved.author_id == @i
 // The readings with their ids, in the order that they were logged.
 pub fn readings(db: State, _sailor: Sailor) -> List<(Text, Reading)> { db.readings.all().to_list() }
 
-pub fn outing_readings(db: State, _sailor: Sailor, outing_id: Str) -> List<Reading> {
-  db.readings.all_with_key(it => it.outing, outing_id).values()
+pub fn outing_readings(db: State, _sailor: Sailor, outing_id: Str) -> List<(Text, Reading)> {
+  db.readings.all_with_key(it => it.outing, outing_id).to_list()
 }
 
 pub fn reading(db: State, _sailor: Sailor, id: Str) -> Reading {

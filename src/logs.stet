@@ -34,7 +34,7 @@ fn SavedLog.new(remaining: [state.Reading]) -> SavedLog {
 export query list(user: User, db: State, outing_id: Text) -> List<ListedLog> {
   sailor = access.aboard(user)
   var by_log = Map<Text, List<state.Reading>>()
-  for saved in access.outing_readings(db, sailor, outing_id) {
+  for (_, saved) in access.outing_readings(db, sailor, outing_id) {
     if saved.origin is some(origin) { by_log.get_or_insert(origin.log_id, []).push(saved) }
   }
 

@@ -51,21 +51,23 @@ pub fn reading_ids(boat: Boat) -> List<Text> {
   boat.ann.send(Server.outings.report(boat.outing)).entries.reversed().map(it => it.id)
 }
 
-fn Boat.minutes_in(self) -> List<Text> {
-  @ann.send(Server.logs.minutes_in(june_first)).map(it => minutes.label(it))
+pub fn minutes_of(boat: Boat) -> List<Text> {
+  boat.ann.send(Server.logs.minutes_in(june_first)).map(it => minutes.label(it))
 }
 
-fn Boat.logs(self) -> List<Text> {
-  @bo.send(Server.logs.list(@outing)).map(listed => {
+pub fn logs_of(boat: Boat) -> List<Text> {
+  boat.bo.send(Server.logs.list(boat.outing)).map(listed => {
     SavedLog { first, last, reading_count, .. } = listed.log
     "{listed.brought_by}: {minutes.label(first)} to {minutes.label(last)}, {reading_count}"
   })
 }
 
-fn Boat.first_log(self) -> Seen<SavedLog> { Seen.of(@bo.send(Server.logs.list(@outing))[0].log) }
+pub fn first_log(boat: Boat) -> Seen<SavedLog> {
+  Seen.of(boat.bo.send(Server.logs.list(boat.outing))[0].log)
+}
 
-fn Boat.advice(self, band: Int) -> Text? {
-  best = try @bo.send(Server.diagram.all())[band].upwind
+pub fn advice(boat: Boat, band: Int) -> Text? {
+  best = try boat.bo.send(Server.diagram.all())[band].upwind
   "{best.sails.name} at {best.angle}°, {best.speed} kn, progress {best.progress}"
 }
 
@@ -80,7 +82,7 @@ test "case 1: a log's readings count like typed ones, in either order of its row
       measured(boat.jib, 44, 5.0),
       measured(boat.jib, 43, 5.4),
     ]
-    expect boat.advice(2) == "Jib at 44°, 5.20 kn, progress 3.74"
+    expect advice(boat, 2) == "Jib at 44°, 5.20 kn, progress 3.74"
   })
 }
 
@@ -91,7 +93,7 @@ test "case 3: an apparent wind is converted, and half of each pair is refused" w
     var expected = measured(boat.jib, 32, 6.0, wind: 20.0, side: :starboard)
     expected.is_apparent = true
     expect reading_ids(boat).all(id => boat.seen(id).value.measurement == expected)
-    expect boat.advice(3) == "Jib at 44°, 6.00 kn, progress 4.32"
+    expect advice(boat, 3) == "Jib at 44°, 6.00 kn, progress 4.32"
     expect bring(boat, boat.ann, "time,speed,tws,awa\n{four_of("15:00")}") fails e
       and e.message.contains("missing either twa (for true wind) or aws")
   })
@@ -113,7 +115,7 @@ test "case 4: each minute has its step's sails, and none is saved if any are ret
 
     boat.owner.send(Server.sails.set_retired(boat.genoa, false))
     expect boat.ann.send(call) == 7
-    expect boat.minutes_in() == ["14:01", "14:02", "14:03", "14:06", "14:07", "14:08", "14:09"]
+    expect minutes_of(boat) == ["14:01", "14:02", "14:03", "14:06", "14:07", "14:08", "14:09"]
     expect reading_ids(boat).map(id => boat.seen(id).value.measurement.sails_id)
       == List.filled(3, boat.jib) + List.filled(4, boat.genoa)
   })
@@ -127,13 +129,13 @@ test "case 5: only deleting a reading frees its minute, for any outing" with sce
     ask_as(boat.bo, ids[0])
     correct_as(boat.ann, ids[1], measured(boat.genoa, 50, 5.5))
     boat.ann.send(Server.readings.delete(boat.seen(ids[2])))
-    expect boat.minutes_in() == ["14:00", "14:01"] and boat.logs() == ["ann: 14:00 to 14:01, 2"]
+    expect minutes_of(boat) == ["14:00", "14:01"] and logs_of(boat) == ["ann: 14:00 to 14:01, 2"]
 
     other = start_outing(boat.bo, "The same day", day: "2026-06-01")
     expect boat.bo.send(saving(other, case_1(), set_from(boat.jib))) == 1
     expect boat.bo.send(Server.outings.report(other)).entries.map(it => (it.author, it.angle))
       == [("bo", 43)]
-    expect boat.minutes_in() == ["14:00", "14:01", "14:02"]
+    expect minutes_of(boat) == ["14:00", "14:01", "14:02"]
   })
 }
 
@@ -142,10 +144,10 @@ test "case 6: a log that's saved twice makes its readings once, even after a res
   play(() => {
     boat = launch_in_june()
     expect [boat.ann, boat.bo].map(sailor => bring(boat, sailor, case_1())) == [3, 0]
-    expect boat.logs() == ["ann: 14:00 to 14:02, 3"]
+    expect logs_of(boat) == ["ann: 14:00 to 14:02, 3"]
     kill()
     start([])
-    expect boat.minutes_in() == ["14:00", "14:01", "14:02"]
+    expect minutes_of(boat) == ["14:00", "14:01", "14:02"]
     expect bring(boat, boat.ann, case_1()) == 0 and reading_ids(boat).size == 3
   })
 }
@@ -159,9 +161,9 @@ test "case 7: only whoever brought a log takes it back, and no other readings go
     ids = reading_ids(boat)
     ask_as(boat.bo, ids[1])
     ask_as(boat.bo, ids[4])
-    expect boat.logs() == ["ann: 14:00 to 14:02, 3", "ann: 15:00 to 15:01, 2"]
+    expect logs_of(boat) == ["ann: 14:00 to 14:02, 3", "ann: 15:00 to 15:01, 2"]
 
-    taking_back = Server.logs.take_back(boat.first_log())
+    taking_back = Server.logs.take_back(first_log(boat))
     for other in [boat.bo, boat.owner] {
       expect other.send(taking_back) fails e and e.kind is :forbidden
     }
@@ -169,7 +171,7 @@ test "case 7: only whoever brought a log takes it back, and no other readings go
     boat.ann.send(taking_back)
     expect reading_ids(boat) == [ids[0], ids[4], ids[5]]
     expect boat.bo.send(Server.questions.all()).map(it => it.listed.question.reading.id) == [ids[4]]
-    expect boat.logs() == ["ann: 15:00 to 15:01, 2"] and boat.minutes_in() == ["15:00", "15:01"]
+    expect logs_of(boat) == ["ann: 15:00 to 15:01, 2"] and minutes_of(boat) == ["15:00", "15:01"]
     expect boat.ann.send(taking_back) fails e and e.message == "That log has no readings left."
   })
 }
@@ -183,10 +185,10 @@ test "case 7: someone ashore can do nothing with a log, even their own" with sce
       cy.post_call(Server.logs.minutes_in(june_first)),
       cy.post_call(Server.logs.list(boat.outing)),
       cy.post_call(saving(boat.outing, case_4(), set_from(boat.jib))),
-      cy.post_call(Server.logs.take_back(boat.first_log())),
+      cy.post_call(Server.logs.take_back(first_log(boat))),
     ]
 
-    expect replies.all(it => it.status() == 403) and boat.logs() == ["cy: 14:00 to 14:02, 3"]
+    expect replies.all(it => it.status() == 403) and logs_of(boat) == ["cy: 14:00 to 14:02, 3"]
   })
 }
 
@@ -195,11 +197,11 @@ test "a log goes with its last reading, and isn't taken back from a screen that'
   play(() => {
     boat = launch_in_june()
     _ = bring(boat, boat.ann, case_1())
-    (stale, ids) = (boat.first_log(), reading_ids(boat))
+    (stale, ids) = (first_log(boat), reading_ids(boat))
     boat.ann.send(Server.readings.delete(boat.seen(ids[0])))
     expect boat.ann.send(Server.logs.take_back(stale)) fails e and e.code == "changed_elsewhere"
     for id in ids[1..] { boat.ann.send(Server.readings.delete(boat.seen(id))) }
-    expect boat.logs() == []
+    expect logs_of(boat) == []
   })
 }
 

@@ -6,6 +6,7 @@ import server/backend { Now, Tx, User }
 import ../share/grid { Angle, Band }
 import ../share/log_plan { Steps }
 import ../share/measurement { Measurement }
+import ../share/minutes { Stretch }
 import ./account { UserName }
 import ./diagram
 import ./logs { LogFile, SavedLog }
@@ -15,6 +16,7 @@ import ./readings { Reading }
 import ./roles { Role }
 import ./sails
 import ./state { State }
+import ./stretches
 
 // Every export about the boat that takes a `User`, with its arguments. Add a case for each new one.
 // The server refuses an export that takes `Staff` before it runs.
@@ -36,6 +38,8 @@ pub type Call =
   | minutes_in(Date)
   | save_log(outing_id: Text, day: Date, file: LogFile, steps: Steps)
   | take_back_log(Seen<SavedLog>)
+  | preview_stretch(outing_id: Text, stretch: Stretch, sails_id: Text)
+  | set_sails(outing_id: Text, stretch: Stretch, sails_id: Text)
   | questions_about(reading_id: Text)
   | all_questions
   | waiting_count
@@ -64,6 +68,10 @@ fn make(call: Call, user: User, now: Now, edit db: State, edit tx: Tx) {
     :save_log(outing_id, day, file, steps) =>
       _ = logs.save(user, edit db, edit tx, outing_id, day, file, steps)
     :take_back_log(seen) => logs.take_back(user, edit db, seen)
+    :preview_stretch(outing_id, stretch, sails_id) =>
+      _ = stretches.preview(user, db, outing_id, stretch, sails_id)
+    :set_sails(outing_id, stretch, sails_id) =>
+      _ = stretches.set_sails(user, edit db, outing_id, stretch, sails_id)
     :questions_about(reading_id) => _ = questions.about(user, db, reading_id)
     :all_questions => _ = questions.all(user, db)
     :waiting_count => _ = questions.waiting_count(user, db)

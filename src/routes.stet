@@ -12,6 +12,7 @@ import ./readings
 import ./reset
 import ./sails
 import ./state { database }
+import ./stretches
 
 // To keep one user from filling the server, add `calls_per_tenant` (`stet doc OVERLOAD`).
 pub fn config() -> http.Config {
@@ -30,6 +31,7 @@ pub fn add(edit router: backend.Router) {
   readings.add_routes(edit router)
   reset.add_routes(edit router)
   sails.add_routes(edit router)
+  stretches.add_routes(edit router)
 
   // A log may be 10 MB, and come over a phone's connection.
   router.with(http.Options { time_limit: 5m }, group => logs.add_routes(edit group))
