@@ -118,6 +118,7 @@ abbr[class^="side-"] { color: var(--side); font-size: 0.8em; font-weight: 700; t
 .steps { display: grid; gap: 0.5rem; max-width: 32rem }
 .step { display: grid; grid-template-columns: auto minmax(0, 1fr) auto; gap: 0.5rem; align-items: center }
 .step .field-error { grid-column: 1 / -1; order: 1; margin: 0 }
+.stretch { display: grid; grid-template-columns: repeat(auto-fit, minmax(8.5rem, 1fr)); gap: 0.625rem }
 
 /* ## Questions */
 

@@ -11,6 +11,7 @@ import ./outings
 import ./questions { ask_as, first_question }
 import ./readings { launch, measured }
 import ./sails
+import ./stretch_screens { give }
 
 test "a question fits a phone, though its asker has a long name" with scenarios, test_tabs {
   set_time_limit(2m)
@@ -64,5 +65,10 @@ test "every screen fits a phone, with the widest text that each field takes"
     choose(tab, case_4(), name: "W".repeat(200))
     tab.type("Sails for step 1", "W".repeat(40))
     expect not tab.overflows_horizontally(css("html"))
+
+    author = boat.ann.open_tab("/outings/{outing_id}")
+    author.resize(390, 800)
+    give(author, "14:00", "14:01", "W".repeat(40))
+    expect not author.overflows_horizontally(css("dialog"))
   })
 }

@@ -11,6 +11,7 @@ import ../../share/minutes
 import ../../src/logs { ListedLog }
 import ../../src/sails { Sails }
 import ./log_review { Chosen, LogReview }
+import ./stretch_form { StretchButton }
 
 pub view LogSection(outing_id: Text, day: Date, saved: List<ListedLog>, all_sails: List<Sails>) {
   var chosen: Chosen? = none
@@ -32,6 +33,11 @@ pub view LogSection(outing_id: Text, day: Date, saved: List<ListedLog>, all_sail
       <ul class="list logs" tabindex="-1">
         for listed in saved key listed.log.id { <LogRow listed={listed}/> }
       </ul>
+      if saved.any(it => it.may_take_back) {
+        <div><StretchButton outing_id={outing_id} all_sails={all_sails}/></div>
+      } else {
+        <p class="muted">"If a log has the wrong sails, whoever brought it can put them right."</p>
+      }
     }
     if @chosen is some(chosen) {
       <LogReview

@@ -1,0 +1,115 @@
+// The dialog that puts the sails right for a stretch of an outing.
+import time { TimeOfDay }
+import widgets/dialog { Dialog }
+import widgets/toasts
+import ../../share/minutes { Stretch }
+import ../../src/sails { Sails }
+import ../../src/stretches
+import ./layout { Field }
+
+pub view StretchButton(outing_id: Text, all_sails: List<Sails>) {
+  var is_open = false
+
+  <button on.click={@is_open = true}>"Put the sails right…"</button>
+  if @is_open {
+    <StretchDialog outing_id={outing_id} all_sails={all_sails} on.close={@is_open = false}/>
+  }
+}
+
+view StretchDialog(outing_id: Text, all_sails: List<Sails>, on.close) {
+  var first: TimeOfDay? = none
+  var last: TimeOfDay? = none
+  var sails_id = ""
+  live stretch = stretch_between(@first, @last)
+  live is_backward = @first is not none and @last is not none and @stretch is none
+
+  <Dialog aria-label="Put the sails right" on.close={on.close()}>
+    <form
+      data-never-store=""
+      on.submit={
+        given = @stretch else return
+        count = await Server.stretches.set_sails(outing_id, given, @sails_id)
+        if count == 0 {
+          toasts.show("No readings were changed.")
+        } else {
+          toasts.show("Changed {count.with_noun("reading", "readings")}.", kind: :success)
+        }
+
+        await on.close()
+      }
+    >
+      <hgroup>
+        <h2>"Put the sails right"</h2>
+        <p>"Both minutes are included. Typed readings are left alone."</p>
+      </hgroup>
+      <div class="stretch">
+        <Field label="First minute" type="time" value={edit @first} required/>
+        <Field label="Last minute" type="time" value={edit @last} required/>
+      </div>
+      <div>
+        <label>
+          "Sails really set"
+          <select value={edit @sails_id} required>
+            <option value="">"Choose…"</option>
+
+            // Sails that go meanwhile stay chosen, so that confirming can say what's wrong.
+            for sails in all_sails if not sails.is_retired or sails.id == @sails_id {
+              <option value={sails.id}>{sails.name}</option>
+            }
+            if not @sails_id.is_empty() and all_sails.all(it => it.id != @sails_id) {
+              <option value={@sails_id}>"No longer listed"</option>
+            }
+          </select>
+        </label>
+      </div>
+      if @stretch is some(stretch) and not @sails_id.is_empty() {
+        <Confirmation
+          outing_id={outing_id}
+          stretch={stretch}
+          sails_id={@sails_id}
+          on.cancel={on.close()}
+        />
+      } else {
+        if @is_backward {
+          <p class="alert danger" role="alert">"The last minute can't be before the first."</p>
+        }
+        <Buttons may_confirm={false} on.cancel={on.close()}/>
+      }
+    </form>
+  </Dialog>
+}
+
+fn stretch_between(from: TimeOfDay?, to: TimeOfDay?) -> Stretch? {
+  (first, last) = (minutes.of(try from), minutes.of(try to))
+  if first <= last { Stretch { first, last } } else { none }
+}
+
+// Nothing can be confirmed until its count has been shown.
+view Confirmation(outing_id: Text, stretch: Stretch, sails_id: Text, on.cancel) {
+  live preview = Server.stretches.preview(outing_id, stretch, sails_id)
+
+  <div role="status">
+    if @preview is some(preview) {
+      <p><strong>"{reading_count(preview.own_count)} would change."</strong></p>
+      if preview.others_count > 0 {
+        <p>
+          "{reading_count(preview.others_count)} that someone else brought would be left, since only its author can change a reading."
+        </p>
+      }
+    } else {
+      <p class="muted">{@preview.failure?.message else "Counting…"}</p>
+    }
+  </div>
+  <Buttons may_confirm={@preview is not none} on.cancel={on.cancel()}/>
+}
+
+view Buttons(may_confirm: Bool, on.cancel) {
+  <footer>
+    <button type="button" on.click={on.cancel()}>"Cancel"</button>
+    <button class="primary" disabled={not may_confirm}>"Confirm"</button>
+  </footer>
+}
+
+fn reading_count(count: Int) -> Text {
+  if count == 0 { "No readings" } else { count.with_noun("reading", "readings") }
+}
