@@ -5,6 +5,7 @@ import server/scenarios { Reply, TestClient, kill, start }
 import ../share/log_file { four_of }
 import ../share/log_plan { two_pm }
 import ../share/measurement { Measurement, Side }
+import ../share/minutes { Stretch }
 import ./logs { launch_in_june, saving, set_from }
 import ./main { play }
 import ./model { Doubt, Logged, Model }
@@ -13,6 +14,7 @@ import ./people { id_of }
 import ./questions
 import ./readings { Boat }
 import ./sails
+import ./stretches { Preview }
 
 table Person | shown_as: Str {
   owner      | "Skipper"
@@ -54,6 +56,7 @@ type Deed =
 type Step =
   | log(Person, Sailing, outing: u8)
   | bring_log(Person, Sailing, outing: u8, start: u8)
+  | set_sails(Person, is_genoa: Bool, outing: u8, start: u8, length: u8)
   | act(Person, Deed, reading: u8)
   | retire_or_bring_back(Person, is_genoa: Bool)
   | put_bo_ashore_or_aboard
@@ -129,6 +132,11 @@ fn Voyage.take_step(edit self, step: Step) {
       copy @model.outing_ids[outing % 2],
       two_pm + Int(start % 6),
     )
+    :set_sails(person, is_genoa, outing, start, length) => {
+      first = two_pm + Int(start % 4)
+      stretch = Stretch { first, last: first + Int(length % 6) }
+      @set_sails(person, @sails_id(is_genoa), copy @model.outing_ids[outing % 2], stretch)
+    }
     :act(person, deed, reading) => if not @model.readings.is_empty() {
       @act(person, deed, Int(reading) % @model.readings.size)
     }
@@ -191,6 +199,28 @@ fn Voyage.bring_log(
       log: @log_count,
       minute,
     })
+  }
+}
+
+fn Voyage.set_sails(edit self, person: Person, sails_id: Str, outing_id: Str, stretch: Stretch) {
+  var own = List<Int>(), others_count = 0
+  for minute in stretch.first..=stretch.last {
+    position = @model.readings.find_where(it => it.minute == minute) else continue
+    logged = @model.readings[position]
+    if logged.outing_id != outing_id or logged.measurement.sails_id == sails_id { continue }
+    if logged.author == person.shown_as { own.push(position) } else { others_count += 1 }
+  }
+
+  if @is_aboard(person) {
+    expect @client(person).send(Server.stretches.preview(outing_id, stretch, sails_id))
+      == Preview { own_count: own.size, others_count }
+  }
+
+  call = Server.stretches.set_sails(outing_id, stretch, sails_id)
+  reply = @client(person).post_call(call)
+  if is_accepted(reply, @is_aboard(person), is_valid: not @model.retired_ids.has(sails_id)) {
+    expect call.result_in(reply.body) == own.size
+    for position in own { @model.readings[position].measurement.sails_id = sails_id }
   }
 }
 
