@@ -1,6 +1,6 @@
 #!/usr/bin/env python3
 # Brings the largest logs into the built server: a row for every second of a day (the ticket's case
-# 8), and files of 10 MB that are made to be slow to read.
+# 8), and files of 10 MB that are made to be slow to read. It also changes a whole day's sails.
 import json, os, pathlib, time, urllib.error
 
 from client import OWNER, call, start, upload, wait_until_up
@@ -59,6 +59,12 @@ try:
     point = timed("Its point", lambda: call("diagram/point_report", **place))["point"]
     assert point["reading_count"] == 1_440
 
+    genoa = call("sails/add", name="Main + genoa")
+    change = {"outing_id": outing_id, "stretch": {"first": 0, "last": 1_439}, "sails_id": genoa}
+    preview = timed("Counting its stretch", lambda: call("stretches/preview", **change))
+    assert preview == {"own_count": 1_440, "others_count": 0}
+    assert timed("Changing its sails", lambda: call("stretches/set_sails", **change)) == 1_440
+
     server.kill()
     server.wait()
     data = pathlib.Path(os.environ.get("DATA", "data"))
@@ -67,6 +73,8 @@ try:
     server = start()
     wait_until_up()
     assert save(whole_day) == 0
+    entries = call("outings/report", id=outing_id)["entries"]
+    assert [it["sails"]["id"] for it in entries] == [genoa] * 1_440
     timed("Taking it back", take_back)
     assert call("logs/minutes_in", day=DAY) == []
     assert timed("A step for every minute", lambda: save(whole_day, range(1_440))) == 1_440
