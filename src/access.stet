@@ -77,7 +77,20 @@ pub fn Sailor.is_author_of(self, saved: Reading) -> Bool { saved.author_id == @i
 pub fn readings(db: State, _sailor: Sailor) -> List<(Text, Reading)> { db.readings.all().to_list() }
 
 pub fn outing_readings(db: State, _sailor: Sailor, outing_id: Str) -> List<(Text, Reading)> {
-  db.readings.all_with_key(it => it.outing, outing_id).to_list()
+  spec expected = db.readings.entries().filter(it => it.1.outing_id == outing_id)
+  claim result == expected
+
+  found = db.readings.all_with_key(it => it.outing, outing_id).to_list()
+  prove every (id, saved) in found {
+    db.readings.row(id) == saved and saved.outing_id == outing_id
+  }
+
+  prove every id: Text {
+    if db.readings.row(id)?.outing_id == outing_id { found.any(it => it.0 == id) }
+  }
+
+  proof same_members_sorted(found, expected, (a, b) => a.0 < b.0)
+  found
 }
 
 pub fn reading(db: State, _sailor: Sailor, id: Str) -> Reading {

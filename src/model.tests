@@ -194,7 +194,8 @@ fn expect_report(shown: outings.OutingReport, logged: [Logged], dots: [Dot]) {
     == logged.map(it => (it.id, not it.doubts.is_empty(), score([it], dots).percent))
   expect shown.entries.reversed().map(it => it.minute.map(minute => Int(minute)))
     == logged.map(it => it.minute)
-  expect shown.entries.reversed().map(it => it.sails.id) == logged.map(it => it.measurement.sails_id)
+  expect shown.entries.reversed().map(it => it.sails.id)
+    == logged.map(it => it.measurement.sails_id)
   expect shown.scores == outings.OutingScores {
     overall: score(logged, dots),
     beating: score(logged.filter(it => it.place().angle is 0..=60), dots),
