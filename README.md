@@ -8,7 +8,7 @@ Open http://127.0.0.1:8081 and sign in with those, as the owner. List the sails,
 
 A question ends when its asker withdraws it, or when an owner who isn't the reading's author closes it. So if you're the only owner, and someone who has left questioned a reading of yours, delete the reading and log it again. Its questions go with it.
 
-To read the code, start with src/state.stet for the data and its rules, and src/access.stet for who may do what. src/polar.stet makes the points, src/progress.stet picks the best, and the screens are in site/src/. A log goes through share/log_file.stet, minutes.stet and log_plan.stet, first in the page to show it, and then in src/logs.stet to save it.
+To read the code, start with src/state.stet for the data and its rules, and src/access.stet for who may do what. src/polar.stet makes the points, src/progress.stet picks the best, and the screens are in site/src/. A log goes through share/log_file.stet, minutes.stet and log_plan.stet, first in the page to show it, and then in src/logs.stet to save it. src/stretches.stet puts its sails right afterwards.
 
 ## The instruments' log
 On an outing's page, press "Choose a log", say which sails were set from which minute, look over the readings, and save them. The file is only sent when you save, and isn't kept. It's a CSV file of up to 10 MB (10,000,000 bytes), such as:
@@ -24,6 +24,14 @@ On an outing's page, press "Choose a log", say which sails were set from which m
 
 A minute of the clock is steady if each of its quarters has a row, and no two rows differ by more than 1.0 kn of speed, 4.0 kn of wind or 15°. Its reading has the medians of its rows, and the side of the earliest. A minute gets one reading at most, whoever brings it into whichever outing, until that reading is deleted. Whoever brought a log can take it back, which deletes its readings and their questions.
 
+## Putting the sails right
+If you saved a log with the wrong sails for a while:
+1. On the outing's page, press "Put the sails right…", below its list of logs.
+2. Give the first minute, the last minute and the sails that were really set. Both minutes are included, and they're those of the outing's table, whatever their date.
+3. Check how many readings would change, and press "Confirm". You're then told how many did. One that already has those sails isn't counted.
+
+Each reading is then as if you'd corrected its sails by hand, and keeps its figures, its minute, its log and its questions. Typed readings are left alone. So are those that someone else brought, since only its author can change a reading. You're told how many those are, and that person can do the same for theirs.
+
 ## What's proved
 `stet prove` shows all of this, for calls that don't panic. It takes Stet's store and sign-in on trust, and stops at the server's replies. A person here is an account, since two can have the same name.
 
@@ -35,7 +43,7 @@ A minute of the clock is steady if each of its quarters has a row, and no two ro
 - No minute has two readings from logs, and a reading's log and minute never change.
 - A reading never loses its outing or its sails, and none is logged with retired sails. A question never outlives its reading, so an author who deletes one ends its questions too.
 
-Whoever joins ranks below the crew, and the crew below the owner (src/roles.stet). A server that refused every change would keep those rules too. That a valid one is accepted, and saves what was sent, is only tested.
+Whoever joins ranks below the crew, and the crew below the owner (src/roles.stet). A server that refused every change would keep those rules too. That a valid one is accepted, and saves what was sent, is only tested, apart from what's said below of logs and stretches.
 
 **The diagram** (src/logbook.stet, polar.stet, progress.stet and diagram.stet). Whenever diagrams are sent:
 - They're made from every saved reading, once. A reading is left out of its point exactly when it has an open question.
@@ -55,17 +63,24 @@ Whoever joins ranks below the crew, and the crew below the owner (src/roles.stet
 
 Taking a log back deletes exactly the readings that name that log. That each save's readings name a log of their own is only tested. So are which questions stay, the list of logs, and what's shown before saving.
 
+**A stretch's sails** (src/stretches.stet). The change is accepted exactly when the caller is aboard, the outing exists and the sails are in use. If it's refused, nothing changes. Otherwise:
+- Each of the caller's readings in that outing whose minute is in the stretch gets those sails, and keeps everything else.
+- No other reading is added, changed or deleted, and nor is any question.
+- The reply is how many of them had other sails. The count before confirming is the same figure, for the readings as they are then.
+
+The count of other people's readings is only tested. So is that a crash saves all of the change or none, which rests on the store.
+
 **Someone ashore** (src/privacy.stet) gets the same refusal from each export that's listed there, whatever sails, outings, readings, logs and questions the boat has. Reading or changing their own name tells them nothing of those either. The list is kept by hand, and leaves out visitors, signing in and the owner's exports. For those, and for any export that's added later, src/access.tests compares each route's replies with and without a secret. Neither covers how long a reply takes.
 
 ## What's checked at run time
 - The rules about changes are also checked before each one is saved. None is left as a `guard_rule`, which would only be checked then.
 - Rows that an earlier release saved are outside the proofs. A new release checks as it starts that each reading has its outing and sails, that each question has its reading, and that no minute has two readings.
-- The limits on numbers, text and a file's size are checked as a call arrives, as is that no two steps share a minute, and the store refuses a second set of sails with the same name.
+- The limits on numbers, text and a file's size are checked as a call arrives, as is that no two steps share a minute and that a stretch doesn't end before it begins. The store refuses a second set of sails with the same name.
 
 The compiler checks that an outing's details and a question's words can only be opened for someone aboard.
 
 ## What's only tested
-`stet test --thorough --scripts` covers the rest. Besides what's named above, that's who may let people aboard or see their email addresses, whose turn a question is, an outing's date, the sails' colors, refusing a decision from a screen that's behind, and all that the page shows, including that no line crosses a pool with no point. src/model.tests is a plain model of the diagrams, suggestions and scores. The server is compared with it over a whole season (src/season.tests), and after each of a generated list of steps, including logs, refused steps and crashes (src/voyage.tests). share/log_plan.tests has a plain model of a log's minute, and test/whole_day.py gives the built server the largest logs.
+`stet test --thorough --scripts` covers the rest. Besides what's named above, that's who may let people aboard or see their email addresses, whose turn a question is, an outing's date, the sails' colors, refusing a decision from a screen that's behind, and all that the page shows, including that no line crosses a pool with no point. src/model.tests is a plain model of the diagrams, suggestions and scores. The server is compared with it over a whole season (src/season.tests), and after each of a generated list of steps, including logs, stretches, refused steps and crashes (src/voyage.tests). share/log_plan.tests has a plain model of a log's minute, and test/whole_day.py gives the built server the largest logs, and changes a whole day's sails.
 
 ## Parts of the page
 It uses Stet's look, data_table, tabs, dialog, menus, toasts, tooltips, avatar, icons, and the file button and progress of uploads. We left out its queue and drop zone, since one log is looked at before anything is sent. There's no part for charts, so the half circle is our own SVG. We left out combobox, since a phone's own select suits a handful of sails, and sortable, since their order means nothing. We left out zoomable too, since the whole diagram fits a phone, and a table below it has every figure and link.
