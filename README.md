@@ -33,44 +33,50 @@ If you saved a log with the wrong sails for a while:
 Each reading is then as if you'd corrected its sails by hand, and keeps its figures, its minute, its log and its questions. Typed readings are left alone. So are those that someone else brought, since only its author can change a reading. You're told how many those are, and that person can do the same for theirs.
 
 ## What's proved
-`stet prove` shows all of this, for calls that don't panic. It takes Stet's store and sign-in on trust, and stops at the server's replies. A person here is an account, since two can have the same name.
+`stet prove` shows the rules below. They're about what the server saves and sends, and not what the page shows. They take Stet's store and sign-in on trust, and a person here is an account, since two can have the same name.
 
-**Changes** (src/state.stet). No mutation can break these, and none may skip the proof:
+They don't promise an answer, since a call can still panic or run out of memory. Today the diagram and the outings do run out, at about 285,000 readings (REVIEWS.md).
+
+**Changes** (src/state.stet). No change that the server saves can break these:
 - Only those aboard change outings, readings and questions. Only the owner changes the sails, or someone else's name.
 - Only its author logs, changes or deletes a reading, and only its starter or the owner changes an outing.
 - Only its asker words a question, and only the reading's author replies. While the reading stands, a question is closed only by its asker, or by an owner who isn't the author.
 - A question records when it was asked and what the reading said then, and nobody can alter either.
 - No minute has two readings from logs, and a reading's log and minute never change.
-- A reading never loses its outing or its sails, and none is logged with retired sails. A question never outlives its reading, so an author who deletes one ends its questions too.
+- A reading never loses its outing or its sails, and none is logged with retired sails. A question never outlives its reading, so an author who deletes one, or takes its log back, ends its questions too.
 
-Whoever joins ranks below the crew, and the crew below the owner (src/roles.stet). A server that refused every change would keep those rules too. That a valid one is accepted, and saves what was sent, is only tested, apart from what's said below of logs and stretches.
+Those rules go by each person's role: ashore, crew or owner. That a newcomer starts ashore, and that only an owner gives roles, is only tested. So is that a valid change is accepted and saves what was sent, apart from what's said below of logs and stretches.
 
 **The diagram** (src/logbook.stet, polar.stet, progress.stet and diagram.stet). Whenever diagrams are sent:
 - They're made from every saved reading, once. A reading is left out of its point exactly when it has an open question.
 - A reading is pooled by its own sails, the band of its true wind and the nearest angle, whichever side it's on. Converting an apparent wind is only tested.
 - There's a point exactly where three or more unquestioned readings are pooled, for sails that aren't retired. Its speed is the middle one, or halfway between the middle two.
 - A point's angle is the median of the same readings' true angles, with a half going to the wider degree. It's never outside those readings' angles.
-- Progress is a point's speed times the cosine of that angle. That's to nine places, and what's sent is that same figure to the nearest hundredth of a knot. That nine places are enough is tested, for every point that could be recommended.
+- Progress is a point's speed times the cosine of that angle, and is sent to the nearest hundredth of a knot. The cosine has nine decimal places. That this is enough is tested, for every point that could be recommended.
 - The advice is one of that diagram's own points, so it's never for a missing angle or retired sails. It was sailed at 30° to 80° for upwind, or at 120° or wider for downwind. No other point in that range makes better progress, and there's advice whenever there's such a point.
 - Each runner-up is the best upwind point for its sails, and the better ones come first. That none is missing is only tested.
 - Nobody is sent to measure closer than 30° to the wind. Which places are suggested is only tested.
 
-**Outings** (src/logbook.stet and outings.stet). An outing's report has just its own readings. Each percent and score, there and in the list of outings, is the sum of the speeds over the sum of the shared curve's, to the nearest percent. It leaves out just the readings that are questioned or have no point. Which outings are listed, and which points are drawn behind one, are only tested.
+**Outings** (src/logbook.stet and outings.stet). An outing lists all its own readings and no others, each with its sails, true angle and speed. Each score, there and in the list of outings, is the sum of the speeds over the sum of the shared curve's, to the nearest percent. It leaves out just the readings that are questioned or have no point. A reading's own percent is worked out in the same way.
 
-**Logs** (share/minutes.stet, share/log_plan.stet and src/logs.stet). These start from a file's rows. Reading those, which includes the columns, the rounding and which rows are ignored, is only tested. Whenever a log is saved:
+The minute, wind, side and author that are listed for a reading are only tested. So are which outings are listed, and which points are drawn behind one.
+
+**Logs** (share/minutes.stet, share/log_plan.stet and src/logs.stet). The proof starts from the rows that were read from the file, so it wouldn't notice one that was lost or misread. Reading them is only tested: the columns, the times, the rounding, whether the wind is true or apparent, and which rows are ignored. Whenever a log is saved:
 - Each reading that's added is for a steady minute that wasn't already in, and has the sails of the last step that had begun by then. It has the medians of that minute's rows, with a half going up, and the side of an earliest row.
 - Every steady minute that has sails and wasn't already in gets a reading. No other reading is added, changed or deleted, and the reply is how many were made.
 
-Taking a log back deletes exactly the readings that name that log. That each save's readings name a log of their own is only tested. So are which questions stay, the list of logs, and what's shown before saving.
+Taking a log back deletes the readings that are marked as that log's, and no others. That each save gives its readings a mark of their own is only tested. So are which questions stay, the list of logs, and what's shown before saving.
 
-**A stretch's sails** (src/stretches.stet). The change is accepted exactly when the caller is aboard, the outing exists and the sails are in use. If it's refused, nothing changes. Otherwise:
-- Each of the caller's readings in that outing whose minute is in the stretch gets those sails, and keeps everything else.
+**A stretch's sails** (src/stretches.stet). For a stretch that doesn't end before it begins, the change is accepted exactly when you're aboard, the outing exists and the sails are in use. If it's refused, nothing changes. Otherwise:
+- Each of your readings in that outing whose minute is in the stretch gets those sails, and keeps everything else.
 - No other reading is added, changed or deleted, and nor is any question.
-- The reply is how many of them had other sails. The count before confirming is the same figure, for the readings as they are then.
+- You're told how many of yours had other sails. The count before confirming is worked out in the same way, from the readings as they are then.
 
 The count of other people's readings is only tested. So is that a crash saves all of the change or none, which rests on the store.
 
-**Someone ashore** (src/privacy.stet) gets the same refusal from each export that's listed there, whatever sails, outings, readings, logs and questions the boat has. Reading or changing their own name tells them nothing of those either. The list is kept by hand, and leaves out visitors, signing in and the owner's exports. For those, and for any export that's added later, src/access.tests compares each route's replies with and without a secret. Neither covers how long a reply takes.
+**Someone ashore** (src/privacy.stet) is refused whenever they ask for or try to change the boat's data, and the refusal is the same whatever sails, outings, readings, logs and questions it has. Reading or changing their own name tells them nothing of those either.
+
+That's proved of a list of calls that's kept by hand. Visitors, signing in, the owner's calls and any call that's missing from the list are only tested (src/access.tests). Nothing checks whether the time that a reply takes gives anything away.
 
 ## What's checked at run time
 - The rules about changes are also checked before each one is saved. None is left as a `guard_rule`, which would only be checked then.
