@@ -33,3 +33,36 @@ I saw each of these. They keep to the written rules, but could hurt someone.
 - **The page:** sails retired or deleted under an open form, a stretch during a correction or a question, removing a step, two minutes offline, and a decimal comma in a German browser. Apparent winds at their limits were converted correctly.
 
 I didn't try a real phone, or a real mail relay.
+
+## 2027-01-08, a second look, at 7235136
+I ran the built server and its page in Chromium, and looked where the review above didn't. I found two small bugs in the page, and neither loses data or changes the advice. The code is the same as it was, so the two bugs above are still open, and both are worse than these.
+
+### Bugs
+**3. Choosing the recommended dot can open another sail's readings.**
+- Input: list the jib and then the genoa. In 12 kn at 45°, log three readings of 5.2 kn with the jib, and three of 5.1 kn with the genoa. The advice is "Jib at 45°", and its dot is ringed. Click the middle of that dot, which is plain to see beside the genoa's.
+- Right answer: the jib's point. The page says of its dots, "Choose one to see them", and close rivals are just what the crew will want to check.
+- What it did: it opened "Genoa at 45°". The tip over the jib's dot also says "Genoa at 45°: 5.10 kn". Over nine tenths of that dot leads to the genoa, at a phone's width too.
+
+**4. After an outing's date is corrected, an open log still gives the old date as the outing's.**
+- Input: in an outing dated 2026-06-01, choose a log of ten steady minutes on 2026-06-02. The page says that it has no rows for that day. Leave it open, and edit the outing's date to 2026-06-02. This is an easy slip, since a new outing starts with today's date.
+- Right answer: the ten readings, or else a word that the date has changed and the log has to be chosen again. README.md ignores only the rows that aren't on the outing's day.
+- What it did: under a heading that says Jun 2, it still said "It has no rows that can be used on Jun 1, 2026, which is this outing's day", with "Rows ignored 40" and no way to save. Canceling and choosing the file again works, but nothing says to.
+
+### For the owner to decide
+I saw each of these.
+- **Mixed line ends lose rows without counting them.** Ten minutes with LF, followed by fifty with CR, make 10 readings of 60, with "Rows ignored 1" for the 200 rows that were lost. A CR log whose first line ends in LF or CR LF makes none, again with "Rows ignored 1". With LF CR throughout, all rows are ignored, and counted. README.md doesn't say which line ends are allowed. Unlike bug 2, this needs no quote.
+- **A stranger can use up the server's memory and disk.** Anyone can join, and save their own name over and over while ashore. One account did that 100,000 times in 12 s before it was held off, which cost about 25 MB of memory and 30 MB of disk. Twelve accounts took the server from 23 MB to 338 MB. The crew could still log readings.
+- **A reload can put a half-typed reading with other sails.** Ann's form has carried over the genoa, 15 kn, starboard and apparent wind, and she types 52° and 6.2 kn. She logs a jib reading on another device, and the first page is reloaded. It keeps 52° and 6.2 kn, but now with the jib, 7 kn, port and true wind, and there's no notice.
+- **One log outvotes everyone's typed readings.** An hour of one log at 6.5 kn moved a point of three typed readings from 5.20 to 6.50 kn. That's the median as specified, but if the hour was under engine, leaving it out takes its author, or a question for each minute.
+- **A question's turn can go back to the author.** Bo questions 5.2 kn, and Ann corrects it to 5.0 and then back to 5.2. It's her turn again, though NOTES.md says that it's the asker's once she has corrected the reading.
+- **A line of just spaces isn't taken as blank.** It counts under "Rows ignored", and if it comes before the columns' names, the log is refused for lacking them.
+- **"Cancel" does nothing while a log is being sent.** On a slow connection the button can be pressed, but the log is saved, and has to be taken back.
+
+### What held
+- **Accounts:** joining by a code, invitations that were withdrawn or disabled or for a taken address, a reset link used twice, and a changed password ending other sessions. A restart doesn't make a demoted owner or a stranger the owner by ADMIN_EMAIL.
+- **Someone ashore** learned nothing from the live updates, the pages that the server draws, or a call repeated from when they were aboard. A refusal took the same time whether the outing existed or not, and with no readings or 100,800.
+- **Running it:** upgrading data from before logs (723f170), going back before and after a log was saved, two servers on one folder, a linked folder, and DATA_THERE. A data file cut short lost its last change whole, with a warning, and a damaged one was refused. Invitations got through a stand-in mail relay after an outage and a restart, with a bad address among them.
+- **The page:** a session ending during a log or a reading, with the same person or another signing in, and Back after signing out. Also replies while questions move, five locales and time zones, markup in a title, sorting, searching, a table that shrinks on its last page, and the card on one A4 sheet.
+- **Logs and size:** the page and the server agreed on about 50 odd files. None of 4,202 patterns of quotes was slow on the server, and the page read seven awkward files of 10 MB in about 2 s each. With 100,800 readings and five open pages, logging a reading took 0.2 s. Twelve queries at once took that server to 700 MB.
+
+I couldn't try out/backup or the Dockerfile, since `stet deploy docker` needs a tool that this copy of Stet lacks. Nor did I try a real phone, or mail over TLS.
