@@ -7,7 +7,7 @@ cookie = ""
 
 
 def start():
-    settings = {"ADMIN_EMAIL": OWNER["email"], "ADMIN_PASSWORD": OWNER["password"]}
+    settings = {"ADMIN_EMAIL": OWNER["email"], "ADMIN_PASSWORD": OWNER["password"], "SMTP": "log"}
     return subprocess.Popen(
         [os.environ["PROGRAM"]], env=os.environ | settings, stderr=open("server.log", "a")
     )
@@ -20,6 +20,13 @@ def wait_until_up():
         except OSError:
             time.sleep(0.1)
     raise SystemExit("The server didn't start.")
+
+
+# Later calls are made as this person.
+def sign_in(account):
+    global cookie
+    cookie = ""
+    call("account/sign_in", **account)
 
 
 def call(path, **arguments):

@@ -1,0 +1,102 @@
+#!/usr/bin/env python3
+# Fills the built server with as many readings as the boat may hold, and opens every page.
+import datetime, json, re, time, urllib.error
+
+from client import OWNER, call, sign_in, start, upload, wait_until_up
+
+BOAT_IS_FULL = "The boat can hold 300,000 readings"
+
+
+def invite(name, email):
+    sign_in(OWNER)
+    call("people/invite", name=name, email=email)
+    for _ in range(100):
+        if mail := re.search(rf"{email}.*?/reset#([\w.-]+)", open("server.log").read(), re.S):
+            call("reset/set_password", code=mail[1], password=OWNER["password"])
+            return OWNER | {"email": email}
+        time.sleep(0.1)
+    raise SystemExit("The invitation wasn't sent.")
+
+
+def day(number):
+    return str(datetime.date(2025, 1, 1) + datetime.timedelta(number))
+
+
+def start_outing(number):
+    return call("outings/start", details={"title": "All day", "date": day(number), "notes": ""})
+
+
+# Every reading is pooled at the same point.
+def save(outing_id, number, minutes=1_440):
+    date = day(number)
+    rows = [f"{date} {i // 240:02}:{i // 4 % 60:02}:{i % 4 * 15:02},5.0,12,45" for i in range(4 * minutes)]
+    file = "\n".join(["time,speed,tws,twa"] + rows).encode()
+    return upload("logs/save", file, outing_id=outing_id, day=date, steps=[{"from": 0, "sails_id": jib}])
+
+
+def type_reading(outing_id):
+    reading = {"sails_id": jib, "wind": 12, "angle": 45, "side": "port", "speed": 5}
+    return call("readings/log", outing_id=outing_id, measurement=reading)
+
+
+def refusal(change):
+    try:
+        change()
+    except urllib.error.HTTPError as error:
+        assert error.code == 400
+        return json.load(error)["message"]
+    raise SystemExit("It wasn't refused.")
+
+
+# Makes the calls that each page does, and returns the report of the outing's latest reading.
+def open_every_page(outing_id, reading_count):
+    assert [it["reading_count"] for it in call("diagram/all")[2]["points"]] == [300_000]
+    assert sum(it["reading_count"] for it in call("outings/list")) == 300_000
+    entries = call("outings/report", id=outing_id)["entries"]
+    assert len(entries) == reading_count
+    assert sum(it["log"]["reading_count"] for it in call("logs/list", outing_id=outing_id)) == reading_count
+    assert call("readings/my_latest") is None
+    point = call("diagram/point_report", band="moderate", sails_id=jib, angle=45)
+    assert point["point"]["reading_count"] == 300_000
+    return call("readings/report", id=entries[0]["id"])
+
+
+server = start()
+try:
+    wait_until_up()
+    ann, bo = invite("Ann", "ann@example.com"), invite("Bo", "bo@example.com")
+    sign_in(OWNER)
+    jib = call("sails/add", name="Jib")
+    sign_in(ann)
+    for number in range(208):
+        assert save(start_outing(number), number) == 1_440
+
+    last = start_outing(208)
+    assert call("diagram/all")[2]["upwind"]["reading_count"] == 299_520
+    assert BOAT_IS_FULL in refusal(lambda: save(last, 208))
+    assert call("logs/minutes_in", day=day(208)) == []
+    assert save(last, 208, minutes=480) == 480
+    assert BOAT_IS_FULL in refusal(lambda: type_reading(last))
+    open_every_page(last, 480)
+
+    server.kill()
+    server.wait()
+    server = start()
+    wait_until_up()
+    reading = open_every_page(last, 480)["reading"]
+
+    was = reading["measurement"]
+    reading["measurement"] = call(
+        "readings/correct", id=reading["id"], change={"was": was, "now": was | {"speed": 5.5}}
+    )
+    sign_in(bo)
+    call("questions/ask", seen=reading, reason="Surfing?")
+    assert len(call("questions/all")) == 1
+
+    sign_in(ann)
+    assert save(last, 208, minutes=480) == 0
+    call("logs/take_back", seen=call("logs/list", outing_id=last)[0]["log"])
+    type_reading(last)
+finally:
+    server.kill()
+    server.wait()
