@@ -49,6 +49,10 @@ pub data Reading {
   origin: Origin? = none,
 }
 
+// Every page opens with this many readings (test/full_boat.py).
+pub const max_readings = 300_000
+pub const max_outing_readings = 10_000
+
 pub data ReadingIndexes {
   outing: store.Index<Text>,
   sails: store.Index<Text>,
@@ -151,6 +155,19 @@ pub State is saved_state.Stored {
     )
     kept_in_use = tx.keeps_rule("no reading is logged with retired sails", sails_are_in_use)
     proved require kept_in_use
+
+    // These aren't invariants, since older data may be over a limit. It can then only shrink.
+    fits_boat = readings.size() <= max(max_readings, before.readings.size())
+    kept_boat_limit = tx.keeps_rule("the boat never gains readings past its limit", fits_boat)
+    proved require kept_boat_limit
+
+    fits_outing = readings.all_new_values(
+      before.readings,
+      it => it.outing_id,
+      id => readings.count_by(it => it.outing, id) <= max_outing_readings,
+    )
+    kept_outing_limit = tx.keeps_rule("no outing gains readings past its limit", fits_outing)
+    proved require kept_outing_limit
 
     same_origin = readings.all_changes(before.readings, (_, was, now) => {
       was is none or now is none or was?.origin == now?.origin

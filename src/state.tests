@@ -50,7 +50,10 @@ table role_of(user_id: Str) -> Role {
 }
 
 fn is_allowed(user_id: Str, make_edit: fn(edit State)) -> Bool {
-  before = sample_state()
+  is_allowed_on(sample_state(), user_id, make_edit)
+}
+
+fn is_allowed_on(before: State, user_id: Str, make_edit: fn(edit State)) -> Bool {
   var after = copy before
   var tx = saved_state.fake_tx(user_id, Moment.epoch(), role_of(user_id).rank())
   make_edit(edit after)
@@ -100,6 +103,45 @@ test "only its author can log or change a reading" {
 test "no reading is logged with retired sails" {
   retired = reading_by("ann", sails_id: "torn")
   expect not is_allowed("ann", db => db.readings.put(each("anns", "new"), retired))
+}
+
+// Adds readings of Ann's to the race, until the boat has this many.
+fn filled_to(count: Int) -> State {
+  var sample = sample_state()
+  for i in sample.readings.size()..count { sample.readings.insert("{i}", reading_by("ann")) }
+
+  sample
+}
+
+test "the boat never gains readings past its limit" {
+  set_time_limit(5m)
+  var boat = filled_to(299_999)
+  another = reading_by("ann", outing_id: "empty")
+  expect is_allowed_on(boat, "ann", db => db.readings.put("new", another))
+  for id in ["last", "too-many", "far-too-many"] {
+    boat.readings.insert(id, another)
+    expect not is_allowed_on(boat, "ann", db => db.readings.put("new", another))
+    expect is_allowed_on(boat, "ann", db => db.readings.put("anns", another))
+    expect is_allowed_on(boat, "ann", db => db.readings.remove("anns"))
+  }
+}
+
+test "no outing gains readings past its limit" {
+  var boat = filled_to(9_999)
+  another = reading_by("ann")
+  expect is_allowed_on(boat, "ann", db => db.readings.put("new", another))
+  for id in ["last", "too-many", "far-too-many"] {
+    boat.readings.insert(id, another)
+    expect not is_allowed_on(boat, "ann", db => db.readings.put("new", another))
+    expect is_allowed_on(
+      boat,
+      "ann",
+      db => db.readings.put("new", reading_by("ann", outing_id: "empty")),
+    )
+    expect is_allowed_on(boat, "ann", db => _ =
+      db.readings.update("anns", it => { it.measurement.speed = 6 }))
+    expect is_allowed_on(boat, "ann", db => db.readings.remove("anns"))
+  }
 }
 
 test "no minute has two readings from logs" {

@@ -22,8 +22,16 @@ def day(number):
     return str(datetime.date(2025, 1, 1) + datetime.timedelta(number))
 
 
+def details(number):
+    return {"title": "All day", "date": day(number), "notes": ""}
+
+
 def start_outing(number):
-    return call("outings/start", details={"title": "All day", "date": day(number), "notes": ""})
+    return call("outings/start", details=details(number))
+
+
+def take_back(outing_id):
+    call("logs/take_back", seen=call("logs/list", outing_id=outing_id)[0]["log"])
 
 
 # Every reading is pooled at the same point.
@@ -55,7 +63,7 @@ def open_every_page(outing_id, reading_count):
     entries = call("outings/report", id=outing_id)["entries"]
     assert len(entries) == reading_count
     assert sum(it["log"]["reading_count"] for it in call("logs/list", outing_id=outing_id)) == reading_count
-    assert call("readings/my_latest") is None
+    call("readings/my_latest")
     point = call("diagram/point_report", band="moderate", sails_id=jib, angle=45)
     assert point["point"]["reading_count"] == 300_000
     return call("readings/report", id=entries[0]["id"])
@@ -68,8 +76,9 @@ try:
     sign_in(OWNER)
     jib = call("sails/add", name="Jib")
     sign_in(ann)
-    for number in range(208):
-        assert save(start_outing(number), number) == 1_440
+    outings = [start_outing(number) for number in range(208)]
+    for number, outing_id in enumerate(outings):
+        assert save(outing_id, number) == 1_440
 
     last = start_outing(208)
     assert call("diagram/all")[2]["upwind"]["reading_count"] == 299_520
@@ -95,8 +104,21 @@ try:
 
     sign_in(ann)
     assert save(last, 208, minutes=480) == 0
-    call("logs/take_back", seen=call("logs/list", outing_id=last)[0]["log"])
+    take_back(last)
     type_reading(last)
+
+    # The most that there can be to show: a full outing as well, and the longest names.
+    for outing_id in outings[:7]:
+        take_back(outing_id)
+    full = start_outing(0)
+    for number in range(7):
+        call("outings/update", id=full, change={"was": details(max(number - 1, 0)), "now": details(number)})
+        save(full, number, minutes=min(1_440, 10_000 - 1_440 * number))
+    assert save(last, 208, minutes=559) == 559
+    call("account/rename", name={"was": "Ann", "now": "𝕎" * 100})
+    sign_in(OWNER)
+    call("sails/rename", id=jib, name={"was": "Jib", "now": "𝕎" * 40})
+    open_every_page(full, 10_000)
 finally:
     server.kill()
     server.wait()
