@@ -16,6 +16,10 @@ Who may do what:
 - A reading never loses its outing or its sails. Neither can be deleted while it has readings.
 - No reading is logged with sails that have been retired.
 
+How much it holds:
+- The app never accepts more readings than it can show. The boat never gains readings past 300,000, nor an outing past 10,000, and up to those limits every page opens.
+- Whatever is refused saves nothing.
+
 The diagram:
 - Readings on port and on starboard are pooled together.
 - Each point is the median of at least three unquestioned readings with the same sails, band of wind and pool of angles.
@@ -63,6 +67,8 @@ Putting a stretch's sails right:
 - A server starts with one owner, who may make someone else an owner too.
 - Two people may have the same name.
 - The form for a reading needs a signal. Without one, it says so and keeps that one reading, to be sent later.
+- Typed and questioned readings count toward the limits like any others. If both limits would be passed, the message gives the boat's.
+- A log that would pass a limit is still shown with the readings that it would make, and is refused when it's saved.
 - Someone who is put ashore or disabled keeps their readings in the diagram.
 - The form for a reading starts from the person's last typed reading, and never from one that a log made.
 - A minute is a date and a time as the log wrote them. It stays in when its reading is questioned or corrected, or its outing's date changes, and is freed when the reading is deleted. A typed reading has no minute.

@@ -44,7 +44,10 @@ test "an outing takes 10,000 readings and no more, however they come" with scena
     latest = boat.ann.send(Server.outings.report(boat.outing)).entries[0].id
     boat.ann.send(Server.readings.delete(boat.seen(latest)))
     sailors = [boat.ann, boat.bo]
-    replies = tasks.map_index(2, i => sailors[i].post_call(Server.readings.log(boat.outing, typed)))
-    expect replies.map(it => it.status()).sorted() == [200, 400] and reading_count(boat) == 10_000
+    logging = Server.readings.log(boat.outing, typed)
+    simulate(only: [], () => {
+      replies = tasks.map_index(2, i => sailors[i].post_call(logging))
+      expect replies.map(it => it.status()).sorted() == [200, 400] and reading_count(boat) == 10_000
+    })
   })
 }

@@ -110,7 +110,11 @@ export mutation save(
   }
 
   log = log_file.read(file.bytes, day) catch refusal { fail calls.invalid(refusal.reason) }
-  add_readings(edit db, edit tx, sailor, outing_id, day, log, steps)
+  count = add_readings(edit db, edit tx, sailor, outing_id, day, log, steps)
+
+  // Older data may be over a limit already, which is no reason to refuse a log that adds nothing.
+  if count > 0 { readings.check_limits(db, outing_id) }
+  count
 }
 
 fn add_readings(

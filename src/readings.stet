@@ -67,6 +67,7 @@ export mutation log(
     measurement,
   })
 
+  check_limits(db, outing_id)
   id
 }
 
@@ -106,4 +107,17 @@ pub fn check_sails_are_in_use(db: State, sailor: Sailor, sails_id: Str) {
     // A message at the field would go unseen, since the page drops it along with the option.
     fail calls.invalid("The owner has retired those sails.")
   }
+}
+
+// Call this after adding readings to an outing. If it fails, none of them is saved.
+pub fn check_limits(db: State, outing_id: Str) {
+  if db.readings.size() > state.max_readings { fail over_limit("The boat", state.max_readings) }
+
+  if db.readings.count_by(it => it.outing, outing_id) > state.max_outing_readings {
+    fail over_limit("An outing", state.max_outing_readings)
+  }
+}
+
+fn over_limit(holder: Str, limit: Int) -> calls.CallError {
+  calls.invalid("{holder} can hold {limit.with_commas()} readings, and this would make more.")
 }
