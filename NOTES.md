@@ -46,6 +46,7 @@ Putting a stretch's sails right:
 - The diagram opens on the band with the most points, and stays there until another is chosen.
 - Angles are pooled at the nearest 5° up to 60°, and at the nearest 10° beyond. One that's halfway, such as 65°, goes to the wider pool.
 - A point's sailed angle is the median of its unquestioned readings' true angles. That's the angle shown for it everywhere, and the one it's drawn at. A link to a point goes by its pool.
+- A point's table is sorted and paged by the server, and the address keeps its order and its page.
 - A point's page says which angles it pools. While the pool has no point, the page is headed with its round angle.
 - The median of an even number of readings is halfway between the middle two. For an angle, a half goes to the wider degree.
 - Progress is shown to the nearest hundredth of a knot, but points are ranked before that rounding. Scores are to the nearest percent. In both, a half goes away from zero.

@@ -4,6 +4,7 @@ import calls
 import time { Date }
 import server/backend { Staff, User }
 import server/private_rows { Private }
+import server/store
 import ../share/minutes { Minute }
 import ./roles { Role }
 import ./state { Outing, Question, Reading, SailPlan, State }
@@ -73,8 +74,8 @@ pub fn outing_to_change(db: State, sailor: Sailor, id: Str) -> (Text, Outing) {
 
 pub fn Sailor.is_author_of(self, saved: Reading) -> Bool { saved.author_id == @id }
 
-// The readings with their ids, in the order that they were logged.
-pub fn readings(db: State, _sailor: Sailor) -> List<(Text, Reading)> { db.readings.all().to_list() }
+// Walks the readings in the order that they were logged. There may be too many to copy them all.
+pub fn readings(db: State, _sailor: Sailor) -> store.Iter<Text, Reading> { db.readings.all() }
 
 pub fn outing_readings(db: State, _sailor: Sailor, outing_id: Str) -> List<(Text, Reading)> {
   spec expected = db.readings.entries().filter(it => it.1.outing_id == outing_id)

@@ -2,11 +2,13 @@
 part proofs/diagram
 
 import fields
+import extra/data_table { Query, ServerPage }
 import server/backend { User }
 import ../share/grid { Angle, Band }
 import ./access
 import ./logbook { Entry, Logbook }
-import ./polar { Cell, FineKnots, MedianSpeed, Point }
+import ./point_readings
+import ./polar { Cell, FineKnots, MedianSpeed, Point, Sample }
 import ./progress { Goal, leads_to, made_good }
 import ./sails { Sails }
 import ./state { State }
@@ -51,7 +53,7 @@ export query all(user: User, db: State) -> List<Diagram> {
 
   claim if succeeds {
     every shown in result {
-      were_sailed(shown.points, logbook.read(db, access.aboard(user)).entries)
+      were_sailed(shown.points, logbook.read(db, access.aboard(user)).samples)
     }
   }
 
@@ -68,32 +70,38 @@ export query all(user: User, db: State) -> List<Diagram> {
   }
 
   diagrams = Band.all.map(band => Diagram(book, band))
-  prove every shown in diagrams { were_sailed(shown.points, book.entries) } by {
+  prove every shown in diagrams { were_sailed(shown.points, book.samples) } by {
     drawn_angles_were_sailed(book, shown)
   }
 
   diagrams
 }
 
-// `entries` has the slowest reading first, so that one which is out of line is easy to spot.
-pub data PointReport { sails: Sails, point: Plotted?, entries: List<Entry> }
+pub data PointReport { sails: Sails, point: Plotted?, readings: ServerPage<Entry> }
 
+// `query` says which page of its readings to give, and in what order.
 export query point_report(
   user: User,
   db: State,
   band: Band,
   sails_id: Text,
   angle: Angle,
+  query: Query = Query {},
 ) -> PointReport {
   claim if succeeds {
-    reports_on(result, logbook.read(db, access.aboard(user)), Cell { sails_id, band, angle })
+    plots_if_any(
+      result.point,
+      logbook.read(db, access.aboard(user)),
+      logbook.read(db, access.aboard(user)).curve.get(Cell { sails_id, band, angle }),
+    )
   }
 
-  (book, cell) = (logbook.read(db, access.aboard(user)), Cell { sails_id, band, angle })
+  (sailor, cell) = (access.aboard(user), Cell { sails_id, band, angle })
+  book = logbook.read(db, sailor)
   PointReport {
     sails: sails.find(book.sails, sails_id),
     point: book.curve.get(cell).map(it => Plotted(book, it)),
-    entries: book.entries.filter(it => it.cell == cell).sorted_by(it => it.speed),
+    readings: point_readings.page(db, sailor, book, cell, query),
   }
 }
 
@@ -164,8 +172,10 @@ const most_gaps = 4
 fn gaps(book: Logbook, band: Band, best: Point?) -> List<Gap> {
   claim if succeeds { can_be_sailed(result) }
 
-  entries = book.entries.filter(it => it.cell.band == band and not it.sails.is_retired)
-  var pools = polar.pool(logbook.samples(entries))
+  retired = book.sails.filter(it => it.is_retired).map(it => it.id)
+  var pools = polar.pool(
+    book.samples.filter(it => it.cell.band == band and not retired.has(it.cell.sails_id))
+  )
   beside_best = if best is some(point) { upwind_neighbors(point.cell) } else { [] }
   for cell in beside_best {
     if not pools.has(cell) { pools[cell] = [] }
@@ -225,25 +235,20 @@ spec fn plots(shown: Plotted, book: Logbook, point: Point) -> Bool {
 }
 
 // No point is shown closer to the wind than all of its own unquestioned readings, or wider.
-spec fn were_sailed(shown: [Plotted], entries: [Entry]) -> Bool {
-  every point in shown { was_sailed(point, entries) }
+spec fn were_sailed(shown: [Plotted], samples: [Sample]) -> Bool {
+  every point in shown { was_sailed(point, samples) }
 }
 
-spec fn was_sailed(point: Plotted, entries: [Entry]) -> Bool {
+spec fn was_sailed(point: Plotted, samples: [Sample]) -> Bool {
   opaque
 
-  entries.any(it => counts_toward(it, point) and it.angle <= point.angle)
-    and entries.any(it => counts_toward(it, point) and it.angle >= point.angle)
+  samples.any(it => counts_toward(it, point) and it.velocity.angle <= point.angle)
+    and samples.any(it => counts_toward(it, point) and it.velocity.angle >= point.angle)
 }
 
-spec fn counts_toward(listed: Entry, point: Plotted) -> Bool {
-  listed.cell == Cell { sails_id: point.sails.id, band: point.band, angle: point.pool_angle }
-    and not listed.is_questioned
-}
-
-spec fn reports_on(report: PointReport, book: Logbook, cell: Cell) -> Bool {
-  is_permutation(report.entries, book.entries.filter(it => it.cell == cell))
-    and plots_if_any(report.point, book, book.curve.get(cell))
+spec fn counts_toward(sample: Sample, point: Plotted) -> Bool {
+  sample.cell == Cell { sails_id: point.sails.id, band: point.band, angle: point.pool_angle }
+    and not sample.is_questioned
 }
 
 spec fn plots_if_any(shown: Plotted?, book: Logbook, wanted: Point?) -> Bool {

@@ -30,17 +30,41 @@ pub data Entry {
 
 pub Entry is fields.Fields
 
-// `entries` are in the order that they were logged.
-pub data Logbook { sails: List<Sails>, entries: List<Entry>, curve: Curve }
+// This has a small sample of every reading. An Entry is many times larger, so those are made only
+// for the readings that a page shows.
+pub data Logbook { sails: List<Sails>, samples: List<Sample>, curve: Curve }
 
-// Whether each saved reading has one entry, and there are no others.
-spec fn are_as_saved(entries: [Entry], db: State) -> Bool {
-  saved = db.readings.entries()
-  entries.size == saved.size
-    and every i, listed in entries { stands_for(listed, db, saved[i].0, saved[i].1) }
+// Whether each saved reading has one sample, and there are no others.
+spec fn are_as_saved(samples: [Sample], db: State) -> Bool {
+  samples == db.readings.entries().map(((id, saved)) => Sample {
+    cell: polar.cell_of(saved.measurement),
+    velocity: Velocity {
+      speed: saved.measurement.speed,
+      angle: saved.measurement.true_wind().angle,
+    },
+    is_questioned: access.has_open_question(db, id),
+  })
 }
 
-spec fn stands_for(listed: Entry, db: State, id: Str, saved: Reading) -> Bool {
+pub fn read(db: State, sailor: Sailor) -> Logbook {
+  claim sails.are_as_saved(result.sails, db)
+  claim are_as_saved(result.samples, db)
+  claim polar.is_curve_of(result.curve, result.samples)
+
+  var samples = List<Sample>()
+  for row in access.readings(db, sailor) {
+    logged = row.value().measurement
+    samples.push(Sample {
+      cell: polar.cell_of(logged),
+      velocity: Velocity { speed: logged.speed, angle: logged.true_wind().angle },
+      is_questioned: not access.askers(db, sailor, row.key()).is_empty(),
+    })
+  }
+
+  Logbook { sails: sails.all(db, sailor), curve: polar.curve(samples), samples }
+}
+
+pub spec fn stands_for(listed: Entry, db: State, id: Str, saved: Reading) -> Bool {
   listed.id == id
     and listed.outing_id == saved.outing_id
     and listed.sails.id == saved.measurement.sails_id
@@ -50,7 +74,7 @@ spec fn stands_for(listed: Entry, db: State, id: Str, saved: Reading) -> Bool {
     and listed.is_questioned == access.has_open_question(db, id)
 }
 
-spec fn is_compared_with(listed: Entry, curve: Curve) -> Bool {
+pub spec fn is_compared_with(listed: Entry, curve: Curve) -> Bool {
   opaque
 
   listed.curve_speed == curve.get(listed.cell)?.speed
@@ -62,39 +86,22 @@ spec fn is_compared_with(listed: Entry, curve: Curve) -> Bool {
     }
 }
 
-pub spec fn samples_in(entries: [Entry]) -> [Sample] {
-  entries.map(it => Sample {
-    cell: it.cell,
-    velocity: Velocity { speed: it.speed, angle: it.angle },
-    is_questioned: it.is_questioned,
-  })
-}
-
-pub fn read(db: State, sailor: Sailor) -> Logbook {
-  claim if succeeds { sails.are_as_saved(result.sails, db) }
-  claim if succeeds { are_as_saved(result.entries, db) }
-  claim if succeeds { polar.is_curve_of(result.curve, samples_in(result.entries)) }
+// An outing's readings, in the order that they were logged.
+pub fn Logbook.outing_entries(self, db: State, sailor: Sailor, outing_id: Str) -> List<Entry> {
+  spec saved = db.readings.entries().filter(it => it.1.outing_id == outing_id)
   claim if succeeds {
-    every listed in result.entries { is_compared_with(listed, result.curve) }
+    result.size == saved.size and every i, listed in result {
+      stands_for(listed, db, saved[i].0, saved[i].1) and is_compared_with(listed, @curve)
+    }
   }
 
   // The store's invariants see to this condition.
-  claim if every (_, saved) in db.readings.entries() {
-    db.sail_plans.row(saved.measurement.sails_id) is not none
-  } {
+  claim if every (_, reading) in saved { @sails.any(it => it.id == reading.measurement.sails_id) } {
     succeeds
   }
 
-  all_sails = sails.all(db, sailor)
-  var entries = List<Entry>()
-  for (id, saved) in access.readings(db, sailor) {
-    entries.push(entry(db, sailor, all_sails, id, saved))
-  }
-
-  curve = polar.curve(samples(entries))
-  for edit listed in entries { listed.compare_with(curve) }
-
-  Logbook { sails: all_sails, entries, curve }
+  access.outing_readings(db, sailor, outing_id)
+    .map(((id, reading)) => @entry(db, sailor, id, reading))
 }
 
 fn Entry.compare_with(edit self, curve: Curve) {
@@ -105,17 +112,19 @@ fn Entry.compare_with(edit self, curve: Curve) {
   @percent = if @is_questioned { none } else { @curve_speed.map(it => percent_of(@speed, it)) }
 }
 
-fn entry(db: State, sailor: Sailor, all_sails: [Sails], id: Str, saved: Reading) -> Entry {
-  claim if succeeds { stands_for(result, db, id, saved) }
+pub fn Logbook.entry(self, db: State, sailor: Sailor, id: Str, saved: Reading) -> Entry {
+  claim if succeeds {
+    stands_for(result, db, id, saved) and is_compared_with(result, @curve)
+  }
 
   logged = saved.measurement
   wind = logged.true_wind()
-  Entry {
+  var listed = Entry {
     id,
     outing_id: saved.outing_id,
     author: account.name_of(db, saved.author_id),
     minute: saved.origin?.minute,
-    sails: sails.find(all_sails, logged.sails_id),
+    sails: sails.find(@sails, logged.sails_id),
     wind: wind.speed,
     angle: wind.angle,
     side: logged.side,
@@ -123,16 +132,9 @@ fn entry(db: State, sailor: Sailor, all_sails: [Sails], id: Str, saved: Reading)
     cell: polar.cell_of(logged),
     is_questioned: not access.askers(db, sailor, id).is_empty(),
   }
-}
 
-pub fn samples(entries: [Entry]) -> List<Sample> {
-  claim result == samples_in(entries)
-
-  entries.map(it => Sample {
-    cell: it.cell,
-    velocity: Velocity { speed: it.speed, angle: it.angle },
-    is_questioned: it.is_questioned,
-  })
+  listed.compare_with(@curve)
+  listed
 }
 
 // How some readings compare with the curve. `percent` is none if none of them could be compared.

@@ -5,7 +5,7 @@ import time
 import server/backend { Now, Tx, User }
 import server/private_rows { Private }
 import ../share/grid { Band }
-import ./access
+import ./access { Sailor }
 import ./account
 import ./diagram { Plotted }
 import ./logbook { Entry, Logbook, Score, score, sums_up }
@@ -55,8 +55,8 @@ fn Details.to_save(self, now: Moment) -> state.Outing {
   state.Outing { title: @title, date: @date, notes: @notes }
 }
 
-spec fn logged_in(book: Logbook, outing_id: Str) -> [Entry] {
-  book.entries.filter(it => it.outing_id == outing_id)
+spec fn logged_in(db: State, sailor: Sailor, outing_id: Str) -> [Entry] fails calls.CallError {
+  logbook.read(db, sailor).outing_entries(db, sailor, outing_id)
 }
 
 spec fn is_scored_from(row: ListedOuting, entries: [Entry]) -> Bool {
@@ -69,31 +69,17 @@ spec fn is_scored_from(row: ListedOuting, entries: [Entry]) -> Bool {
 export query list(user: User, db: State) -> List<ListedOuting> {
   claim if succeeds {
     every row in result {
-      is_scored_from(row, logged_in(logbook.read(db, access.aboard(user)), row.id))
+      is_scored_from(row, logged_in(db, access.aboard(user), row.id))
     }
   }
 
+  claim if succeeds { result.size == access.outings(db, access.aboard(user)).size }
+
   sailor = access.aboard(user)
-  latest_first(access.outings(db, sailor), logbook.read(db, sailor))
-}
-
-fn latest_first(outings: Map<Text, state.Outing>, book: Logbook) -> List<ListedOuting> {
-  claim result.size == outings.size
-  claim every row in result { is_scored_from(row, logged_in(book, row.id)) }
-
-  by_outing = entries_by_outing(book)
-  rows = outings.map((id, saved) => listed(id, saved, by_outing.get(id) else []))
-  prove every row in rows { is_scored_from(row, by_outing.get(row.id) else []) }
+  book = logbook.read(db, sailor)
+  rows = access.outings(db, sailor)
+    .map((id, saved) => listed(id, saved, book.outing_entries(db, sailor, id)))
   rows.sorted_by(it => it.date).reversed()
-}
-
-fn entries_by_outing(book: Logbook) -> Map<Text, List<Entry>> {
-  claim every id: Text { (result.get(id) else []) == logged_in(book, id) }
-
-  var by_outing = Map<Text, List<Entry>>()
-  for entry in book.entries { by_outing.get_or_insert(entry.outing_id, []).push(entry) }
-
-  by_outing
 }
 
 fn listed(id: Str, saved: state.Outing, entries: [Entry]) -> ListedOuting {
@@ -127,7 +113,7 @@ fn OutingScores.new(entries: [Entry]) -> OutingScores {
 
 export query report(user: User, db: State, id: Text) -> OutingReport {
   claim if succeeds {
-    result.entries == logged_in(logbook.read(db, access.aboard(user)), id).reversed()
+    result.entries == logged_in(db, access.aboard(user), id).reversed()
   }
 
   claim if succeeds { are_scores_of(result.scores, result.entries) }
@@ -135,7 +121,7 @@ export query report(user: User, db: State, id: Text) -> OutingReport {
   sailor = access.aboard(user)
   (starter_id, saved) = access.outing(db, sailor, id)
   book = logbook.read(db, sailor)
-  entries = book.entries.filter(it => it.outing_id == id).reversed()
+  entries = book.outing_entries(db, sailor, id).reversed()
   OutingReport {
     outing: Outing { id, details: Details(saved) },
     started_by: account.name_of(db, starter_id),

@@ -1,4 +1,5 @@
 // One point of the diagram, and the readings behind it.
+import extra/data_table { Query }
 import ../../share/grid { Angle, Band }
 import ../../src/diagram
 import ./labels
@@ -9,8 +10,17 @@ view PointScreen(
   band: Band,
   sails_id: Text,
   pool_angle: Angle,
+  edit sort: Text = "",
+  edit page: Int = 1,
+  edit page_size: Int = 25,
 ) at "/points/{band}/{sails_id}/{pool_angle}" in Shell {
-  live report = await Server.diagram.point_report(band, sails_id, pool_angle)
+  live report = await Server.diagram.point_report(band, sails_id, pool_angle, query: Query {
+    sort: @sort,
+    page: @page,
+    page_size: @page_size,
+  })
+
+  live query = Query { sort: @sort, page: @page, page_size: @page_size }
   live heading = "{@report.sails.name} at {@report.point?.angle else pool_angle}°"
 
   <title>{@heading}</title>
@@ -35,5 +45,11 @@ view PointScreen(
   } else {
     <p class="alert">"There's no point here until it has three unquestioned readings."</p>
   }
-  <ReadingTable entries={@report.entries}/>
+  <ReadingTable
+    entries={@report.readings.rows}
+    query={@query}
+    server_total={@report.readings.total}
+    is_loading={@report.readings.query != @query}
+    on.query={(@sort, @page, @page_size) = (value.sort, value.page, value.page_size)}
+  />
 }

@@ -1,12 +1,20 @@
 // A table of readings, each beside the shared curve's speed at the same point.
-import extra/data_table { column }
+import extra/data_table { Query, column }
 import ../../share/minutes
 import ../../src/logbook { Entry }
 import ./labels { AngleLabel, Percent, SailsLabel }
 
-const one_page = data_table.Query {}.page_size
+const one_page = Query {}.page_size
 
-pub view ReadingTable(entries: List<Entry>, shows_minutes: Bool = false) {
+// With a `server_total`, `entries` are just the page that `query` asks for, out of that many.
+pub view ReadingTable(
+  entries: List<Entry>,
+  shows_minutes: Bool = false,
+  query: Query? = none,
+  server_total: Int? = none,
+  is_loading: Bool = false,
+  on.query: Query,
+) {
   live columns = [
     column("sails.name", "Sails"),
     column("minute", "Minute", hidden: not shows_minutes),
@@ -17,7 +25,16 @@ pub view ReadingTable(entries: List<Entry>, shows_minutes: Bool = false) {
     column("percent", "Of curve", cell_class: "card-top"),
     column("author", "Logged by", cell_class: "wide-only"),
   ]
-  live table = data_table.table(entries, entry => entry.id, @columns)
+  live table = data_table.table(
+    entries,
+    entry => entry.id,
+    @columns,
+    query,
+    server_total: server_total,
+    is_loading: is_loading,
+    server_sorts: @columns.size,
+    on.query: on.query(value),
+  )
 
   <data_table.Table table={@table} label="Readings" empty="No readings have been logged here.">
     view cell(entry, field) {
@@ -47,5 +64,5 @@ pub view ReadingTable(entries: List<Entry>, shows_minutes: Bool = false) {
       }
     }
   </data_table.Table>
-  if entries.size > one_page { <data_table.Footer table={@table}/> }
+  if (server_total else entries.size) > one_page { <data_table.Footer table={@table}/> }
 }

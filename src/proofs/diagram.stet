@@ -2,23 +2,23 @@
 part of diagram
 
 proof fn drawn_angles_were_sailed(book: Logbook, shown: Diagram) {
-  require polar.is_curve_of(book.curve, logbook.samples_in(book.entries)) and draws(shown, book)
+  require polar.is_curve_of(book.curve, book.samples) and draws(shown, book)
 
-  claim were_sailed(shown.points, book.entries)
+  claim were_sailed(shown.points, book.samples)
 
-  prove every plotted in shown.points { was_sailed(plotted, book.entries) } by {
+  prove every plotted in shown.points { was_sailed(plotted, book.samples) } by {
     plotted_angle_was_sailed(book, plotted)
   }
 }
 
 proof fn plotted_angle_was_sailed(book: Logbook, shown: Plotted) {
-  require polar.is_curve_of(book.curve, logbook.samples_in(book.entries))
+  require polar.is_curve_of(book.curve, book.samples)
   require book.curve.values().any(it => plots(shown, book, it))
 
-  claim was_sailed(shown, book.entries)
+  claim was_sailed(shown, book.samples)
 
   point = book.curve.values().first_where(it => plots(shown, book, it)) else never
-  polar.angle_is_among_its_samples(book.curve, logbook.samples_in(book.entries), point)
+  polar.angle_is_among_its_samples(book.curve, book.samples, point)
 }
 
 proof fn best_point_is_best_shown(

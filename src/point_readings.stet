@@ -1,0 +1,85 @@
+// Lists a point's readings a page at a time, since one point may have all of the boat's.
+import extra/data_table { Query, ServerPage }
+import extra/data_table/showing { Order, SortKey }
+import extra/text_order
+import ../share/measurement { BoatSpeed }
+import ./access { Sailor }
+import ./logbook { Entry, Logbook }
+import ./polar { Cell }
+import ./state { State }
+
+spec fn ids_at(db: State, cell: Cell) -> [Text] {
+  db.readings.entries().filter(it => polar.cell_of(it.1.measurement) == cell).map(it => it.0)
+}
+
+pub fn page(
+  db: State,
+  sailor: Sailor,
+  book: Logbook,
+  cell: Cell,
+  query: Query,
+) -> ServerPage<Entry> {
+  claim if succeeds { result.total == ids_at(db, cell).size }
+  claim if succeeds {
+    result.rows.map(it => it.id) == query.page_of(in_order(db, sailor, book, cell, query.sort)).rows
+  }
+
+  claim if succeeds {
+    every listed in result.rows {
+      db.readings.row(listed.id) is some(saved)
+        and logbook.stands_for(listed, db, listed.id, saved)
+        and logbook.is_compared_with(listed, book.curve)
+    }
+  }
+
+  shown = query.page_of(in_order(db, sailor, book, cell, query.sort))
+  ServerPage { rows: shown.rows.map(id => entry(db, sailor, book, id)), total: shown.total, query }
+}
+
+fn in_order(db: State, sailor: Sailor, book: Logbook, cell: Cell, sort: Str) -> List<Text> {
+  claim if succeeds { is_permutation(result, ids_at(db, cell)) }
+
+  ids = slowest_first(db, sailor, cell)
+  keys = data_table.read_sorts(sort).filter_map(column => SortKey {
+    values: try column_values(db, sailor, book, ids, column.field),
+    is_descending: column.is_descending,
+  })
+
+  Order.by_each(keys, ids.size).positions.map(position => ids[position])
+}
+
+// This is the usual order, since it makes a reading that's out of line easy to spot.
+fn slowest_first(db: State, sailor: Sailor, cell: Cell) -> List<Text> {
+  claim is_permutation(result, ids_at(db, cell))
+
+  var found = List<(BoatSpeed, Text)>()
+  for row in access.readings(db, sailor) {
+    logged = row.value().measurement
+    if polar.cell_of(logged) == cell { found.push((logged.speed, row.key())) }
+  }
+
+  found.sort_by(it => it.0)
+  found.map(it => it.1)
+}
+
+fn entry(db: State, sailor: Sailor, book: Logbook, id: Str) -> Entry {
+  book.entry(db, sailor, id, access.reading(db, sailor, id))
+}
+
+// A number to sort each reading by. The other columns are the same for all of a point's readings.
+fn column_values(db: State, sailor: Sailor, book: Logbook, ids: [Text], field: Str) -> List<Int?>? {
+  match field {
+    "wind" => ids.map(id => some(entry(db, sailor, book, id).wind.units))
+    "angle" => ids.map(id => some(Int(entry(db, sailor, book, id).angle)))
+    "speed" => ids.map(id => some(entry(db, sailor, book, id).speed.units))
+    "percent" => ids.map(id => entry(db, sailor, book, id).percent)
+    "author" => {
+      var authors = Set<Text>()
+      for id in ids { authors.add(entry(db, sailor, book, id).author) }
+
+      in_order = authors.into_list().sorted_by(it => text_order.sort_key(it))
+      ids.map(id => in_order.find(entry(db, sailor, book, id).author))
+    }
+    else => none
+  }
+}
