@@ -68,7 +68,7 @@ Putting a stretch's sails right:
 - A server starts with one owner, who may make someone else an owner too.
 - Two people may have the same name.
 - The form for a reading needs a signal. Without one, it says so and keeps that one reading, to be sent later.
-- Typed and questioned readings count toward the limits like any others. If both limits would be passed, the message gives the boat's.
+- Typed and questioned readings count toward the limits like any others. If a log would pass both, the message gives the one that it reaches first.
 - A log that would pass a limit is still shown with the readings that it would make, and is refused when it's saved.
 - Someone who is put ashore or disabled keeps their readings in the diagram.
 - The form for a reading starts from the person's last typed reading, and never from one that a log made.

@@ -4,7 +4,6 @@ import calls
 import time { Date }
 import server/backend { Staff, User }
 import server/private_rows { Private }
-import server/store
 import ../share/minutes { Minute }
 import ./roles { Role }
 import ./state { Outing, Question, Reading, SailPlan, State }
@@ -74,8 +73,12 @@ pub fn outing_to_change(db: State, sailor: Sailor, id: Str) -> (Text, Outing) {
 
 pub fn Sailor.is_author_of(self, saved: Reading) -> Bool { saved.author_id == @id }
 
-// Walks the readings in the order that they were logged. There may be too many to copy them all.
-pub fn readings(db: State, _sailor: Sailor) -> store.Iter<Text, Reading> { db.readings.all() }
+// The readings' ids, in the order that they were logged. There may be too many to copy the rows.
+pub fn reading_ids(db: State, _sailor: Sailor) -> List<Text> {
+  claim result == db.readings.entries().map(it => it.0)
+
+  db.readings.all().keys()
+}
 
 pub fn outing_readings(db: State, _sailor: Sailor, outing_id: Str) -> List<(Text, Reading)> {
   spec expected = db.readings.entries().filter(it => it.1.outing_id == outing_id)

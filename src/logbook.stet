@@ -36,28 +36,31 @@ pub data Logbook { sails: List<Sails>, samples: List<Sample>, curve: Curve }
 
 // Whether each saved reading has one sample, and there are no others.
 spec fn are_as_saved(samples: [Sample], db: State) -> Bool {
-  samples == db.readings.entries().map(((id, saved)) => Sample {
-    cell: polar.cell_of(saved.measurement),
-    velocity: Velocity {
-      speed: saved.measurement.speed,
-      angle: saved.measurement.true_wind().angle,
-    },
-    is_questioned: access.has_open_question(db, id),
-  })
+  saved = db.readings.entries()
+  samples.size == saved.size
+    and every i, sample in samples { is_sample_of(sample, db, saved[i].0, saved[i].1) }
+}
+
+spec fn is_sample_of(sample: Sample, db: State, id: Str, saved: Reading) -> Bool {
+  sample.cell == polar.cell_of(saved.measurement)
+    and sample.velocity.angle == saved.measurement.true_wind().angle
+    and sample.velocity.speed == saved.measurement.speed
+    and sample.is_questioned == access.has_open_question(db, id)
 }
 
 pub fn read(db: State, sailor: Sailor) -> Logbook {
-  claim sails.are_as_saved(result.sails, db)
-  claim are_as_saved(result.samples, db)
-  claim polar.is_curve_of(result.curve, result.samples)
+  claim succeeds
+  claim if succeeds { sails.are_as_saved(result.sails, db) }
+  claim if succeeds { are_as_saved(result.samples, db) }
+  claim if succeeds { polar.is_curve_of(result.curve, result.samples) }
 
   var samples = List<Sample>()
-  for row in access.readings(db, sailor) {
-    logged = row.value().measurement
+  for id in access.reading_ids(db, sailor) {
+    logged = access.reading(db, sailor, id).measurement
     samples.push(Sample {
       cell: polar.cell_of(logged),
       velocity: Velocity { speed: logged.speed, angle: logged.true_wind().angle },
-      is_questioned: not access.askers(db, sailor, row.key()).is_empty(),
+      is_questioned: not access.askers(db, sailor, id).is_empty(),
     })
   }
 

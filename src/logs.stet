@@ -110,11 +110,7 @@ export mutation save(
   }
 
   log = log_file.read(file.bytes, day) catch refusal { fail calls.invalid(refusal.reason) }
-  count = add_readings(edit db, edit tx, sailor, outing_id, day, log, steps)
-
-  // Older data may be over a limit already, which is no reason to refuse a log that adds nothing.
-  if count > 0 { readings.check_limits(db, outing_id) }
-  count
+  add_readings(edit db, edit tx, sailor, outing_id, day, log, steps)
 }
 
 fn add_readings(
@@ -126,10 +122,15 @@ fn add_readings(
   log: Log,
   steps: Steps,
 ) -> Int {
-  claim is_saving_of(log, steps, outing_id, day, before: old db, after: db)
-  claim result == db.readings.size() - (old db).readings.size()
+  claim if succeeds {
+    is_saving_of(log, steps, outing_id, day, before: old db, after: db)
+  }
 
-  // The store's rule, that no minute has two readings, rests on this.
+  claim if succeeds { result == db.readings.size() - (old db).readings.size() }
+
+  // The store's rules, that an outing keeps to its limit and no minute has two readings, rest on
+  // these.
+  claim identical(db, old db) or db.readings.count_by(it => it.outing, outing_id) <= 10_000
   claim every one: Text {
     if db.readings.row(one)?.origin is some(origin) and (old db).readings.row(one) is none {
       every other: Text {
@@ -143,6 +144,9 @@ fn add_readings(
   for minute in 0..minutes.per_day {
     is_in = access.is_in(db, sailor, day, minute)
     :reading(measurement) = log_plan.outcome(log, steps, minute, is_in) else continue
+
+    // If this fails, the readings before it aren't saved either.
+    readings.check_room_for_one(db, outing_id)
     db.readings.insert(tx.new_id(), state.Reading {
       outing_id,
       author_id: sailor.id,

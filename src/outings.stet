@@ -77,8 +77,13 @@ export query list(user: User, db: State) -> List<ListedOuting> {
 
   sailor = access.aboard(user)
   book = logbook.read(db, sailor)
-  rows = access.outings(db, sailor)
-    .map((id, saved) => listed(id, saved, book.outing_entries(db, sailor, id)))
+  var rows = List<ListedOuting>()
+  for id, saved in access.outings(db, sailor) {
+    invariant every row in rows { is_scored_from(row, logged_in(db, sailor, row.id)) }
+
+    rows.push(listed(id, saved, book.outing_entries(db, sailor, id)))
+  }
+
   rows.sorted_by(it => it.date).reversed()
 }
 

@@ -6,10 +6,18 @@ import ../share/measurement { BoatSpeed }
 import ./access { Sailor }
 import ./logbook { Entry, Logbook }
 import ./polar { Cell }
-import ./state { State }
+import ./state { Reading, State }
 
-spec fn ids_at(db: State, cell: Cell) -> [Text] {
-  db.readings.entries().filter(it => polar.cell_of(it.1.measurement) == cell).map(it => it.0)
+spec fn ids_at(saved: [(Text, Reading)], cell: Cell) -> [Text] {
+  saved.filter(it => polar.cell_of(it.1.measurement) == cell).map(it => it.0)
+}
+
+spec fn is_as_saved(listed: Entry, db: State, book: Logbook) -> Bool {
+  opaque
+
+  db.readings.row(listed.id) is some(saved)
+    and logbook.stands_for(listed, db, listed.id, saved)
+    and logbook.is_compared_with(listed, book.curve)
 }
 
 pub fn page(
@@ -19,17 +27,13 @@ pub fn page(
   cell: Cell,
   query: Query,
 ) -> ServerPage<Entry> {
-  claim if succeeds { result.total == ids_at(db, cell).size }
+  claim if succeeds { result.total == ids_at(db.readings.entries(), cell).size }
   claim if succeeds {
     result.rows.map(it => it.id) == query.page_of(in_order(db, sailor, book, cell, query.sort)).rows
   }
 
   claim if succeeds {
-    every listed in result.rows {
-      db.readings.row(listed.id) is some(saved)
-        and logbook.stands_for(listed, db, listed.id, saved)
-        and logbook.is_compared_with(listed, book.curve)
-    }
+    every listed in result.rows { is_as_saved(listed, db, book) }
   }
 
   shown = query.page_of(in_order(db, sailor, book, cell, query.sort))
@@ -37,7 +41,7 @@ pub fn page(
 }
 
 fn in_order(db: State, sailor: Sailor, book: Logbook, cell: Cell, sort: Str) -> List<Text> {
-  claim if succeeds { is_permutation(result, ids_at(db, cell)) }
+  claim if succeeds { is_permutation(result, ids_at(db.readings.entries(), cell)) }
 
   ids = slowest_first(db, sailor, cell)
   keys = data_table.read_sorts(sort).filter_map(column => SortKey {
@@ -45,29 +49,37 @@ fn in_order(db: State, sailor: Sailor, book: Logbook, cell: Cell, sort: Str) -> 
     is_descending: column.is_descending,
   })
 
-  Order.by_each(keys, ids.size).positions.map(position => ids[position])
+  positions = Order.by_each(keys, ids.size).positions
+  prove is_permutation(positions.map(it => Int(it)), range_list(0, ids.size))
+  prove range_list(0, ids.size).map(position => ids[position]) == ids
+  positions.map(position => ids[position])
 }
 
 // This is the usual order, since it makes a reading that's out of line easy to spot.
 fn slowest_first(db: State, sailor: Sailor, cell: Cell) -> List<Text> {
-  claim is_permutation(result, ids_at(db, cell))
+  claim if succeeds { is_permutation(result, ids_at(db.readings.entries(), cell)) }
 
   var found = List<(BoatSpeed, Text)>()
-  for row in access.readings(db, sailor) {
-    logged = row.value().measurement
-    if polar.cell_of(logged) == cell { found.push((logged.speed, row.key())) }
+  for done, id in access.reading_ids(db, sailor) {
+    invariant found.map(it => it.1) == ids_at(db.readings.entries()[..done], cell)
+
+    logged = access.reading(db, sailor, id).measurement
+    if polar.cell_of(logged) == cell { found.push((logged.speed, id)) }
   }
 
-  found.sort_by(it => it.0)
-  found.map(it => it.1)
+  found.sorted_by(it => it.0).map(it => it.1)
 }
 
 fn entry(db: State, sailor: Sailor, book: Logbook, id: Str) -> Entry {
+  claim if succeeds { result.id == id and is_as_saved(result, db, book) }
+
   book.entry(db, sailor, id, access.reading(db, sailor, id))
 }
 
 // A number to sort each reading by. The other columns are the same for all of a point's readings.
 fn column_values(db: State, sailor: Sailor, book: Logbook, ids: [Text], field: Str) -> List<Int?>? {
+  claim if succeeds and result is some(values) { values.size == ids.size }
+
   match field {
     "wind" => ids.map(id => some(entry(db, sailor, book, id).wind.units))
     "angle" => ids.map(id => some(Int(entry(db, sailor, book, id).angle)))

@@ -6,6 +6,7 @@ import ../share/measurement { Measurement, TrueWind }
 import ../share/minutes { Minute }
 import ./access { Sailor }
 import ./account
+import ./roles { Role }
 import ./sails { Sails }
 import ./state { State }
 
@@ -56,9 +57,18 @@ export mutation log(
   outing_id: Text,
   measurement: Measurement,
 ) -> Text {
+  // The limits never turn away a reading that there's room for.
+  claim succeeds
+    == (user.role >= Role.crew.rank()
+      and (old db).outings.row(outing_id) is not none
+      and (old db).sail_plans.row(measurement.sails_id)?.is_retired == false
+      and (old db).readings.size() < 300_000
+      and (old db).readings.count_by(it => it.outing, outing_id) < 10_000)
+
   sailor = access.aboard(user)
   _ = access.outing(db, sailor, outing_id)
   check_sails_are_in_use(db, sailor, measurement.sails_id)
+  check_room_for_one(db, outing_id)
   id = tx.new_id()
   db.readings.insert(id, state.Reading {
     outing_id,
@@ -67,7 +77,6 @@ export mutation log(
     measurement,
   })
 
-  check_limits(db, outing_id)
   id
 }
 
@@ -109,11 +118,9 @@ pub fn check_sails_are_in_use(db: State, sailor: Sailor, sails_id: Str) {
   }
 }
 
-// Call this after adding readings to an outing. If it fails, none of them is saved.
-pub fn check_limits(db: State, outing_id: Str) {
-  if db.readings.size() > state.max_readings { fail over_limit("The boat", state.max_readings) }
-
-  if db.readings.count_by(it => it.outing, outing_id) > state.max_outing_readings {
+pub fn check_room_for_one(db: State, outing_id: Str) {
+  if db.readings.size() >= state.max_readings { fail over_limit("The boat", state.max_readings) }
+  if db.readings.count_by(it => it.outing, outing_id) >= state.max_outing_readings {
     fail over_limit("An outing", state.max_outing_readings)
   }
 }
