@@ -122,3 +122,66 @@ test "a row with more cells than any spreadsheet's is unreadable" {
   row = "{usual_columns}2026-06-01 14:00:00,5,12,45{",".repeat(16_380)}"
   expect counts(row) == (1, 0) and counts("{row},\n{four_of("14:01")}") == (4, 1)
 }
+
+// ## Rows that don't fit the first line
+
+pub const with_notes = "time,speed,tws,twa,note"
+
+// A row for every 15 seconds of these minutes after 14:00, with no line ends.
+pub fn lines_for(first: Int, count: Int, values: Str = "5.0,12,45,") -> List<Text> {
+  List
+    .filled_by(count, i => four_of("14:{(first + i).zero_pad(2)}", values: values))
+    .flat_map(minute => minute.lines().map(it => Text(it)))
+}
+
+// How many minutes are steady, how many are unsteady, and how many rows are ignored.
+fn tally(file: Str) -> (Int, Int, Int) {
+  log = read(file, june_first)
+  summaries = log.summaries
+  (
+    summaries.count(it => it is :steady(_)),
+    summaries.count(it => it is :unsteady),
+    log.ignored_count,
+  )
+}
+
+pub fn joined(later_names: Str, values: Str) -> Text {
+  "{with_notes}\n{lines_for(0, 10).join("\n")}\n{later_names}\n{lines_for(10, 10, values: values).join("\n")}"
+}
+
+pub const columns_change = "The file's columns change partway through. Bring each part separately."
+
+test "a file is refused if a later line names other columns" {
+  later_names = each(
+    "time,speed,aws,awa,note",
+    "time,tws,speed,twa,note",
+    "\u{feff}time,speed,aws,awa,note",
+    "\u{feff}\"time\",\"speed\",\"aws\",\"awa\",\"note\"",
+    "time,speed,aws,awa,\"note",
+    "time,speed,tws,twa",
+    " SPEED , Time ",
+  )
+  expect refusal(joined(later_names, "5.0,16,32")) == columns_change
+}
+
+test "a later line is just an ignored row if it names the same columns, or lacks time or speed" {
+  later_names = each(
+    "Time,Speed,TWS,TWA,Note",
+    "\u{feff} time , \"speed\" ,tws,twa,note",
+    "time,speed,tws,twa,note,, ",
+    "time,knots,knots,degrees",
+    "\"time,speed\",aws,awa",
+    "\"Lost time, speed, time",
+  )
+  expect tally(joined(later_names, "5.0,12,45,")) == (20, 0, 1)
+}
+
+test "a row with more cells than the first line is ignored, unless the extra ones are blank" {
+  with_commas = usual_columns + lines_for(0, 10, values: "5,2,12,4,45").join("\n")
+  expect tally(with_commas) == (0, 0, 40)
+
+  padded = usual_columns + lines_for(0, 10, values: "5.2,12.4,45{each(",", ", ,\"\"")}").join("\n")
+  expect tally(padded) == (10, 0, 0)
+  expect read(padded, june_first).summaries[840..850]
+    .all(it => it == :steady(showing(5.2, 12.4, 45)))
+}
