@@ -185,3 +185,49 @@ test "a row with more cells than the first line is ignored, unless the extra one
   expect read(padded, june_first).summaries[840..850]
     .all(it => it == :steady(showing(5.2, 12.4, 45)))
 }
+
+// What one instrument recorded. Its columns are turned round by `turn`, and each row is its
+// figures and whether it's written with decimal commas.
+data Part {
+  is_apparent: Bool,
+  turn: Turn,
+  has_capitals: Bool,
+  has_byte_order_mark: Bool,
+  rows: List<(Figures, Bool)>,
+}
+
+type Turn = Int where 0 <= it <= 2
+
+fn Part.line(self, cells: [Text]) -> Text { (cells[@turn..] + cells[..@turn]).join(",") + "\n" }
+
+fn Part.text(self) -> Text {
+  (wind_name, angle_name) = if @is_apparent { ("aws", "awa") } else { ("tws", "twa") }
+  names = @line(["time", "speed", wind_name, angle_name, "depth"])
+  var text = if @has_byte_order_mark { "\u{feff}" } else { "" }
+  text += if @has_capitals { names.upper_ascii().replace(",", " , ") } else { names }
+  for (shown, has_commas) in @rows {
+    row = @line(["2026-06-01 14:00:00", "{shown.speed}", "{shown.wind}", "{shown.angle}", "4"])
+    text += if has_commas { row.replace(".", ",") } else { row }
+  }
+
+  text
+}
+
+test "however logs are joined, a row is only ever read as what its own instrument showed" (
+  first: Part,
+  later: List<Part>,
+) {
+  parts = [first] + later
+  file = parts.map(it => it.text()).join("")
+  if later.any(it => it.is_apparent != first.is_apparent or it.turn != first.turn) {
+    expect refusal(file) == columns_change
+    return
+  }
+
+  found = contents(file, june_first)
+  written = parts.flat_map(it => it.rows)
+  expect found.is_apparent == first.is_apparent
+  expect found.rows.map(it => (it.figures.speed, it.figures.wind, it.figures.angle))
+    == written.filter(it => not it.1).map(((shown, _)) => (shown.speed, shown.wind, shown.angle))
+  expect found.ignored_count == later.size + written.count(it => it.1)
+}
