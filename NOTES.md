@@ -29,6 +29,7 @@ The diagram:
 - A line joins two points only if their pools are neighbors.
 
 The instruments' logs:
+- A log is refused if a later line names other columns. A row with more cells than the first line makes no reading, unless the extra ones are blank.
 - No minute ever has two readings from logs, whoever brings them in, and however often. A reading keeps its minute and its log until it's deleted.
 - A reading is made only from a steady minute, with the sails given for it, and every such minute that isn't already in gets one.
 - Saving a log makes all of its readings or none, and whoever saves it is their author. The file isn't kept.
@@ -74,6 +75,7 @@ Putting a stretch's sails right:
 - The form for a reading starts from the person's last typed reading, and never from one that a log made.
 - A minute is a date and a time as the log wrote them. It stays in when its reading is questioned or corrected, or its outing's date changes, and is freed when the reading is deleted. A typed reading has no minute.
 - If a minute's earliest rows have the same second and are on both sides, its reading is on starboard. Rows with the same time all count.
+- Blank cells at the end of a line of names aren't names, so they don't count as a change of columns. A line whose last quote isn't closed can still name other columns, and get the file refused.
 - Before a log is saved, its first and last times are those of the rows that aren't ignored. In an outing's list of logs, its times and its count are those of the readings that it still has.
 - Steps can be given in any order, and each lasts until the next one's minute. A log is refused if any step has sails that are retired or deleted, even one that would make no reading.
 - A log is refused if its outing's date isn't the one that it was looked at with.

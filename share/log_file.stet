@@ -42,8 +42,9 @@ const leniency = csv.Leniency { quotes: :allow_stray, trim_around_quotes: true }
 const max_columns = 16_384
 
 fn contents(file: [u8], day: Date) -> Contents {
-  // The columns that we read are ASCII, so the others may be in any encoding that extends it.
-  text = csv.repair(file.utf8_lossy(), ',', leniency)
+  // The columns that we read are ASCII, so the others may be in any encoding that extends it. Files
+  // that have been joined may each begin with a byte-order mark.
+  text = csv.repair(file.utf8_lossy().replace("\u{feff}", ""), ',', leniency)
   var lines = text.bytes.split('\n'), reader = csv.line_reader(',')
   reader.max_cells = max_columns
 
@@ -54,6 +55,11 @@ fn contents(file: [u8], day: Date) -> Contents {
   columns = Columns(if has_names { reader.row } else { [] })
   var found = Contents { is_apparent: columns.is_apparent }
   while next_row(edit reader, edit lines) is some(outcome) {
+    if outcome is :row { columns.check_unchanged_by(reader.row) }
+    if outcome is :invalid(:unclosed_quote) {
+      columns.check_unchanged_by(cells_once_closed(reader.raw_lines()))
+    }
+
     if outcome is :row and columns.read(reader.row, day) is some(row) {
       found.rows.push(row)
     } else {
@@ -81,19 +87,45 @@ fn next_row(edit reader: csv.LineReader, edit lines: ByteParts) -> csv.LineResul
   }
 }
 
+// A line whose last quote isn't closed is no row, but it may still name other columns.
+fn cells_once_closed(line: [u8]) -> List<Text> {
+  closed = line.utf8_lossy() + "\""
+  var reader = csv.reader(closed, ',')
+  reader.max_cells = max_columns
+  if (reader.next() catch _ { false }) { reader.row } else { [] }
+}
+
 // ## The first line
 
-// Where each of a row's four values is.
-data Columns { time: Int, speed: Int, wind: Int, angle: Int, is_apparent: Bool }
+// Where each of a row's four values is, among the first line's `names`.
+data Columns { names: List<Text>, time: Int, speed: Int, wind: Int, angle: Int, is_apparent: Bool }
+
+fn as_names(cells: [Text]) -> List<Text> { cells.map(it => it.trim().lower_ascii()) }
 
 fn Columns.new(first_line: [Text]) -> Columns {
-  names = first_line.map(it => it.trim().lower_ascii())
+  names = as_names(first_line)
   is_apparent = not (names.has("tws") and names.has("twa"))
   (wind_name, angle_name) = if is_apparent { ("aws", "awa") } else { ("tws", "twa") }
   [time, speed, wind, angle] = ["time", "speed", wind_name, angle_name].filter_map(
     it => names.find(it)
   ) else fail Refusal { reason: "The file's first line is missing {missing_from(names)}." }
-  Columns { time, speed, wind, angle, is_apparent }
+  Columns { names, time, speed, wind, angle, is_apparent }
+}
+
+// The rows after a later line of names would be misread, unless those are the same.
+fn Columns.check_unchanged_by(self, cells: [Text]) {
+  is_naming = ["time", "speed"].all(name => cells.any(it => it.trim().equals_no_case_ascii(name)))
+  if is_naming and without_padding(as_names(cells)) != without_padding(@names) {
+    fail Refusal {
+      reason: "The file's columns change partway through. Bring each part separately.",
+    }
+  }
+}
+
+// Leaves out the blank cells at the end.
+fn without_padding(cells: [Text]) -> [Text] {
+  last = cells.find_last_where(it => not it.is_blank()) else return []
+  cells[..=last]
 }
 
 fn missing_from(names: [Text]) -> Text {
@@ -109,6 +141,9 @@ fn missing_from(names: [Text]) -> Text {
 
 // Returns none if the row is to be ignored.
 fn Columns.read(self, cells: [Text], day: Date) -> Row? {
+  // Its values aren't where the names say, as when a number has a decimal comma.
+  if without_padding(cells).size > @names.size { return none }
+
   clock = try time_on(day, (try cells.get(@time)).trim())
   speed = try BoatSpeed.of(try rounded<Knots>(try cells.get(@speed)))
   wind = try WindSpeed.of(try rounded<Knots>(try cells.get(@wind)))

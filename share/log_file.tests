@@ -98,7 +98,8 @@ test "a log's times are those of its earliest and latest rows that aren't ignore
 }
 
 test "other columns may have anything in them, and blank lines aren't rows" {
-  note = each("50°45'30\"N", "\"Tacked,\nand \"\"reefed\"\"\"", "\"Ann\" at the helm", "a,b", "")
+  note =
+    each("50°45'30\"N", "\"Tacked,\nand \"\"reefed\"\"\"", "\"Ann\" at the helm", "\"a,b\"", "")
   expect counts("time,speed,tws,twa,note\n\n{four_of("14:00", values: "5,12,45,{note}")}\r\n")
     == (4, 0)
   latin_1: [u8] = [0xb0]
@@ -114,8 +115,13 @@ test "a quote that's never closed costs only its own row" {
   expect counts("{usual_columns}2026-06-01 13:59:59,\"5\n{four_of("14:00")}") == (4, 1)
 }
 
-test "no bytes after the first line get a file refused" (bytes: List<u8>) {
-  _ = read(concat([usual_columns, bytes]), june_first)
+test "no bytes after the first line get a file refused, unless they name other columns" (
+  bytes: List<u8>,
+) {
+  _ = read(concat([usual_columns, bytes]), june_first) catch refused {
+    expect refused.reason == columns_change
+    expect bytes.lower_ascii().contains("time") and bytes.lower_ascii().contains("speed")
+  }
 }
 
 test "a row with more cells than any spreadsheet's is unreadable" {

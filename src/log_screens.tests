@@ -1,7 +1,7 @@
 // What the page shows of the instruments' logs. logs.tests has the same cases without the page.
 import test_tabs { BrowserTab, css }
 import server/scenarios { TestClient, becomes_true }
-import ../share/log_file { four_of, minute_of, usual_columns }
+import ../share/log_file { columns_change, four_of, joined, minute_of, usual_columns }
 import ../share/minutes
 import ./logbook { rows }
 import ./logs { bring, case_1, case_3, case_4, launch_in_june, reading_ids }
@@ -227,5 +227,18 @@ test "a file of over 10 MB is refused" with scenarios, test_tabs {
     tab = boat.ann.open_tab("/outings/{boat.outing}")
     choose(tab, case_1() + "\n".repeat(10_000_001 - case_1().size))
     expect tab.is_visible("That file is over 10 MB.")
+  })
+}
+
+test "a file whose columns change is refused by the page, and by the server"
+    with scenarios, test_tabs {
+  play(() => {
+    boat = launch_in_june()
+    text = joined("time,speed,aws,awa,note", "5.0,16,32")
+    tab = boat.ann.open_tab("/outings/{boat.outing}")
+    choose(tab, text)
+    expect tab.is_visible(columns_change) and not tab.is_visible("Save readings")
+    expect bring(boat, boat.ann, text) fails e and e.message == columns_change
+    expect reading_ids(boat) == []
   })
 }
