@@ -237,3 +237,28 @@ test "however logs are joined, a row is only ever read as what its own instrumen
     == written.filter(it => not it.1).map(((shown, _)) => (shown.speed, shown.wind, shown.angle))
   expect found.ignored_count == later.size + written.count(it => it.1)
 }
+
+// ## Lines
+
+// The lines of a steady hour, with these notes at 14:01:00 and 14:50:00.
+pub fn the_hour(early_note: Str = "", late_note: Str = "") -> List<Text> {
+  var rows = lines_for(0, 60)
+  rows[4] += early_note
+  rows[200] += late_note
+  [Text(with_notes)] + rows
+}
+
+test "a quote that isn't closed on its line costs that row and no other" {
+  ending = each("\n", "\r\n", "\r")
+  late_note = each("", "\"Reefed, at last\"", "50°45'30\"N", "waves 18\"")
+  expect tally(the_hour(early_note: "\"Tacked", late_note: late_note).join(ending)) == (59, 1, 1)
+  expect tally(the_hour(early_note: "\"", late_note: "\"").join(ending)) == (58, 2, 2)
+  expect tally(the_hour(early_note: "\"Tacked{ending}and reefed\"").join(ending)) == (59, 1, 2)
+}
+
+test "lines may end in any mix of LF, CR LF and CR" {
+  lines = the_hour()
+  lf_count = each(41, 1)
+  expect tally("{lines[..lf_count].join("\n")}\n{lines[lf_count..].join("\r")}\r") == (60, 0, 0)
+  expect tally("{lines.join("\n\r")}\n\r") == (60, 0, 0)
+}
