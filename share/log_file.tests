@@ -262,3 +262,45 @@ test "lines may end in any mix of LF, CR LF and CR" {
   expect tally("{lines[..lf_count].join("\n")}\n{lines[lf_count..].join("\r")}\r") == (60, 0, 0)
   expect tally("{lines.join("\n\r")}\n\r") == (60, 0, 0)
 }
+
+table Scrap | text: Str {
+  quote     | "\""
+  comma     | ","
+  space     | " "
+  word      | "x"
+  backslash | "\\"
+}
+
+table Ending | text: Str {
+  lf         | "\n"
+  cr         | "\r"
+  cr_lf      | "\r\n"
+  lf_cr      | "\n\r"
+}
+
+// A line is its scraps, which may come after a steady row's values as its note.
+data Line { has_values: Bool, scraps: List<Scrap>, ending: Ending }
+
+test "each line is blank, a row of its own or counted, whatever the other lines have" (
+  first_ending: Ending,
+  lines: List<Line>,
+) {
+  var file = "{with_notes}{first_ending.text}", rows = List<Row>(), ignored_count = 0
+  for i, line in lines {
+    values = "2026-06-01 {minutes.label(i % 1_440)}:00,5.0,12,45,"
+    text = "{if line.has_values { values } else { "" }}{line.scraps.map(it => it.text).join("")}"
+    file += "{text}{line.ending.text}"
+
+    alone = contents("{with_notes}\n{text}", june_first)
+    expect alone.rows.size + alone.ignored_count == if text.is_empty() { 0 } else { 1 }
+    if line.has_values and not text.has('"') and not line.scraps.has(:comma) {
+      expect alone.rows.size == 1
+    }
+
+    rows += alone.rows
+    ignored_count += alone.ignored_count
+  }
+
+  found = contents(file, june_first)
+  expect found.rows == rows and found.ignored_count == ignored_count
+}
