@@ -29,6 +29,7 @@ The diagram:
 - A line joins two points only if their pools are neighbors.
 
 The instruments' logs:
+- In a log that's accepted, every line after the first is blank, read as a row of its own, or counted as ignored.
 - A log is refused if a later line names other columns. A row with more cells than the first line makes no reading, unless the extra ones are blank.
 - No minute ever has two readings from logs, whoever brings them in, and however often. A reading keeps its minute and its log until it's deleted.
 - A reading is made only from a steady minute, with the sails given for it, and every such minute that isn't already in gets one.

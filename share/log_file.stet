@@ -44,12 +44,16 @@ const max_columns = 16_384
 fn contents(file: [u8], day: Date) -> Contents {
   // The columns that we read are ASCII, so the others may be in any encoding that extends it. Files
   // that have been joined may each begin with a byte-order mark.
-  text = csv.repair(file.utf8_lossy().replace("\u{feff}", ""), ',', leniency)
-  var lines = text.bytes.split('\n'), reader = csv.line_reader(',')
-  reader.max_cells = max_columns
+  text = file.utf8_lossy().replace("\u{feff}", "")
 
-  // A quote that's never closed then costs only its own row.
-  (reader.reread_after_error, reader.max_row_bytes) = (true, text.size + 1)
+  // A CR LF then leaves a blank line, which is skipped like any other.
+  with_lf = text.replace("\r", "\n")
+  var lines = with_lf.bytes.split('\n')
+  var reader = csv.line_reader_with(csv.Options {
+    leniency,
+    max_row_bytes: 5 * max_bytes,  // Repairing its quotes can make a line five times as long.
+    max_cells: max_columns,
+  })
 
   has_names = next_row(edit reader, edit lines) is some(:row)
   columns = Columns(if has_names { reader.row } else { [] })
@@ -70,20 +74,15 @@ fn contents(file: [u8], day: Date) -> Contents {
   found
 }
 
-// Skips blank lines, and returns none at the end of the file.
+// Reads the next line that isn't blank, and ends its row there, even inside a quote. Returns none
+// at the end of the file.
 fn next_row(edit reader: csv.LineReader, edit lines: ByteParts) -> csv.LineResult? {
   loop {
-    outcome = if reader.reread_next() is some(again) {
-      again
-    } else if lines.next() is some(line) {
-      reader.add_line(line)
-    } else if reader.is_mid_row() {
-      reader.end()
-    } else {
-      return none
-    }
-
-    if outcome is not :need_input { return outcome }
+    line = try lines.next()
+    if line.is_empty() { continue }
+    outcome = reader.add_line(line)
+    ending = reader.end()
+    return if outcome is :need_input { ending } else { outcome }
   }
 }
 

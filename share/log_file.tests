@@ -98,8 +98,7 @@ test "a log's times are those of its earliest and latest rows that aren't ignore
 }
 
 test "other columns may have anything in them, and blank lines aren't rows" {
-  note =
-    each("50°45'30\"N", "\"Tacked,\nand \"\"reefed\"\"\"", "\"Ann\" at the helm", "\"a,b\"", "")
+  note = each("50°45'30\"N", "\"Tacked, and \"\"reefed\"\"\"", "\"Ann\" at the helm", "\"a,b\"", "")
   expect counts("time,speed,tws,twa,note\n\n{four_of("14:00", values: "5,12,45,{note}")}\r\n")
     == (4, 0)
   latin_1: [u8] = [0xb0]

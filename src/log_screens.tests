@@ -1,7 +1,7 @@
 // What the page shows of the instruments' logs. logs.tests has the same cases without the page.
 import test_tabs { BrowserTab, css }
 import server/scenarios { TestClient, becomes_true }
-import ../share/log_file { columns_change, four_of, joined, minute_of, usual_columns }
+import ../share/log_file { columns_change, four_of, joined, minute_of, the_hour, usual_columns }
 import ../share/minutes
 import ./logbook { rows }
 import ./logs { bring, case_1, case_3, case_4, launch_in_june, reading_ids }
@@ -240,5 +240,17 @@ test "a file whose columns change is refused by the page, and by the server"
     expect tab.is_visible(columns_change) and not tab.is_visible("Save readings")
     expect bring(boat, boat.ann, text) fails e and e.message == columns_change
     expect reading_ids(boat) == []
+  })
+}
+
+test "a loose quote costs one row, in what's shown and in what's saved" with scenarios, test_tabs {
+  set_time_limit(2m)
+  text = the_hour(early_note: "\"Tacked", late_note: "waves 18\"").join("\r")
+  play(() => {
+    boat = launch_in_june()
+    tab = look(boat, boat.ann, text)
+    expect counts(tab) == ["Readings to make: 59", "Minutes unsteady: 1", "Rows ignored: 1"]
+    tab.click("Save readings")
+    expect tab.is_visible("Made 59 readings.")
   })
 }

@@ -86,6 +86,9 @@ try:
         "A row of commas": filled(COLUMNS + one_minute, b","),
         "A quote that's never closed": filled(COLUMNS + b'"\n', one_minute),
         "A quote on every line": filled(COLUMNS + one_minute, b'x,"x\n'),
+        "Blank lines": filled(COLUMNS + one_minute, b"\r"),
+        "A line of quotes": filled(COLUMNS + one_minute + b"x", b'"'),
+        "Its names over and over": COLUMNS + one_minute + COLUMNS * 500_000,
         "One long number": filled(COLUMNS + one_minute + row(0).rstrip(), b"5"),
         "Bytes that aren't text": filled(COLUMNS + one_minute, b"\xff"),
     }.items():
