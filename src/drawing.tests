@@ -1,6 +1,6 @@
 // Reads back the half circle. These tests need a real browser, which makes them slower.
-import test_tabs { BrowserTab, css }
-import server/scenarios { becomes_true }
+import test_tabs { BrowserTab, css, role }
+import server/scenarios { becomes_true, wait }
 import ./diagram { log_trials }
 import ./logbook { rows, sail_race }
 import ./main { play }
@@ -94,5 +94,64 @@ test "an outing is drawn against the curve of each band that it met" with scenar
     tab.click("6–10 kn")
     expect drawn(tab, ".point", names: "cx") == "240" and drawn(tab, ".reading") == "263.8 -9.2"
     for mark in [".point", ".reading"] { expect tab.bounding_box(css(mark)).width > 5.0 }
+  })
+}
+
+// ## Choosing a dot
+
+const drawing = css(".chart svg")
+
+// The tip that shows when the pointer rests at a place on the drawing.
+fn tip_at(tab: BrowserTab, x: F64, y: F64) -> Text {
+  tab.hover(css("h1"))
+  wait(1s)
+  tab.point_at(drawing, x, y)
+  wait(1s)
+  tab.texts(role(:tooltip)).join("")
+}
+
+// Where a click at that place leads.
+fn opened_at(tab: BrowserTab, x: F64, y: F64) -> Text {
+  tab.point_at(drawing, x, y)
+  tab.pointer_down()
+  tab.pointer_up()
+  address = tab.address()
+  tab.back()
+  address
+}
+
+test "the recommended dot opens its own point, and so does what shows of its rival's"
+    with scenarios, test_tabs {
+  set_time_limit(2m)
+  (width, is_jib_best) = (each(390, 1_280), each(true, false))
+  play(() => {
+    boat = launch()
+    (best_id, rival_id) = if is_jib_best { (boat.jib, boat.genoa) } else { (boat.genoa, boat.jib) }
+    (best, rival) = if is_jib_best { ("Jib", "Genoa") } else { ("Genoa", "Jib") }
+    _ = boat.log(best_id, 45, [5.2, 5.2, 5.2])
+    _ = boat.log(rival_id, 45, [5.1, 5.1, 5.1])
+    tab = boat.bo.open_tab("/")
+    tab.resize(width, 900)
+
+    // A knot is 50 units, so the two dots are 5 apart, and each has a radius of 4.
+    expect drawn(tab, ".halo") == "183.8 -183.8"
+    for (x, y) in [(183.8, -183.8), (182.0, -182.0)] {
+      expect tip_at(tab, x, y) == "{best} at 45°: 5.20 kn"
+      expect opened_at(tab, x, y) == "/points/moderate/{best_id}/45"
+    }
+
+    expect tip_at(tab, 179.2, -179.2) == "{rival} at 45°: 5.10 kn"
+    expect opened_at(tab, 179.2, -179.2) == "/points/moderate/{rival_id}/45"
+  })
+}
+
+test "a lone dot can be chosen from twice its radius" with scenarios, test_tabs {
+  set_time_limit(2m)
+  play(() => {
+    boat = launch()
+    _ = boat.log(boat.jib, 45, [5.2, 5.2, 5.2])
+    tab = boat.bo.open_tab("/")
+    expect tip_at(tab, 190.8, -183.8) == "Jib at 45°: 5.20 kn" and tip_at(tab, 194.8, -183.8) == ""
+    expect opened_at(tab, 183.8, -190.8) == "/points/moderate/{boat.jib}/45"
   })
 }
