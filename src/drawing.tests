@@ -1,12 +1,14 @@
 // Reads back the half circle. These tests need a real browser, which makes them slower.
 import test_tabs { BrowserTab, css, role }
 import server/scenarios { becomes_true, wait }
-import ./diagram { log_trials }
+import ../share/measurement { BoatSpeed }
+import ./diagram { Plotted, log_trials }
 import ./logbook { rows, sail_race }
 import ./main { play }
 import ./questions { ask_as }
 import ./readings { launch }
 import ./sails
+import ./outings
 
 // The values of some of an element's attributes.
 fn drawn(tab: BrowserTab, selector: Str, names: Str = "cx cy") -> Text {
@@ -101,9 +103,10 @@ test "an outing is drawn against the curve of each band that it met" with scenar
 
 const drawing = css(".chart svg")
 
-// The tip that shows when the pointer rests at a place on the drawing.
+// The tip that shows when the pointer rests at a place on the drawing. It comes from elsewhere on
+// the drawing, since a scroll would hide the tip.
 fn tip_at(tab: BrowserTab, x: F64, y: F64) -> Text {
-  tab.hover(css("h1"))
+  tab.point_at(drawing, -70.0, y)
   wait(1s)
   tab.point_at(drawing, x, y)
   wait(1s)
@@ -153,5 +156,64 @@ test "a lone dot can be chosen from twice its radius" with scenarios, test_tabs 
     tab = boat.bo.open_tab("/")
     expect tip_at(tab, 190.8, -183.8) == "Jib at 45°: 5.20 kn" and tip_at(tab, 194.8, -183.8) == ""
     expect opened_at(tab, 183.8, -190.8) == "/points/moderate/{boat.jib}/45"
+  })
+}
+
+// Three readings make a point, and one is only drawn on its outing. These all fall close together.
+data Trial { is_genoa: Bool, angle: CloseAngle, speed: CloseSpeed, makes_a_point: Bool }
+
+type CloseAngle = Int where 41 <= it <= 44
+type CloseSpeed = BoatSpeed where 5.1 <= it <= 5.4
+type Trials = List<Trial> where 2 <= it.size <= 4
+
+data Dot { tip: Text, x: F64, y: F64 }
+
+fn dot_in(tab: BrowserTab, link: Str) -> Dot {
+  [x, y] = drawn(tab, "{link} circle").words().list().filter_map(it => it.to_float())
+    else panic("a dot has a center")
+  Dot { tip: drawn(tab, link, names: "aria-label"), x, y }
+}
+
+fn dot_of(tab: BrowserTab, point: Plotted) -> Dot {
+  dot_in(tab, "[aria-label='{point.sails.name} at {point.angle}°: {point.speed} kn']")
+}
+
+// Tries five places on each dot. Each layer is painted over the next, and the tip has to be that of
+// a dot which is painted there. Near an edge, either side of it will do.
+fn expect_tips_of(tab: BrowserTab, layers: [List<Dot>]) {
+  for dot in layers.flat_map(it => it) {
+    for (across, down) in [(0.0, 0.0), (2.0, 2.0), (2.0, -2.0), (-2.0, 2.0), (-2.0, -2.0)] {
+      (x, y) = (dot.x + across, dot.y + down)
+      var allowed = List<Text>()
+      for layer in layers {
+        allowed += layer.filter(it => (it.x - x).hypot(it.y - y) < 5.5).map(it => it.tip)
+        if layer.any(it => (it.x - x).hypot(it.y - y) < 3.0) { break }
+      }
+
+      expect allowed.has(tip_at(tab, x, y))
+    }
+  }
+}
+
+test "wherever a dot can be seen in a crowd, it gives its own tip" (trials: Trials)
+    with scenarios, test_tabs {
+  set_time_limit(5m)
+  play(() => {
+    boat = launch()
+    for trial in trials {
+      speeds = List.filled(if trial.makes_a_point { 3 } else { 1 }, BoatSpeed(trial.speed))
+      _ = boat.log(if trial.is_genoa { boat.genoa } else { boat.jib }, trial.angle, speeds)
+    }
+
+    shown = copy boat.bo.send(Server.diagram.all())[2]
+    tab = boat.bo.open_tab("/?wind=moderate")
+    best = shown.points.filter(it => it == shown.upwind)
+    others = shown.points.filter(it => it != shown.upwind)
+    expect_tips_of(tab, [best.map(it => dot_of(tab, it)), others.map(it => dot_of(tab, it))])
+
+    tab.visit("/outings/{boat.outing}")
+    report = boat.bo.send(Server.outings.report(boat.outing))
+    readings = report.entries.map(it => dot_in(tab, ".chart [href='/readings/{it.id}']"))
+    expect_tips_of(tab, [report.curve.map(it => dot_of(tab, it)), readings])
   })
 }
