@@ -27,6 +27,7 @@ The diagram:
 - What's recommended is a point of the diagram, and no point that could be recommended makes better progress.
 - An angle with no point is never recommended, and nor is one closer to the wind than 30°.
 - A line joins two points only if their pools are neighbors.
+- Wherever a dot can be seen, it gives its own tip and opens its own page. A recommended dot, upwind or downwind, is on top of any that overlap it.
 
 The instruments' logs:
 - In a log that's accepted, every line after the first is blank, read as a row of its own, or counted as ignored.

@@ -159,6 +159,31 @@ test "a lone dot can be chosen from twice its radius" with scenarios, test_tabs 
   })
 }
 
+test "the dot that's recommended downwind is on top too" with scenarios, test_tabs {
+  set_time_limit(2m)
+  play(() => {
+    boat = launch()
+    _ = boat.log(boat.jib, 180, [5.2, 5.2, 5.2])
+    _ = boat.log(boat.genoa, 180, [5.1, 5.1, 5.1])
+    expect tip_at(boat.bo.open_tab("/"), 0.0, 257.5) == "Jib at 180°: 5.20 kn"
+  })
+}
+
+test "a reading opens its own page, though it's beside a point or under a line"
+    with scenarios, test_tabs {
+  set_time_limit(2m)
+  play(() => {
+    boat = launch()
+    _ = boat.log(boat.jib, 90, [5.0, 5.0, 5.0])
+    _ = boat.log(boat.jib, 100, [5.0, 5.0, 5.0])
+    (beside, under) = (boat.log(boat.genoa, 90, [4.9]), boat.log(boat.genoa, 95, [5.0]))
+    tab = boat.bo.open_tab("/outings/{boat.outing}")
+    expect opened_at(tab, 294.0, 0.0) == "/readings/{beside[0]}"
+    expect opened_at(tab, 297.7, 26.0) == "/readings/{under[0]}"
+    expect opened_at(tab, 300.0, 0.0) == "/points/moderate/{boat.jib}/90"
+  })
+}
+
 // Three readings make a point, and one is only drawn on its outing. These all fall close together.
 data Trial { is_genoa: Bool, angle: CloseAngle, speed: CloseSpeed, makes_a_point: Bool }
 
@@ -190,7 +215,9 @@ fn expect_tips_of(tab: BrowserTab, layers: [List<Dot>]) {
         if layer.any(it => (it.x - x).hypot(it.y - y) < 3.0) { break }
       }
 
-      expect allowed.has(tip_at(tab, x, y))
+      // This is several times quicker than waiting for the tip to show.
+      tab.point_at(drawing, x, y)
+      expect allowed.has(drawn(tab, ".chart a:hover", names: "data-tip"))
     }
   }
 }
@@ -213,7 +240,8 @@ test "wherever a dot can be seen in a crowd, it gives its own tip" (trials: Tria
 
     tab.visit("/outings/{boat.outing}")
     report = boat.bo.send(Server.outings.report(boat.outing))
-    readings = report.entries.map(it => dot_in(tab, ".chart [href='/readings/{it.id}']"))
+    distinct = Map.of(report.entries, it => ((it.angle, it.speed), it)).values()
+    readings = distinct.map(it => dot_in(tab, ".chart [href='/readings/{it.id}']"))
     expect_tips_of(tab, [report.curve.map(it => dot_of(tab, it)), readings])
   })
 }

@@ -11,11 +11,13 @@ text { fill: var(--muted-foreground); font-size: 13px; text-anchor: middle; domi
 .wind { fill: none; stroke: var(--primary-text); stroke-width: 2.5; stroke-linecap: round; stroke-linejoin: round }
 .wind-label { fill: var(--primary-text); font-weight: 600 }
 
-.curve { stroke: var(--series); stroke-width: 2.5; stroke-linecap: round }
+.curve { stroke: var(--series); stroke-width: 2.5; stroke-linecap: round; pointer-events: none }
 
-/* The clear stroke gives a finger more to hit. */
-.point { fill: var(--series); stroke: transparent; stroke-width: 8 }
+/* The stroke is only a glow, so the pointer goes through it to whatever is beneath. */
+.point { fill: var(--series); stroke: transparent; stroke-width: 8; pointer-events: visibleFill }
 a:is(:hover, :focus-visible) .point { stroke: var(--series); stroke-opacity: 0.4 }
+.rim { fill: transparent }
+.rim:hover { fill: var(--series); fill-opacity: 0.4 }
 
 .reading { fill: var(--card); stroke: var(--series); stroke-width: 1.75 }
 .key { flex-basis: 100%; text-align: center }

@@ -6,8 +6,17 @@ import ../../src/sails { Sails }
 import ./geometry { Scale, at, knots, radius }
 import ./labels { SailsLabel }
 
-// `best` is the point whose progress upwind is marked, and `readings` are drawn beside the curves.
-pub view Chart(points: List<Plotted>, best: Plotted? = none, readings: List<Entry> = []) {
+// `best` is the point whose progress upwind is marked. No other dot covers it or `best_downwind`.
+// `readings` are drawn beside the curves.
+pub view Chart(
+  points: List<Plotted>,
+  best: Plotted? = none,
+  best_downwind: Plotted? = none,
+  readings: List<Entry> = [],
+) {
+  // What's drawn last is on top.
+  live stacked = points.sorted_by(it => (it == best, it == best_downwind))
+
   // A questioned reading may be so far out that it would squash the rest, so it isn't drawn.
   live counted = readings.filter(it => not it.is_questioned)
   live scale =
@@ -21,8 +30,10 @@ pub view Chart(points: List<Plotted>, best: Plotted? = none, readings: List<Entr
     >
       <Grid scale={@scale}/>
       if best is some(point) { <ProgressMark point={point} scale={@scale}/> }
+      <Rims points={@stacked} scale={@scale}/>
       for entry in @counted { <ReadingMark entry={entry} scale={@scale}/> }
       <Curves points={points} scale={@scale}/>
+      <Dots points={@stacked} scale={@scale}/>
     </svg>
     <figcaption>
       <Legend shown={points.map(it => it.sails) + @counted.map(it => it.sails)}/>
@@ -58,17 +69,35 @@ view Grid(scale: Scale) {
 view Curves(points: List<Plotted>, scale: Scale) {
   for point in points key (point.sails.id, point.pool_angle) {
     spot = scale.spot(point.angle, knots(point.speed))
-    next = points.first_where(
+    neighbor = points.first_where(
       it => it.sails.id == point.sails.id and grid.wider(point.pool_angle) == it.pool_angle
-    )
+    ) else continue
+    end = scale.spot(neighbor.angle, knots(neighbor.speed))
+    <line class="curve series-{point.sails.color}" x1={spot.x} y1={spot.y} x2={end.x} y2={end.y}/>
+  }
+}
+
+fn tip_of(point: Plotted) -> Text { "{point.sails.name} at {point.angle}°: {point.speed} kn" }
+
+view Dots(points: List<Plotted>, scale: Scale) {
+  for point in points key (point.sails.id, point.pool_angle) {
+    spot = scale.spot(point.angle, knots(point.speed))
     <g class="series-{point.sails.color}">
-      if next is some(neighbor) {
-        end = scale.spot(neighbor.angle, knots(neighbor.speed))
-        <line class="curve" x1={spot.x} y1={spot.y} x2={end.x} y2={end.y}/>
-      }
-      tip = "{point.sails.name} at {point.angle}°: {point.speed} kn"
-      <a href={labels.link_to(point)} aria-label={tip} data-tip={tip}>
+      <a href={labels.link_to(point)} aria-label={tip_of(point)} data-tip={tip_of(point)}>
         <circle class="point" cx={spot.x} cy={spot.y} r="4"/>
+      </a>
+    </g>
+  }
+}
+
+// A clear rim gives a finger more to hit. The rims go under all the dots, so that none can take a
+// press that's meant for another's.
+view Rims(points: List<Plotted>, scale: Scale) {
+  for point in points key (point.sails.id, point.pool_angle) {
+    spot = scale.spot(point.angle, knots(point.speed))
+    <g class="series-{point.sails.color}" aria-hidden="true">
+      <a href={labels.link_to(point)} data-tip={tip_of(point)} tabindex="-1">
+        <circle class="rim" cx={spot.x} cy={spot.y} r="8"/>
       </a>
     </g>
   }

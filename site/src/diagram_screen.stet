@@ -46,7 +46,7 @@ view DiagramScreen(edit wind: Band? = none) at "/" in Shell {
   </Tabs>
   <tabs.Panel id="bands" class="diagram">
     <BestUpwind shown={@shown}/>
-    <Chart points={@shown.points} best={@shown.upwind}/>
+    <Chart points={@shown.points} best={@shown.upwind} best_downwind={@shown.downwind}/>
     <MoreAdvice shown={@shown}/>
   </tabs.Panel>
   if not @shown.points.is_empty() {
