@@ -1,11 +1,17 @@
 // What the page shows of the instruments' logs. logs.tests has the same cases without the page.
+import calls { Edit }
 import test_tabs { BrowserTab, css }
+import time { Date }
 import server/scenarios { TestClient, becomes_true }
-import ../share/log_file { columns_change, four_of, joined, minute_of, the_hour, usual_columns }
+import ../share/log_file {
+  columns_change, four_of, joined, june_first, lines_for, minute_of, the_hour, usual_columns,
+  with_notes,
+}
 import ../share/minutes
 import ./logbook { rows }
 import ./logs { bring, case_1, case_3, case_4, launch_in_june, reading_ids }
 import ./main { play }
+import ./outings { Details }
 import ./readings { Boat }
 import ./sails
 
@@ -252,5 +258,40 @@ test "a loose quote costs one row, in what's shown and in what's saved" with sce
     expect counts(tab) == ["Readings to make: 59", "Minutes unsteady: 1", "Rows ignored: 1"]
     tab.click("Save readings")
     expect tab.is_visible("Made 59 readings.")
+  })
+}
+
+// ## The outing's date
+
+fn set_day(boat: Boat, sailor: TestClient, day: Int) {
+  was = sailor.send(Server.outings.report(boat.outing)).outing.details
+  now = Details { ..was, date: Date { ..june_first, day } }
+  _ = sailor.send(Server.outings.update(boat.outing, Edit.of(was, now)))
+}
+
+test "an open log can be saved once the outing's date is corrected, whoever does that"
+    with scenarios, test_tabs {
+  set_time_limit(2m)
+  is_by_owner = each(false, true)
+  text = "{with_notes}\n{lines_for(0, 10).join("\n")}".replace("06-01", "06-02")
+  play(() => {
+    boat = launch_in_june()
+    tab = boat.ann.open_tab("/outings/{boat.outing}")
+    choose(tab, text)
+    expect tab.has_text(css(".log-review"), "It has no rows that can be used on Jun 1, 2026")
+    if is_by_owner {
+      set_day(boat, boat.owner, 2)
+    } else {
+      tab.click("More for this outing")
+      tab.click("Edit")
+      tab.type("Date", "2026-06-02")
+      tab.click("Save")
+    }
+
+    expect becomes_true(15s, () => tab.is_visible("From 14:00:00 to 14:09:45 on Jun 2, 2026"))
+    tab.type("Sails for step 1", "Jib")
+    expect counts(tab) == ["Readings to make: 10"]
+    tab.click("Save readings")
+    expect tab.is_visible("Made 10 readings.") and reading_ids(boat).size == 10
   })
 }
