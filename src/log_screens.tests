@@ -295,3 +295,53 @@ test "an open log can be saved once the outing's date is corrected, whoever does
     expect tab.is_visible("Made 10 readings.") and reading_ids(boat).size == 10
   })
 }
+
+table LogDay | number: Int {
+  first      | 1
+  second     | 2
+  empty      | 3
+}
+
+type Happening = date_changes(LogDay) | sails_are_given | step_is_added
+type Happenings = List<Happening> where it.size <= 4
+
+// All that the form shows, and what's in its fields.
+fn review(tab: BrowserTab) -> List<Text> {
+  var shown = tab.texts(css(".log-review"))
+  for number in 1..=tab.count(css(".step")) {
+    shown += [tab.value("Start of step {number}"), tab.value("Sails for step {number}")]
+  }
+
+  shown
+}
+
+test "after any change of date, an open log is just as if it had been chosen again" (
+  happenings: Happenings,
+) with scenarios, test_tabs {
+  set_time_limit(5m)
+  text = case_1() + (four_of("09:30") + four_of("14:00")).replace("06-01", "06-02")
+  play(() => {
+    boat = launch_in_june()
+    (open, again) =
+      (boat.ann.open_tab("/outings/{boat.outing}"), boat.bo.open_tab("/outings/{boat.outing}"))
+    choose(open, text)
+    var day = LogDay.first
+    for happening in happenings {
+      match happening {
+        :sails_are_given => if day is not :empty { open.type("Sails for step 1", "Jib") }
+        :step_is_added => if day is not :empty { add_step(open, "14:01", "Genoa") }
+        :date_changes(next) => if next != day {
+          day = next
+          set_day(boat, boat.owner, day.number)
+          expect becomes_true(
+            15s,
+            () => [open, again].all(tab => tab.has_text(css("main > header"), "Jun {day.number}")),
+          )
+          choose(again, text)
+          expect review(open) == review(again)
+          again.click("Cancel")
+        }
+      }
+    }
+  })
+}
