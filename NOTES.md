@@ -80,7 +80,7 @@ Putting a stretch's sails right:
 - Blank cells at the end of a line of names aren't names, so they don't count as a change of columns. A line whose last quote isn't closed can still name other columns, and get the file refused.
 - Before a log is saved, its first and last times are those of the rows that aren't ignored. In an outing's list of logs, its times and its count are those of the readings that it still has.
 - Steps can be given in any order, and each lasts until the next one's minute. A log is refused if any step has sails that are retired or deleted, even one that would make no reading.
-- A log is refused if its outing's date isn't the one that it was looked at with.
+- When an outing's date changes, an open log is read again for the new day, and its steps start over. A save from a page that hasn't caught up with the change is refused.
 - An outing's table has a column of minutes once it has a reading from a log. A point's table doesn't.
 - Saving skips the minutes that came in since the look, and takes those that were freed. If it makes no readings, it says so, and no log is listed.
 - Only someone who brought one of an outing's logs is offered the form for a stretch. Anyone else is told who can use it.

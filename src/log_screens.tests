@@ -296,6 +296,35 @@ test "an open log can be saved once the outing's date is corrected, whoever does
   })
 }
 
+test "a log that's being saved as the date changes is closed, and says what it made"
+    with scenarios, test_tabs {
+  set_time_limit(2m)
+  play(() => {
+    boat = launch_in_june()
+    tab = look(boat, boat.ann, case_1())
+    tab.set_network(:late_reply(10s))
+    tab.click("Save readings")
+    set_day(boat, boat.owner, 2)
+    expect becomes_true(30s, () => tab.is_visible("Made 3 readings."))
+    expect tab.is_visible("Choose a log") and reading_ids(boat).size == 3
+  })
+}
+
+test "a save that arrives after the date has changed makes nothing, and says why"
+    with scenarios, test_tabs {
+  set_time_limit(2m)
+  play(() => {
+    boat = launch_in_june()
+    tab = look(boat, boat.ann, case_1())
+    tab.set_network(:late_request(10s))
+    tab.click("Save readings")
+    set_day(boat, boat.owner, 2)
+    expect becomes_true(30s, () => tab.has_text(css("body"), "The outing's date has changed."))
+    expect tab.has_text(css(".log-review"), "It has no rows that can be used on Jun 2, 2026")
+    expect reading_ids(boat) == []
+  })
+}
+
 table LogDay | number: Int {
   first      | 1
   second     | 2

@@ -102,7 +102,7 @@ export mutation save(
 
   // A file may cover several days, and the sails were given for just this one.
   if outing.date != day {
-    fail calls.invalid("The outing's date has changed. Cancel, and choose the log again.")
+    fail calls.invalid("The outing's date has changed. Look over the log again.")
   }
 
   for step in steps {

@@ -15,8 +15,7 @@ import ../../src/logs
 import ../../src/sails { Sails }
 import ./labels { AngleLabel }
 
-// `log` is the part of the file that's on `day`.
-pub data Chosen { name: Text, file: File, day: Date, log: Log }
+pub data Chosen { name: Text, file: File, bytes: List<u8> }
 
 // A step as it's typed. `choice` is the id of some sails, or `not_sailing`, or blank.
 data TypedStep { key id: Int, from: TimeOfDay?, choice: Text = "" }
@@ -31,19 +30,27 @@ fn TypedStep.finished(self) -> Step? {
   }
 }
 
-pub view LogReview(outing_id: Text, chosen: Chosen, all_sails: List<Sails>, on.close) {
+// `log` is the part of the file that's on `day`. The steps start from it, so give `day` as the key.
+pub view LogReview(
+  outing_id: Text,
+  day: Date,
+  chosen: Chosen,
+  log: Log,
+  all_sails: List<Sails>,
+  on.close,
+) {
   var typed: List<TypedStep> = [
-    TypedStep { id: 0, from: chosen.log.times.map(it => TimeOfDay { ..it.0, second: 0 }) },
+    TypedStep { id: 0, from: log.times.map(it => TimeOfDay { ..it.0, second: 0 }) },
   ]
   live steps = Steps.of(@typed.filter_map(it => it.finished()))
-  live minutes_in = Server.logs.minutes_in(chosen.day)
+  live minutes_in = Server.logs.minutes_in(day)
 
   <form
     class="card log-review"
     data-never-store=""
     on.submit={
       given = @steps else return
-      count = await Server.logs.save(outing_id, chosen.day, chosen.file, given)
+      count = await Server.logs.save(outing_id, day, chosen.file, given)
       if count == 0 {
         toasts.show("No readings were made.")
       } else {
@@ -55,18 +62,18 @@ pub view LogReview(outing_id: Text, chosen: Chosen, all_sails: List<Sails>, on.c
   >
     <hgroup>
       <h3>{chosen.name}</h3>
-      if chosen.log.times is some((first, last)) {
-        <p>"From {first} to {last} on {locale.date(chosen.day)}"</p>
+      if log.times is some((first, last)) {
+        <p>"From {first} to {last} on {locale.date(day)}"</p>
       } else {
         <p>
-          "It has no rows that can be used on {locale.date(chosen.day)}, which is this outing's day."
+          "It has no rows that can be used on {locale.date(day)}, which is this outing's day."
         </p>
       }
     </hgroup>
-    if chosen.log.times is not none { <StepFields typed={edit @typed} all_sails={all_sails}/> }
+    if log.times is not none { <StepFields typed={edit @typed} all_sails={all_sails}/> }
     if @steps is some(steps) {
       if @minutes_in is some(minutes_in) {
-        <Preview log={chosen.log} steps={steps} minutes_in={minutes_in} all_sails={all_sails}/>
+        <Preview log={log} steps={steps} minutes_in={minutes_in} all_sails={all_sails}/>
       }
     } else {
       <p class="alert danger" role="alert">"Two steps can't start at the same minute."</p>
@@ -76,7 +83,7 @@ pub view LogReview(outing_id: Text, chosen: Chosen, all_sails: List<Sails>, on.c
     }
     <footer>
       <button type="button" on.click={on.close()}>"Cancel"</button>
-      if chosen.log.times is not none {
+      if log.times is not none {
         <button class="primary" disabled={@steps is none or @minutes_in is none}>
           "Save readings"
         </button>

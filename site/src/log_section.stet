@@ -6,7 +6,7 @@ import page { Files }
 import time { Date }
 import uploads
 import widgets/dialog
-import ../../share/log_file
+import ../../share/log_file { Log }
 import ../../share/minutes
 import ../../src/logs { ListedLog }
 import ../../src/sails { Sails }
@@ -15,14 +15,16 @@ import ./stretch_form { StretchButton }
 
 pub view LogSection(outing_id: Text, day: Date, saved: List<ListedLog>, all_sails: List<Sails>) {
   var chosen: Chosen? = none
-  var refusal: Text? = none
+  var unreadable: Text? = none
+  live look = @chosen.map(it => look_at(it.bytes, day))
+  live refusal = if @look is some(:refused(reason)) { reason } else { @unreadable }
 
   action choose(file: File) {
     restart if running
 
-    @refusal = none
-    @chosen = await look_at(file, day) catch refused {
-      @refusal = refused.reason
+    (@chosen, @unreadable) = (none, none)
+    @chosen = await load(file) catch refused {
+      @unreadable = refused.reason
       return
     }
   }
@@ -39,10 +41,13 @@ pub view LogSection(outing_id: Text, day: Date, saved: List<ListedLog>, all_sail
         <p class="muted">"If a log has the wrong sails, whoever brought it can put them right."</p>
       }
     }
-    if @chosen is some(chosen) {
+    if @chosen is some(chosen) and @look is some(:accepted(log)) {
       <LogReview
+        key={day}
         outing_id={outing_id}
+        day={day}
         chosen={chosen}
+        log={log}
         all_sails={all_sails}
         on.close={@chosen = none}
       />
@@ -94,7 +99,7 @@ view LogRow(listed: ListedLog) {
   </li>
 }
 
-fn look_at(file: File, day: Date) -> Chosen {
+fn load(file: File) -> Chosen {
   if Files.size(file) > log_file.max_bytes {
     fail log_file.Refusal { reason: "That file is over 10 MB." }
   }
@@ -104,10 +109,11 @@ fn look_at(file: File, day: Date) -> Chosen {
   name = Files.name(file)
 
   // This copy is what's sent, since the file may be changed or unplugged before it's saved.
-  Chosen {
-    name,
-    file: Files.from_bytes(name, "text/csv", bytes),
-    day,
-    log: log_file.read(bytes, day),
-  }
+  Chosen { name, file: Files.from_bytes(name, "text/csv", bytes), bytes }
+}
+
+type Look = accepted(Log) | refused(Text)
+
+fn look_at(bytes: [u8], day: Date) -> Look {
+  :accepted(log_file.read(bytes, day) catch refused { return :refused(refused.reason) })
 }
