@@ -96,6 +96,7 @@ view Rims(points: List<Plotted>, scale: Scale) {
   for point in points key (point.sails.id, point.pool_angle) {
     spot = scale.spot(point.angle, knots(point.speed))
     <g class="series-{point.sails.color}" aria-hidden="true">
+      // allow(a11y): the dot itself has this link, with a label.
       <a href={labels.link_to(point)} data-tip={tip_of(point)} tabindex="-1">
         <circle class="rim" cx={spot.x} cy={spot.y} r="8"/>
       </a>

@@ -65,9 +65,7 @@ pub view LogReview(
       if log.times is some((first, last)) {
         <p>"From {first} to {last} on {locale.date(day)}"</p>
       } else {
-        <p>
-          "It has no rows that can be used on {locale.date(day)}, which is this outing's day."
-        </p>
+        <p>"It has no rows that can be used on {locale.date(day)}, which is this outing's day."</p>
       }
     </hgroup>
     if log.times is not none { <StepFields typed={edit @typed} all_sails={all_sails}/> }
