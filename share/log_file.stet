@@ -96,10 +96,20 @@ fn cells_once_closed(line: [u8]) -> List<Text> {
 
 // ## The first line
 
-// Where each of a row's four values is, among the first line's `names`.
-data Columns { names: List<Text>, time: Int, speed: Int, wind: Int, angle: Int, is_apparent: Bool }
+// Where each of a row's four values is. `width` counts the first line's cells, even blank ones.
+data Columns {
+  names: List<Text>,
+  width: Int,
+  time: Int,
+  speed: Int,
+  wind: Int,
+  angle: Int,
+  is_apparent: Bool,
+}
 
-fn as_names(cells: [Text]) -> List<Text> { cells.map(it => it.trim().lower_ascii()) }
+fn as_names(cells: [Text]) -> List<Text> {
+  without_padding(cells).map(it => it.trim().lower_ascii())
+}
 
 fn Columns.new(first_line: [Text]) -> Columns {
   names = as_names(first_line)
@@ -108,13 +118,13 @@ fn Columns.new(first_line: [Text]) -> Columns {
   [time, speed, wind, angle] = ["time", "speed", wind_name, angle_name].filter_map(
     it => names.find(it)
   ) else fail Refusal { reason: "The file's first line is missing {missing_from(names)}." }
-  Columns { names, time, speed, wind, angle, is_apparent }
+  Columns { names, width: first_line.size, time, speed, wind, angle, is_apparent }
 }
 
 // The rows after a later line of names would be misread, unless those are the same.
 fn Columns.check_unchanged_by(self, cells: [Text]) {
   is_naming = ["time", "speed"].all(name => cells.any(it => it.trim().equals_no_case_ascii(name)))
-  if is_naming and without_padding(as_names(cells)) != without_padding(@names) {
+  if is_naming and as_names(cells) != @names {
     fail Refusal {
       reason: "The file's columns change partway through. Bring each part separately.",
     }
@@ -141,7 +151,7 @@ fn missing_from(names: [Text]) -> Text {
 // Returns none if the row is to be ignored.
 fn Columns.read(self, cells: [Text], day: Date) -> Row? {
   // Its values aren't where the names say, as when a number has a decimal comma.
-  if without_padding(cells).size > @names.size { return none }
+  if without_padding(cells).size > @width { return none }
 
   clock = try time_on(day, (try cells.get(@time)).trim())
   speed = try BoatSpeed.of(try rounded<Knots>(try cells.get(@speed)))

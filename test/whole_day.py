@@ -80,6 +80,7 @@ try:
     assert timed("A step for every minute", lambda: save(whole_day, range(1_440))) == 1_440
 
     one_minute = b"".join(map(row, range(60)))
+    padded_columns = COLUMNS.rstrip() + b"," * 16_000 + b"\n"
     for label, file in {
         "One minute over and over": filled(COLUMNS, one_minute),
         "Tiny rows": filled(COLUMNS + one_minute, b"x\n"),
@@ -88,7 +89,7 @@ try:
         "A quote on every line": filled(COLUMNS + one_minute, b'x,"x\n'),
         "Blank lines": filled(COLUMNS + one_minute, b"\r"),
         "A line of quotes": filled(COLUMNS + one_minute + b"x", b'"'),
-        "Its names over and over": COLUMNS + one_minute + COLUMNS * 500_000,
+        "Its names over and over": padded_columns + one_minute + COLUMNS * 500_000,
         "One long number": filled(COLUMNS + one_minute + row(0).rstrip(), b"5"),
         "Bytes that aren't text": filled(COLUMNS + one_minute, b"\xff"),
     }.items():
