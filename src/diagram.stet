@@ -96,6 +96,16 @@ export query point_report(
     )
   }
 
+  claim if succeeds {
+    result.readings == point_readings.page(
+      db,
+      access.aboard(user),
+      logbook.read(db, access.aboard(user)),
+      Cell { sails_id, band, angle },
+      query,
+    )
+  }
+
   (sailor, cell) = (access.aboard(user), Cell { sails_id, band, angle })
   book = logbook.read(db, sailor)
   PointReport {

@@ -122,6 +122,11 @@ try:
     sign_in(OWNER)
     call("sails/rename", id=jib, name={"was": "Jib", "now": "𝕎" * 40})
     open_every_page(full, 10_000)
+
+    genoa = call("sails/add", name="Genoa")
+    sign_in(ann)
+    whole_day = {"first": 0, "last": 1_439}
+    assert call("stretches/set_sails", outing_id=full, stretch=whole_day, sails_id=genoa) == 10_000
 finally:
     server.kill()
     server.wait()
