@@ -1,7 +1,7 @@
 # Notes
 
 ## Open questions
-- Should putting a stretch's sails right also change readings that someone else brought? Its ticket says that "the outing's readings in that stretch" change, but SPEC.md says that only its author can change a reading. We kept SPEC.md's rule. Your own readings change, and you're told beforehand how many of other people's are left for them to put right.
+- Should a row with extra cells be ignored even if they're blank? As the rule stands, a decimal comma gets through if the row's last column is blank. Under `time,speed,tws,twa,note`, the values `5,2,12,45,` are read as 5.0 kn in 2.0 kn at 12°, with a note of 45. Ignoring such rows would also cost those that just end in a comma, so we kept the rule.
 
 ## Rules that must always hold
 Who may do what:
