@@ -1,8 +1,5 @@
 # Notes
 
-## Open questions
-- Should a row with extra cells be ignored even if they're blank? As the rule stands, a decimal comma gets through if the row's last column is blank. Under `time,speed,tws,twa,note`, the values `5,2,12,45,` are read as 5.0 kn in 2.0 kn at 12°, with a note of 45. Ignoring such rows would also cost those that just end in a comma, so we kept the rule.
-
 ## Rules that must always hold
 Who may do what:
 - A visitor, or someone whom the owner hasn't let aboard, sees nothing of the boat and changes nothing in it. No reply to them depends on its sails, outings, readings, logs or questions, or on which minutes are in.

@@ -25,6 +25,7 @@ On an outing's page, press "Choose a log", say which sails were set from which m
 - **A time** has just the form above, with whole seconds. It's taken as written, with no time zone.
 - **Speeds** are in knots, from 0.1 to 30 for the boat and from 0.1 to 70 for the wind. **Angles** from 0 to 180 are starboard, port is −1 to −180 or 181 to 359, and 360 is 0. Each number is first rounded to a tenth of a knot or a whole degree, a half away from zero.
 - **A row is ignored,** and counted, if it isn't on the outing's day, or one of its four values is blank, unreadable or outside those limits. So is one with more cells than the first line, unless all the extra ones are blank, one with a quoted cell that isn't closed on its line, and one with over 16,384 cells.
+- **A decimal comma can be misread** when the last column is blank, since a row whose extra cells are blank is read. Under `time,speed,tws,twa,note`, the values `5,2,12,45,` are taken as 5.0 kn in 2.0 kn of wind at 12°.
 
 A minute of the clock is steady if each of its quarters has a row, and no two rows differ by more than 1.0 kn of speed, 4.0 kn of wind or 15°. Its reading has the medians of its rows, and the side of the earliest. A minute gets one reading at most, whoever brings it into whichever outing, until that reading is deleted. Whoever brought a log can take it back, which deletes its readings and their questions.
 
