@@ -1,15 +1,7 @@
-import ./minutes { showing }
-
-pub const june_first = Date { year: 2026, month: 6, day: 1 }
-
-pub const usual_columns = "time,speed,tws,twa\n"
-
-// The lines for a minute such as "14:00", with these values at seconds 0, 15, 30 and 45.
-pub fn minute_of(minute: Str, values: [Str]) -> Text {
-  List.filled_by(4, i => "2026-06-01 {minute}:{(15 * i).zero_pad(2)},{values[i]}\n").join("")
+import ./sample_logs {
+  columns_change, four_of, joined, june_first, lines_for, showing, the_hour, usual_columns,
+  with_notes,
 }
-
-pub fn four_of(minute: Str, values: Str = "5.0,12,45") -> Text { minute_of(minute, [values; 4]) }
 
 fn refusal(file: Str) -> Text {
   _ = read(file, june_first) catch refused { return refused.reason }
@@ -130,15 +122,6 @@ test "a row with more cells than any spreadsheet's is unreadable" {
 
 // ## Rows that don't fit the first line
 
-pub const with_notes = "time,speed,tws,twa,note"
-
-// A row for every 15 seconds of these minutes after 14:00, with no line ends.
-pub fn lines_for(first: Int, count: Int, values: Str = "5.0,12,45,") -> List<Text> {
-  List
-    .filled_by(count, i => four_of("14:{(first + i).zero_pad(2)}", values: values))
-    .flat_map(minute => minute.lines().map(it => Text(it)))
-}
-
 // How many minutes are steady, how many are unsteady, and how many rows are ignored.
 fn tally(file: Str) -> (Int, Int, Int) {
   log = read(file, june_first)
@@ -149,12 +132,6 @@ fn tally(file: Str) -> (Int, Int, Int) {
     log.ignored_count,
   )
 }
-
-pub fn joined(later_names: Str, values: Str) -> Text {
-  "{with_notes}\n{lines_for(0, 10).join("\n")}\n{later_names}\n{lines_for(10, 10, values: values).join("\n")}"
-}
-
-pub const columns_change = "The file's columns change partway through. Bring each part separately."
 
 test "a file is refused if a later line names other columns" {
   later_names = each(
@@ -238,14 +215,6 @@ test "however logs are joined, a row is only ever read as what its own instrumen
 }
 
 // ## Lines
-
-// The lines of a steady hour, with these notes at 14:01:00 and 14:50:00.
-pub fn the_hour(early_note: Str = "", late_note: Str = "") -> List<Text> {
-  var rows = lines_for(0, 60)
-  rows[4] += early_note
-  rows[200] += late_note
-  [Text(with_notes)] + rows
-}
 
 test "a quote that isn't closed on its line costs that row and no other" {
   ending = each("\n", "\r\n", "\r")

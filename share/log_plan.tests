@@ -1,7 +1,5 @@
 import random
-import ./log_file { four_of, june_first, usual_columns }
-
-pub const two_pm = 14 * 60
+import ./sample_logs { june_first, two_pm, usual_columns }
 
 test "two steps can't start at the same minute" {
   (jib, motor) = (Step { from: two_pm, sails_id: "jib" }, Step { from: two_pm, sails_id: none })

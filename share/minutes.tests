@@ -1,7 +1,4 @@
-// Port is negative here.
-pub fn showing(speed: BoatSpeed, wind: WindSpeed, angle: Int) -> Figures {
-  Figures { speed, wind, angle: angle.abs(), side: if angle < 0 { :port } else { :starboard } }
-}
+import ./sample_logs { showing }
 
 const plain = Figures { speed: 5.0, wind: 12, angle: 45, side: :starboard }
 

@@ -2,16 +2,16 @@ import time
 import server/access_test { Customer }
 import server/scenarios { anonymous }
 import server/two_worlds
-import ../share/log_file { june_first }
+import ../share/sample_logs { june_first, three_minutes }
 import ./account { joined, signed_in }
-import ./logs { case_1, saving, set_from }
+import ./diagram
+import ./logs { saving, set_from }
 import ./main { play }
 import ./outings { start_outing }
 import ./people { crew, invited }
 import ./questions { ask_as }
 import ./readings { launch, measured }
 import ./sails
-import ./diagram
 
 // The crew share everything, so this is about roles. It finds each export by itself, and so also
 // covers those that are added later.
@@ -28,7 +28,7 @@ test "only the owner can tell what someone's email address is" with scenarios {
     (owner, bo) = (signed_in("owner"), crew("bo"))
     outsiders = [bo, anonymous()]
     jib = owner.send(Server.sails.add("Jib"))
-    bringing = saving(start_outing(bo, "Race", day: "2026-06-01"), case_1(), set_from(jib))
+    bringing = saving(start_outing(bo, "Race", day: "2026-06-01"), three_minutes(), set_from(jib))
     _ = worlds.secretly_either(
       owner: owner,
       outsiders: outsiders,
@@ -65,7 +65,7 @@ test "nobody ashore can tell what sails, outings, readings, logs or questions th
         date: time.date(Clock.now()),
       }))
       :reading => boat.ann.post_call(logging)
-      :log => boat.ann.post_call(saving(outing_id, case_1(), set_from(boat.jib)))
+      :log => boat.ann.post_call(saving(outing_id, three_minutes(), set_from(boat.jib)))
       :question => boat.ann.post_call(Server.questions.ask(seen, "Motoring?"))
     })
 
@@ -73,7 +73,7 @@ test "nobody ashore can tell what sails, outings, readings, logs or questions th
     for outsider in outsiders {
       _ = outsider.post_call(Server.diagram.point_report(:moderate, boat.jib, 45))
       _ = outsider.post_call(Server.logs.minutes_in(june_first))
-      _ = outsider.post_call(saving(outing_id, case_1(), set_from(boat.jib)))
+      _ = outsider.post_call(saving(outing_id, three_minutes(), set_from(boat.jib)))
     }
   })
 }
@@ -94,7 +94,7 @@ fn set_up_users(name: Str) -> Customer {
   logging = Server.readings.log(outing_id, measured(sails_id, 45, 5.0))
   ask_as(sailor, sailor.send(logging), reason: "{name}'s doubt")
   _ = sailor.send(logging)
-  _ = sailor.send(saving(outing_id, case_1(), set_from(sails_id)))
+  _ = sailor.send(saving(outing_id, three_minutes(), set_from(sails_id)))
   Customer {
     people: [sailor],
     staff: [owner],

@@ -2,10 +2,10 @@
 import calls { Edit }
 import test_tabs { css }
 import server/scenarios
-import ../share/log_file { june_first }
+import ../share/sample_logs { june_first, ten_minutes_and_one_next_day, three_minutes }
 import ./account
 import ./log_screens { choose }
-import ./logs { case_1, case_4, saving, set_from }
+import ./logs { saving, set_from }
 import ./main { play }
 import ./outings
 import ./questions { ask_as, first_question }
@@ -45,7 +45,7 @@ test "every screen fits a phone, with the widest text that each field takes"
     ask_as(boat.ann, ids[0], reason: "W".repeat(300))
     boat.ann.send(Server.questions.reply(first_question(boat.ann, ids[0]), "W".repeat(300)))
 
-    _ = boat.ann.send(saving(outing_id, case_1(), set_from(sails_id)))
+    _ = boat.ann.send(saving(outing_id, three_minutes(), set_from(sails_id)))
 
     tab = boat.owner.open_tab("/account")
     tab.resize(390, 800)
@@ -62,7 +62,7 @@ test "every screen fits a phone, with the widest text that each field takes"
     expect too_wide == []
 
     tab.visit("/outings/{outing_id}")
-    choose(tab, case_4(), name: "W".repeat(200))
+    choose(tab, ten_minutes_and_one_next_day(), name: "W".repeat(200))
     tab.type("Sails for step 1", "W".repeat(40))
     expect not tab.overflows_horizontally(css("html"))
 

@@ -3,8 +3,7 @@ import calls { Edit }
 import tasks
 import time { Date }
 import server/scenarios
-import ../share/log_file { four_of, june_first, usual_columns }
-import ../share/minutes
+import ../share/sample_logs { dated, june_first, whole_day }
 import ./logs { launch_in_june, saving, set_from }
 import ./main { play }
 import ./outings { Details, start_outing }
@@ -17,8 +16,7 @@ fn bring_day(boat: Boat, day: Int, minute_count: Int) -> Int {
   date = Date { ..june_first, day }
   was = boat.ann.send(Server.outings.report(boat.outing)).outing.details
   _ = boat.ann.send(Server.outings.update(boat.outing, Edit.of(was, Details { ..was, date })))
-  rows = List.filled_by(minute_count, it => four_of(minutes.label(it))).join("")
-  text = usual_columns + rows.replace("2026-06-01", "{date}")
+  text = dated(date, whole_day(minute_count: minute_count))
   boat.ann.send(saving(boat.outing, text, set_from(boat.jib, minute: 0), day: date))
 }
 

@@ -3,13 +3,13 @@ import calls { Edit }
 import test_tabs { BrowserTab, css }
 import time { Date }
 import server/scenarios { TestClient, becomes_true }
-import ../share/log_file {
-  columns_change, four_of, joined, june_first, lines_for, minute_of, the_hour, usual_columns,
-  with_notes,
+import ../share/sample_logs {
+  columns_change, dated, four_of, joined, june_first, june_second, lines_for, minute_of,
+  ten_minutes_and_one_next_day, the_hour, three_minutes, three_minutes_in_apparent_wind,
+  usual_columns, whole_day, with_notes,
 }
-import ../share/minutes
 import ./logbook { rows }
-import ./logs { bring, case_1, case_3, case_4, launch_in_june, reading_ids }
+import ./logs { bring, launch_in_june, reading_ids }
 import ./main { play }
 import ./outings { Details }
 import ./readings { Boat }
@@ -54,7 +54,7 @@ test "an outing's table and a reading's page show its minute" with scenarios, te
     _ = boat.log(boat.genoa, 90, [6.0])
     tab = boat.bo.open_tab("/outings/{boat.outing}")
     expect not tab.is_visible("Minute")
-    _ = bring(boat, boat.ann, case_1())
+    _ = bring(boat, boat.ann, three_minutes())
     expect becomes_true(15s, () => tab.is_visible("Minute"))
     expect rows(tab) == [
       "Jib | 14:02 | 12.0 kn | 43° P | 5.4 kn | 5.20 kn | 104% | ann",
@@ -73,7 +73,7 @@ test "case 1: a log's readings are shown first, and count once they're saved"
   set_time_limit(2m)
   play(() => {
     boat = launch_in_june()
-    tab = look(boat, boat.ann, case_1())
+    tab = look(boat, boat.ann, three_minutes())
     expect tab.is_visible("From 14:00:00 to 14:02:45 on Jun 1, 2026")
     expect counts(tab) == ["Readings to make: 3"] and reading_ids(boat) == []
     expect planned(tab) == [
@@ -112,7 +112,7 @@ test "case 3: a file is refused with the reason, and an apparent wind is named"
     tab = boat.ann.open_tab("/outings/{boat.outing}")
     choose(tab, "time,speed,tws,awa\n{four_of("14:00")}", name: "mixed.csv")
     expect tab.has_text(css(".alert"), "missing either twa (for true wind) or aws")
-    choose(tab, case_3())
+    choose(tab, three_minutes_in_apparent_wind())
     tab.type("Sails for step 1", "Jib")
     expect tab.count(css(".alert")) == 0 and tab.is_visible("Apparent wind")
     expect planned(tab) == [0, 1, 2].map(it => "14:0{it} | Jib | 20.0 kn | 32° S | 6.0 kn")
@@ -123,7 +123,7 @@ test "case 4: steps give the sails, and retiring some stops the save" with scena
   set_time_limit(2m)
   play(() => {
     boat = launch_in_june()
-    tab = look(boat, boat.ann, case_4())
+    tab = look(boat, boat.ann, ten_minutes_and_one_next_day())
     tab.type("Start of step 1", "14:01")
     add_step(tab, "14:06", "Genoa")
     add_step(tab, "14:06", "Jib")
@@ -147,7 +147,7 @@ test "case 6: whoever saves the same log second is told that none was made"
   set_time_limit(2m)
   play(() => {
     boat = launch_in_june()
-    (ann, bo) = (look(boat, boat.ann, case_1()), look(boat, boat.bo, case_1()))
+    (ann, bo) = (look(boat, boat.ann, three_minutes()), look(boat, boat.bo, three_minutes()))
     expect counts(ann) == ["Readings to make: 3"] and counts(bo) == ["Readings to make: 3"]
     ann.click("Save readings")
     expect becomes_true(15s, () => counts(bo) == ["Minutes already in: 3"])
@@ -160,7 +160,7 @@ test "a save whose reply is lost still says how many it made" with scenarios, te
   set_time_limit(2m)
   play(() => {
     boat = launch_in_june()
-    tab = look(boat, boat.ann, case_1())
+    tab = look(boat, boat.ann, three_minutes())
     tab.set_network(:lost_reply(1))
     tab.click("Save readings")
     expect becomes_true(30s, () => tab.is_visible("Made 3 readings."))
@@ -172,14 +172,14 @@ test "a log isn't saved while a step is unfinished, or if it has no rows on the 
     with scenarios, test_tabs {
   play(() => {
     boat = launch_in_june()
-    tab = look(boat, boat.ann, case_1())
+    tab = look(boat, boat.ann, three_minutes())
     tab.click("Add a step")
     tab.type("Sails for step 2", "Genoa")
     tab.click("Save readings")
     expect reading_ids(boat) == []
 
     tab.click("Cancel")
-    choose(tab, case_1().replace("06-01", "06-02"), name: "next.csv")
+    choose(tab, dated(june_second, three_minutes()), name: "next.csv")
     expect tab.has_text(css(".log-review"), "It has no rows that can be used on Jun 1, 2026")
     expect counts(tab) == ["Rows ignored: 12"] and not tab.is_visible("Save readings")
   })
@@ -190,7 +190,7 @@ test "case 7: an outing lists its logs, and whoever brought one takes it back"
   set_time_limit(2m)
   play(() => {
     boat = launch_in_june()
-    _ = bring(boat, boat.ann, case_1())
+    _ = bring(boat, boat.ann, three_minutes())
     _ = bring(boat, boat.bo, usual_columns + four_of("15:00"))
     tab = boat.ann.open_tab("/outings/{boat.outing}")
     expect tab.texts(css(".logs small"))
@@ -211,7 +211,7 @@ test "case 7: an outing lists its logs, and whoever brought one takes it back"
 // test/whole_day.py times the server, with a row for every second.
 test "case 8: a whole day's readings are shown a page at a time" with scenarios, test_tabs {
   set_time_limit(5m)
-  text = usual_columns + List.filled_by(1_440, it => four_of(minutes.label(it))).join("")
+  text = whole_day()
   play(() => {
     boat = launch_in_june()
     tab = look(boat, boat.ann, text)
@@ -231,7 +231,7 @@ test "a file of over 10 MB is refused" with scenarios, test_tabs {
   play(() => {
     boat = launch_in_june()
     tab = boat.ann.open_tab("/outings/{boat.outing}")
-    choose(tab, case_1() + "\n".repeat(10_000_001 - case_1().size))
+    choose(tab, three_minutes() + "\n".repeat(10_000_001 - three_minutes().size))
     expect tab.is_visible("That file is over 10 MB.")
   })
 }
@@ -273,7 +273,7 @@ test "an open log can be saved once the outing's date is corrected, whoever does
     with scenarios, test_tabs {
   set_time_limit(2m)
   is_by_owner = each(false, true)
-  text = "{with_notes}\n{lines_for(0, 10).join("\n")}".replace("06-01", "06-02")
+  text = dated(june_second, "{with_notes}\n{lines_for(0, 10).join("\n")}")
   play(() => {
     boat = launch_in_june()
     tab = boat.ann.open_tab("/outings/{boat.outing}")
@@ -301,7 +301,7 @@ test "a log that's being saved as the date changes is closed, and says what it m
   set_time_limit(2m)
   play(() => {
     boat = launch_in_june()
-    tab = look(boat, boat.ann, case_1())
+    tab = look(boat, boat.ann, three_minutes())
     tab.set_network(:late_reply(10s))
     tab.click("Save readings")
     set_day(boat, boat.owner, 2)
@@ -315,7 +315,7 @@ test "a save that arrives after the date has changed makes nothing, and says why
   set_time_limit(2m)
   play(() => {
     boat = launch_in_june()
-    tab = look(boat, boat.ann, case_1())
+    tab = look(boat, boat.ann, three_minutes())
     tab.set_network(:late_request(10s))
     tab.click("Save readings")
     set_day(boat, boat.owner, 2)
@@ -348,7 +348,7 @@ test "after any change of date, an open log is just as if it had been chosen aga
   happenings: Happenings,
 ) with scenarios, test_tabs {
   set_time_limit(5m)
-  text = case_1() + (four_of("09:30") + four_of("14:00")).replace("06-01", "06-02")
+  text = three_minutes() + dated(june_second, four_of("09:30") + four_of("14:00"))
   play(() => {
     boat = launch_in_june()
     (open, again) =

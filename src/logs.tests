@@ -2,8 +2,11 @@
 import calls { Edit, ExportCall }
 import tasks
 import server/scenarios { TestClient, kill, start }
-import ../share/log_file { four_of, june_first, minute_of, usual_columns }
-import ../share/log_plan { Step, two_pm }
+import ../share/log_plan { Step }
+import ../share/sample_logs {
+  dated, four_of, june_first, june_second, ten_minutes_and_one_next_day, three_minutes,
+  three_minutes_in_apparent_wind, two_pm, usual_columns,
+}
 import ./diagram
 import ./main { play }
 import ./outings { Details, start_outing }
@@ -26,24 +29,6 @@ pub fn saving(outing_id: Str, text: Str, steps: Steps, day: Date = june_first) -
 // Has the sailor save a log in the boat's outing, with the jib set from 14:00.
 pub fn bring(boat: Boat, sailor: TestClient, text: Str) -> Int {
   sailor.send(saving(boat.outing, text, set_from(boat.jib)))
-}
-
-pub fn case_1() -> Text {
-  usual_columns
-    + minute_of("14:00", ["5.0,12,44", "5.1,12,45", "5.2,13,46", "5.4,13,47"])
-    + four_of("14:01", values: "5.0,12,-44")
-    + four_of("14:02", values: "5.4,12,317")
-}
-
-pub fn case_3() -> Text {
-  times = List.filled_by(12, i => "2026-06-01 14:0{i / 4}:{(i % 4 * 15).zero_pad(2)}")
-  "\u{feff}AWA,Depth,Time,AWS,Speed\r\n" + times.map(it => "31.5,4.2,{it},19.96,5.95\r\n").join("")
-}
-
-pub fn case_4() -> Text {
-  usual_columns
-    + List.filled_by(10, i => four_of("14:0{i}")).join("")
-    + four_of("14:20").replace("06-01", "06-02")
 }
 
 // The ids of an outing's readings, in the order that they were made.
@@ -72,8 +57,8 @@ pub fn advice(boat: Boat, band: Int) -> Text? {
 }
 
 test "case 1: a log's readings count like typed ones, in either order of its rows" with scenarios {
-  lines = case_1().lines()
-  text = each(case_1(), usual_columns + lines[1..].reversed().join("\n"))
+  lines = three_minutes().lines()
+  text = each(three_minutes(), usual_columns + lines[1..].reversed().join("\n"))
   play(() => {
     boat = launch_in_june()
     expect bring(boat, boat.ann, text) == 3
@@ -89,7 +74,7 @@ test "case 1: a log's readings count like typed ones, in either order of its row
 test "case 3: an apparent wind is converted, and half of each pair is refused" with scenarios {
   play(() => {
     boat = launch_in_june()
-    expect bring(boat, boat.ann, case_3()) == 3
+    expect bring(boat, boat.ann, three_minutes_in_apparent_wind()) == 3
     var expected = measured(boat.jib, 32, 6.0, wind: 20.0, side: :starboard)
     expected.is_apparent = true
     expect reading_ids(boat).all(id => boat.seen(id).value.measurement == expected)
@@ -103,7 +88,7 @@ test "case 4: each minute has its step's sails, and none is saved if any are ret
     with scenarios {
   play(() => {
     boat = launch_in_june()
-    call = saving(boat.outing, case_4(), [
+    call = saving(boat.outing, ten_minutes_and_one_next_day(), [
       Step { from: two_pm + 1, sails_id: boat.jib },
       Step { from: two_pm + 4, sails_id: none },
       Step { from: two_pm + 6, sails_id: boat.genoa },
@@ -124,7 +109,7 @@ test "case 4: each minute has its step's sails, and none is saved if any are ret
 test "case 5: only deleting a reading frees its minute, for any outing" with scenarios {
   play(() => {
     boat = launch_in_june()
-    _ = bring(boat, boat.ann, case_1())
+    _ = bring(boat, boat.ann, three_minutes())
     ids = reading_ids(boat)
     ask_as(boat.bo, ids[0])
     correct_as(boat.ann, ids[1], measured(boat.genoa, 50, 5.5))
@@ -132,7 +117,7 @@ test "case 5: only deleting a reading frees its minute, for any outing" with sce
     expect minutes_of(boat) == ["14:00", "14:01"] and logs_of(boat) == ["ann: 14:00 to 14:01, 2"]
 
     other = start_outing(boat.bo, "The same day", day: "2026-06-01")
-    expect boat.bo.send(saving(other, case_1(), set_from(boat.jib))) == 1
+    expect boat.bo.send(saving(other, three_minutes(), set_from(boat.jib))) == 1
     expect boat.bo.send(Server.outings.report(other)).entries.map(it => (it.author, it.angle))
       == [("bo", 43)]
     expect minutes_of(boat) == ["14:00", "14:01", "14:02"]
@@ -143,12 +128,12 @@ test "case 6: a log that's saved twice makes its readings once, even after a res
     with scenarios {
   play(() => {
     boat = launch_in_june()
-    expect [boat.ann, boat.bo].map(sailor => bring(boat, sailor, case_1())) == [3, 0]
+    expect [boat.ann, boat.bo].map(sailor => bring(boat, sailor, three_minutes())) == [3, 0]
     expect logs_of(boat) == ["ann: 14:00 to 14:02, 3"]
     kill()
     start([])
     expect minutes_of(boat) == ["14:00", "14:01", "14:02"]
-    expect bring(boat, boat.ann, case_1()) == 0 and reading_ids(boat).size == 3
+    expect bring(boat, boat.ann, three_minutes()) == 0 and reading_ids(boat).size == 3
   })
 }
 
@@ -156,7 +141,7 @@ test "case 7: only whoever brought a log takes it back, and no other readings go
   play(() => {
     boat = launch_in_june()
     _ = boat.log(boat.jib, 45, [5.0])
-    _ = bring(boat, boat.ann, case_1())
+    _ = bring(boat, boat.ann, three_minutes())
     _ = bring(boat, boat.ann, usual_columns + four_of("15:00") + four_of("15:01"))
     ids = reading_ids(boat)
     ask_as(boat.bo, ids[1])
@@ -179,12 +164,12 @@ test "case 7: only whoever brought a log takes it back, and no other readings go
 test "case 7: someone ashore can do nothing with a log, even their own" with scenarios {
   play(() => {
     (boat, (cy, cy_id)) = (launch_in_june(), invited("cy"))
-    _ = bring(boat, cy, case_1())
+    _ = bring(boat, cy, three_minutes())
     boat.owner.send(Server.people.set_role(cy_id, :ashore))
     replies = [
       cy.post_call(Server.logs.minutes_in(june_first)),
       cy.post_call(Server.logs.list(boat.outing)),
-      cy.post_call(saving(boat.outing, case_4(), set_from(boat.jib))),
+      cy.post_call(saving(boat.outing, ten_minutes_and_one_next_day(), set_from(boat.jib))),
       cy.post_call(Server.logs.take_back(first_log(boat))),
     ]
 
@@ -196,7 +181,7 @@ test "a log goes with its last reading, and isn't taken back from a screen that'
     with scenarios {
   play(() => {
     boat = launch_in_june()
-    _ = bring(boat, boat.ann, case_1())
+    _ = bring(boat, boat.ann, three_minutes())
     (stale, ids) = (first_log(boat), reading_ids(boat))
     boat.ann.send(Server.readings.delete(boat.seen(ids[0])))
     expect boat.ann.send(Server.logs.take_back(stale)) fails e and e.code == "changed_elsewhere"
@@ -211,7 +196,8 @@ test "three people who save overlapping logs at once make one reading for each m
     boat = launch_in_june()
     sailors = [boat.ann, boat.bo, boat.owner]
     simulate(only: [], () => {
-      counts = tasks.map_index(3, i => bring(boat, sailors[i], case_1() + four_of("15:0{i}")))
+      counts =
+        tasks.map_index(3, i => bring(boat, sailors[i], three_minutes() + four_of("15:0{i}")))
       expect counts.sorted() == [1, 1, 4] and reading_ids(boat).size == 6
     })
   })
@@ -220,20 +206,19 @@ test "three people who save overlapping logs at once make one reading for each m
 test "a minute keeps its own day when its outing's date is changed" with scenarios {
   play(() => {
     boat = launch_in_june()
-    two_days = case_1() + four_of("14:00").replace("06-01", "06-02")
+    two_days = three_minutes() + dated(june_second, four_of("14:00"))
     expect bring(boat, boat.ann, two_days) == 3
     was = Details { title: "Shakedown", date: june_first }
-    next_day = Date { ..june_first, day: 2 }
     _ = boat.ann.send(Server.outings.update(boat.outing, Edit.of(was, Details {
       ..was,
-      date: next_day,
+      date: june_second,
     })))
 
     expect bring(boat, boat.ann, two_days) fails e and e.message.contains("date has changed")
 
     other = start_outing(boat.bo, "The first day", day: "2026-06-01")
     expect boat.bo.send(saving(other, two_days, set_from(boat.jib))) == 0
-    expect boat.bo.send(saving(boat.outing, two_days, set_from(boat.jib), day: next_day)) == 1
+    expect boat.bo.send(saving(boat.outing, two_days, set_from(boat.jib), day: june_second)) == 1
   })
 }
 
@@ -241,7 +226,7 @@ test "the form for typing starts from the last typed reading" with scenarios {
   play(() => {
     boat = launch_in_june()
     typed = boat.log(boat.genoa, 90, [6.0])
-    _ = bring(boat, boat.ann, case_1())
+    _ = bring(boat, boat.ann, three_minutes())
     expect boat.ann.send(Server.readings.my_latest())?.id == typed[0]
   })
 }

@@ -3,8 +3,7 @@
 import calls { Seen }
 import test_tabs { BrowserTab, css }
 import server/scenarios { TestClient, becomes_true }
-import ../share/log_file { four_of, usual_columns }
-import ../share/minutes
+import ../share/sample_logs { four_of, usual_columns, whole_day }
 import ./logbook { rows }
 import ./logs { bring, launch_in_june, saving, set_from }
 import ./main { play }
@@ -152,7 +151,7 @@ test "nothing is confirmed before its count, and a lost reply still says how man
 // test/whole_day.py times the server.
 test "case 7: a whole day's readings change at once" with scenarios, test_tabs {
   set_time_limit(5m)
-  text = usual_columns + List.filled_by(1_440, it => four_of(minutes.label(it))).join("")
+  text = whole_day()
   play(() => {
     boat = launch_in_june()
     _ = boat.ann.send(saving(boat.outing, text, set_from(boat.jib, minute: 0)))

@@ -3,7 +3,9 @@ import calls { Edit, ExportCall, Seen }
 import tasks
 import time { Date, TimeOfDay }
 import server/scenarios { TestClient, kill, power_loss, start }
-import ../share/log_file { four_of, june_first, usual_columns }
+import ../share/sample_logs {
+  dated, four_of, june_first, june_second, ten_minutes_speeding_up, usual_columns,
+}
 import ./diagram
 import ./logs {
   advice, bring, first_log, launch_in_june, logs_of, minutes_of, reading_ids, saving, set_from,
@@ -15,16 +17,9 @@ import ./questions { ask_as }
 import ./readings { Boat, correct_as, measured }
 import ./sails
 
-const june_second = Date { ..june_first, day: 2 }
-
-// It's 5.0 kn from 14:00 to 14:04, and 6.0 kn from 14:05 to 14:09.
-fn ten_minutes() -> Text {
-  usual_columns + List.filled_by(10, i => four_of("14:0{i}", values: "{5 + i / 5},12,45")).join("")
-}
-
 pub fn launch_with_a_log() -> Boat {
   boat = launch_in_june()
-  expect bring(boat, boat.ann, ten_minutes()) == 10
+  expect bring(boat, boat.ann, ten_minutes_speeding_up()) == 10
   boat
 }
 
@@ -93,7 +88,7 @@ test "case 3: a correction stays, and typed readings and other outings are left"
     correct_as(boat.ann, ids[6], measured(boat.jib, 45, 5.8, side: :starboard))
     boat.ann.send(Server.readings.delete(boat.seen(ids[7])))
     other = Boat { ..boat, outing: start_outing(boat.ann, "Next day", day: "2026-06-02") }
-    next_log = ten_minutes().replace("06-01", "06-02")
+    next_log = dated(june_second, ten_minutes_speeding_up())
     _ = boat.ann.send(saving(other.outing, next_log, set_from(boat.jib), day: june_second))
 
     expect boat.ann.send(boat.to_genoa("00:00", "23:59")) == 9
@@ -134,7 +129,7 @@ test "case 6: the change outlasts a restart, and the readings keep their log" wi
     _ = boat.ann.send(boat.to_genoa("14:05", "14:09"))
     kill()
     start([])
-    expect minutes_of(boat).size == 10 and bring(boat, boat.ann, ten_minutes()) == 0
+    expect minutes_of(boat).size == 10 and bring(boat, boat.ann, ten_minutes_speeding_up()) == 0
     expect initials(boat) == "JJJJJGGGGG"
     boat.ann.send(Server.logs.take_back(first_log(boat)))
     expect reading_ids(boat) == []
@@ -156,7 +151,7 @@ test "a stretch changes only your own readings, even if you're the owner" with s
 test "someone ashore can't look at a stretch or change it, even their own" with scenarios {
   play(() => {
     (boat, (cy, cy_id)) = (launch_in_june(), invited("cy"))
-    _ = bring(boat, cy, ten_minutes())
+    _ = bring(boat, cy, ten_minutes_speeding_up())
     boat.owner.send(Server.people.set_role(cy_id, :ashore))
     expect boat.preview_for(cy, "14:05", "14:09") fails e and e.kind is :forbidden
     expect cy.send(boat.to_genoa("14:05", "14:09")) fails e and e.kind is :forbidden
@@ -169,7 +164,7 @@ test "a stretch covers its minutes on every date that the outing has had" with s
     was = Details { title: "Shakedown", date: june_first }
     moved = Edit.of(was, Details { ..was, date: june_second })
     _ = boat.ann.send(Server.outings.update(boat.outing, moved))
-    next_log = ten_minutes().replace("06-01", "06-02")
+    next_log = dated(june_second, ten_minutes_speeding_up())
     _ = boat.ann.send(saving(boat.outing, next_log, set_from(boat.jib), day: june_second))
     expect boat.ann.send(boat.to_genoa("14:01", "14:02")) == 4
     expect initials(boat) == "JGGJJJJJJJ".repeat(2)

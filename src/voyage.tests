@@ -2,10 +2,9 @@
 // NOTES.md allows, and then show what the model does.
 import calls { Edit, Seen }
 import server/scenarios { Reply, TestClient, kill, start }
-import ../share/log_file { four_of }
-import ../share/log_plan { two_pm }
 import ../share/measurement { Measurement, Side }
 import ../share/minutes { Stretch }
+import ../share/sample_logs { four_of, two_pm }
 import ./logs { launch_in_june, saving, set_from }
 import ./main { play }
 import ./model { Doubt, Logged, Model }
