@@ -5,12 +5,14 @@ import server/two_worlds
 import ../share/sample_logs { june_first, three_minutes }
 import ./account { joined, signed_in }
 import ./diagram
-import ./logs { saving, set_from }
+import ./helpers/boat { ask_as, launch, measured, start_outing }
+import ./helpers/bringing { saving, set_from }
+import ./logs
 import ./main { play }
-import ./outings { start_outing }
+import ./outings
 import ./people { crew, invited }
-import ./questions { ask_as }
-import ./readings { launch, measured }
+import ./questions
+import ./readings
 import ./sails
 
 // The crew share everything, so this is about roles. It finds each export by itself, and so also

@@ -2,22 +2,11 @@ import test_tabs { css }
 import server/scenarios { becomes_true }
 import ../share/measurement { Measurement }
 import ./account { signed_in }
-import ./logbook { rows }
+import ./helpers/boat { Boat, ask_as, correct_as, first_question, launch, log_trials, measured }
+import ./helpers/screens { rows }
 import ./main { play }
-import ./questions { ask_as, first_question }
-import ./readings { Boat, correct_as, launch, measured }
-
-// In 10–14 knots, the jib makes 3.47 knots upwind at 41°, 3.74 at 44° and 3.44 at 55°. The genoa
-// makes 3.60 at 50°, and 5.20 downwind. Its two readings at 40° would beat them all.
-// Returns the ids of the jib's readings at 44°.
-pub fn log_trials(boat: Boat) -> List<Text> {
-  _ = boat.log(boat.genoa, 150, [6.0, 6.0, 6.1])
-  _ = boat.log(boat.genoa, 50, [5.6, 5.5, 5.7])
-  _ = boat.log(boat.genoa, 40, [7.0, 7.0])
-  _ = boat.log(boat.jib, 41, [4.5, 4.7, 4.0, 4.8])
-  _ = boat.log(boat.jib, 55, [6.0, 6.0, 6.0])
-  boat.log(boat.jib, 44, [5.0, 5.2, 6.9])
-}
+import ./questions
+import ./readings
 
 fn diagram_for(boat: Boat, band: Band) -> Diagram {
   copy boat.bo.send(Server.diagram.all())[Int(band)]

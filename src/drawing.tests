@@ -2,13 +2,12 @@
 import test_tabs { BrowserTab, css, role }
 import server/scenarios { becomes_true, wait }
 import ../share/measurement { BoatSpeed }
-import ./diagram { Plotted, log_trials }
-import ./logbook { rows, sail_race }
+import ./diagram { Plotted }
+import ./helpers/boat { ask_as, launch, log_trials, sail_race }
+import ./helpers/screens { open_outing, rows }
 import ./main { play }
-import ./questions { ask_as }
-import ./readings { launch }
-import ./sails
 import ./outings
+import ./sails
 
 // The values of some of an element's attributes.
 fn drawn(tab: BrowserTab, selector: Str, names: Str = "cx cy") -> Text {
@@ -177,7 +176,7 @@ test "a reading opens its own page, though it's beside a point or under a line"
     _ = boat.log(boat.jib, 90, [5.0, 5.0, 5.0])
     _ = boat.log(boat.jib, 100, [5.0, 5.0, 5.0])
     (beside, under) = (boat.log(boat.genoa, 90, [4.9]), boat.log(boat.genoa, 95, [5.0]))
-    tab = boat.bo.open_tab("/outings/{boat.outing}")
+    tab = open_outing(boat, boat.bo)
     expect opened_at(tab, 294.0, 0.0) == "/readings/{beside[0]}"
     expect opened_at(tab, 297.7, 26.0) == "/readings/{under[0]}"
     expect opened_at(tab, 300.0, 0.0) == "/points/moderate/{boat.jib}/90"

@@ -4,14 +4,14 @@ import test_tabs { css }
 import server/scenarios
 import ../share/sample_logs { june_first, ten_minutes_and_one_next_day, three_minutes }
 import ./account
-import ./log_screens { choose }
-import ./logs { saving, set_from }
+import ./helpers/boat { ask_as, first_question, launch, measured }
+import ./helpers/bringing { saving, set_from }
+import ./helpers/screens { choose_log, give_stretch }
 import ./main { play }
 import ./outings
-import ./questions { ask_as, first_question }
-import ./readings { launch, measured }
+import ./questions
+import ./readings
 import ./sails
-import ./stretch_screens { give }
 
 test "a question fits a phone, though its asker has a long name" with scenarios, test_tabs {
   set_time_limit(2m)
@@ -62,13 +62,13 @@ test "every screen fits a phone, with the widest text that each field takes"
     expect too_wide == []
 
     tab.visit("/outings/{outing_id}")
-    choose(tab, ten_minutes_and_one_next_day(), name: "W".repeat(200))
+    choose_log(tab, ten_minutes_and_one_next_day(), name: "W".repeat(200))
     tab.type("Sails for step 1", "W".repeat(40))
     expect not tab.overflows_horizontally(css("html"))
 
     author = boat.ann.open_tab("/outings/{outing_id}")
     author.resize(390, 800)
-    give(author, "14:00", "14:01", "W".repeat(40))
+    give_stretch(author, "14:00", "14:01", "W".repeat(40))
     expect not author.overflows_horizontally(css("dialog"))
   })
 }

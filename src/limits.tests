@@ -4,10 +4,11 @@ import tasks
 import time { Date }
 import server/scenarios
 import ../share/sample_logs { dated, june_first, whole_day }
-import ./logs { launch_in_june, saving, set_from }
+import ./helpers/boat { Boat, launch_in_june, measured, start_outing }
+import ./helpers/bringing { saving, set_from }
 import ./main { play }
-import ./outings { Details, start_outing }
-import ./readings { Boat, measured }
+import ./outings { Details }
+import ./readings
 
 const outing_is_full = "An outing can hold 10,000 readings, and this would make more."
 

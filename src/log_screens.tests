@@ -8,23 +8,17 @@ import ../share/sample_logs {
   ten_minutes_and_one_next_day, the_hour, three_minutes, three_minutes_in_apparent_wind,
   usual_columns, whole_day, with_notes,
 }
-import ./logbook { rows }
-import ./logs { bring, launch_in_june, reading_ids }
+import ./helpers/boat { Boat, launch_in_june, reading_ids }
+import ./helpers/bringing { bring }
+import ./helpers/screens { choose_log, open_outing, rows }
 import ./main { play }
 import ./outings { Details }
-import ./readings { Boat }
 import ./sails
-
-pub fn choose(tab: BrowserTab, text: Str, name: Str = "log.csv") {
-  tab.add_file(name, "text/csv", text)
-  tab.click("Choose a log")
-  tab.type(css("input[type=file]"), name)
-}
 
 // Opens the boat's outing, and looks at a log with the jib set from its first minute.
 fn look(boat: Boat, sailor: TestClient, text: Str) -> BrowserTab {
-  tab = sailor.open_tab("/outings/{boat.outing}")
-  choose(tab, text)
+  tab = open_outing(boat, sailor)
+  choose_log(tab, text)
   tab.type("Sails for step 1", "Jib")
   tab
 }
@@ -52,7 +46,7 @@ test "an outing's table and a reading's page show its minute" with scenarios, te
   play(() => {
     boat = launch_in_june()
     _ = boat.log(boat.genoa, 90, [6.0])
-    tab = boat.bo.open_tab("/outings/{boat.outing}")
+    tab = open_outing(boat, boat.bo)
     expect not tab.is_visible("Minute")
     _ = bring(boat, boat.ann, three_minutes())
     expect becomes_true(15s, () => tab.is_visible("Minute"))
@@ -109,10 +103,10 @@ test "case 3: a file is refused with the reason, and an apparent wind is named"
     with scenarios, test_tabs {
   play(() => {
     boat = launch_in_june()
-    tab = boat.ann.open_tab("/outings/{boat.outing}")
-    choose(tab, "time,speed,tws,awa\n{four_of("14:00")}", name: "mixed.csv")
+    tab = open_outing(boat, boat.ann)
+    choose_log(tab, "time,speed,tws,awa\n{four_of("14:00")}", name: "mixed.csv")
     expect tab.has_text(css(".alert"), "missing either twa (for true wind) or aws")
-    choose(tab, three_minutes_in_apparent_wind())
+    choose_log(tab, three_minutes_in_apparent_wind())
     tab.type("Sails for step 1", "Jib")
     expect tab.count(css(".alert")) == 0 and tab.is_visible("Apparent wind")
     expect planned(tab) == [0, 1, 2].map(it => "14:0{it} | Jib | 20.0 kn | 32° S | 6.0 kn")
@@ -179,7 +173,7 @@ test "a log isn't saved while a step is unfinished, or if it has no rows on the 
     expect reading_ids(boat) == []
 
     tab.click("Cancel")
-    choose(tab, dated(june_second, three_minutes()), name: "next.csv")
+    choose_log(tab, dated(june_second, three_minutes()), name: "next.csv")
     expect tab.has_text(css(".log-review"), "It has no rows that can be used on Jun 1, 2026")
     expect counts(tab) == ["Rows ignored: 12"] and not tab.is_visible("Save readings")
   })
@@ -192,7 +186,7 @@ test "case 7: an outing lists its logs, and whoever brought one takes it back"
     boat = launch_in_june()
     _ = bring(boat, boat.ann, three_minutes())
     _ = bring(boat, boat.bo, usual_columns + four_of("15:00"))
-    tab = boat.ann.open_tab("/outings/{boat.outing}")
+    tab = open_outing(boat, boat.ann)
     expect tab.texts(css(".logs small"))
       == ["3 readings · brought by ann", "1 reading · brought by bo"]
     expect tab.has_text(css(".logs li:first-child"), "14:00 to 14:02 on Jun 1, 2026")
@@ -230,8 +224,8 @@ test "a file of over 10 MB is refused" with scenarios, test_tabs {
   set_time_limit(2m)
   play(() => {
     boat = launch_in_june()
-    tab = boat.ann.open_tab("/outings/{boat.outing}")
-    choose(tab, three_minutes() + "\n".repeat(10_000_001 - three_minutes().size))
+    tab = open_outing(boat, boat.ann)
+    choose_log(tab, three_minutes() + "\n".repeat(10_000_001 - three_minutes().size))
     expect tab.is_visible("That file is over 10 MB.")
   })
 }
@@ -241,8 +235,8 @@ test "a file whose columns change is refused by the page, and by the server"
   play(() => {
     boat = launch_in_june()
     text = joined("time,speed,aws,awa,note", "5.0,16,32")
-    tab = boat.ann.open_tab("/outings/{boat.outing}")
-    choose(tab, text)
+    tab = open_outing(boat, boat.ann)
+    choose_log(tab, text)
     expect tab.is_visible(columns_change) and not tab.is_visible("Save readings")
     expect bring(boat, boat.ann, text) fails e and e.message == columns_change
     expect reading_ids(boat) == []
@@ -276,8 +270,8 @@ test "an open log can be saved once the outing's date is corrected, whoever does
   text = dated(june_second, "{with_notes}\n{lines_for(0, 10).join("\n")}")
   play(() => {
     boat = launch_in_june()
-    tab = boat.ann.open_tab("/outings/{boat.outing}")
-    choose(tab, text)
+    tab = open_outing(boat, boat.ann)
+    choose_log(tab, text)
     expect tab.has_text(css(".log-review"), "It has no rows that can be used on Jun 1, 2026")
     if is_by_owner {
       set_day(boat, boat.owner, 2)
@@ -351,9 +345,8 @@ test "after any change of date, an open log is just as if it had been chosen aga
   text = three_minutes() + dated(june_second, four_of("09:30") + four_of("14:00"))
   play(() => {
     boat = launch_in_june()
-    (open, again) =
-      (boat.ann.open_tab("/outings/{boat.outing}"), boat.bo.open_tab("/outings/{boat.outing}"))
-    choose(open, text)
+    (open, again) = (open_outing(boat, boat.ann), open_outing(boat, boat.bo))
+    choose_log(open, text)
     var day = LogDay.first
     for happening in happenings {
       match happening {
@@ -366,7 +359,7 @@ test "after any change of date, an open log is just as if it had been chosen aga
             15s,
             () => [open, again].all(tab => tab.has_text(css("main > header"), "Jun {day.number}")),
           )
-          choose(again, text)
+          choose_log(again, text)
           expect review(open) == review(again)
           again.click("Cancel")
         }

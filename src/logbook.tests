@@ -1,14 +1,9 @@
 import test_tabs { BrowserTab, css }
 import server/scenarios { becomes_true, wait }
+import ./helpers/boat { launch, sail_race, start_outing }
+import ./helpers/screens { open_outing, rows }
 import ./main { play }
-import ./outings { start_outing }
-import ./questions { ask_as }
-import ./readings { Boat, launch, measured }
-
-// Each row of the screen's table, with a bar between its cells.
-pub fn rows(tab: BrowserTab) -> List<Text> {
-  tab.texts(css("tbody tr > *")).chunks(tab.count(css("thead th"))).map(cells => cells.join(" | "))
-}
+import ./outings
 
 fn fill_in(tab: BrowserTab, wind: Str, angle: Str, speed: Str) {
   tab.type("Sails set", "Jib")
@@ -23,8 +18,7 @@ test "a reading shows on a friend's screen, and the form keeps what seldom chang
   set_time_limit(2m)
   play(() => {
     boat = launch()
-    (ann, bo) =
-      (boat.ann.open_tab("/outings/{boat.outing}"), boat.bo.open_tab("/outings/{boat.outing}"))
+    (ann, bo) = (open_outing(boat, boat.ann), open_outing(boat, boat.bo))
     fill_in(bo, "12.5", "44", "5.2")
     bo.click("Log reading")
     expect becomes_true(
@@ -47,7 +41,7 @@ test "apparent wind is listed as true wind, and that choice lasts to the next ou
     with scenarios, test_tabs {
   play(() => {
     boat = launch()
-    tab = boat.bo.open_tab("/outings/{boat.outing}")
+    tab = open_outing(boat, boat.bo)
     fill_in(tab, "16", "30", "5")
     tab.click("This is apparent wind")
     tab.click("Log reading")
@@ -60,7 +54,7 @@ test "apparent wind is listed as true wind, and that choice lasts to the next ou
 test "mistakes in a reading are explained, and what was typed stays" with scenarios, test_tabs {
   play(() => {
     boat = launch()
-    tab = boat.bo.open_tab("/outings/{boat.outing}")
+    tab = open_outing(boat, boat.bo)
     fill_in(tab, "120", "315", "52")
     tab.click("Log reading")
     expect tab.texts(css(".field-error")) == [
@@ -76,7 +70,7 @@ test "if the sails are retired while a reading is on its way, its author is told
     with scenarios, test_tabs {
   play(() => {
     boat = launch()
-    tab = boat.bo.open_tab("/outings/{boat.outing}")
+    tab = open_outing(boat, boat.bo)
     fill_in(tab, "12", "45", "5.5")
     tab.set_network(:late_request(2s))
     tab.click("Log reading")
@@ -90,7 +84,7 @@ test "a reading is logged once, whatever the signal at sea does" with scenarios,
   set_time_limit(2m)
   play(() => {
     boat = launch()
-    tab = boat.bo.open_tab("/outings/{boat.outing}")
+    tab = open_outing(boat, boat.bo)
     fill_in(tab, "12", "45", "5")
     tab.set_network(each(:lost_request(1), :lost_reply(1), :repeat(5s)))
     tab.click("Log reading")
@@ -98,21 +92,6 @@ test "a reading is logged once, whatever the signal at sea does" with scenarios,
     expect boat.ann.send(Server.outings.report(boat.outing)).entries.size == 1
     expect tab.value("Speed (kn)") == ""
   })
-}
-
-// Bo's race has a slow beat, a fast reach, a questioned reading and one that has no point.
-pub fn sail_race(boat: Boat) -> Text {
-  _ = boat.log(boat.jib, 45, [5.0, 5.2, 5.4])
-  _ = boat.log(boat.genoa, 90, [4.0, 3.8], wind: 8)
-  race = start_outing(boat.bo, "Race")
-  ids = [
-    measured(boat.jib, 46, 4.0),
-    measured(boat.genoa, 88, 4.4, wind: 7),
-    measured(boat.jib, 44, 9.0),
-    measured(boat.jib, 150, 6.0),
-  ].map(logged => boat.bo.send(Server.readings.log(race, logged)))
-  ask_as(boat.ann, ids[2])
-  race
 }
 
 test "an outing is compared with the shared curve, reading by reading and overall"

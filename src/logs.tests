@@ -8,48 +8,15 @@ import ../share/sample_logs {
   three_minutes_in_apparent_wind, two_pm, usual_columns,
 }
 import ./diagram
+import ./helpers/boat {
+  Boat, ask_as, correct_as, launch_in_june, measured, reading_ids, start_outing,
+}
+import ./helpers/bringing { bring, first_log, logs_of, minutes_of, saving, set_from }
 import ./main { play }
-import ./outings { Details, start_outing }
+import ./outings { Details }
 import ./people { invited }
-import ./questions { ask_as }
-import ./readings { Boat, correct_as, launch, measured }
+import ./questions
 import ./sails
-
-pub fn launch_in_june() -> Boat { launch(day: "2026-06-01") }
-
-pub fn set_from(sails_id: Str, minute: Minute = two_pm) -> Steps {
-  [Step { from: minute, sails_id }]
-}
-
-pub fn saving(outing_id: Str, text: Str, steps: Steps, day: Date = june_first) -> ExportCall<Int> {
-  file = LogFile { client_file_name: "log.csv", client_content_type: "text/csv", bytes: text.bytes }
-  Server.logs.save(outing_id, day, file, steps)
-}
-
-// Has the sailor save a log in the boat's outing, with the jib set from 14:00.
-pub fn bring(boat: Boat, sailor: TestClient, text: Str) -> Int {
-  sailor.send(saving(boat.outing, text, set_from(boat.jib)))
-}
-
-// The ids of an outing's readings, in the order that they were made.
-pub fn reading_ids(boat: Boat) -> List<Text> {
-  boat.ann.send(Server.outings.report(boat.outing)).entries.reversed().map(it => it.id)
-}
-
-pub fn minutes_of(boat: Boat) -> List<Text> {
-  boat.ann.send(Server.logs.minutes_in(june_first)).map(it => minutes.label(it))
-}
-
-pub fn logs_of(boat: Boat) -> List<Text> {
-  boat.bo.send(Server.logs.list(boat.outing)).map(listed => {
-    SavedLog { first, last, reading_count, .. } = listed.log
-    "{listed.brought_by}: {minutes.label(first)} to {minutes.label(last)}, {reading_count}"
-  })
-}
-
-pub fn first_log(boat: Boat) -> Seen<SavedLog> {
-  Seen.of(boat.bo.send(Server.logs.list(boat.outing))[0].log)
-}
 
 pub fn advice(boat: Boat, band: Int) -> Text? {
   best = try boat.bo.send(Server.diagram.all())[band].upwind

@@ -1,15 +1,9 @@
 import test_tabs { css }
 import server/scenarios { TestClient, wait }
 import ./account { signed_in }
+import ./helpers/boat { launch, start_outing }
 import ./main { play }
 import ./people { crew }
-import ./readings { launch }
-
-// A scene begins on 2027-03-01.
-pub fn start_outing(sailor: TestClient, title: Str, day: Str = "2027-03-01") -> Text {
-  date = time.Date.parse(day) else panic("that isn't a date")
-  sailor.send(Server.outings.start(Details { title, date }))
-}
 
 test "a friend starts an outing, edits it and deletes it" with scenarios, test_tabs {
   play(() => {

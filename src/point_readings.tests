@@ -2,10 +2,10 @@ import test_tabs { BrowserTab, css }
 import server/scenarios
 import ../share/measurement { WindSpeed }
 import ./diagram
-import ./logbook { rows }
+import ./helpers/boat { Boat, ask_as, launch, measured }
+import ./helpers/screens { open_outing, rows }
 import ./main { play }
-import ./questions { ask_as }
-import ./readings { Boat, launch, measured }
+import ./readings
 
 // Logs 28 readings at one point, with the slowest last, so that its table and the outing's start in
 // the same order. Each other column has an order of its own.
@@ -35,7 +35,7 @@ test "a point's table is sorted and paged by the server, just as an outing's is 
   play(() => {
     boat = launch()
     crowd_a_point(boat)
-    outing = boat.bo.open_tab("/outings/{boat.outing}")
+    outing = open_outing(boat, boat.bo)
     point = boat.bo.open_tab("/points/moderate/{boat.jib}/45")
     listed = both_pages(point)
     expect listed.size == 28 and listed == both_pages(outing)

@@ -1,22 +1,13 @@
 import tasks
 import test_tabs { css }
 import server/scenarios { TestClient, becomes_true }
+import ./helpers/boat { Boat, ask_as, correct_as, first_question, launch, measured }
 import ./main { play }
-import ./people { id_of }
-import ./readings { Boat, correct_as, launch, measured }
 import ./outings
-
-pub fn ask_as(sailor: TestClient, reading_id: Str, reason: Remark = "Surfing?") {
-  seen = Seen.of(sailor.send(Server.readings.report(reading_id)).reading)
-  sailor.send(Server.questions.ask(seen, reason))
-}
+import ./people { id_of }
 
 fn questions_about(boat: Boat, reading_id: Str) -> List<ListedQuestion> {
   boat.ann.send(Server.questions.about(reading_id))
-}
-
-pub fn first_question(sailor: TestClient, reading_id: Str) -> Seen<Question> {
-  Seen.of(sailor.send(Server.questions.about(reading_id))[0].question)
 }
 
 test "everyone can question the same reading at once, but each only once" with scenarios {

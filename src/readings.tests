@@ -1,65 +1,10 @@
 import tasks
 import test_tabs { css }
 import server/scenarios { TestClient, kill, start }
-import ../share/grid { Angle }
-import ../share/measurement { BoatSpeed, Side, WindSpeed }
-import ./account { signed_in }
+import ./helpers/boat { correct_as, launch, measured }
+import ./helpers/screens { open_outing }
 import ./main { play }
-import ./outings { start_outing }
-import ./people { crew }
-
-// A boat with two friends and two sail plans, on an outing that Ann has started.
-pub data Boat {
-  owner: TestClient,
-  ann: TestClient,
-  bo: TestClient,
-  jib: Text,
-  genoa: Text,
-  outing: Text,
-}
-
-pub fn launch(day: Str = "2027-03-01") -> Boat {
-  (owner, ann, bo) = (signed_in("owner"), crew("ann"), crew("bo"))
-  (jib, genoa) = (owner.send(Server.sails.add("Jib")), owner.send(Server.sails.add("Genoa")))
-  outing = start_outing(ann, "Shakedown", day: day)
-  Boat { owner, ann, bo, jib, genoa, outing }
-}
-
-pub fn measured(
-  sails_id: Str,
-  angle: Angle,
-  speed: BoatSpeed,
-  wind: WindSpeed = 12,
-  side: Side = :port,
-) -> Measurement {
-  Measurement { sails_id, wind, angle, side, speed }
-}
-
-// Has Ann log a reading at each speed, on port and starboard by turns, and returns their ids.
-pub fn Boat.log(
-  self,
-  sails_id: Str,
-  angle: Angle,
-  speeds: [BoatSpeed],
-  wind: WindSpeed = 12,
-) -> List<Text> {
-  var ids = List<Text>()
-  for i, speed in speeds {
-    logged = measured(sails_id, angle, speed, wind: wind, side: Side.all[i % 2])
-    ids.push(@ann.send(Server.readings.log(@outing, logged)))
-  }
-
-  ids
-}
-
-pub fn Boat.seen(self, id: Str) -> Seen<Reading> {
-  Seen.of(@ann.send(Server.readings.report(id)).reading)
-}
-
-pub fn correct_as(sailor: TestClient, id: Str, corrected: Measurement) {
-  saved = sailor.send(Server.readings.report(id)).reading.measurement
-  _ = sailor.send(Server.readings.correct(id, Edit.of(saved, corrected)))
-}
+import ./outings
 
 test "only its author can correct or delete a reading, and not the owner" with scenarios {
   play(() => {
@@ -158,7 +103,7 @@ test "an author opens their reading, corrects it and deletes it" with scenarios,
   play(() => {
     boat = launch()
     _ = boat.log(boat.jib, 30, [9.0], wind: 16)
-    tab = boat.ann.open_tab("/outings/{boat.outing}")
+    tab = open_outing(boat, boat.ann)
     tab.click(css("tbody a"))
     expect tab.texts(css(".stats dd")) == ["9.0 kn", "Jib", "16.0 kn", "30°"]
     expect not boat.owner.open_tab(tab.address()).is_visible("Correct")

@@ -5,15 +5,15 @@ import random
 import server/scenarios
 import ../share/grid { Angle, Knots }
 import ../share/measurement { Measurement, Side }
+import ./account { signed_in }
+import ./diagram
+import ./helpers/boat { ask_as, correct_as, first_question, start_outing }
 import ./main { play }
 import ./model { Doubt, Logged, Model }
-import ./outings { start_outing }
 import ./people { crew }
-import ./account { signed_in }
-import ./questions { ask_as, first_question }
-import ./readings { correct_as }
+import ./questions
+import ./readings
 import ./sails
-import ./diagram
 
 // Each outing's title, date and usual wind.
 const days: List<(Text, Text, Int)> = [

@@ -4,25 +4,13 @@ import calls { Seen }
 import test_tabs { BrowserTab, css }
 import server/scenarios { TestClient, becomes_true }
 import ../share/sample_logs { four_of, usual_columns, whole_day }
-import ./logbook { rows }
-import ./logs { bring, launch_in_june, saving, set_from }
+import ./helpers/boat { initials, launch_in_june }
+import ./helpers/bringing { bring, launch_with_a_log, saving, set_from }
+import ./helpers/screens { give_stretch, open_outing, rows }
 import ./main { play }
-import ./readings { Boat }
 import ./sails { Listing }
-import ./stretches { initials, launch_with_a_log }
 
 const opener = "Put the sails right…"
-
-fn open_outing(boat: Boat, sailor: TestClient) -> BrowserTab {
-  sailor.open_tab("/outings/{boat.outing}")
-}
-
-pub fn give(tab: BrowserTab, first: Str, last: Str, sails_name: Str) {
-  tab.click(opener)
-  tab.type("First minute", first)
-  tab.type("Last minute", last)
-  tab.type("Sails really set", sails_name)
-}
 
 fn preview(tab: BrowserTab) -> List<Text> { tab.texts(css("dialog [role=status] p")) }
 
@@ -32,7 +20,7 @@ test "case 1: the count is shown first, and the table follows once it's confirme
   play(() => {
     boat = launch_with_a_log()
     tab = open_outing(boat, boat.ann)
-    give(tab, "14:05", "14:09", "Genoa")
+    give_stretch(tab, "14:05", "14:09", "Genoa")
     expect preview(tab) == ["5 readings would change."] and initials(boat) == "JJJJJJJJJJ"
 
     tab.click("Confirm")
@@ -56,13 +44,13 @@ test "case 2: one minute is a stretch, none is said so, and a backward one is re
       ("14:00", "14:04", "4 readings would change.", "Changed 4 readings."),
       ("15:00", "16:00", "No readings would change.", "No readings were changed."),
     ] {
-      give(tab, first, last, "Genoa")
+      give_stretch(tab, first, last, "Genoa")
       expect preview(tab) == [before]
       tab.click("Confirm")
       expect tab.is_visible(after)
     }
 
-    give(tab, "14:05", "14:04", "Genoa")
+    give_stretch(tab, "14:05", "14:04", "Genoa")
     expect tab.is_visible("The last minute can't be before the first.")
     expect tab.is_disabled("Confirm") and preview(tab) == []
     tab.type("Last minute", "14:06")
@@ -80,7 +68,7 @@ test "case 5: the choices are the sails in use, and losing the chosen ones stops
     boat = launch_with_a_log()
     boat.owner.send(Server.sails.set_retired(boat.owner.send(Server.sails.add("Old")), true))
     tab = open_outing(boat, boat.ann)
-    give(tab, "14:05", "14:09", "Genoa")
+    give_stretch(tab, "14:05", "14:09", "Genoa")
     expect tab.texts(css("dialog option")) == ["Choose…", "Jib", "Genoa"]
 
     boat.owner.send(
@@ -118,7 +106,7 @@ test "only someone who brought a log is offered it, and is told of others' readi
 
     _ = bring(boat, boat.ann, usual_columns + four_of("14:02"))
     expect becomes_true(15s, () => ann.is_visible(opener))
-    give(ann, "14:00", "14:09", "Genoa")
+    give_stretch(ann, "14:00", "14:09", "Genoa")
     expect preview(ann) == [
       "1 reading would change.",
       "2 readings that someone else brought would be left, since only its author can change a reading.",
@@ -135,7 +123,7 @@ test "nothing is confirmed before its count, and a lost reply still says how man
   play(() => {
     boat = launch_with_a_log()
     tab = open_outing(boat, boat.ann)
-    give(tab, "14:05", "14:05", "Genoa")
+    give_stretch(tab, "14:05", "14:05", "Genoa")
     tab.set_network(:offline)
     tab.type("Last minute", "14:09")
     expect preview(tab) == ["Counting…"] and tab.is_disabled("Confirm")
@@ -156,7 +144,7 @@ test "case 7: a whole day's readings change at once" with scenarios, test_tabs {
     boat = launch_in_june()
     _ = boat.ann.send(saving(boat.outing, text, set_from(boat.jib, minute: 0)))
     tab = open_outing(boat, boat.ann)
-    give(tab, "00:00", "23:59", "Genoa")
+    give_stretch(tab, "00:00", "23:59", "Genoa")
     expect preview(tab) == ["1,440 readings would change."]
     tab.click("Confirm")
     expect tab.is_visible("Changed 1,440 readings.") and initials(boat) == "G".repeat(1_440)

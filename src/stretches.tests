@@ -7,23 +7,20 @@ import ../share/sample_logs {
   dated, four_of, june_first, june_second, ten_minutes_speeding_up, usual_columns,
 }
 import ./diagram
-import ./logs {
-  advice, bring, first_log, launch_in_june, logs_of, minutes_of, reading_ids, saving, set_from,
+import ./helpers/boat {
+  Boat, ask_as, correct_as, initials, launch_in_june, measured, reading_ids, start_outing,
 }
+import ./helpers/bringing {
+  bring, first_log, launch_with_a_log, logs_of, minutes_of, saving, set_from,
+}
+import ./logs { advice }
 import ./main { play }
-import ./outings { Details, start_outing }
+import ./outings { Details }
 import ./people { invited }
-import ./questions { ask_as }
-import ./readings { Boat, correct_as, measured }
+import ./questions
 import ./sails
 
-pub fn launch_with_a_log() -> Boat {
-  boat = launch_in_june()
-  expect bring(boat, boat.ann, ten_minutes_speeding_up()) == 10
-  boat
-}
-
-pub fn between(first: Str, last: Str) -> Stretch {
+fn between(first: Str, last: Str) -> Stretch {
   Stretch { first: minute_at(first), last: minute_at(last) }
 }
 
@@ -37,12 +34,6 @@ fn Boat.to_genoa(self, first: Str, last: Str) -> ExportCall<Int> {
 
 fn Boat.preview_for(self, sailor: TestClient, first: Str, last: Str) -> Preview {
   sailor.send(Server.stretches.preview(@outing, between(first, last), @genoa))
-}
-
-// The initial of each reading's sails, in the order that the readings were made.
-pub fn initials(boat: Boat) -> Text {
-  entries = boat.ann.send(Server.outings.report(boat.outing)).entries.reversed()
-  entries.map(it => it.sails.name.first_bytes(1)).join("")
 }
 
 fn Boat.point(self, sails_id: Str) -> Text? {

@@ -5,13 +5,15 @@ import server/scenarios { Reply, TestClient, kill, start }
 import ../share/measurement { Measurement, Side }
 import ../share/minutes { Stretch }
 import ../share/sample_logs { four_of, two_pm }
-import ./logs { launch_in_june, saving, set_from }
+import ./helpers/boat { Boat, launch_in_june, start_outing }
+import ./helpers/bringing { saving, set_from }
+import ./logs
 import ./main { play }
 import ./model { Doubt, Logged, Model }
-import ./outings { start_outing }
+import ./outings
 import ./people { id_of }
 import ./questions
-import ./readings { Boat }
+import ./readings
 import ./sails
 import ./stretches { Preview }
 
