@@ -2,33 +2,22 @@ import test_tabs { css }
 import server/scenarios { becomes_true }
 import ../share/measurement { Measurement }
 import ./account { signed_in }
-import ./helpers/boat { Boat, ask_as, correct_as, first_question, launch, log_trials, measured }
+import ./helpers/boat {
+  advice, ask_as, correct_as, course, diagram_for, first_question, launch, log_trials, measured,
+}
 import ./helpers/screens { rows }
 import ./main { play }
 import ./questions
 import ./readings
-
-fn diagram_for(boat: Boat, band: Band) -> Diagram {
-  copy boat.bo.send(Server.diagram.all())[Int(band)]
-}
-
-fn moderate(boat: Boat) -> Diagram { diagram_for(boat, :moderate) }
-
-fn course(point: Plotted) -> Text {
-  "{point.sails.name} at {point.angle}° makes {point.progress.abs()}"
-}
-
-fn advice(boat: Boat, band: Band = :moderate) -> Text {
-  diagram_for(boat, band).upwind.map(course) else "nothing"
-}
 
 test "the heading that really made more progress upwind is recommended" with scenarios {
   play(() => {
     boat = launch()
     _ = boat.log(boat.jib, 64, [6.0, 6.0, 6.0])
     _ = boat.log(boat.jib, 50, [4.5, 4.5, 4.5])
-    expect advice(boat) == "Jib at 50° makes 2.89"
-    expect moderate(boat).points.map(course) == ["Jib at 50° makes 2.89", "Jib at 64° makes 2.63"]
+    expect advice(boat) == "Jib at 50°, 4.50 kn, progress 2.89"
+    expect diagram_for(boat).points.map(course)
+      == ["Jib at 50°, 4.50 kn, progress 2.89", "Jib at 64°, 6.00 kn, progress 2.63"]
   })
 }
 
@@ -37,8 +26,9 @@ test "sails that are pooled at the same angle are ranked by how they were sailed
     boat = launch()
     _ = boat.log(boat.genoa, 47, [5.1, 5.1, 5.1], wind: 8)
     _ = boat.log(boat.jib, 43, [4.9, 4.9, 4.9], wind: 8)
-    expect advice(boat, band: :light) == "Jib at 43° makes 3.58"
-    expect diagram_for(boat, :light).runners_up.map(course) == ["Genoa at 47° makes 3.48"]
+    expect advice(boat, band: :light) == "Jib at 43°, 4.90 kn, progress 3.58"
+    expect diagram_for(boat, band: :light).runners_up.map(course)
+      == ["Genoa at 47°, 5.10 kn, progress 3.48"]
   })
 }
 
@@ -47,9 +37,10 @@ test "the heading that really made more progress downwind is recommended" with s
     boat = launch()
     _ = boat.log(boat.jib, 145, [6.6, 6.6, 6.6], wind: 20)
     _ = boat.log(boat.jib, 164, [5.9, 5.9, 5.9], wind: 20)
-    shown = diagram_for(boat, :fresh)
-    expect shown.downwind.map(course) == "Jib at 164° makes 5.67"
-    expect shown.points.map(course) == ["Jib at 145° makes 5.41", "Jib at 164° makes 5.67"]
+    shown = diagram_for(boat, band: :fresh)
+    expect shown.downwind.map(course) == "Jib at 164°, 5.90 kn, progress -5.67"
+    expect shown.points.map(course)
+      == ["Jib at 145°, 6.60 kn, progress -5.41", "Jib at 164°, 5.90 kn, progress -5.67"]
   })
 }
 
@@ -58,8 +49,8 @@ test "a point that was sailed closer than 30° is drawn, but not recommended" wi
     boat = launch()
     _ = boat.log(boat.jib, 28, [5.0, 5.0, 5.0], wind: 16)
     _ = boat.log(boat.jib, 45, [5.5, 5.5, 5.5], wind: 16)
-    expect advice(boat, band: :brisk) == "Jib at 45° makes 3.89"
-    expect diagram_for(boat, :brisk).points.map(it => it.angle) == [28, 45]
+    expect advice(boat, band: :brisk) == "Jib at 45°, 5.50 kn, progress 3.89"
+    expect diagram_for(boat, band: :brisk).points.map(it => it.angle) == [28, 45]
   })
 }
 
@@ -70,11 +61,12 @@ test "advice reaches to 80° upwind and 120° downwind, as they were sailed" wit
     for angle in [80, 120] { _ = boat.log(boat.jib, angle, [6.0, 6.0, 6.0], wind: 16) }
     _ = boat.log(boat.genoa, 81, [7.0, 7.0, 7.0], wind: 16)
 
-    (outside, inside) = (moderate(boat), diagram_for(boat, :brisk))
+    (outside, inside) = (diagram_for(boat), diagram_for(boat, band: :brisk))
     expect outside.points.map(it => it.angle) == [81, 119]
     expect outside.upwind is none and outside.downwind is none
-    expect inside.upwind.map(course) == "Jib at 80° makes 1.04" and inside.runners_up.is_empty()
-    expect inside.downwind.map(course) == "Jib at 120° makes 3.00"
+    expect inside.upwind.map(course) == "Jib at 80°, 6.00 kn, progress 1.04"
+      and inside.runners_up.is_empty()
+    expect inside.downwind.map(course) == "Jib at 120°, 6.00 kn, progress -3.00"
   })
 }
 
@@ -87,13 +79,13 @@ test "a point's angle is the median from both sides, without what's questioned" 
       measured(boat.jib, 47, 5.2),
       measured(boat.jib, 47, 5.3, side: :starboard),
     ].map(logged => boat.ann.send(Server.readings.log(boat.outing, logged)))
-    before = moderate(boat)
-    expect advice(boat) == "Jib at 46° makes 3.58" and before.upwind?.speed == 5.15
+    before = diagram_for(boat)
+    expect advice(boat) == "Jib at 46°, 5.15 kn, progress 3.58"
 
     ask_as(boat.bo, ids[3])
-    expect advice(boat) == "Jib at 44° makes 3.67" and moderate(boat).upwind?.speed == 5.1
+    expect advice(boat) == "Jib at 44°, 5.10 kn, progress 3.67"
     boat.bo.send(Server.questions.close(first_question(boat.bo, ids[3])))
-    expect moderate(boat) == before
+    expect diagram_for(boat) == before
   })
 }
 
@@ -102,7 +94,7 @@ test "readings in apparent wind give their true angle to a point" with scenarios
     boat = launch()
     logged = Measurement { ..measured(boat.jib, 32, 6.0, wind: 20), is_apparent: true }
     for _ in 0..3 { _ = boat.ann.send(Server.readings.log(boat.outing, logged)) }
-    expect advice(boat, band: :brisk) == "Jib at 44° makes 4.32"
+    expect advice(boat, band: :brisk) == "Jib at 44°, 6.00 kn, progress 4.32"
   })
 }
 
@@ -111,19 +103,19 @@ test "the advice follows questions, corrections and deletions" with scenarios {
     boat = launch()
     expect advice(boat) == "nothing"
     ids = log_trials(boat)
-    expect advice(boat) == "Jib at 44° makes 3.74"
+    expect advice(boat) == "Jib at 44°, 5.20 kn, progress 3.74"
 
     for asker in [boat.bo, boat.owner] { ask_as(asker, ids[2]) }
     for _ in 0..2 {
-      expect advice(boat) == "Genoa at 50° makes 3.60"
+      expect advice(boat) == "Genoa at 50°, 5.60 kn, progress 3.60"
       boat.owner.send(Server.questions.close(first_question(boat.owner, ids[2])))
     }
 
-    expect advice(boat) == "Jib at 44° makes 3.74"
+    expect advice(boat) == "Jib at 44°, 5.20 kn, progress 3.74"
     correct_as(boat.ann, ids[0], measured(boat.jib, 45, 5.4))
-    expect advice(boat) == "Jib at 44° makes 3.88"
+    expect advice(boat) == "Jib at 44°, 5.40 kn, progress 3.88"
     boat.ann.send(Server.readings.delete(boat.seen(ids[0])))
-    expect advice(boat) == "Genoa at 50° makes 3.60"
+    expect advice(boat) == "Genoa at 50°, 5.60 kn, progress 3.60"
   })
 }
 
@@ -133,12 +125,12 @@ test "retired sails are left off the diagram until they're brought back" with sc
     _ = log_trials(boat)
     _ = boat.log(boat.jib, 90, [6.0])
     boat.owner.send(Server.sails.set_retired(boat.jib, true))
-    shown = moderate(boat)
-    expect advice(boat) == "Genoa at 50° makes 3.60" and shown.runners_up.is_empty()
+    shown = diagram_for(boat)
+    expect advice(boat) == "Genoa at 50°, 5.60 kn, progress 3.60" and shown.runners_up.is_empty()
     expect shown.points.map(it => it.angle) == [50, 150]
     expect shown.gaps.map(it => it.angle) == [45, 55, 40]
     boat.owner.send(Server.sails.set_retired(boat.jib, false))
-    expect advice(boat) == "Jib at 44° makes 3.74"
+    expect advice(boat) == "Jib at 44°, 5.20 kn, progress 3.74"
   })
 }
 
@@ -149,7 +141,7 @@ test "runners-up are ranked before rounding, and then by their readings" with sc
     _ = boat.log(boat.genoa, 45, [5.0, 5.0, 5.0])  // 3.5355 knots
     _ = boat.log(boat.owner.send(Server.sails.add("Yankee")), 45, [5.0, 5.0, 5.0, 5.0])
     _ = boat.log(boat.owner.send(Server.sails.add("Code 0")), 45, [6.0, 6.0, 6.0])
-    expect moderate(boat).runners_up.map(it => it.sails.name) == ["Yankee", "Genoa", "Jib"]
+    expect diagram_for(boat).runners_up.map(it => it.sails.name) == ["Yankee", "Genoa", "Jib"]
   })
 }
 
@@ -163,7 +155,7 @@ test "readings that were taken head to wind don't send anyone back there" with s
   play(() => {
     boat = launch()
     for angle in [0, 10, 20, 27, 28, 45, 100] { _ = boat.log(boat.jib, angle, [5.0, 5.0]) }
-    expect moderate(boat).gaps.map(it => it.angle) == [30, 45, 100]
+    expect diagram_for(boat).gaps.map(it => it.angle) == [30, 45, 100]
   })
 }
 
@@ -242,7 +234,7 @@ test "the cockpit card has a line for each band, upwind and then downwind"
   play(() => {
     boat = launch()
     _ = log_trials(boat)
-    lines = boat.bo.open_tab("/card").texts(css("tbody tr > *")).chunks(5).map(it => it.join(" | "))
+    lines = rows(boat.bo.open_tab("/card"))
     expect lines.size == 12 and lines.count(it => it.contains("No advice yet")) == 10
     expect lines[2] == "10–14 kn | Jib | 44° | 5.20 kn | 3.74 kn"
     expect lines[8] == "10–14 kn | Genoa | 150° | 6.00 kn | 5.20 kn"
@@ -257,8 +249,7 @@ test "the card and the advice name the sailed angle, and the suggestions name ro
     _ = boat.log(boat.genoa, 47, [5.1, 5.1, 5.1], wind: 8)
     _ = boat.log(boat.jib, 43, [4.9, 4.9, 4.9], wind: 8)
     tab = boat.bo.open_tab("/card")
-    expect tab.texts(css("tbody tr > *"))[5..10].join(" | ")
-      == "6–10 kn | Jib | 43° | 4.90 kn | 3.58 kn"
+    expect rows(tab)[1] == "6–10 kn | Jib | 43° | 4.90 kn | 3.58 kn"
 
     tab.visit("/")
     expect tab.texts(css(".best-upwind :is(h2, dt, dd)"))

@@ -3,7 +3,7 @@ import test_tabs { BrowserTab, css, role }
 import server/scenarios { becomes_true, wait }
 import ../share/measurement { BoatSpeed }
 import ./diagram { Plotted }
-import ./helpers/boat { ask_as, launch, log_trials, sail_race }
+import ./helpers/boat { ask_as, diagram_for, launch, log_trials, sail_race }
 import ./helpers/screens { open_outing, rows }
 import ./main { play }
 import ./outings
@@ -231,7 +231,7 @@ test "wherever a dot can be seen in a crowd, it gives its own tip" (trials: Tria
       _ = boat.log(if trial.is_genoa { boat.genoa } else { boat.jib }, trial.angle, speeds)
     }
 
-    shown = copy boat.bo.send(Server.diagram.all())[2]
+    shown = diagram_for(boat)
     tab = boat.bo.open_tab("/?wind=moderate")
     best = shown.points.filter(it => it == shown.upwind)
     others = shown.points.filter(it => it != shown.upwind)

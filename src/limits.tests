@@ -4,7 +4,7 @@ import tasks
 import time { Date }
 import server/scenarios
 import ../share/sample_logs { dated, june_first, whole_day }
-import ./helpers/boat { Boat, launch_in_june, measured, start_outing }
+import ./helpers/boat { Boat, launch_in_june, measured, move_outing, start_outing }
 import ./helpers/bringing { saving, set_from }
 import ./main { play }
 import ./outings { Details }
@@ -15,8 +15,7 @@ const outing_is_full = "An outing can hold 10,000 readings, and this would make 
 // Moves the boat's outing to a day in June, and has Ann save that day's first minutes.
 fn bring_day(boat: Boat, day: Int, minute_count: Int) -> Int {
   date = Date { ..june_first, day }
-  was = boat.ann.send(Server.outings.report(boat.outing)).outing.details
-  _ = boat.ann.send(Server.outings.update(boat.outing, Edit.of(was, Details { ..was, date })))
+  move_outing(boat, boat.ann, date)
   text = dated(date, whole_day(minute_count: minute_count))
   boat.ann.send(saving(boat.outing, text, set_from(boat.jib, minute: 0), day: date))
 }

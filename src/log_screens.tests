@@ -8,11 +8,10 @@ import ../share/sample_logs {
   ten_minutes_and_one_next_day, the_hour, three_minutes, three_minutes_in_apparent_wind,
   usual_columns, whole_day, with_notes,
 }
-import ./helpers/boat { Boat, launch_in_june, reading_ids }
+import ./helpers/boat { Boat, launch_in_june, move_outing, reading_ids }
 import ./helpers/bringing { bring }
 import ./helpers/screens { choose_log, open_outing, rows }
 import ./main { play }
-import ./outings { Details }
 import ./sails
 
 // Opens the boat's outing, and looks at a log with the jib set from its first minute.
@@ -37,9 +36,7 @@ fn counts(tab: BrowserTab) -> List<Text> {
     .filter(it => not it.ends_with(": 0"))
 }
 
-fn planned(tab: BrowserTab) -> List<Text> {
-  tab.texts(css(".log-review tbody tr > *")).chunks(5).map(cells => cells.join(" | "))
-}
+fn planned(tab: BrowserTab) -> List<Text> { rows(tab, within: ".log-review") }
 
 test "an outing's table and a reading's page show its minute" with scenarios, test_tabs {
   set_time_limit(2m)
@@ -257,12 +254,6 @@ test "a loose quote costs one row, in what's shown and in what's saved" with sce
 
 // ## The outing's date
 
-fn set_day(boat: Boat, sailor: TestClient, day: Int) {
-  was = sailor.send(Server.outings.report(boat.outing)).outing.details
-  now = Details { ..was, date: Date { ..june_first, day } }
-  _ = sailor.send(Server.outings.update(boat.outing, Edit.of(was, now)))
-}
-
 test "an open log can be saved once the outing's date is corrected, whoever does that"
     with scenarios, test_tabs {
   set_time_limit(2m)
@@ -274,7 +265,7 @@ test "an open log can be saved once the outing's date is corrected, whoever does
     choose_log(tab, text)
     expect tab.has_text(css(".log-review"), "It has no rows that can be used on Jun 1, 2026")
     if is_by_owner {
-      set_day(boat, boat.owner, 2)
+      move_outing(boat, boat.owner, june_second)
     } else {
       tab.click("More for this outing")
       tab.click("Edit")
@@ -298,7 +289,7 @@ test "a log that's being saved as the date changes is closed, and says what it m
     tab = look(boat, boat.ann, three_minutes())
     tab.set_network(:late_reply(10s))
     tab.click("Save readings")
-    set_day(boat, boat.owner, 2)
+    move_outing(boat, boat.owner, june_second)
     expect becomes_true(30s, () => tab.is_visible("Made 3 readings."))
     expect tab.is_visible("Choose a log") and reading_ids(boat).size == 3
   })
@@ -312,7 +303,7 @@ test "a save that arrives after the date has changed makes nothing, and says why
     tab = look(boat, boat.ann, three_minutes())
     tab.set_network(:late_request(10s))
     tab.click("Save readings")
-    set_day(boat, boat.owner, 2)
+    move_outing(boat, boat.owner, june_second)
     expect becomes_true(30s, () => tab.has_text(css("body"), "The outing's date has changed."))
     expect tab.has_text(css(".log-review"), "It has no rows that can be used on Jun 2, 2026")
     expect reading_ids(boat) == []
@@ -354,7 +345,7 @@ test "after any change of date, an open log is just as if it had been chosen aga
         :step_is_added => if day is not :empty { add_step(open, "14:01", "Genoa") }
         :date_changes(next) => if next != day {
           day = next
-          set_day(boat, boat.owner, day.number)
+          move_outing(boat, boat.owner, Date { ..june_first, day: day.number })
           expect becomes_true(
             15s,
             () => [open, again].all(tab => tab.has_text(css("main > header"), "Jun {day.number}")),

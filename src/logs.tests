@@ -7,9 +7,8 @@ import ../share/sample_logs {
   dated, four_of, june_first, june_second, ten_minutes_and_one_next_day, three_minutes,
   three_minutes_in_apparent_wind, two_pm, usual_columns,
 }
-import ./diagram
 import ./helpers/boat {
-  Boat, ask_as, correct_as, launch_in_june, measured, reading_ids, start_outing,
+  advice, ask_as, correct_as, launch_in_june, measured, move_outing, reading_ids, start_outing,
 }
 import ./helpers/bringing { bring, first_log, logs_of, minutes_of, saving, set_from }
 import ./main { play }
@@ -17,11 +16,6 @@ import ./outings { Details }
 import ./people { invited }
 import ./questions
 import ./sails
-
-pub fn advice(boat: Boat, band: Int) -> Text? {
-  best = try boat.bo.send(Server.diagram.all())[band].upwind
-  "{best.sails.name} at {best.angle}°, {best.speed} kn, progress {best.progress}"
-}
 
 test "case 1: a log's readings count like typed ones, in either order of its rows" with scenarios {
   lines = three_minutes().lines()
@@ -34,7 +28,7 @@ test "case 1: a log's readings count like typed ones, in either order of its row
       measured(boat.jib, 44, 5.0),
       measured(boat.jib, 43, 5.4),
     ]
-    expect advice(boat, 2) == "Jib at 44°, 5.20 kn, progress 3.74"
+    expect advice(boat) == "Jib at 44°, 5.20 kn, progress 3.74"
   })
 }
 
@@ -45,7 +39,7 @@ test "case 3: an apparent wind is converted, and half of each pair is refused" w
     var expected = measured(boat.jib, 32, 6.0, wind: 20.0, side: :starboard)
     expected.is_apparent = true
     expect reading_ids(boat).all(id => boat.seen(id).value.measurement == expected)
-    expect advice(boat, 3) == "Jib at 44°, 6.00 kn, progress 4.32"
+    expect advice(boat, band: :brisk) == "Jib at 44°, 6.00 kn, progress 4.32"
     expect bring(boat, boat.ann, "time,speed,tws,awa\n{four_of("15:00")}") fails e
       and e.message.contains("missing either twa (for true wind) or aws")
   })
@@ -175,12 +169,7 @@ test "a minute keeps its own day when its outing's date is changed" with scenari
     boat = launch_in_june()
     two_days = three_minutes() + dated(june_second, four_of("14:00"))
     expect bring(boat, boat.ann, two_days) == 3
-    was = Details { title: "Shakedown", date: june_first }
-    _ = boat.ann.send(Server.outings.update(boat.outing, Edit.of(was, Details {
-      ..was,
-      date: june_second,
-    })))
-
+    move_outing(boat, boat.ann, june_second)
     expect bring(boat, boat.ann, two_days) fails e and e.message.contains("date has changed")
 
     other = start_outing(boat.bo, "The first day", day: "2026-06-01")

@@ -8,14 +8,14 @@ import ../share/sample_logs {
 }
 import ./diagram
 import ./helpers/boat {
-  Boat, ask_as, correct_as, initials, launch_in_june, measured, reading_ids, start_outing,
+  Boat, advice, ask_as, correct_as, initials, launch_in_june, measured, move_outing, reading_ids,
+  start_outing,
 }
 import ./helpers/bringing {
   bring, first_log, launch_with_a_log, logs_of, minutes_of, saving, set_from,
 }
-import ./logs { advice }
+import ./logs
 import ./main { play }
-import ./outings { Details }
 import ./people { invited }
 import ./questions
 import ./sails
@@ -45,10 +45,10 @@ test "case 1: a stretch's readings get the sails, and the diagram follows" with 
   play(() => {
     boat = launch_with_a_log()
     expect boat.preview_for(boat.ann, "14:05", "14:09") == Preview { own_count: 5, others_count: 0 }
-    expect advice(boat, 2) == "Jib at 45°, 5.50 kn, progress 3.89"
+    expect advice(boat) == "Jib at 45°, 5.50 kn, progress 3.89"
 
     expect boat.ann.send(boat.to_genoa("14:05", "14:09")) == 5 and initials(boat) == "JJJJJGGGGG"
-    expect advice(boat, 2) == "Genoa at 45°, 6.00 kn, progress 4.24"
+    expect advice(boat) == "Genoa at 45°, 6.00 kn, progress 4.24"
     expect boat.point(boat.jib) == "5.00 kn, progress 3.54, from 5"
     expect logs_of(boat) == ["ann: 14:00 to 14:09, 10"]
   })
@@ -152,9 +152,7 @@ test "someone ashore can't look at a stretch or change it, even their own" with 
 test "a stretch covers its minutes on every date that the outing has had" with scenarios {
   play(() => {
     boat = launch_with_a_log()
-    was = Details { title: "Shakedown", date: june_first }
-    moved = Edit.of(was, Details { ..was, date: june_second })
-    _ = boat.ann.send(Server.outings.update(boat.outing, moved))
+    move_outing(boat, boat.ann, june_second)
     next_log = dated(june_second, ten_minutes_speeding_up())
     _ = boat.ann.send(saving(boat.outing, next_log, set_from(boat.jib), day: june_second))
     expect boat.ann.send(boat.to_genoa("14:01", "14:02")) == 4

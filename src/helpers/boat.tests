@@ -2,9 +2,10 @@
 import calls { Edit, Seen }
 import time { Date }
 import server/scenarios { TestClient }
-import ../../share/grid { Angle }
+import ../../share/grid { Angle, Band }
 import ../../share/measurement { BoatSpeed, Measurement, Side, WindSpeed }
 import ../account { signed_in }
+import ../diagram { Diagram, Plotted }
 import ../outings { Details }
 import ../people { crew }
 import ../questions { Question, Remark }
@@ -36,6 +37,12 @@ pub fn launch_in_june() -> Boat { launch(day: "2026-06-01") }
 pub fn start_outing(sailor: TestClient, title: Str, day: Str = "2027-03-01") -> Text {
   date = Date.parse(day) else panic("that isn't a date")
   sailor.send(Server.outings.start(Details { title, date }))
+}
+
+// Has the sailor change the date of the boat's outing.
+pub fn move_outing(boat: Boat, sailor: TestClient, date: Date) {
+  was = sailor.send(Server.outings.report(boat.outing)).outing.details
+  _ = sailor.send(Server.outings.update(boat.outing, Edit.of(was, Details { ..was, date })))
 }
 
 // ## Readings
@@ -96,6 +103,22 @@ pub fn ask_as(sailor: TestClient, reading_id: Str, reason: Remark = "Surfing?") 
 
 pub fn first_question(sailor: TestClient, reading_id: Str) -> Seen<Question> {
   Seen.of(sailor.send(Server.questions.about(reading_id))[0].question)
+}
+
+// ## The diagram
+
+pub fn diagram_for(boat: Boat, band: Band = :moderate) -> Diagram {
+  copy boat.bo.send(Server.diagram.all())[Int(band)]
+}
+
+// Progress is negative downwind.
+pub fn course(point: Plotted) -> Text {
+  "{point.sails.name} at {point.angle}°, {point.speed} kn, progress {point.progress}"
+}
+
+// What's recommended upwind.
+pub fn advice(boat: Boat, band: Band = :moderate) -> Text {
+  diagram_for(boat, band: band).upwind.map(course) else "nothing"
 }
 
 // ## Days of sailing

@@ -7,9 +7,11 @@ pub fn open_outing(boat: Boat, sailor: TestClient) -> BrowserTab {
   sailor.open_tab("/outings/{boat.outing}")
 }
 
-// Each row of the screen's table, with a bar between its cells.
-pub fn rows(tab: BrowserTab) -> List<Text> {
-  tab.texts(css("tbody tr > *")).chunks(tab.count(css("thead th"))).map(cells => cells.join(" | "))
+// Each row of the tables inside `within`, with a bar between its cells. Those tables have to be
+// equally wide.
+pub fn rows(tab: BrowserTab, within: Str = "body") -> List<Text> {
+  width = tab.count(css("{within} thead th")) / tab.count(css("{within} thead"))
+  tab.texts(css("{within} tbody tr > *")).chunks(width).map(cells => cells.join(" | "))
 }
 
 pub fn choose_log(tab: BrowserTab, text: Str, name: Str = "log.csv") {
