@@ -25,7 +25,7 @@ test "a minute with rows is left out by the first reason that fits" {
   expect outcome(log, [], two_pm + 1, is_in: true) == :no_rows
 }
 
-// ## A plain model of the ticket, which calls none of the code that it checks
+// ## A plain model of a log's minute, which calls none of the code that it checks
 
 // A line of a file. Its speed and wind count in hundredths of a knot, and its angle in tenths of a
 // degree.

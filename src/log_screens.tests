@@ -1,4 +1,4 @@
-// What the page shows of the instruments' logs. logs.tests has the same cases without the page.
+// What the page shows of the instruments' logs. logs.tests calls the server directly.
 import calls { Edit }
 import test_tabs { BrowserTab, css }
 import time { Date }
@@ -59,8 +59,7 @@ test "an outing's table and a reading's page show its minute" with scenarios, te
   })
 }
 
-test "case 1: a log's readings are shown first, and count once they're saved"
-    with scenarios, test_tabs {
+test "a log's readings are shown first, and count once they're saved" with scenarios, test_tabs {
   set_time_limit(2m)
   play(() => {
     boat = launch_in_june()
@@ -79,7 +78,7 @@ test "case 1: a log's readings are shown first, and count once they're saved"
   })
 }
 
-test "case 2: unsteady minutes and ignored rows are counted" with scenarios, test_tabs {
+test "unsteady minutes and ignored rows are counted" with scenarios, test_tabs {
   var text =
     usual_columns + minute_of("14:00", ["5.0,10,40", "5.0,10,40", "6.0,14,55", "6.0,14,55"])
   for i, odd in ["6.1,12,45", "5.0,16.1,45", "5.0,12,61", "5.0,12,-45", ",12,45"] {
@@ -96,8 +95,7 @@ test "case 2: unsteady minutes and ignored rows are counted" with scenarios, tes
   })
 }
 
-test "case 3: a file is refused with the reason, and an apparent wind is named"
-    with scenarios, test_tabs {
+test "a file is refused with the reason, and an apparent wind is named" with scenarios, test_tabs {
   play(() => {
     boat = launch_in_june()
     tab = open_outing(boat, boat.ann)
@@ -110,7 +108,7 @@ test "case 3: a file is refused with the reason, and an apparent wind is named"
   })
 }
 
-test "case 4: steps give the sails, and retiring some stops the save" with scenarios, test_tabs {
+test "steps give the sails, and retiring some stops the save" with scenarios, test_tabs {
   set_time_limit(2m)
   play(() => {
     boat = launch_in_june()
@@ -133,8 +131,7 @@ test "case 4: steps give the sails, and retiring some stops the save" with scena
   })
 }
 
-test "case 6: whoever saves the same log second is told that none was made"
-    with scenarios, test_tabs {
+test "whoever saves the same log second is told that none was made" with scenarios, test_tabs {
   set_time_limit(2m)
   play(() => {
     boat = launch_in_june()
@@ -176,8 +173,7 @@ test "a log isn't saved while a step is unfinished, or if it has no rows on the 
   })
 }
 
-test "case 7: an outing lists its logs, and whoever brought one takes it back"
-    with scenarios, test_tabs {
+test "an outing lists its logs, and whoever brought one takes it back" with scenarios, test_tabs {
   set_time_limit(2m)
   play(() => {
     boat = launch_in_june()
@@ -200,7 +196,7 @@ test "case 7: an outing lists its logs, and whoever brought one takes it back"
 }
 
 // test/whole_day.py times the server, with a row for every second.
-test "case 8: a whole day's readings are shown a page at a time" with scenarios, test_tabs {
+test "a whole day's readings are shown a page at a time" with scenarios, test_tabs {
   set_time_limit(5m)
   text = whole_day()
   play(() => {

@@ -1,4 +1,4 @@
-// The cases are those of the ticket "Make readings from the instruments' log".
+// Saving the instruments' logs and taking them back. log_screens.tests does that through the page.
 import calls { Edit, ExportCall }
 import tasks
 import server/scenarios { TestClient, kill, start }
@@ -17,7 +17,7 @@ import ./people { invited }
 import ./questions
 import ./sails
 
-test "case 1: a log's readings count like typed ones, in either order of its rows" with scenarios {
+test "a log's readings count like typed ones, in either order of its rows" with scenarios {
   lines = three_minutes().lines()
   text = each(three_minutes(), usual_columns + lines[1..].reversed().join("\n"))
   play(() => {
@@ -32,7 +32,7 @@ test "case 1: a log's readings count like typed ones, in either order of its row
   })
 }
 
-test "case 3: an apparent wind is converted, and half of each pair is refused" with scenarios {
+test "an apparent wind is converted, and half of each pair is refused" with scenarios {
   play(() => {
     boat = launch_in_june()
     expect bring(boat, boat.ann, three_minutes_in_apparent_wind()) == 3
@@ -45,8 +45,7 @@ test "case 3: an apparent wind is converted, and half of each pair is refused" w
   })
 }
 
-test "case 4: each minute has its step's sails, and none is saved if any are retired"
-    with scenarios {
+test "each minute has its step's sails, and none is saved if any are retired" with scenarios {
   play(() => {
     boat = launch_in_june()
     call = saving(boat.outing, ten_minutes_and_one_next_day(), [
@@ -67,7 +66,7 @@ test "case 4: each minute has its step's sails, and none is saved if any are ret
   })
 }
 
-test "case 5: only deleting a reading frees its minute, for any outing" with scenarios {
+test "only deleting a reading frees its minute, for any outing" with scenarios {
   play(() => {
     boat = launch_in_june()
     _ = bring(boat, boat.ann, three_minutes())
@@ -85,8 +84,7 @@ test "case 5: only deleting a reading frees its minute, for any outing" with sce
   })
 }
 
-test "case 6: a log that's saved twice makes its readings once, even after a restart"
-    with scenarios {
+test "a log that's saved twice makes its readings once, even after a restart" with scenarios {
   play(() => {
     boat = launch_in_june()
     expect [boat.ann, boat.bo].map(sailor => bring(boat, sailor, three_minutes())) == [3, 0]
@@ -98,7 +96,7 @@ test "case 6: a log that's saved twice makes its readings once, even after a res
   })
 }
 
-test "case 7: only whoever brought a log takes it back, and no other readings go" with scenarios {
+test "only whoever brought a log takes it back, and no other readings go" with scenarios {
   play(() => {
     boat = launch_in_june()
     _ = boat.log(boat.jib, 45, [5.0])
@@ -122,7 +120,7 @@ test "case 7: only whoever brought a log takes it back, and no other readings go
   })
 }
 
-test "case 7: someone ashore can do nothing with a log, even their own" with scenarios {
+test "someone ashore can do nothing with a log, even their own" with scenarios {
   play(() => {
     (boat, (cy, cy_id)) = (launch_in_june(), invited("cy"))
     _ = bring(boat, cy, three_minutes())

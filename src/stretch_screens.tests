@@ -1,5 +1,5 @@
-// What the page shows of putting a stretch's sails right. stretches.tests has the same cases
-// without the page.
+// What the page shows of putting a stretch's sails right. stretches.tests calls the server
+// directly.
 import calls { Seen }
 import test_tabs { BrowserTab, css }
 import server/scenarios { TestClient, becomes_true }
@@ -14,7 +14,7 @@ const opener = "Put the sails right…"
 
 fn preview(tab: BrowserTab) -> List<Text> { tab.texts(css("dialog [role=status] p")) }
 
-test "case 1: the count is shown first, and the table follows once it's confirmed"
+test "the count is shown first, and the table follows once it's confirmed"
     with scenarios, test_tabs {
   set_time_limit(2m)
   play(() => {
@@ -33,7 +33,7 @@ test "case 1: the count is shown first, and the table follows once it's confirme
   })
 }
 
-test "case 2: one minute is a stretch, none is said so, and a backward one is refused"
+test "one minute is a stretch, none is said so, and a backward one is refused"
     with scenarios, test_tabs {
   set_time_limit(2m)
   play(() => {
@@ -60,7 +60,7 @@ test "case 2: one minute is a stretch, none is said so, and a backward one is re
   })
 }
 
-test "case 5: the choices are the sails in use, and losing the chosen ones stops the change"
+test "the choices are the sails in use, and losing the chosen ones stops the change"
     with scenarios, test_tabs {
   set_time_limit(2m)
   is_deleted = each(false, true)
@@ -137,7 +137,7 @@ test "nothing is confirmed before its count, and a lost reply still says how man
 }
 
 // test/whole_day.py times the server.
-test "case 7: a whole day's readings change at once" with scenarios, test_tabs {
+test "a whole day's readings change at once" with scenarios, test_tabs {
   set_time_limit(5m)
   text = whole_day()
   play(() => {

@@ -1,4 +1,4 @@
-// The cases are those of the ticket "Put the sails right for a stretch of an outing".
+// Putting a stretch's sails right. stretch_screens.tests does that through the page.
 import calls { Edit, ExportCall, Seen }
 import tasks
 import time { Date, TimeOfDay }
@@ -41,7 +41,7 @@ fn Boat.point(self, sails_id: Str) -> Text? {
   "{point.speed} kn, progress {point.progress}, from {point.reading_count}"
 }
 
-test "case 1: a stretch's readings get the sails, and the diagram follows" with scenarios {
+test "a stretch's readings get the sails, and the diagram follows" with scenarios {
   play(() => {
     boat = launch_with_a_log()
     expect boat.preview_for(boat.ann, "14:05", "14:09") == Preview { own_count: 5, others_count: 0 }
@@ -54,7 +54,7 @@ test "case 1: a stretch's readings get the sails, and the diagram follows" with 
   })
 }
 
-test "case 2: both ends are included, and only readings that change are counted" with scenarios {
+test "both ends are included, and only readings that change are counted" with scenarios {
   play(() => {
     boat = launch_with_a_log()
     expect boat.ann.send(boat.to_genoa("14:03", "14:03")) == 1 and initials(boat) == "JJJGJJJJJJ"
@@ -71,7 +71,7 @@ test "case 2: both ends are included, and only readings that change are counted"
   })
 }
 
-test "case 3: a correction stays, and typed readings and other outings are left" with scenarios {
+test "a correction stays, and typed readings and other outings are left" with scenarios {
   play(() => {
     boat = launch_with_a_log()
     ids = reading_ids(boat)
@@ -89,7 +89,7 @@ test "case 3: a correction stays, and typed readings and other outings are left"
   })
 }
 
-test "case 4: a question stays open, and becomes its asker's turn" with scenarios {
+test "a question stays open, and becomes its asker's turn" with scenarios {
   play(() => {
     boat = launch_with_a_log()
     ask_as(boat.bo, reading_ids(boat)[5])
@@ -100,7 +100,7 @@ test "case 4: a question stays open, and becomes its asker's turn" with scenario
   })
 }
 
-test "case 5: the new sails have to be in use, but the old ones needn't be" with scenarios {
+test "the new sails have to be in use, but the old ones needn't be" with scenarios {
   play(() => {
     boat = launch_with_a_log()
     boat.owner.send(Server.sails.set_retired(boat.genoa, true))
@@ -114,7 +114,7 @@ test "case 5: the new sails have to be in use, but the old ones needn't be" with
   })
 }
 
-test "case 6: the change outlasts a restart, and the readings keep their log" with scenarios {
+test "the change outlasts a restart, and the readings keep their log" with scenarios {
   play(() => {
     boat = launch_with_a_log()
     _ = boat.ann.send(boat.to_genoa("14:05", "14:09"))

@@ -1,6 +1,6 @@
 #!/usr/bin/env python3
-# Brings the largest logs into the built server: a row for every second of a day (the ticket's case
-# 8), and files of 10 MB that are made to be slow to read. It also changes a whole day's sails.
+# Brings the largest logs into the built server: a row for every second of a day, and files of
+# 10 MB that are made to be slow to read. It also changes a whole day's sails.
 import json, os, pathlib, time, urllib.error
 
 from client import OWNER, call, start, upload, wait_until_up
