@@ -1,25 +1,45 @@
 # What the scripts here use to start the built server and call it.
-import json, os, subprocess, time, urllib.request, uuid
+import json, os, subprocess, time, urllib.error, urllib.request, uuid
 
 URL = os.environ["URL"].rstrip("/")
 OWNER = {"email": "owner@example.com", "password": "a-long-test-password"}
+COLUMNS = b"time,speed,tws,twa\n"
 cookie = ""
 
 
-def start():
-    settings = {"ADMIN_EMAIL": OWNER["email"], "ADMIN_PASSWORD": OWNER["password"], "SMTP": "log"}
-    return subprocess.Popen(
-        [os.environ["PROGRAM"]], env=os.environ | settings, stderr=open("server.log", "a")
-    )
-
-
-def wait_until_up():
-    for _ in range(300):
+# `with Server() as server:` runs the built server, with the owner signed in, and always stops it.
+class Server:
+    def __enter__(self):
         try:
-            return urllib.request.urlopen(f"{URL}/healthz").close()
-        except OSError:
-            time.sleep(0.1)
-    raise SystemExit("The server didn't start.")
+            self.start()
+            sign_in(OWNER)
+        except BaseException:
+            self.kill()
+            raise
+        return self
+
+    def __exit__(self, *_):
+        self.kill()
+
+    def start(self):
+        settings = {"ADMIN_EMAIL": OWNER["email"], "ADMIN_PASSWORD": OWNER["password"], "SMTP": "log"}
+        self.process = subprocess.Popen(
+            [os.environ["PROGRAM"]], env=os.environ | settings, stderr=open("server.log", "a")
+        )
+        for _ in range(300):
+            try:
+                return urllib.request.urlopen(f"{URL}/healthz").close()
+            except OSError:
+                time.sleep(0.1)
+        raise SystemExit("The server didn't start.")
+
+    def kill(self):
+        self.process.kill()
+        self.process.wait()
+
+    def crash_and_restart(self):
+        self.kill()
+        self.start()
 
 
 # Later calls are made as this person.
@@ -41,6 +61,21 @@ def upload(path, file, **arguments):
     ]
     body = b"".join(b"--part\r\nContent-Disposition: form-data; %b\r\n\r\n%b\r\n" % it for it in parts)
     return post(path, body + b"--part--\r\n", "multipart/form-data; boundary=part")
+
+
+# A log's line for a second of the day, to go under COLUMNS.
+def log_line(day, second):
+    return f"{day} {second // 3600:02}:{second // 60 % 60:02}:{second % 60:02},5.0,12,45\n".encode()
+
+
+# The message that a change is refused with.
+def refusal(change):
+    try:
+        change()
+    except urllib.error.HTTPError as error:
+        assert error.code == 400
+        return json.load(error)["message"]
+    raise SystemExit("It wasn't refused.")
 
 
 def post(path, body, content_type):

@@ -1,8 +1,8 @@
 #!/usr/bin/env python3
 # Fills the built server with as many readings as the boat may hold, and opens every page.
-import datetime, json, re, time, urllib.error
+import datetime, re, time
 
-from client import OWNER, call, sign_in, start, upload, wait_until_up
+from client import COLUMNS, OWNER, Server, call, log_line, refusal, sign_in, upload
 
 BOAT_IS_FULL = "The boat can hold 300,000 readings"
 
@@ -37,23 +37,13 @@ def take_back(outing_id):
 # Every reading is pooled at the same point.
 def save(outing_id, number, minutes=1_440):
     date = day(number)
-    rows = [f"{date} {i // 240:02}:{i // 4 % 60:02}:{i % 4 * 15:02},5.0,12,45" for i in range(4 * minutes)]
-    file = "\n".join(["time,speed,tws,twa"] + rows).encode()
+    file = COLUMNS + b"".join(log_line(date, second) for second in range(0, 60 * minutes, 15))
     return upload("logs/save", file, outing_id=outing_id, day=date, steps=[{"from": 0, "sails_id": jib}])
 
 
 def type_reading(outing_id):
     reading = {"sails_id": jib, "wind": 12, "angle": 45, "side": "port", "speed": 5}
     return call("readings/log", outing_id=outing_id, measurement=reading)
-
-
-def refusal(change):
-    try:
-        change()
-    except urllib.error.HTTPError as error:
-        assert error.code == 400
-        return json.load(error)["message"]
-    raise SystemExit("It wasn't refused.")
 
 
 # Makes the calls that each page does, and returns the report of the outing's latest reading.
@@ -72,9 +62,7 @@ def open_every_page(outing_id, reading_count):
     return call("readings/report", id=entries[0]["id"])
 
 
-server = start()
-try:
-    wait_until_up()
+with Server() as server:
     ann, bo = invite("Ann", "ann@example.com"), invite("Bo", "bo@example.com")
     sign_in(OWNER)
     jib = call("sails/add", name="Jib")
@@ -91,10 +79,7 @@ try:
     assert BOAT_IS_FULL in refusal(lambda: type_reading(last))
     open_every_page(last, 480)
 
-    server.kill()
-    server.wait()
-    server = start()
-    wait_until_up()
+    server.crash_and_restart()
     reading = open_every_page(last, 480)["reading"]
 
     was = reading["measurement"]
@@ -127,6 +112,3 @@ try:
     sign_in(ann)
     whole_day = {"first": 0, "last": 1_439}
     assert call("stretches/set_sails", outing_id=full, stretch=whole_day, sails_id=genoa) == 10_000
-finally:
-    server.kill()
-    server.wait()

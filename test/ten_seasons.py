@@ -3,7 +3,7 @@
 import time
 from concurrent.futures import ThreadPoolExecutor
 
-from client import OWNER, call, start, wait_until_up
+from client import Server, call
 
 OUTINGS, READINGS_EACH = 250, 40
 
@@ -17,10 +17,7 @@ def sail(number, sails_id):
         call("readings/log", outing_id=outing_id, measurement=reading | {"sails_id": sails_id})
 
 
-server = start()
-try:
-    wait_until_up()
-    call("account/sign_in", **OWNER)
+with Server() as server:
     sails_id = call("sails/add", name="Main + jib")
     with ThreadPoolExecutor(8) as pool:
         list(pool.map(lambda number: sail(number, sails_id), range(OUTINGS)))
@@ -33,12 +30,6 @@ try:
     advice = [(it["upwind"]["angle"], float(it["upwind"]["progress"])) for it in diagrams]
     assert advice == [(40, 3.83)] * 6, advice
 
-    server.kill()
-    server.wait()
-    server = start()
-    wait_until_up()
+    server.crash_and_restart()
     assert call("diagram/all") == diagrams
     assert [it["percent"] for it in call("outings/list")] == [100] * OUTINGS
-finally:
-    server.kill()
-    server.wait()

@@ -1,16 +1,15 @@
 #!/usr/bin/env python3
 # Brings the largest logs into the built server: a row for every second of a day, and files of
 # 10 MB that are made to be slow to read. It also changes a whole day's sails.
-import json, os, pathlib, time, urllib.error
+import os, pathlib, time
 
-from client import OWNER, call, start, upload, wait_until_up
+from client import COLUMNS, Server, call, log_line, refusal, upload
 
 DAY, MAX_BYTES, A_FEW_SECONDS = "2026-06-01", 10_000_000, 5
-COLUMNS = b"time,speed,tws,twa\n"
 
 
-def row(second):
-    return f"{DAY} {second // 3600:02}:{second // 60 % 60:02}:{second % 60:02},5.0,12,45\n".encode()
+def lines_until(seconds):
+    return b"".join(log_line(DAY, second) for second in range(seconds))
 
 
 def filled(start, repeated):
@@ -36,22 +35,11 @@ def take_back():
         call("logs/take_back", seen=listed["log"])
 
 
-def refusal(file, starts=(0,)):
-    try:
-        save(file, starts)
-    except urllib.error.HTTPError as error:
-        assert error.code == 400
-        return json.load(error)["message"]
-
-
-server = start()
-try:
-    wait_until_up()
-    call("account/sign_in", **OWNER)
+with Server() as server:
     jib = call("sails/add", name="Main + jib")
     outing_id = call("outings/start", details={"title": "All day", "date": DAY, "notes": ""})
 
-    whole_day = COLUMNS + b"".join(map(row, range(86_400)))
+    whole_day = COLUMNS + lines_until(86_400)
     assert timed("Saving a whole day", lambda: save(whole_day)) == 1_440
     report = timed("Its outing", lambda: call("outings/report", id=outing_id))
     assert [it["minute"] for it in report["entries"]] == list(reversed(range(1_440)))
@@ -66,12 +54,10 @@ try:
     assert timed("Changing its sails", lambda: call("stretches/set_sails", **change)) == 1_440
 
     server.kill()
-    server.wait()
     data = pathlib.Path(os.environ.get("DATA", "data"))
     saved = [it.read_bytes() for it in data.rglob("*") if it.is_file()]
-    assert saved and not any(row(50_000) in it for it in saved), "The file was kept."
-    server = start()
-    wait_until_up()
+    assert saved and not any(log_line(DAY, 50_000) in it for it in saved), "The file was kept."
+    server.start()
     assert save(whole_day) == 0
     entries = call("outings/report", id=outing_id)["entries"]
     assert [it["sails"]["id"] for it in entries] == [genoa] * 1_440
@@ -79,7 +65,7 @@ try:
     assert call("logs/minutes_in", day=DAY) == []
     assert timed("A step for every minute", lambda: save(whole_day, range(1_440))) == 1_440
 
-    one_minute = b"".join(map(row, range(60)))
+    one_minute = lines_until(60)
     padded_columns = COLUMNS.rstrip() + b"," * 16_000 + b"\n"
     for label, file in {
         "One minute over and over": filled(COLUMNS, one_minute),
@@ -90,15 +76,12 @@ try:
         "Blank lines": filled(COLUMNS + one_minute, b"\r"),
         "A line of quotes": filled(COLUMNS + one_minute + b"x", b'"'),
         "Its names over and over": padded_columns + one_minute + COLUMNS * 500_000,
-        "One long number": filled(COLUMNS + one_minute + row(0).rstrip(), b"5"),
+        "One long number": filled(COLUMNS + one_minute + log_line(DAY, 0).rstrip(), b"5"),
         "Bytes that aren't text": filled(COLUMNS + one_minute, b"\xff"),
     }.items():
         take_back()
         assert timed(label, lambda: save(file), limit=15) == 1, label
 
-    assert refusal(filled(b"", b",")).startswith("The file's first line is missing time")
-    assert refusal(filled(COLUMNS, one_minute) + b"\n") == "That file is too large."
-    assert "same minute" in refusal(whole_day, starts=[840, 0, 840])
-finally:
-    server.kill()
-    server.wait()
+    assert refusal(lambda: save(filled(b"", b","))).startswith("The file's first line is missing time")
+    assert refusal(lambda: save(filled(COLUMNS, one_minute) + b"\n")) == "That file is too large."
+    assert "same minute" in refusal(lambda: save(whole_day, starts=[840, 0, 840]))
