@@ -168,6 +168,12 @@ test "a row with more cells than the first line is ignored, unless the extra one
     .all(it => it == :steady(showing(5.2, 12.4, 45)))
 }
 
+test "a decimal comma is misread if the last column is blank" {
+  file = "{with_notes}\n{four_of("14:00", values: "5,2,12,45,")}"
+  expect tally(file) == (1, 0, 0)
+  expect read(file, june_first).summaries[840] == :steady(showing(5.0, 2.0, 12))
+}
+
 // What one instrument recorded. Its columns are turned round by `turn`, and each row is its
 // figures and whether it's written with decimal commas.
 data Part {
@@ -222,6 +228,16 @@ test "a quote that isn't closed on its line costs that row and no other" {
   expect tally(the_hour(early_note: "\"Tacked", late_note: late_note).join(ending)) == (59, 1, 1)
   expect tally(the_hour(early_note: "\"", late_note: "\"").join(ending)) == (58, 2, 2)
   expect tally(the_hour(early_note: "\"Tacked{ending}and reefed\"").join(ending)) == (59, 1, 2)
+}
+
+test "empty lines are skipped, a line of spaces is ignored, and a repeated column isn't read" {
+  file = "\n\ntime,speed,tws,twa,speed\n"
+    + four_of("14:00", values: "5.0,12,45,9.9")
+    + "   \n\n"
+    + four_of("14:01", values: "5.2,12,45")
+  expect tally(file) == (2, 0, 1)
+  expect read(file, june_first).summaries[840..842]
+    == [:steady(showing(5.0, 12, 45)), :steady(showing(5.2, 12, 45))]
 }
 
 test "lines may end in any mix of LF, CR LF and CR" {

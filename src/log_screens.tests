@@ -223,6 +223,25 @@ test "a file of over 10 MB is refused" with scenarios, test_tabs {
   })
 }
 
+test "only the latest file's refusal is shown, and none comes back" with scenarios, test_tabs {
+  set_time_limit(2m)
+  play(() => {
+    boat = launch_in_june()
+    tab = open_outing(boat, boat.ann)
+    choose_log(tab, "time,speed,tws", name: "short.csv")
+    expect tab.texts(css(".alert")) == [
+      "The file's first line is missing either twa (for true wind) or aws and awa (for apparent wind).",
+    ]
+
+    choose_log(tab, "\n".repeat(10_000_001), name: "large.csv")
+    expect tab.texts(css(".alert")) == ["That file is over 10 MB."]
+    choose_log(tab, three_minutes())
+    expect tab.is_visible("Save readings") and tab.texts(css(".alert")) == []
+    tab.click("Cancel")
+    expect tab.is_visible("Choose a log") and tab.texts(css(".alert")) == []
+  })
+}
+
 test "a file whose columns change is refused by the page, and by the server"
     with scenarios, test_tabs {
   play(() => {

@@ -1,8 +1,8 @@
 import test_tabs { BrowserTab, css }
-import server/scenarios
+import server/scenarios { becomes_true }
 import ../share/measurement { WindSpeed }
 import ./diagram
-import ./helpers/boat { Boat, ask_as, launch, measured }
+import ./helpers/boat { Boat, ask_as, launch, launch_in_june, measured }
 import ./helpers/screens { open_outing, rows }
 import ./main { play }
 import ./readings
@@ -65,4 +65,36 @@ fn speeds_in(boat: Boat, query: Query) -> List<BoatSpeed> {
   report = boat.bo.send(Server.diagram.point_report(:moderate, boat.jib, 45, query: query))
   expect report.readings.total == 28
   report.readings.rows.map(it => it.speed)
+}
+
+fn speeds_shown(tab: BrowserTab) -> List<Text> { tab.texts(css("tbody strong")) }
+
+test "a point's order and page outlast a reload, and a page that's emptied gives way to the last"
+    with scenarios, test_tabs {
+  set_time_limit(2m)
+  speeds = List.filled_by(30, i => BoatSpeed.units(40 + i))
+  play(() => {
+    boat = launch_in_june()
+    ids = boat.log(boat.jib, 45, speeds)
+    tab = boat.bo.open_tab("/points/moderate/{boat.jib}/45")
+    for _ascending_then_descending in 0..2 { tab.click(css("th button", text: "Speed")) }
+    tab.click("Next page")
+    tab.reload()
+    expect speeds_shown(tab) == ["4.4 kn", "4.3 kn", "4.2 kn", "4.1 kn", "4.0 kn"]
+
+    for id in ids[..5] { boat.ann.send(Server.readings.delete(boat.seen(id))) }
+    expect becomes_true(15s, () => speeds_shown(tab) == speeds[5..].reversed().map(it => "{it} kn"))
+  })
+}
+
+test "a reading is marked as slow or fast only if it's over 3% from the curve"
+    with scenarios, test_tabs {
+  play(() => {
+    boat = launch_in_june()
+    _ = boat.log(boat.jib, 90, [9.6, 9.7, 10.0, 10.3, 10.4])
+    tab = boat.bo.open_tab("/points/moderate/{boat.jib}/90")
+    expect tab.texts(css("tbody .badge")) == ["96%", "97%", "100%", "103%", "104%"]
+    expect tab.texts(css("tbody .danger")) == ["96%"]
+    expect tab.texts(css("tbody .success")) == ["104%"]
+  })
 }

@@ -1,10 +1,12 @@
 import tasks
 import test_tabs { css }
 import server/scenarios { TestClient, kill, start }
-import ./helpers/boat { correct_as, launch, measured }
-import ./helpers/screens { open_outing }
+import ../share/sample_logs { three_minutes }
+import ./helpers/boat { advice, ask_as, correct_as, launch, launch_in_june, measured }
+import ./helpers/screens { choose_log, open_outing }
 import ./main { play }
 import ./outings
+import ./people { id_of }
 
 test "only its author can correct or delete a reading, and not the owner" with scenarios {
   play(() => {
@@ -119,5 +121,47 @@ test "an author opens their reading, corrects it and deletes it" with scenarios,
     tab.click("Delete…")
     tab.click("Delete")
     expect tab.is_visible("No readings have been logged here.")
+  })
+}
+
+test "retired sails are offered only to the reading that has them" with scenarios, test_tabs {
+  set_time_limit(2m)
+  play(() => {
+    boat = launch_in_june()
+    id = copy boat.log(boat.jib, 45, [5.0])[0]
+    storm_jib = boat.owner.send(Server.sails.add("Storm jib"))
+    for retired in [storm_jib, boat.jib] {
+      boat.owner.send(Server.sails.set_retired(retired, true))
+    }
+
+    tab = boat.ann.open_tab("/readings/{id}")
+    tab.click("Correct")
+    expect tab.texts(css("dialog option")) == ["Choose…", "Jib", "Genoa"]
+    tab.type("Speed (kn)", "5.1")
+    tab.click("Save")
+    expect boat.seen(id).value.measurement == measured(boat.jib, 45, 5.1)
+
+    tab.visit("/outings/{boat.outing}")
+    choose_log(tab, three_minutes())
+    expect tab.texts(css(".step option")) == ["Choose…", "Genoa", "Not sailing"]
+  })
+}
+
+test "a reading stays its author's if their name is taken, and counts once they're disabled"
+    with scenarios {
+  play(() => {
+    boat = launch_in_june()
+    ids = boat.log(boat.jib, 45, [5.0, 5.2, 5.4])
+    ann_id = id_of(boat.owner, "ann")
+    expect boat.bo.send(Server.account.rename(Edit.of("bo", "ann"))) == "ann"
+    for id in ids {
+      expect correct_as(boat.bo, id, measured(boat.jib, 45, 9.0)) fails e and e.kind is :forbidden
+      expect boat.bo.send(Server.readings.delete(boat.seen(id))) fails e and e.kind is :forbidden
+    }
+
+    boat.owner.send(Server.people.set_disabled(ann_id, true))
+    expect advice(boat) == "Jib at 45°, 5.20 kn, progress 3.68"
+    ask_as(boat.bo, ids[1])
+    expect advice(boat) == "nothing"
   })
 }
