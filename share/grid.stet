@@ -1,4 +1,4 @@
-// The bands of wind and the angles into which readings are pooled.
+// The bands of wind and the round angles at which readings are pooled.
 
 pub type Knots = Decimal(1)
 
@@ -27,53 +27,53 @@ pub fn band_of(wind: Knots) -> Band {
   }
 }
 
-// The diagram's angles are closer together up to here, since a few degrees matter most upwind.
+// The round angles are closer together up to here, since a few degrees matter most upwind.
 const fine_limit = 60
 
-// Returns the diagram's angle that's nearest to this one.
+// Returns the round angle that's nearest to this one.
 pub fn nearest(angle: Angle) -> Angle {
-  claim is_on_grid(result)
+  claim is_round(result)
   claim every other in 0..=180 {
-    if is_on_grid(other) { (result - angle).abs() <= (other - angle).abs() }
+    if is_round(other) { (result - angle).abs() <= (other - angle).abs() }
   }
 
   // One that's halfway goes to the wider.
   claim every other in result + 1..=180 {
-    if is_on_grid(other) { (result - angle).abs() < (other - angle).abs() }
+    if is_round(other) { (result - angle).abs() < (other - angle).abs() }
   }
 
   if angle <= fine_limit { (angle + 2) / 5 * 5 } else { (angle + 5) / 10 * 10 }
 }
 
-spec fn is_on_grid(angle: Int) -> Bool { angle % 10 == 0 or (angle < 60 and angle % 5 == 0) }
+spec fn is_round(angle: Int) -> Bool { angle % 10 == 0 or (angle < 60 and angle % 5 == 0) }
 
-// The closest and the widest angle that are pooled at this one, if it's one of the diagram's.
-pub fn pooled_at(pool_angle: Angle) -> (Angle, Angle)? {
+// The closest and the widest angle that are pooled at this one, if it's a round one.
+pub fn pooled_at(round_angle: Angle) -> (Angle, Angle)? {
   claim every angle in 0..=180 {
-    (nearest(angle) == pool_angle)
+    (nearest(angle) == round_angle)
       == (result is some((closest, widest)) and closest <= angle <= widest)
   }
 
-  angles = List.filled_by(181, i => Angle(i)).filter(it => nearest(it) == pool_angle)
+  angles = List.filled_by(181, i => Angle(i)).filter(it => nearest(it) == round_angle)
   (try angles.min(), try angles.max())
 }
 
-// The diagram's next angle away from the wind.
-pub fn wider(angle: Angle) -> Angle? {
+// The next round angle away from the wind.
+pub fn wider(round_angle: Angle) -> Angle? {
   // A line joins a point only to this one, so skipping an angle would draw across a gap.
-  claim if is_on_grid(angle) and angle < 180 {
+  claim if is_round(round_angle) and round_angle < 180 {
     result is some(next)
-      and next > angle
-      and is_on_grid(next)
-      and every between in angle + 1..next { not is_on_grid(between) }
+      and next > round_angle
+      and is_round(next)
+      and every between in round_angle + 1..next { not is_round(between) }
   }
 
-  Angle.of(angle + if angle < fine_limit { 5 } else { 10 })
+  Angle.of(round_angle + if round_angle < fine_limit { 5 } else { 10 })
 }
 
-// The diagram's next angle toward the wind.
-pub fn closer(angle: Angle) -> Angle? {
-  Angle.of(angle - if angle <= fine_limit { 5 } else { 10 })
+// The next round angle toward the wind.
+pub fn closer(round_angle: Angle) -> Angle? {
+  Angle.of(round_angle - if round_angle <= fine_limit { 5 } else { 10 })
 }
 
 // A sloop can't sail closer to the wind than this.

@@ -21,7 +21,7 @@ test pooled_at {
   64  => none
 }
 
-test "wider and closer step through just the diagram's angles" {
+test "wider and closer step through just the round angles" {
   angle = nearest(each(0..175))
   next = wider(angle) else panic("only 180° has no wider angle")
   expect nearest(next) == next and closer(next) == angle

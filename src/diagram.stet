@@ -8,18 +8,18 @@ import ../share/grid { Angle, Band }
 import ./access
 import ./logbook { Entry, Logbook }
 import ./point_readings
-import ./polar { Cell, FineKnots, MedianSpeed, Point, Sample }
+import ./polar { FineKnots, MedianSpeed, Point, Pool, Sample }
 import ./progress { Goal, leads_to, made_good }
 import ./sails { Sails }
 import ./state { State }
 
-// A point as it's shown. `angle` is the one that was sailed, and `pool_angle` is the round one that
-// its readings are pooled at. `progress` is toward the wind, and so is negative when sailing away.
+// A point as it's shown. `round_angle` is its pool's, and is only for links and for finding its
+// neighbors. `progress` is toward the wind, and so is negative when sailing away.
 pub data Plotted {
   sails: Sails,
   band: Band,
-  pool_angle: Angle,
-  angle: Angle,
+  round_angle: Angle,
+  sailed_angle: Angle,
   speed: MedianSpeed,
   progress: FineKnots,
   reading_count: Int,
@@ -27,8 +27,8 @@ pub data Plotted {
 
 pub Plotted is fields.Fields
 
-// A place where a few more readings would make a point.
-pub data Gap { sails: Sails, angle: Angle, readings_needed: Int, is_beside_best: Bool }
+// A pool where a few more readings would make a point.
+pub data Gap { sails: Sails, round_angle: Angle, readings_needed: Int, is_beside_best: Bool }
 
 // `runners_up` has the best upwind point for each of the other sails, with the better ones first.
 pub data Diagram {
@@ -85,14 +85,14 @@ export query point_report(
   db: State,
   band: Band,
   sails_id: Text,
-  angle: Angle,
+  round_angle: Angle,
   query: Query = Query {},
 ) -> PointReport {
   claim if succeeds {
     plots_if_any(
       result.point,
       logbook.read(db, access.aboard(user)),
-      logbook.read(db, access.aboard(user)).curve.get(Cell { sails_id, band, angle }),
+      logbook.read(db, access.aboard(user)).curve.get(Pool { sails_id, band, round_angle }),
     )
   }
 
@@ -101,17 +101,17 @@ export query point_report(
       db,
       access.aboard(user),
       logbook.read(db, access.aboard(user)),
-      Cell { sails_id, band, angle },
+      Pool { sails_id, band, round_angle },
       query,
     )
   }
 
-  (sailor, cell) = (access.aboard(user), Cell { sails_id, band, angle })
+  (sailor, pool) = (access.aboard(user), Pool { sails_id, band, round_angle })
   book = logbook.read(db, sailor)
   PointReport {
     sails: sails.find(book.sails, sails_id),
-    point: book.curve.get(cell).map(it => Plotted(book, it)),
-    readings: point_readings.page(db, sailor, book, cell, query),
+    point: book.curve.get(pool).map(it => Plotted(book, it)),
+    readings: point_readings.page(db, sailor, book, pool, query),
   }
 }
 
@@ -127,7 +127,7 @@ fn Diagram.new(book: Logbook, band: Band) -> Diagram {
   in_use = book.sails.filter(it => not it.is_retired).map(it => it.id)
   upwind = progress.best(book.curve, band, in_use, :upwind)
   others = in_use
-    .filter(id => id != upwind?.cell.sails_id)
+    .filter(id => id != upwind?.pool.sails_id)
     .filter_map(id => progress.best(book.curve, band, [id], :upwind))
 
   runners_up = progress.best_first(others, :upwind)
@@ -155,59 +155,59 @@ fn Plotted.new(book: Logbook, point: Point) -> Plotted {
   claim if succeeds { plots(result, book, point) }
 
   Plotted {
-    sails: sails.find(book.sails, point.cell.sails_id),
-    band: point.cell.band,
-    pool_angle: point.cell.angle,
-    angle: point.sailed_angle,
+    sails: sails.find(book.sails, point.pool.sails_id),
+    band: point.pool.band,
+    round_angle: point.pool.round_angle,
+    sailed_angle: point.sailed_angle,
     speed: point.speed,
     progress: progress.toward(point, :upwind),
     reading_count: point.reading_count,
   }
 }
 
-// A band's points for the given sails, in order of angle.
+// A band's points for the given sails, in order of sailed angle.
 pub fn points(book: Logbook, band: Band, sails_ids: [Text]) -> List<Plotted> {
   claim if succeeds { are_points_of(result, book, band, sails_ids) }
 
   book.curve.values()
-    .filter(it => it.cell.band == band and sails_ids.has(it.cell.sails_id))
+    .filter(it => it.pool.band == band and sails_ids.has(it.pool.sails_id))
     .map(it => Plotted(book, it))
-    .sorted_by(it => (it.angle, it.sails.color))
+    .sorted_by(it => (it.sailed_angle, it.sails.color))
 }
 
 const most_gaps = 4
 
-// A missing angle beside the best one comes first, since it might turn out to be better. Then come
-// those that need the fewest readings.
+// A pool beside the best point comes first, since it might turn out to be better. Then come those
+// that need the fewest readings.
 fn gaps(book: Logbook, band: Band, best: Point?) -> List<Gap> {
   claim if succeeds { can_be_sailed(result) }
 
   retired = book.sails.filter(it => it.is_retired).map(it => it.id)
-  var pools = polar.pool(
-    book.samples.filter(it => it.cell.band == band and not retired.has(it.cell.sails_id))
+  var pools = polar.by_pool(
+    book.samples.filter(it => it.pool.band == band and not retired.has(it.pool.sails_id))
   )
-  beside_best = if best is some(point) { upwind_neighbors(point.cell) } else { [] }
-  for cell in beside_best {
-    if not pools.has(cell) { pools[cell] = [] }
+  beside_best = if best is some(point) { upwind_neighbors(point.pool) } else { [] }
+  for pool in beside_best {
+    if not pools.has(pool) { pools[pool] = [] }
   }
 
-  var found = pools.map((cell, logged) => Gap {
-    sails: sails.find(book.sails, cell.sails_id),
-    angle: cell.angle,
+  var found = pools.map((pool, logged) => Gap {
+    sails: sails.find(book.sails, pool.sails_id),
+    round_angle: pool.round_angle,
     readings_needed: grid.least_readings - logged.size,
-    is_beside_best: beside_best.has(cell),
+    is_beside_best: beside_best.has(pool),
   })
 
-  found.retain(it => it.readings_needed > 0 and it.angle >= grid.closest_heading)
-  found.sort_by(it => (not it.is_beside_best, it.readings_needed, it.angle))
+  found.retain(it => it.readings_needed > 0 and it.round_angle >= grid.closest_heading)
+  found.sort_by(it => (not it.is_beside_best, it.readings_needed, it.round_angle))
   found.truncate(most_gaps)
   found
 }
 
-fn upwind_neighbors(cell: Cell) -> List<Cell> {
-  [grid.closer(cell.angle), grid.wider(cell.angle)]
-    .filter_map(angle => Cell { ..cell, angle: try angle })
-    .filter(it => progress.goal_at(it.angle) == :upwind)
+fn upwind_neighbors(pool: Pool) -> List<Pool> {
+  [grid.closer(pool.round_angle), grid.wider(pool.round_angle)]
+    .filter_map(next => Pool { ..pool, round_angle: try next })
+    .filter(it => progress.goal_at(it.round_angle) == :upwind)
 }
 
 // ## What the claims mean
@@ -224,7 +224,7 @@ spec fn draws(shown: Diagram, book: Logbook) -> Bool {
 
 spec fn are_points_of(shown: [Plotted], book: Logbook, band: Band, sails_ids: [Text]) -> Bool {
   wanted =
-    book.curve.values().filter(it => it.cell.band == band and sails_ids.has(it.cell.sails_id))
+    book.curve.values().filter(it => it.pool.band == band and sails_ids.has(it.pool.sails_id))
   shown.size == wanted.size
     and (every plotted in shown {
       any point in wanted { plots(plotted, book, point) }
@@ -235,13 +235,14 @@ spec fn are_points_of(shown: [Plotted], book: Logbook, band: Band, sails_ids: [T
 }
 
 spec fn plots(shown: Plotted, book: Logbook, point: Point) -> Bool {
-  book.sails.first_where(it => it.id == point.cell.sails_id) == shown.sails
-    and shown.band == point.cell.band
-    and shown.pool_angle == point.cell.angle
-    and shown.angle == point.sailed_angle
+  book.sails.first_where(it => it.id == point.pool.sails_id) == shown.sails
+    and shown.band == point.pool.band
+    and shown.round_angle == point.pool.round_angle
+    and shown.sailed_angle == point.sailed_angle
     and shown.speed == point.speed
     and shown.reading_count == point.reading_count
-    and shown.progress.units == progress.to_hundredths(made_good(shown.speed, shown.angle, :upwind))
+    and shown.progress.units
+      == progress.to_hundredths(made_good(shown.speed, shown.sailed_angle, :upwind))
 }
 
 // No point is shown closer to the wind than all of its own unquestioned readings, or wider.
@@ -252,12 +253,12 @@ spec fn were_sailed(shown: [Plotted], samples: [Sample]) -> Bool {
 spec fn was_sailed(point: Plotted, samples: [Sample]) -> Bool {
   opaque
 
-  samples.any(it => counts_toward(it, point) and it.velocity.angle <= point.angle)
-    and samples.any(it => counts_toward(it, point) and it.velocity.angle >= point.angle)
+  samples.any(it => counts_toward(it, point) and it.velocity.angle <= point.sailed_angle)
+    and samples.any(it => counts_toward(it, point) and it.velocity.angle >= point.sailed_angle)
 }
 
 spec fn counts_toward(sample: Sample, point: Plotted) -> Bool {
-  sample.cell == Cell { sails_id: point.sails.id, band: point.band, angle: point.pool_angle }
+  sample.pool == Pool { sails_id: point.sails.id, band: point.band, round_angle: point.round_angle }
     and not sample.is_questioned
 }
 
@@ -280,12 +281,12 @@ spec fn has_better_first(listed: [Plotted]) -> Bool {
 }
 
 spec fn merit(point: Plotted) -> (Int, Int) {
-  (made_good(point.speed, point.angle, :upwind), point.reading_count)
+  (made_good(point.speed, point.sailed_angle, :upwind), point.reading_count)
 }
 
 // Nobody is sent to measure a course that takes an engine.
 spec fn can_be_sailed(suggested: [Gap]) -> Bool {
-  every gap in suggested { gap.angle >= 30 }
+  every gap in suggested { gap.round_angle >= 30 }
 }
 
 spec fn is_best_for_its_sails(advice: Plotted, choices: [Plotted]) -> Bool {
@@ -298,12 +299,12 @@ spec fn is_best_for_its_sails(advice: Plotted, choices: [Plotted]) -> Bool {
 spec fn is_best_of(advice: Plotted?, choices: [Plotted], goal: Goal) -> Bool {
   opaque
 
-  (if advice is some(chosen) { choices.has(chosen) and leads_to(chosen.angle, goal) })
+  (if advice is some(chosen) { choices.has(chosen) and leads_to(chosen.sailed_angle, goal) })
     and every other in choices {
-      if leads_to(other.angle, goal) {
+      if leads_to(other.sailed_angle, goal) {
         advice is some(chosen)
-          and made_good(chosen.speed, chosen.angle, goal)
-            >= made_good(other.speed, other.angle, goal)
+          and made_good(chosen.speed, chosen.sailed_angle, goal)
+            >= made_good(other.speed, other.sailed_angle, goal)
       }
     }
 }

@@ -50,7 +50,7 @@ test "a point that was sailed closer than 30° is drawn, but not recommended" wi
     _ = boat.log(boat.jib, 28, [5.0, 5.0, 5.0], wind: 16)
     _ = boat.log(boat.jib, 45, [5.5, 5.5, 5.5], wind: 16)
     expect advice(boat, band: :brisk) == "Jib at 45°, 5.50 kn, progress 3.89"
-    expect diagram_for(boat, band: :brisk).points.map(it => it.angle) == [28, 45]
+    expect diagram_for(boat, band: :brisk).points.map(it => it.sailed_angle) == [28, 45]
   })
 }
 
@@ -62,7 +62,7 @@ test "advice reaches to 80° upwind and 120° downwind, as they were sailed" wit
     _ = boat.log(boat.genoa, 81, [7.0, 7.0, 7.0], wind: 16)
 
     (outside, inside) = (diagram_for(boat), diagram_for(boat, band: :brisk))
-    expect outside.points.map(it => it.angle) == [81, 119]
+    expect outside.points.map(it => it.sailed_angle) == [81, 119]
     expect outside.upwind is none and outside.downwind is none
     expect inside.upwind.map(course) == "Jib at 80°, 6.00 kn, progress 1.04"
       and inside.runners_up.is_empty()
@@ -127,8 +127,8 @@ test "retired sails are left off the diagram until they're brought back" with sc
     boat.owner.send(Server.sails.set_retired(boat.jib, true))
     shown = diagram_for(boat)
     expect advice(boat) == "Genoa at 50°, 5.60 kn, progress 3.60" and shown.runners_up.is_empty()
-    expect shown.points.map(it => it.angle) == [50, 150]
-    expect shown.gaps.map(it => it.angle) == [45, 55, 40]
+    expect shown.points.map(it => it.sailed_angle) == [50, 150]
+    expect shown.gaps.map(it => it.round_angle) == [45, 55, 40]
     boat.owner.send(Server.sails.set_retired(boat.jib, false))
     expect advice(boat) == "Jib at 44°, 5.20 kn, progress 3.74"
   })
@@ -145,17 +145,17 @@ test "runners-up are ranked before rounding, and then by their readings" with sc
   })
 }
 
-test "an angle counts as beside the best only if it could be recommended" {
-  cell = Cell { sails_id: "jib", band: :light, angle: 30 }
-  expect upwind_neighbors(cell).map(it => it.angle) == [35]
-  expect upwind_neighbors(Cell { ..cell, angle: 80 }).map(it => it.angle) == [70]
+test "a pool counts as beside the best only if it could be recommended" {
+  pool = Pool { sails_id: "jib", band: :light, round_angle: 30 }
+  expect upwind_neighbors(pool).map(it => it.round_angle) == [35]
+  expect upwind_neighbors(Pool { ..pool, round_angle: 80 }).map(it => it.round_angle) == [70]
 }
 
 test "readings that were taken head to wind don't send anyone back there" with scenarios {
   play(() => {
     boat = launch()
     for angle in [0, 10, 20, 27, 28, 45, 100] { _ = boat.log(boat.jib, angle, [5.0, 5.0]) }
-    expect diagram_for(boat).gaps.map(it => it.angle) == [30, 45, 100]
+    expect diagram_for(boat).gaps.map(it => it.round_angle) == [30, 45, 100]
   })
 }
 

@@ -199,7 +199,7 @@ fn dot_in(tab: BrowserTab, link: Str) -> Dot {
 }
 
 fn dot_of(tab: BrowserTab, point: Plotted) -> Dot {
-  dot_in(tab, "[aria-label='{point.sails.name} at {point.angle}°: {point.speed} kn']")
+  dot_in(tab, "[aria-label='{point.sails.name} at {point.sailed_angle}°: {point.speed} kn']")
 }
 
 // Tries five places on each dot. Each layer is painted over the next, and the tip has to be that of

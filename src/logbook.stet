@@ -6,7 +6,7 @@ import ../share/measurement { BoatSpeed, Side }
 import ../share/minutes { Minute }
 import ./access { Sailor }
 import ./account
-import ./polar { Cell, Curve, MedianSpeed, Sample, Velocity }
+import ./polar { Curve, MedianSpeed, Pool, Sample, Velocity }
 import ./sails { Sails }
 import ./state { Reading, State }
 
@@ -22,7 +22,7 @@ pub data Entry {
   angle: Angle,
   side: Side,
   speed: BoatSpeed,
-  cell: Cell,
+  pool: Pool,
   is_questioned: Bool,
   curve_speed: MedianSpeed? = none,
   percent: Int? = none,
@@ -42,7 +42,7 @@ spec fn are_as_saved(samples: [Sample], db: State) -> Bool {
 }
 
 spec fn is_sample_of(sample: Sample, db: State, id: Str, saved: Reading) -> Bool {
-  sample.cell == polar.cell_of(saved.measurement)
+  sample.pool == polar.pool_of(saved.measurement)
     and sample.velocity.angle == saved.measurement.true_wind().angle
     and sample.velocity.speed == saved.measurement.speed
     and sample.is_questioned == access.has_open_question(db, id)
@@ -58,7 +58,7 @@ pub fn read(db: State, sailor: Sailor) -> Logbook {
   for id in access.reading_ids(db, sailor) {
     logged = access.reading(db, sailor, id).measurement
     samples.push(Sample {
-      cell: polar.cell_of(logged),
+      pool: polar.pool_of(logged),
       velocity: Velocity { speed: logged.speed, angle: logged.true_wind().angle },
       is_questioned: not access.askers(db, sailor, id).is_empty(),
     })
@@ -73,14 +73,14 @@ pub spec fn stands_for(listed: Entry, db: State, id: Str, saved: Reading) -> Boo
     and listed.sails.id == saved.measurement.sails_id
     and listed.angle == saved.measurement.true_wind().angle
     and listed.speed == saved.measurement.speed
-    and listed.cell == polar.cell_of(saved.measurement)
+    and listed.pool == polar.pool_of(saved.measurement)
     and listed.is_questioned == access.has_open_question(db, id)
 }
 
 pub spec fn is_compared_with(listed: Entry, curve: Curve) -> Bool {
   opaque
 
-  listed.curve_speed == curve.get(listed.cell)?.speed
+  listed.curve_speed == curve.get(listed.pool)?.speed
     and if listed.curve_speed is some(expected) and not listed.is_questioned {
       listed.percent is some(percent)
         and is_nearest_percent(percent, listed.speed.units * 10, expected.units)
@@ -111,7 +111,7 @@ fn Entry.compare_with(edit self, curve: Curve) {
   claim is_compared_with(self, curve)
   claim identical(self, Entry { ..old self, curve_speed: @curve_speed, percent: @percent })
 
-  @curve_speed = curve.get(@cell)?.speed
+  @curve_speed = curve.get(@pool)?.speed
   @percent = if @is_questioned { none } else { @curve_speed.map(it => percent_of(@speed, it)) }
 }
 
@@ -132,7 +132,7 @@ pub fn Logbook.entry(self, db: State, sailor: Sailor, id: Str, saved: Reading) -
     angle: wind.angle,
     side: logged.side,
     speed: logged.speed,
-    cell: polar.cell_of(logged),
+    pool: polar.pool_of(logged),
     is_questioned: not access.askers(db, sailor, id).is_empty(),
   }
 

@@ -27,10 +27,10 @@ pub data Model {
   readings: List<Logged> = [],
 }
 
-data Place { sails_id: Text, band: Int, angle: Int }
+data Pool { sails_id: Text, band: Int, round_angle: Int }
 
 // Speeds count in hundredths of a knot.
-data Dot { place: Place, sailed_angle: Int, speed: Int, reading_count: Int }
+data Dot { pool: Pool, sailed_angle: Int, speed: Int, reading_count: Int }
 
 const band_edges = [60, 100, 140, 180, 220]
 
@@ -57,12 +57,12 @@ fn true_wind(logged: Measurement) -> (Int, Int) {
   (rounded(wind), rounded(cosine.clamp(-1.0, 1.0).acos().to_degrees()))
 }
 
-fn Logged.place(self) -> Place {
+fn Logged.pool(self) -> Pool {
   (wind, angle) = true_wind(@measurement)
-  Place {
+  Pool {
     sails_id: @measurement.sails_id,
     band: band_edges.count(edge => edge <= wind),
-    angle: widest_first.min_by(it => (it - angle).abs()) else never,
+    round_angle: widest_first.min_by(it => (it - angle).abs()) else never,
   }
 }
 
@@ -71,14 +71,14 @@ fn Logged.speed(self) -> Int { @measurement.speed.units * 10 }
 fn Model.dots(self) -> List<Dot> {
   counted = @readings
     .filter(it => it.doubts.is_empty())
-    .map(it => (it.place(), it.speed(), true_wind(it.measurement).1))
-  Set.of(counted.map(it => it.0)).into_list().filter_map(place => {
-    speeds = counted.filter(it => it.0 == place).map(it => it.1).sorted()
-    angles = counted.filter(it => it.0 == place).map(it => it.2).sorted()
+    .map(it => (it.pool(), it.speed(), true_wind(it.measurement).1))
+  Set.of(counted.map(it => it.0)).into_list().filter_map(pool => {
+    speeds = counted.filter(it => it.0 == pool).map(it => it.1).sorted()
+    angles = counted.filter(it => it.0 == pool).map(it => it.2).sorted()
     if speeds.size < 3 { return none }
     middle = speeds.size / 2
     some(Dot {
-      place,
+      pool,
       sailed_angle: rounded(F64(angles[middle] + angles.reversed()[middle]) / 2.0),
       speed: (speeds[middle] + speeds.reversed()[middle]) / 2,
       reading_count: speeds.size,
@@ -90,8 +90,8 @@ fn Dot.progress(self) -> F64 { F64(@speed) * F64(@sailed_angle).to_radians().cos
 
 fn Dot.new(shown: Plotted) -> Dot {
   Dot {
-    place: Place { sails_id: shown.sails.id, band: Int(shown.band), angle: shown.pool_angle },
-    sailed_angle: shown.angle,
+    pool: Pool { sails_id: shown.sails.id, band: Int(shown.band), round_angle: shown.round_angle },
+    sailed_angle: shown.sailed_angle,
     speed: shown.speed.units,
     reading_count: shown.reading_count,
   }
@@ -103,7 +103,7 @@ pub fn Model.expect_shown_to(self, sailor: TestClient) {
   for band, shown in diagrams {
     expect_diagram(
       shown,
-      dots.filter(it => it.place.band == band and not @retired_ids.has(it.place.sails_id)),
+      dots.filter(it => it.pool.band == band and not @retired_ids.has(it.pool.sails_id)),
     )
     @expect_gaps(shown, band)
   }
@@ -139,35 +139,35 @@ fn expect_diagram(shown: Diagram, dots: [Dot]) {
   expect_best(shown.upwind, beats)
   expect_best(shown.downwind, dots.filter(it => it.sailed_angle >= 120))
 
-  other_ids = beats.map(it => it.place.sails_id).filter(id => id != shown.upwind?.sails.id)
+  other_ids = beats.map(it => it.pool.sails_id).filter(id => id != shown.upwind?.sails.id)
   expect shown.runners_up.map(it => it.sails.id).sorted() == Set.of(other_ids).into_list().sorted()
   for other in shown.runners_up {
-    expect_best(other, beats.filter(it => it.place.sails_id == other.sails.id))
+    expect_best(other, beats.filter(it => it.pool.sails_id == other.sails.id))
   }
 }
 
-// The four most urgent of the places that can be sailed and are short of readings.
+// The four most urgent of the pools that can be sailed and are short of readings.
 fn Model.expect_gaps(self, shown: Diagram, band: Int) {
-  counted = @readings.filter(it => it.doubts.is_empty()).map(it => it.place())
-  var beside_best = List<Place>()
+  counted = @readings.filter(it => it.doubts.is_empty()).map(it => it.pool())
+  var beside_best = List<Pool>()
   if shown.upwind is some(best) {
-    position = widest_first.find(best.pool_angle) else never
-    for angle in [widest_first[position - 1], widest_first[position + 1]] {
-      if 30 <= angle < 90 {
-        beside_best.push(Place { sails_id: best.sails.id, band, angle })
+    position = widest_first.find(best.round_angle) else never
+    for round_angle in [widest_first[position - 1], widest_first[position + 1]] {
+      if 30 <= round_angle < 90 {
+        beside_best.push(Pool { sails_id: best.sails.id, band, round_angle })
       }
     }
   }
 
   wanted = Set.of(counted + beside_best)
     .into_list()
-    .filter(it => it.band == band and it.angle >= 30 and not @retired_ids.has(it.sails_id))
+    .filter(it => it.band == band and it.round_angle >= 30 and not @retired_ids.has(it.sails_id))
     .map(it => ((not beside_best.has(it), 3 - counted.count(other => other == it)), it))
     .filter(((urgency, _)) => urgency.1 > 0)
   given = shown.gaps.map(
     it => (
       (not it.is_beside_best, it.readings_needed),
-      Place { sails_id: it.sails.id, band, angle: it.angle },
+      Pool { sails_id: it.sails.id, band, round_angle: it.round_angle },
     )
   )
 
@@ -198,21 +198,21 @@ fn expect_report(shown: outings.OutingReport, logged: [Logged], dots: [Dot]) {
     == logged.map(it => it.measurement.sails_id)
   expect shown.scores == outings.OutingScores {
     overall: score(logged, dots),
-    beating: score(logged.filter(it => it.place().angle is 0..=60), dots),
-    reaching: score(logged.filter(it => it.place().angle is 70..=130), dots),
-    running: score(logged.filter(it => it.place().angle is 140..=180), dots),
+    beating: score(logged.filter(it => it.pool().round_angle is 0..=60), dots),
+    reaching: score(logged.filter(it => it.pool().round_angle is 70..=130), dots),
+    running: score(logged.filter(it => it.pool().round_angle is 140..=180), dots),
   }
 
-  sailed = logged.map(it => it.place()).map(it => (it.sails_id, it.band))
-  expect_points(shown.curve, dots.filter(it => sailed.has((it.place.sails_id, it.place.band))))
+  sailed = logged.map(it => it.pool()).map(it => (it.sails_id, it.band))
+  expect_points(shown.curve, dots.filter(it => sailed.has((it.pool.sails_id, it.pool.band))))
 }
 
 fn score(logged: [Logged], dots: [Dot]) -> Score {
   var sailed = 0, expected = 0, compared_count = 0
   for reading in logged {
     if not reading.doubts.is_empty() { continue }
-    place = reading.place()
-    dot = dots.first_where(it => it.place == place) else continue
+    pool = reading.pool()
+    dot = dots.first_where(it => it.pool == pool) else continue
     sailed += reading.speed()
     expected += dot.speed
     compared_count += 1

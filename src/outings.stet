@@ -102,17 +102,17 @@ fn listed(id: Str, saved: state.Outing, entries: [Entry]) -> ListedOuting {
 
 spec fn are_scores_of(scores: OutingScores, entries: [Entry]) -> Bool {
   sums_up(scores.overall, entries)
-    and sums_up(scores.beating, entries.filter(it => it.cell.angle <= 60))
-    and sums_up(scores.reaching, entries.filter(it => 60 < it.cell.angle < 140))
-    and sums_up(scores.running, entries.filter(it => it.cell.angle >= 140))
+    and sums_up(scores.beating, entries.filter(it => it.pool.round_angle <= 60))
+    and sums_up(scores.reaching, entries.filter(it => 60 < it.pool.round_angle < 140))
+    and sums_up(scores.running, entries.filter(it => it.pool.round_angle >= 140))
 }
 
 fn OutingScores.new(entries: [Entry]) -> OutingScores {
   OutingScores {
     overall: score(entries),
-    beating: score(entries.filter(it => it.cell.angle <= 60)),
-    reaching: score(entries.filter(it => 60 < it.cell.angle < 140)),
-    running: score(entries.filter(it => it.cell.angle >= 140)),
+    beating: score(entries.filter(it => it.pool.round_angle <= 60)),
+    reaching: score(entries.filter(it => 60 < it.pool.round_angle < 140)),
+    running: score(entries.filter(it => it.pool.round_angle >= 140)),
   }
 }
 
@@ -138,7 +138,7 @@ export query report(user: User, db: State, id: Text) -> OutingReport {
 }
 
 fn curve_to_compare(book: Logbook, entries: [Entry], band: Band) -> List<Plotted> {
-  diagram.points(book, band, entries.filter(it => it.cell.band == band).map(it => it.sails.id))
+  diagram.points(book, band, entries.filter(it => it.pool.band == band).map(it => it.sails.id))
 }
 
 export mutation start(user: User, now: Now, edit db: State, edit tx: Tx, details: Details) -> Text {

@@ -66,7 +66,7 @@ test "only whoever started an outing, or the owner, can change it" with scenario
   })
 }
 
-test "each reading is scored as one kind of course, by its point's angle" with scenarios {
+test "each reading is scored as one kind of course, by its pool's round angle" with scenarios {
   play(() => {
     boat = launch()
     for angle in [64, 65, 134, 135] { _ = boat.log(boat.jib, angle, [5.0]) }

@@ -5,11 +5,11 @@ import extra/text_order
 import ../share/measurement { BoatSpeed }
 import ./access { Sailor }
 import ./logbook { Entry, Logbook }
-import ./polar { Cell }
+import ./polar { Pool }
 import ./state { Reading, State }
 
-spec fn ids_at(saved: [(Text, Reading)], cell: Cell) -> [Text] {
-  saved.filter(it => polar.cell_of(it.1.measurement) == cell).map(it => it.0)
+spec fn ids_at(saved: [(Text, Reading)], pool: Pool) -> [Text] {
+  saved.filter(it => polar.pool_of(it.1.measurement) == pool).map(it => it.0)
 }
 
 spec fn is_as_saved(listed: Entry, db: State, book: Logbook) -> Bool {
@@ -24,26 +24,26 @@ pub fn page(
   db: State,
   sailor: Sailor,
   book: Logbook,
-  cell: Cell,
+  pool: Pool,
   query: Query,
 ) -> ServerPage<Entry> {
-  claim if succeeds { result.total == ids_at(db.readings.entries(), cell).size }
+  claim if succeeds { result.total == ids_at(db.readings.entries(), pool).size }
   claim if succeeds {
-    result.rows.map(it => it.id) == query.page_of(in_order(db, sailor, book, cell, query.sort)).rows
+    result.rows.map(it => it.id) == query.page_of(in_order(db, sailor, book, pool, query.sort)).rows
   }
 
   claim if succeeds {
     every listed in result.rows { is_as_saved(listed, db, book) }
   }
 
-  shown = query.page_of(in_order(db, sailor, book, cell, query.sort))
+  shown = query.page_of(in_order(db, sailor, book, pool, query.sort))
   ServerPage { rows: shown.rows.map(id => entry(db, sailor, book, id)), total: shown.total, query }
 }
 
-fn in_order(db: State, sailor: Sailor, book: Logbook, cell: Cell, sort: Str) -> List<Text> {
-  claim if succeeds { is_permutation(result, ids_at(db.readings.entries(), cell)) }
+fn in_order(db: State, sailor: Sailor, book: Logbook, pool: Pool, sort: Str) -> List<Text> {
+  claim if succeeds { is_permutation(result, ids_at(db.readings.entries(), pool)) }
 
-  ids = slowest_first(db, sailor, cell)
+  ids = slowest_first(db, sailor, pool)
   keys = data_table.read_sorts(sort).filter_map(column => SortKey {
     values: try column_values(db, sailor, book, ids, column.field),
     is_descending: column.is_descending,
@@ -56,15 +56,15 @@ fn in_order(db: State, sailor: Sailor, book: Logbook, cell: Cell, sort: Str) -> 
 }
 
 // This is the usual order, since it makes a reading that's out of line easy to spot.
-fn slowest_first(db: State, sailor: Sailor, cell: Cell) -> List<Text> {
-  claim if succeeds { is_permutation(result, ids_at(db.readings.entries(), cell)) }
+fn slowest_first(db: State, sailor: Sailor, pool: Pool) -> List<Text> {
+  claim if succeeds { is_permutation(result, ids_at(db.readings.entries(), pool)) }
 
   var found = List<(BoatSpeed, Text)>()
   for done, id in access.reading_ids(db, sailor) {
-    invariant found.map(it => it.1) == ids_at(db.readings.entries()[..done], cell)
+    invariant found.map(it => it.1) == ids_at(db.readings.entries()[..done], pool)
 
     logged = access.reading(db, sailor, id).measurement
-    if polar.cell_of(logged) == cell { found.push((logged.speed, id)) }
+    if polar.pool_of(logged) == pool { found.push((logged.speed, id)) }
   }
 
   found.sorted_by(it => it.0).map(it => it.1)

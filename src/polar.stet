@@ -8,47 +8,48 @@ pub type FineKnots = Decimal(2)
 
 pub type MedianSpeed = FineKnots where 0.1 <= it <= 30
 
-// Readings in the same cell are pooled. A cell's angle is round, and may never have been sailed.
-pub data Cell { sails_id: Text, band: Band, angle: Angle }
+// Readings with the same sails, band and nearest round angle are pooled. That angle may never have
+// been sailed, so advice goes by a point's `sailed_angle`.
+pub data Pool { sails_id: Text, band: Band, round_angle: Angle }
 
 // All that the diagram knows about a reading.
-pub data Sample { cell: Cell, velocity: Velocity, is_questioned: Bool }
+pub data Sample { pool: Pool, velocity: Velocity, is_questioned: Bool }
 
 // A reading's speed, and its angle to the true wind.
 pub data Velocity { speed: BoatSpeed, angle: Angle }
 
-// `sailed_angle` and `speed` are each the median of the cell's unquestioned readings.
-pub data Point { cell: Cell, sailed_angle: Angle, speed: MedianSpeed, reading_count: Int }
+// `sailed_angle` and `speed` are each the median of the pool's unquestioned readings.
+pub data Point { pool: Pool, sailed_angle: Angle, speed: MedianSpeed, reading_count: Int }
 
 // The shared curve, for all the sails and bands.
-pub type Curve = Map<Cell, Point>
+pub type Curve = Map<Pool, Point>
 
-pub fn cell_of(logged: Measurement) -> Cell {
+pub fn pool_of(logged: Measurement) -> Pool {
   claim result.sails_id == logged.sails_id
   claim result.band == grid.band_of(logged.true_wind().speed)
-  claim result.angle == grid.nearest(logged.true_wind().angle)
+  claim result.round_angle == grid.nearest(logged.true_wind().angle)
 
   wind = logged.true_wind()
-  Cell {
+  Pool {
     sails_id: logged.sails_id,
     band: grid.band_of(wind.speed),
-    angle: grid.nearest(wind.angle),
+    round_angle: grid.nearest(wind.angle),
   }
 }
 
 pub proof fn port_and_starboard_are_pooled(logged: Measurement, side: Side) {
-  claim cell_of(Measurement { ..logged, side }) == cell_of(logged)
+  claim pool_of(Measurement { ..logged, side }) == pool_of(logged)
 }
 
-// The readings that the brief says count toward a cell's point.
-spec fn counted(samples: [Sample], cell: Cell) -> [Velocity] {
-  samples.filter(it => it.cell == cell and not it.is_questioned).map(it => it.velocity)
+// The readings that the brief says count toward a pool's point.
+spec fn counted(samples: [Sample], pool: Pool) -> [Velocity] {
+  samples.filter(it => it.pool == pool and not it.is_questioned).map(it => it.velocity)
 }
 
 pub spec fn is_curve_of(points: Curve, samples: [Sample]) -> Bool {
-  (every cell: Cell { points.has(cell) == (counted(samples, cell).size >= 3) })
-    and every cell, point in points {
-      point.cell == cell and has_medians_of(point, counted(samples, cell))
+  (every pool: Pool { points.has(pool) == (counted(samples, pool).size >= 3) })
+    and every pool, point in points {
+      point.pool == pool and has_medians_of(point, counted(samples, pool))
     }
 }
 
@@ -64,21 +65,21 @@ spec fn has_medians_of(point: Point, pooled: [Velocity]) -> Bool {
 pub fn curve(samples: [Sample]) -> Curve {
   claim is_curve_of(result, samples)
 
-  var points = Map<Cell, Point>()
-  for cell, pooled in pool(samples) {
-    if pooled.size >= grid.least_readings { points[cell] = Point(cell, pooled) }
+  var points = Map<Pool, Point>()
+  for pool, pooled in by_pool(samples) {
+    if pooled.size >= grid.least_readings { points[pool] = Point(pool, pooled) }
   }
 
   points
 }
 
-fn Point.new(cell: Cell, pooled: [Velocity]) -> Point {
+fn Point.new(pool: Pool, pooled: [Velocity]) -> Point {
   require not pooled.is_empty()
 
-  claim result.cell == cell and has_medians_of(result, pooled)
+  claim result.pool == pool and has_medians_of(result, pooled)
 
   Point {
-    cell,
+    pool,
     sailed_angle: median_angle(pooled.map(it => it.angle)),
     speed: median_speed(pooled.map(it => it.speed)),
     reading_count: pooled.size,
@@ -90,24 +91,24 @@ pub proof fn angle_is_among_its_samples(points: Curve, samples: [Sample], point:
   require is_curve_of(points, samples) and points.values().has(point)
 
   claim samples.any(
-    it => it.cell == point.cell and not it.is_questioned and it.velocity.angle <= point.sailed_angle
+    it => it.pool == point.pool and not it.is_questioned and it.velocity.angle <= point.sailed_angle
   )
   claim samples.any(
-    it => it.cell == point.cell and not it.is_questioned and it.velocity.angle >= point.sailed_angle
+    it => it.pool == point.pool and not it.is_questioned and it.velocity.angle >= point.sailed_angle
   )
 
-  prove has_medians_of(point, counted(samples, point.cell))
-  prove counted(samples, point.cell).any(it => it.angle <= point.sailed_angle)
-  prove counted(samples, point.cell).any(it => it.angle >= point.sailed_angle)
+  prove has_medians_of(point, counted(samples, point.pool))
+  prove counted(samples, point.pool).any(it => it.angle <= point.sailed_angle)
+  prove counted(samples, point.pool).any(it => it.angle >= point.sailed_angle)
 }
 
-// The unquestioned readings in each cell that has any.
-pub fn pool(samples: [Sample]) -> Map<Cell, List<Velocity>> {
-  claim every cell: Cell { (result.get(cell) else []) == counted(samples, cell) }
+// The unquestioned readings in each pool that has any.
+pub fn by_pool(samples: [Sample]) -> Map<Pool, List<Velocity>> {
+  claim every pool: Pool { (result.get(pool) else []) == counted(samples, pool) }
 
-  var pools = Map<Cell, List<Velocity>>()
+  var pools = Map<Pool, List<Velocity>>()
   for sample in samples {
-    if not sample.is_questioned { pools.get_or_insert(sample.cell, []).push(sample.velocity) }
+    if not sample.is_questioned { pools.get_or_insert(sample.pool, []).push(sample.velocity) }
   }
 
   pools

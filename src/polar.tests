@@ -1,8 +1,8 @@
-const close_hauled = Cell { sails_id: "jib", band: :moderate, angle: 45 }
+const close_hauled = Pool { sails_id: "jib", band: :moderate, round_angle: 45 }
 
 fn samples_of(speeds: [BoatSpeed]) -> List<Sample> {
   speeds.map(speed => Sample {
-    cell: close_hauled,
+    pool: close_hauled,
     velocity: Velocity { speed, angle: 44 },
     is_questioned: false,
   })
@@ -27,18 +27,18 @@ test "a point needs three unquestioned readings" {
 
   var samples = samples_of([5.0, 5.9, 5.2])
   expect curve(samples).values()
-    == [Point { cell: close_hauled, sailed_angle: 44, speed: 5.2, reading_count: 3 }]
+    == [Point { pool: close_hauled, sailed_angle: 44, speed: 5.2, reading_count: 3 }]
   samples[each(0..3)].is_questioned = true
   expect curve(samples).is_empty()
 }
 
 test "readings aren't pooled across sails, bands or angles" {
   logged = Measurement { sails_id: "jib", wind: 13.9, angle: 47, side: :port, speed: 5.0 }
-  expect cell_of(logged) == close_hauled
-  expect cell_of(Measurement { ..logged, wind: 10.0, angle: 43, side: :starboard }) == close_hauled
-  expect cell_of(Measurement { ..logged, sails_id: "genoa" }) != close_hauled
-  expect cell_of(Measurement { ..logged, wind: 14.0 }) != close_hauled
-  expect cell_of(Measurement { ..logged, angle: 48 }) != close_hauled
+  expect pool_of(logged) == close_hauled
+  expect pool_of(Measurement { ..logged, wind: 10.0, angle: 43, side: :starboard }) == close_hauled
+  expect pool_of(Measurement { ..logged, sails_id: "genoa" }) != close_hauled
+  expect pool_of(Measurement { ..logged, wind: 14.0 }) != close_hauled
+  expect pool_of(Measurement { ..logged, angle: 48 }) != close_hauled
 }
 
 test "an apparent wind is pooled by its true wind" {
@@ -51,10 +51,10 @@ test "an apparent wind is pooled by its true wind" {
     is_apparent: true,
   }
 
-  expect cell_of(logged) == close_hauled
+  expect pool_of(logged) == close_hauled
 }
 
 test "a questioned reading makes no difference" (speeds: List<BoatSpeed>, doubtful: Velocity) {
-  questioned = Sample { cell: close_hauled, velocity: doubtful, is_questioned: true }
+  questioned = Sample { pool: close_hauled, velocity: doubtful, is_questioned: true }
   expect curve(samples_of(speeds) + [questioned]) == curve(samples_of(speeds))
 }

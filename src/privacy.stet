@@ -23,7 +23,7 @@ import ./stretches
 // The server refuses an export that takes `Staff` before it runs.
 pub type Call =
   | diagrams
-  | point_report(band: Band, sails_id: Text, angle: Angle, query: Query)
+  | point_report(band: Band, sails_id: Text, round_angle: Angle, query: Query)
   | list_sails
   | list_outings
   | outing_report(id: Text)
@@ -51,8 +51,8 @@ pub type Call =
 fn make(call: Call, user: User, now: Now, edit db: State, edit tx: Tx) {
   match call {
     :diagrams => _ = diagram.all(user, db)
-    :point_report(band, sails_id, angle, query) =>
-      _ = diagram.point_report(user, db, band, sails_id, angle, query: query)
+    :point_report(band, sails_id, round_angle, query) =>
+      _ = diagram.point_report(user, db, band, sails_id, round_angle, query: query)
     :list_sails => _ = sails.list(user, db)
     :list_outings => _ = outings.list(user, db)
     :outing_report(id) => _ = outings.report(user, db, id)

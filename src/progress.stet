@@ -118,7 +118,7 @@ pub fn best(curve: Curve, band: Band, sails_ids: [Text], goal: Goal) -> Point? {
   }
 
   curve.values()
-    .filter(point => point.cell.band == band and sails_ids.has(point.cell.sails_id))
+    .filter(point => point.pool.band == band and sails_ids.has(point.pool.sails_id))
     .filter(point => goal_at(point.sailed_angle) == goal)
     .max_by(point => (exact(point, goal), point.reading_count))
 }
@@ -135,8 +135,8 @@ pub fn best_first(points: [Point], goal: Goal) -> List<Point> {
 }
 
 spec fn is_choice(point: Point, band: Band, sails_ids: [Text], goal: Goal) -> Bool {
-  cell = point.cell
-  cell.band == band and sails_ids.has(cell.sails_id) and leads_to(point.sailed_angle, goal)
+  pool = point.pool
+  pool.band == band and sails_ids.has(pool.sails_id) and leads_to(point.sailed_angle, goal)
 }
 
 pub spec fn leads_to(angle: Angle, goal: Goal) -> Bool {

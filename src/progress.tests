@@ -1,12 +1,12 @@
-import ./polar { Cell, MedianSpeed }
+import ./polar { MedianSpeed, Pool }
 
 fn point(sails_id: Str, angle: Angle, speed: MedianSpeed, reading_count: Int = 3) -> Point {
-  cell = Cell { sails_id, band: :moderate, angle: grid.nearest(angle) }
-  Point { cell, sailed_angle: angle, speed, reading_count }
+  pool = Pool { sails_id, band: :moderate, round_angle: grid.nearest(angle) }
+  Point { pool, sailed_angle: angle, speed, reading_count }
 }
 
 fn best_of(points: [Point], goal: Goal, band: Band = :moderate) -> Point? {
-  best(Map.of(points, it => (it.cell, it)), band, ["jib", "genoa"], goal)
+  best(Map.of(points, it => (it.pool, it)), band, ["jib", "genoa"], goal)
 }
 
 test "progress is the speed times the angle's cosine" {

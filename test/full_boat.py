@@ -54,10 +54,10 @@ def open_every_page(outing_id, reading_count):
     assert len(entries) == reading_count
     assert sum(it["log"]["reading_count"] for it in call("logs/list", outing_id=outing_id)) == reading_count
     call("readings/my_latest")
-    place = {"band": "moderate", "sails_id": jib, "angle": 45}
-    assert call("diagram/point_report", **place)["point"]["reading_count"] == 300_000
+    pool = {"band": "moderate", "sails_id": jib, "round_angle": 45}
+    assert call("diagram/point_report", **pool)["point"]["reading_count"] == 300_000
     slowest_query = {"sort": "author,percent,wind,angle,-speed", "page": 300, "page_size": 1_000}
-    page = call("diagram/point_report", **place, query=slowest_query)["readings"]
+    page = call("diagram/point_report", **pool, query=slowest_query)["readings"]
     assert (len(page["rows"]), page["total"]) == (1_000, 300_000)
     return call("readings/report", id=entries[0]["id"])
 

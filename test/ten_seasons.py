@@ -27,7 +27,7 @@ with Server() as server:
     print(f"The diagrams took {time.monotonic() - began:.3f} s.")
     counted = sum(point["reading_count"] for it in diagrams for point in it["points"])
     assert counted == OUTINGS * READINGS_EACH, counted
-    advice = [(it["upwind"]["angle"], float(it["upwind"]["progress"])) for it in diagrams]
+    advice = [(it["upwind"]["sailed_angle"], float(it["upwind"]["progress"])) for it in diagrams]
     assert advice == [(40, 3.83)] * 6, advice
 
     server.crash_and_restart()

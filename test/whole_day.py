@@ -43,8 +43,8 @@ with Server() as server:
     assert timed("Saving a whole day", lambda: save(whole_day)) == 1_440
     report = timed("Its outing", lambda: call("outings/report", id=outing_id))
     assert [it["minute"] for it in report["entries"]] == list(reversed(range(1_440)))
-    place = {"band": "moderate", "sails_id": jib, "angle": 45}
-    point = timed("Its point", lambda: call("diagram/point_report", **place))["point"]
+    pool = {"band": "moderate", "sails_id": jib, "round_angle": 45}
+    point = timed("Its point", lambda: call("diagram/point_report", **pool))["point"]
     assert point["reading_count"] == 1_440
 
     genoa = call("sails/add", name="Main + genoa")

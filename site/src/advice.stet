@@ -41,10 +41,10 @@ pub view MoreAdvice(shown: Diagram) {
 }
 
 view Best(best: Plotted) {
-  <h2>"{best.sails.name} at {best.angle}°"</h2>
+  <h2>"{best.sails.name} at {best.sailed_angle}°"</h2>
   <dl>
     <div><dt>"Speed to aim for"</dt><dd>"{best.speed} kn"</dd></div>
-    <div><dt>"× cos {best.angle}° = progress"</dt><dd>"{best.progress} kn"</dd></div>
+    <div><dt>"× cos {best.sailed_angle}° = progress"</dt><dd>"{best.progress} kn"</dd></div>
   </dl>
   <a href={labels.link_to(best)}>"The median of {best.reading_count} readings"</a>
 }
@@ -59,7 +59,7 @@ view NoAdvice() {
 view Course(point: Plotted) {
   <li>
     <div>
-      <span><SailsLabel of={point.sails}/>" at {point.angle}°"</span>
+      <span><SailsLabel of={point.sails}/>" at {point.sailed_angle}°"</span>
       <small>"Sailing at {point.speed} kn"</small>
     </div>
     <strong class="number">"{point.progress.abs()} kn"</strong>
@@ -69,7 +69,7 @@ view Course(point: Plotted) {
 view GapRow(gap: Gap) {
   <li>
     <div>
-      <span><SailsLabel of={gap.sails}/>" at {gap.angle}°"</span>
+      <span><SailsLabel of={gap.sails}/>" at {gap.round_angle}°"</span>
       if gap.is_beside_best { <small>"Beside the best heading"</small> }
     </div>
     <span class="badge">"Needs {gap.readings_needed} more"</span>

@@ -51,7 +51,7 @@ view CardTable(label: Str, lines: List<Line>) {
         ("sails", none) => <span class="muted">"No advice yet"</span>
         (_, none) => <span class="muted">"–"</span>
         ("sails", some(best)) => <SailsLabel of={best.sails}/>
-        ("angle", some(best)) => <strong>"{best.angle}°"</strong>
+        ("angle", some(best)) => <strong>"{best.sailed_angle}°"</strong>
         ("speed", some(best)) => "{best.speed} kn"
         (_, some(best)) => "{best.progress.abs()} kn"
       }

@@ -67,21 +67,23 @@ view Grid(scale: Scale) {
 
 // A line joins two points only if their pools are neighbors, so a missing angle shows as a gap.
 view Curves(points: List<Plotted>, scale: Scale) {
-  for point in points key (point.sails.id, point.pool_angle) {
-    spot = scale.spot(point.angle, knots(point.speed))
+  for point in points key (point.sails.id, point.round_angle) {
+    spot = scale.spot(point.sailed_angle, knots(point.speed))
     neighbor = points.first_where(
-      it => it.sails.id == point.sails.id and grid.wider(point.pool_angle) == it.pool_angle
+      it => it.sails.id == point.sails.id and grid.wider(point.round_angle) == it.round_angle
     ) else continue
-    end = scale.spot(neighbor.angle, knots(neighbor.speed))
+    end = scale.spot(neighbor.sailed_angle, knots(neighbor.speed))
     <line class="curve series-{point.sails.color}" x1={spot.x} y1={spot.y} x2={end.x} y2={end.y}/>
   }
 }
 
-fn tip_of(point: Plotted) -> Text { "{point.sails.name} at {point.angle}°: {point.speed} kn" }
+fn tip_of(point: Plotted) -> Text {
+  "{point.sails.name} at {point.sailed_angle}°: {point.speed} kn"
+}
 
 view Dots(points: List<Plotted>, scale: Scale) {
-  for point in points key (point.sails.id, point.pool_angle) {
-    spot = scale.spot(point.angle, knots(point.speed))
+  for point in points key (point.sails.id, point.round_angle) {
+    spot = scale.spot(point.sailed_angle, knots(point.speed))
     <g class="series-{point.sails.color}">
       <a href={labels.link_to(point)} aria-label={tip_of(point)} data-tip={tip_of(point)}>
         <circle class="point" cx={spot.x} cy={spot.y} r="4"/>
@@ -93,8 +95,8 @@ view Dots(points: List<Plotted>, scale: Scale) {
 // A clear rim gives a finger more to hit. The rims go under all the dots, so that none can take a
 // press that's meant for another's.
 view Rims(points: List<Plotted>, scale: Scale) {
-  for point in points key (point.sails.id, point.pool_angle) {
-    spot = scale.spot(point.angle, knots(point.speed))
+  for point in points key (point.sails.id, point.round_angle) {
+    spot = scale.spot(point.sailed_angle, knots(point.speed))
     <g class="series-{point.sails.color}" aria-hidden="true">
       // allow(a11y): the dot itself has this link, with a label.
       <a href={labels.link_to(point)} data-tip={tip_of(point)} tabindex="-1">
@@ -119,7 +121,7 @@ view ReadingMark(entry: Entry, scale: Scale) {
 
 // Progress upwind is a point's height above the center, so this carries it across to the axis.
 view ProgressMark(point: Plotted, scale: Scale) {
-  live spot = scale.spot(point.angle, knots(point.speed))
+  live spot = scale.spot(point.sailed_angle, knots(point.speed))
 
   <g class="progress series-{point.sails.color}">
     <path class="triangle" d="M 0 0 L {@spot.x} {@spot.y} H 0 Z"/>

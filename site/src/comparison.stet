@@ -7,13 +7,13 @@ import ./chart { Chart }
 
 pub view Comparison(report: OutingReport) {
   var chosen: Band? = none
-  live bands = Band.all.filter(band => report.entries.any(it => it.cell.band == band))
+  live bands = Band.all.filter(band => report.entries.any(it => it.pool.band == band))
 
   // Until a band is chosen, the drawing follows the latest reading.
   live shown = if @chosen is some(band) and @bands.has(band) {
     band
   } else {
-    report.entries.first()?.cell.band
+    report.entries.first()?.pool.band
   }
 
   if @shown is some(band) {
@@ -37,7 +37,7 @@ pub view Comparison(report: OutingReport) {
         <tabs.Panel id="bands">
           <Chart
             points={report.curve.filter(it => it.band == band)}
-            readings={report.entries.filter(it => it.cell.band == band)}
+            readings={report.entries.filter(it => it.pool.band == band)}
           />
         </tabs.Panel>
       </div>

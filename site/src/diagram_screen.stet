@@ -61,7 +61,7 @@ view BandLabel(of: Diagram) {
   <strong>{of.band.label}</strong>
   <small>
     if of.upwind is some(best) {
-      <span class="sails series-{best.sails.color}">"best at {best.angle}°"</span>
+      <span class="sails series-{best.sails.color}">"best at {best.sailed_angle}°"</span>
     } else {
       "no advice yet"
     }

@@ -31,10 +31,10 @@ pub fn summary(logged: Measurement) -> Text {
 }
 
 pub fn direction(point: Plotted) -> Str {
-  if point.angle <= 90 { "upwind" } else { "downwind" }
+  if point.sailed_angle <= 90 { "upwind" } else { "downwind" }
 }
 
 // This goes by the pool, so that a link still works after more readings have moved the point.
 pub fn link_to(point: Plotted) -> Href {
-  "/points/{point.band.name}/{point.sails.id}/{point.pool_angle}"
+  "/points/{point.band.name}/{point.sails.id}/{point.round_angle}"
 }

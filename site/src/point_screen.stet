@@ -9,26 +9,26 @@ import ./reading_table { ReadingTable }
 view PointScreen(
   band: Band,
   sails_id: Text,
-  pool_angle: Angle,
+  round_angle: Angle,
   edit sort: Text = "",
   edit page: Int = 1,
   edit page_size: Int = 25,
-) at "/points/{band}/{sails_id}/{pool_angle}" in Shell {
-  live report = await Server.diagram.point_report(band, sails_id, pool_angle, query: Query {
+) at "/points/{band}/{sails_id}/{round_angle}" in Shell {
+  live report = await Server.diagram.point_report(band, sails_id, round_angle, query: Query {
     sort: @sort,
     page: @page,
     page_size: @page_size,
   })
 
   live query = Query { sort: @sort, page: @page, page_size: @page_size }
-  live heading = "{@report.sails.name} at {@report.point?.angle else pool_angle}°"
+  live heading = "{@report.sails.name} at {@report.point?.sailed_angle else round_angle}°"
 
   <title>{@heading}</title>
   <header>
     <hgroup>
       <h1>{@heading}</h1>
       <p>"On the diagram for " <a href="/?wind={band.name}">{band.label}</a></p>
-      if grid.pooled_at(pool_angle) is some((closest, widest)) {
+      if grid.pooled_at(round_angle) is some((closest, widest)) {
         <p>"Pools the readings from {closest}° to {widest}°"</p>
       }
     </hgroup>

@@ -6,12 +6,12 @@ import ./labels { SailsLabel }
 pub view PointTable(points: List<Plotted>) {
   live columns = [
     column("sails.name", "Sails", filter: true),
-    column("angle", "Angle", cell_class: "card-top"),
+    column("sailed_angle", "Angle", cell_class: "card-top"),
     column("speed", "Median speed"),
     column("progress", "Progress"),
     column("reading_count", "Readings"),
   ]
-  live table = data_table.table(points, point => "{point.sails.id} {point.pool_angle}", @columns)
+  live table = data_table.table(points, point => "{point.sails.id} {point.round_angle}", @columns)
 
   <data_table.DataTable table={@table} label="Points">
     view cell(point, field) {
@@ -19,7 +19,7 @@ pub view PointTable(points: List<Plotted>) {
         "sails.name" => <a class="row-link" href={labels.link_to(point)}>
           <SailsLabel of={point.sails}/>
         </a>
-        "angle" => "{point.angle}°"
+        "sailed_angle" => "{point.sailed_angle}°"
         "speed" => "{point.speed} kn"
         "progress" => "{point.progress.abs()} kn {labels.direction(point)}"
         else => "{@table.cell_text(point, field)}"

@@ -113,7 +113,7 @@ pub fn diagram_for(boat: Boat, band: Band = :moderate) -> Diagram {
 
 // Progress is negative downwind.
 pub fn course(point: Plotted) -> Text {
-  "{point.sails.name} at {point.angle}°, {point.speed} kn, progress {point.progress}"
+  "{point.sails.name} at {point.sailed_angle}°, {point.speed} kn, progress {point.progress}"
 }
 
 // What's recommended upwind.
