@@ -165,6 +165,12 @@ pub fn askers(db: State, _sailor: Sailor, reading_id: Str) -> List<Text> {
   db.questions.all().under(reading_id).keys().map(key => key.1)
 }
 
+pub fn is_questioned(db: State, sailor: Sailor, reading_id: Str) -> Bool {
+  claim result == has_open_question(db, reading_id)
+
+  not askers(db, sailor, reading_id).is_empty()
+}
+
 pub fn question(db: State, _sailor: Sailor, reading_id: Str, asker_id: Str) -> Question {
   db.questions.get((reading_id, asker_id))
     else fail calls.not_found("That question has been closed.")

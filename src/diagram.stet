@@ -6,7 +6,8 @@ import extra/data_table { Query, ServerPage }
 import server/backend { User }
 import ../share/grid { Angle, Band }
 import ./access
-import ./logbook { Entry, Logbook }
+import ./entries { Entry }
+import ./logbook { Logbook }
 import ./point_readings
 import ./polar { FineKnots, MedianSpeed, Point, Pool, Sample }
 import ./progress { Goal, leads_to, made_good }

@@ -4,9 +4,9 @@
 import server/scenarios { TestClient }
 import ../share/measurement { Measurement }
 import ./diagram { Diagram, Plotted }
-import ./logbook { Score }
 import ./logs
 import ./outings
+import ./scores { Score }
 
 pub data Doubt { asker: Text, about: Measurement, has_reply: Bool = false }
 

@@ -8,7 +8,9 @@ import ../share/grid { Band }
 import ./access { Sailor }
 import ./account
 import ./diagram { Plotted }
-import ./logbook { Entry, Logbook, Score, score, sums_up }
+import ./entries { Entry, outing_entries }
+import ./logbook { Logbook }
+import ./scores { Score, is_score_of, score, sums_up }
 import ./state { State }
 
 // What a person types about an outing.
@@ -56,13 +58,13 @@ fn Details.to_save(self, now: Moment) -> state.Outing {
 }
 
 spec fn logged_in(db: State, sailor: Sailor, outing_id: Str) -> [Entry] fails calls.CallError {
-  logbook.read(db, sailor).outing_entries(db, sailor, outing_id)
+  outing_entries(db, sailor, logbook.read(db, sailor), outing_id)
 }
 
 spec fn is_scored_from(row: ListedOuting, entries: [Entry]) -> Bool {
   opaque
 
-  row.reading_count == entries.size and logbook.is_score_of(row.percent, entries)
+  row.reading_count == entries.size and is_score_of(row.percent, entries)
 }
 
 // Gives the latest outings first.
@@ -81,7 +83,7 @@ export query list(user: User, db: State) -> List<ListedOuting> {
   for id, saved in access.outings(db, sailor) {
     invariant every row in rows { is_scored_from(row, logged_in(db, sailor, row.id)) }
 
-    rows.push(listed(id, saved, book.outing_entries(db, sailor, id)))
+    rows.push(listed(id, saved, outing_entries(db, sailor, book, id)))
   }
 
   rows.sorted_by(it => it.date).reversed()
@@ -126,7 +128,7 @@ export query report(user: User, db: State, id: Text) -> OutingReport {
   sailor = access.aboard(user)
   (starter_id, saved) = access.outing(db, sailor, id)
   book = logbook.read(db, sailor)
-  entries = book.outing_entries(db, sailor, id).reversed()
+  entries = outing_entries(db, sailor, book, id).reversed()
   OutingReport {
     outing: Outing { id, details: Details(saved) },
     started_by: account.name_of(db, starter_id),

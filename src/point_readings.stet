@@ -4,7 +4,8 @@ import extra/data_table/showing { Order, SortKey }
 import extra/text_order
 import ../share/measurement { BoatSpeed }
 import ./access { Sailor }
-import ./logbook { Entry, Logbook }
+import ./entries { Entry }
+import ./logbook { Logbook }
 import ./polar { Pool }
 import ./state { Reading, State }
 
@@ -16,8 +17,8 @@ spec fn is_as_saved(listed: Entry, db: State, book: Logbook) -> Bool {
   opaque
 
   db.readings.row(listed.id) is some(saved)
-    and logbook.stands_for(listed, db, listed.id, saved)
-    and logbook.is_compared_with(listed, book.curve)
+    and entries.stands_for(listed, db, listed.id, saved)
+    and entries.is_compared_with(listed, book.curve)
 }
 
 pub fn page(
@@ -73,7 +74,7 @@ fn slowest_first(db: State, sailor: Sailor, pool: Pool) -> List<Text> {
 fn entry(db: State, sailor: Sailor, book: Logbook, id: Str) -> Entry {
   claim if succeeds { result.id == id and is_as_saved(result, db, book) }
 
-  book.entry(db, sailor, id, access.reading(db, sailor, id))
+  Entry(db, sailor, book, id, access.reading(db, sailor, id))
 }
 
 // A number to sort each reading by. The other columns are the same for all of a point's readings.

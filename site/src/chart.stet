@@ -1,7 +1,7 @@
 // Draws speed around a half circle of angles.
 import ../../share/grid
 import ../../src/diagram { Plotted }
-import ../../src/logbook { Entry }
+import ../../src/entries { Entry }
 import ../../src/sails { Sails }
 import ./geometry { Scale, at, knots, radius }
 import ./labels { SailsLabel }

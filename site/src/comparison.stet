@@ -1,8 +1,8 @@
 // How an outing compares with the shared curve, in a drawing and in figures.
 import widgets/tabs { Tabs }
 import ../../share/grid { Band }
-import ../../src/logbook { Score }
 import ../../src/outings { OutingReport, OutingScores }
+import ../../src/scores { Score }
 import ./chart { Chart }
 
 pub view Comparison(report: OutingReport) {

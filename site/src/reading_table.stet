@@ -1,7 +1,7 @@
 // A table of readings, each beside the shared curve's speed at the same point.
 import extra/data_table { Query, column }
 import ../../share/minutes
-import ../../src/logbook { Entry }
+import ../../src/entries { Entry }
 import ./labels { AngleLabel, Percent, SailsLabel }
 
 const one_page = Query {}.page_size
