@@ -2,8 +2,10 @@
 import extra/data_table { Query, ServerPage }
 import extra/data_table/showing { Order, SortKey }
 import extra/text_order
-import ../share/measurement { BoatSpeed }
+import ../share/measurement { BoatSpeed, Measurement }
+import ../share/reading_columns { Column }
 import ./access { Sailor }
+import ./account
 import ./entries { Entry }
 import ./logbook { Logbook }
 import ./polar { Pool }
@@ -41,13 +43,21 @@ pub fn page(
   ServerPage { rows: shown.rows.map(id => entry(db, sailor, book, id)), total: shown.total, query }
 }
 
+fn entry(db: State, sailor: Sailor, book: Logbook, id: Str) -> Entry {
+  claim if succeeds { result.id == id and is_as_saved(result, db, book) }
+
+  Entry(db, sailor, book, id, access.reading(db, sailor, id))
+}
+
+// ## Their order
+
 fn in_order(db: State, sailor: Sailor, book: Logbook, pool: Pool, sort: Str) -> List<Text> {
   claim if succeeds { is_permutation(result, ids_at(db.readings.entries(), pool)) }
 
   ids = slowest_first(db, sailor, pool)
-  keys = data_table.read_sorts(sort).filter_map(column => SortKey {
-    values: try column_values(db, sailor, book, ids, column.field),
-    is_descending: column.is_descending,
+  keys = data_table.read_sorts(sort).filter_map(by => SortKey {
+    values: try column_values(db, sailor, book, pool, ids, try Column.for_field(by.field)),
+    is_descending: by.is_descending,
   })
 
   positions = Order.by_each(keys, ids.size).positions
@@ -64,35 +74,54 @@ fn slowest_first(db: State, sailor: Sailor, pool: Pool) -> List<Text> {
   for done, id in access.reading_ids(db, sailor) {
     invariant found.map(it => it.1) == ids_at(db.readings.entries()[..done], pool)
 
-    logged = access.reading(db, sailor, id).measurement
+    logged = measurement_of(db, sailor, id)
     if polar.pool_of(logged) == pool { found.push((logged.speed, id)) }
   }
 
   found.sorted_by(it => it.0).map(it => it.1)
 }
 
-fn entry(db: State, sailor: Sailor, book: Logbook, id: Str) -> Entry {
-  claim if succeeds { result.id == id and is_as_saved(result, db, book) }
-
-  Entry(db, sailor, book, id, access.reading(db, sailor, id))
-}
-
-// A number to sort each reading by. The other columns are the same for all of a point's readings.
-fn column_values(db: State, sailor: Sailor, book: Logbook, ids: [Text], field: Str) -> List<Int?>? {
+// A number to sort each reading by, or none if the column makes no difference to their order.
+fn column_values(
+  db: State,
+  sailor: Sailor,
+  book: Logbook,
+  pool: Pool,
+  ids: [Text],
+  column: Column,
+) -> List<Int?>? {
   claim if succeeds and result is some(values) { values.size == ids.size }
 
-  match field {
-    "wind" => ids.map(id => some(entry(db, sailor, book, id).wind.units))
-    "angle" => ids.map(id => some(Int(entry(db, sailor, book, id).angle)))
-    "speed" => ids.map(id => some(entry(db, sailor, book, id).speed.units))
-    "percent" => ids.map(id => entry(db, sailor, book, id).percent)
-    "author" => {
-      var authors = Set<Text>()
-      for id in ids { authors.add(entry(db, sailor, book, id).author) }
-
-      in_order = authors.into_list().sorted_by(it => text_order.sort_key(it))
-      ids.map(id => in_order.find(entry(db, sailor, book, id).author))
+  match column {
+    :wind => ids.map(id => some(measurement_of(db, sailor, id).true_wind().speed.units))
+    :angle => ids.map(id => some(Int(measurement_of(db, sailor, id).true_wind().angle)))
+    :speed => ids.map(id => some(measurement_of(db, sailor, id).speed.units))
+    :percent => {
+      curve_speed = book.curve.get(pool)?.speed
+      ids.map(
+        id => entries.percent_of_curve(
+          measurement_of(db, sailor, id).speed,
+          curve_speed,
+          is_questioned: access.is_questioned(db, sailor, id),
+        )
+      )
     }
-    else => none
+    :author => ranks_by_name(db, ids.map(id => access.reading(db, sailor, id).author_id))
+
+    // A point's readings all have the same sails and curve, and its table has no minutes.
+    :sails | :curve_speed | :minute => none
   }
+}
+
+fn measurement_of(db: State, sailor: Sailor, id: Str) -> Measurement {
+  access.reading(db, sailor, id).measurement
+}
+
+// Where each person's name comes among these people's. Two with the same name tie.
+fn ranks_by_name(db: State, user_ids: [Text]) -> List<Int?> {
+  names = Set.of(user_ids)
+    .into_list()
+    .map(id => account.name_of(db, id))
+    .sorted_by(name => text_order.sort_key(name))
+  user_ids.map(id => names.find(account.name_of(db, id)))
 }

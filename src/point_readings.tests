@@ -1,3 +1,4 @@
+import calls { Edit }
 import test_tabs { BrowserTab, css }
 import server/scenarios { becomes_true }
 import ../share/measurement { WindSpeed }
@@ -58,6 +59,15 @@ test "a point's readings can be sorted by several columns, and any page can be a
     expect speeds_in(boat, Query { sort: "-author,-speed", page_size: 3 }) == [6.5, 6.2, 5.9]
     expect speeds_in(boat, Query { sort: "nonsense", page: 99 }) == [6.5, 6.6, 6.7]
     expect speeds_in(boat, Query { page: -1, page_size: 2 }) == [4.0, 4.1]
+  })
+}
+
+test "two people with the same name are sorted as one" with scenarios {
+  play(() => {
+    boat = launch()
+    crowd_a_point(boat)
+    _ = boat.bo.send(Server.account.rename(Edit.of("bo", "ann")))
+    expect speeds_in(boat, Query { sort: "author", page_size: 4 }) == [4.0, 4.2, 4.3, 4.5]
   })
 }
 

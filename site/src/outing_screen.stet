@@ -14,7 +14,7 @@ import ./layout { Shell }
 import ./log_section { LogSection }
 import ./outing_forms { EditOutingDialog }
 import ./reading_forms { LogForm }
-import ./reading_table { ReadingTable }
+import ./reading_table { OutingReadings }
 
 view OutingScreen(id: Text) at "/outings/{id}" in Shell {
   live report = await Server.outings.report(id)
@@ -44,10 +44,7 @@ view OutingScreen(id: Text) at "/outings/{id}" in Shell {
   <LogSection outing_id={id} day={@details.date} saved={@saved_logs} all_sails={@locker.sails}/>
   <section>
     <h2>"Readings"</h2>
-    <ReadingTable
-      entries={@report.entries}
-      shows_minutes={@report.entries.any(it => it.minute is not none)}
-    />
+    <OutingReadings entries={@report.entries}/>
   </section>
 }
 

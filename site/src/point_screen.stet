@@ -4,7 +4,7 @@ import ../../share/grid { Angle, Band }
 import ../../src/diagram
 import ./labels
 import ./layout { Shell }
-import ./reading_table { ReadingTable }
+import ./reading_table { PointReadings }
 
 view PointScreen(
   band: Band,
@@ -45,11 +45,9 @@ view PointScreen(
   } else {
     <p class="alert">"There's no point here until it has three unquestioned readings."</p>
   }
-  <ReadingTable
-    entries={@report.readings.rows}
+  <PointReadings
+    shown={@report.readings}
     query={@query}
-    server_total={@report.readings.total}
-    is_loading={@report.readings.query != @query}
     on.query={(@sort, @page, @page_size) = (value.sort, value.page, value.page_size)}
   />
 }

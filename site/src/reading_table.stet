@@ -1,68 +1,80 @@
-// A table of readings, each beside the shared curve's speed at the same point.
-import extra/data_table { Query, column }
+// The tables of readings, each beside the shared curve's speed at the same point.
+import extra/data_table { Query, ServerPage }
 import ../../share/minutes
+import ../../share/reading_columns { Column }
 import ../../src/entries { Entry }
 import ./labels { AngleLabel, Percent, SailsLabel }
 
-const one_page = Query {}.page_size
+// An outing's readings are all here, so the page sorts them and cuts them into pages.
+pub view OutingReadings(entries: List<Entry>) {
+  live columns = table_columns(shows_minutes: entries.any(it => it.minute is not none))
+  live table = data_table.table(entries, entry => entry.id, @columns)
 
-// With a `server_total`, `entries` are just the page that `query` asks for, out of that many.
-pub view ReadingTable(
-  entries: List<Entry>,
-  shows_minutes: Bool = false,
-  query: Query? = none,
-  server_total: Int? = none,
-  is_loading: Bool = false,
-  on.query: Query,
-) {
-  live columns = [
-    column("sails.name", "Sails"),
-    column("minute", "Minute", hidden: not shows_minutes),
-    column("wind", "True wind"),
-    column("angle", "True angle"),
-    column("speed", "Speed"),
-    column("curve_speed", "Curve", cell_class: "wide-only"),
-    column("percent", "Of curve", cell_class: "card-top"),
-    column("author", "Logged by", cell_class: "wide-only"),
-  ]
+  <Readings table={@table}/>
+}
+
+// The server does that for a point's. `shown` is its latest answer, and may be behind `query`.
+pub view PointReadings(shown: ServerPage<Entry>, query: Query, on.query: Query) {
+  live columns = table_columns(shows_minutes: false)
   live table = data_table.table(
-    entries,
+    shown.rows,
     entry => entry.id,
     @columns,
     query,
-    server_total: server_total,
-    is_loading: is_loading,
+    server_total: shown.total,
+    is_loading: shown.query != query,
     server_sorts: @columns.size,
     on.query: on.query(value),
   )
 
-  <data_table.Table table={@table} label="Readings" empty="No readings have been logged here.">
+  <Readings table={@table}/>
+}
+
+fn table_columns(shows_minutes: Bool) -> List<data_table.Column> {
+  Column.all.map(column => data_table.column(
+    column.field,
+    column.label,
+    hidden: column is :minute and not shows_minutes,
+    cell_class: cell_class(column),
+  ))
+}
+
+table cell_class(column: Column) -> HtmlName? {
+  :curve_speed or :author => "wide-only"
+  :percent => "card-top"
+  else => none
+}
+
+const one_page = Query {}.page_size
+
+view Readings(table: data_table.table<Entry>) {
+  <data_table.Table table={table} label="Readings" empty="No readings have been logged here.">
     view cell(entry, field) {
-      match field {
-        "sails.name" => <a class="row-link" href="/readings/{entry.id}">
+      match Column.for_field(field) else panic("the table has only these columns") {
+        :sails => <a class="row-link" href="/readings/{entry.id}">
           <SailsLabel of={entry.sails}/>
         </a>
-        "minute" => if entry.minute is some(minute) {
+        :minute => if entry.minute is some(minute) {
           {minutes.label(minute)}
         } else {
           <span class="muted">"Typed"</span>
         }
-        "wind" => "{entry.wind} kn"
-        "angle" => <AngleLabel angle={entry.angle} side={entry.side}/>
-        "speed" => <strong>"{entry.speed} kn"</strong>
-        "curve_speed" => if entry.curve_speed is some(speed) {
+        :wind => "{entry.wind} kn"
+        :angle => <AngleLabel angle={entry.angle} side={entry.side}/>
+        :speed => <strong>"{entry.speed} kn"</strong>
+        :curve_speed => if entry.curve_speed is some(speed) {
           "{speed} kn"
         } else {
           <span class="muted">"No point yet"</span>
         }
-        "percent" => if entry.is_questioned {
+        :percent => if entry.is_questioned {
           <span class="badge warning">"Questioned"</span>
         } else {
           <Percent of_curve={entry.percent}/>
         }
-        else => "{@table.cell_text(entry, field)}"
+        :author => "{table.cell_text(entry, field)}"
       }
     }
   </data_table.Table>
-  if (server_total else entries.size) > one_page { <data_table.Footer table={@table}/> }
+  if table.total is some(total) and total > one_page { <data_table.Footer table={table}/> }
 }
