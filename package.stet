@@ -9,6 +9,8 @@ limits src/main.stet
   may edit ($DATA or data) including $MORE_DATA
   // That would leave a change out of the proofs of the store's rules.
   nobody may use saved_state.Tx.skip_proof
+  // Importing extra/data_table would bring this in, so the server has share/paging.stet instead.
+  nobody may use markup.attribute_text
 
 // The sites that the page may load from or send to. It checks each address against this as it runs (stet doc NEEDS, Pages).
 limits site

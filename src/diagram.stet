@@ -2,9 +2,9 @@
 part proofs/diagram
 
 import fields
-import extra/data_table { Query, ServerPage }
 import server/backend { User }
 import ../share/grid { Angle, Band }
+import ../share/paging { Page, PageRequest }
 import ./access
 import ./entries { Entry }
 import ./logbook { Logbook }
@@ -78,16 +78,16 @@ export query all(user: User, db: State) -> List<Diagram> {
   diagrams
 }
 
-pub data PointReport { sails: Sails, point: Plotted?, readings: ServerPage<Entry> }
+pub data PointReport { sails: Sails, point: Plotted?, readings: Page<Entry> }
 
-// `query` says which page of its readings to give, and in what order.
+// `request` says which page of its readings to give, and in what order.
 export query point_report(
   user: User,
   db: State,
   band: Band,
   sails_id: Text,
   round_angle: Angle,
-  query: Query = Query {},
+  request: PageRequest = PageRequest {},
 ) -> PointReport {
   claim if succeeds {
     plots_if_any(
@@ -103,7 +103,7 @@ export query point_report(
       access.aboard(user),
       logbook.read(db, access.aboard(user)),
       Pool { sails_id, band, round_angle },
-      query,
+      request,
     )
   }
 
@@ -112,7 +112,7 @@ export query point_report(
   PointReport {
     sails: sails.find(book.sails, sails_id),
     point: book.curve.get(pool).map(it => Plotted(book, it)),
-    readings: point_readings.page(db, sailor, book, pool, query),
+    readings: point_readings.page(db, sailor, book, pool, request),
   }
 }
 

@@ -1,8 +1,8 @@
 // Lists a point's readings a page at a time, since one point may have all of the boat's.
-import extra/data_table { Query, ServerPage }
 import extra/data_table/showing { Order, SortKey }
 import extra/text_order
 import ../share/measurement { BoatSpeed, Measurement }
+import ../share/paging { Page, PageRequest }
 import ../share/reading_columns { Column }
 import ./access { Sailor }
 import ./account
@@ -28,19 +28,23 @@ pub fn page(
   sailor: Sailor,
   book: Logbook,
   pool: Pool,
-  query: Query,
-) -> ServerPage<Entry> {
+  request: PageRequest,
+) -> Page<Entry> {
   claim if succeeds { result.total == ids_at(db.readings.entries(), pool).size }
   claim if succeeds {
-    result.rows.map(it => it.id) == query.page_of(in_order(db, sailor, book, pool, query.sort)).rows
+    result.rows.map(it => it.id) == request.cut_from(in_order(db, sailor, book, pool, request))
   }
 
   claim if succeeds {
     every listed in result.rows { is_as_saved(listed, db, book) }
   }
 
-  shown = query.page_of(in_order(db, sailor, book, pool, query.sort))
-  ServerPage { rows: shown.rows.map(id => entry(db, sailor, book, id)), total: shown.total, query }
+  ids = in_order(db, sailor, book, pool, request)
+  Page {
+    rows: request.cut_from(ids).map(id => entry(db, sailor, book, id)),
+    total: ids.size,
+    request,
+  }
 }
 
 fn entry(db: State, sailor: Sailor, book: Logbook, id: Str) -> Entry {
@@ -51,11 +55,17 @@ fn entry(db: State, sailor: Sailor, book: Logbook, id: Str) -> Entry {
 
 // ## Their order
 
-fn in_order(db: State, sailor: Sailor, book: Logbook, pool: Pool, sort: Str) -> List<Text> {
+fn in_order(
+  db: State,
+  sailor: Sailor,
+  book: Logbook,
+  pool: Pool,
+  request: PageRequest,
+) -> List<Text> {
   claim if succeeds { is_permutation(result, ids_at(db.readings.entries(), pool)) }
 
   ids = slowest_first(db, sailor, pool)
-  keys = data_table.read_sorts(sort).filter_map(by => SortKey {
+  keys = request.sorts().filter_map(by => SortKey {
     values: try column_values(db, sailor, book, pool, ids, try Column.for_field(by.field)),
     is_descending: by.is_descending,
   })

@@ -56,9 +56,9 @@ test "a point's readings can be sorted by several columns, and any page can be a
   play(() => {
     boat = launch()
     crowd_a_point(boat)
-    expect speeds_in(boat, Query { sort: "-author,-speed", page_size: 3 }) == [6.5, 6.2, 5.9]
-    expect speeds_in(boat, Query { sort: "nonsense", page: 99 }) == [6.5, 6.6, 6.7]
-    expect speeds_in(boat, Query { page: -1, page_size: 2 }) == [4.0, 4.1]
+    expect speeds_in(boat, PageRequest { sort: "-author,-speed", page_size: 3 }) == [6.5, 6.2, 5.9]
+    expect speeds_in(boat, PageRequest { sort: "nonsense", page: 99 }) == [6.5, 6.6, 6.7]
+    expect speeds_in(boat, PageRequest { page: -1, page_size: 2 }) == [4.0, 4.1]
   })
 }
 
@@ -67,12 +67,12 @@ test "two people with the same name are sorted as one" with scenarios {
     boat = launch()
     crowd_a_point(boat)
     _ = boat.bo.send(Server.account.rename(Edit.of("bo", "ann")))
-    expect speeds_in(boat, Query { sort: "author", page_size: 4 }) == [4.0, 4.2, 4.3, 4.5]
+    expect speeds_in(boat, PageRequest { sort: "author", page_size: 4 }) == [4.0, 4.2, 4.3, 4.5]
   })
 }
 
-fn speeds_in(boat: Boat, query: Query) -> List<BoatSpeed> {
-  report = boat.bo.send(Server.diagram.point_report(:moderate, boat.jib, 45, query: query))
+fn speeds_in(boat: Boat, request: PageRequest) -> List<BoatSpeed> {
+  report = boat.bo.send(Server.diagram.point_report(:moderate, boat.jib, 45, request: request))
   expect report.readings.total == 28
   report.readings.rows.map(it => it.speed)
 }

@@ -2,12 +2,12 @@
 // questions. Nothing calls this code, and main.stet imports it only so that it's proved.
 import calls { CallError, Edit, Seen }
 import time { Date }
-import extra/data_table { Query }
 import server/backend { Now, Tx, User }
 import ../share/grid { Angle, Band }
 import ../share/log_plan { Steps }
 import ../share/measurement { Measurement }
 import ../share/minutes { Stretch }
+import ../share/paging { PageRequest }
 import ./account { UserName }
 import ./diagram
 import ./logs { LogFile, SavedLog }
@@ -23,7 +23,7 @@ import ./stretches
 // The server refuses an export that takes `Staff` before it runs.
 pub type Call =
   | diagrams
-  | point_report(band: Band, sails_id: Text, round_angle: Angle, query: Query)
+  | point_report(band: Band, sails_id: Text, round_angle: Angle, request: PageRequest)
   | list_sails
   | list_outings
   | outing_report(id: Text)
@@ -51,8 +51,8 @@ pub type Call =
 fn make(call: Call, user: User, now: Now, edit db: State, edit tx: Tx) {
   match call {
     :diagrams => _ = diagram.all(user, db)
-    :point_report(band, sails_id, round_angle, query) =>
-      _ = diagram.point_report(user, db, band, sails_id, round_angle, query: query)
+    :point_report(band, sails_id, round_angle, request) =>
+      _ = diagram.point_report(user, db, band, sails_id, round_angle, request: request)
     :list_sails => _ = sails.list(user, db)
     :list_outings => _ = outings.list(user, db)
     :outing_report(id) => _ = outings.report(user, db, id)

@@ -56,8 +56,8 @@ def open_every_page(outing_id, reading_count):
     call("readings/my_latest")
     pool = {"band": "moderate", "sails_id": jib, "round_angle": 45}
     assert call("diagram/point_report", **pool)["point"]["reading_count"] == 300_000
-    slowest_query = {"sort": "author,percent,wind,angle,-speed", "page": 300, "page_size": 1_000}
-    page = call("diagram/point_report", **pool, query=slowest_query)["readings"]
+    slowest = {"sort": "author,percent,wind,angle,-speed", "page": 300, "page_size": 1_000}
+    page = call("diagram/point_report", **pool, request=slowest)["readings"]
     assert (len(page["rows"]), page["total"]) == (1_000, 300_000)
     return call("readings/report", id=entries[0]["id"])
 

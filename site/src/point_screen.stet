@@ -1,6 +1,6 @@
 // One point of the diagram, and the readings behind it.
-import extra/data_table { Query }
 import ../../share/grid { Angle, Band }
+import ../../share/paging { PageRequest }
 import ../../src/diagram
 import ./labels
 import ./layout { Shell }
@@ -14,13 +14,13 @@ view PointScreen(
   edit page: Int = 1,
   edit page_size: Int = 25,
 ) at "/points/{band}/{sails_id}/{round_angle}" in Shell {
-  live report = await Server.diagram.point_report(band, sails_id, round_angle, query: Query {
+  live report = await Server.diagram.point_report(band, sails_id, round_angle, request: PageRequest {
     sort: @sort,
     page: @page,
     page_size: @page_size,
   })
 
-  live query = Query { sort: @sort, page: @page, page_size: @page_size }
+  live request = PageRequest { sort: @sort, page: @page, page_size: @page_size }
   live heading = "{@report.sails.name} at {@report.point?.sailed_angle else round_angle}°"
 
   <title>{@heading}</title>
@@ -47,7 +47,7 @@ view PointScreen(
   }
   <PointReadings
     shown={@report.readings}
-    query={@query}
+    request={@request}
     on.query={(@sort, @page, @page_size) = (value.sort, value.page, value.page_size)}
   />
 }

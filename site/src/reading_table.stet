@@ -1,6 +1,7 @@
 // The tables of readings, each beside the shared curve's speed at the same point.
-import extra/data_table { Query, ServerPage }
+import extra/data_table { Query }
 import ../../share/minutes
+import ../../share/paging { Page, PageRequest }
 import ../../share/reading_columns { Column }
 import ../../src/entries { Entry }
 import ./labels { AngleLabel, Percent, SailsLabel }
@@ -13,16 +14,16 @@ pub view OutingReadings(entries: List<Entry>) {
   <Readings table={@table}/>
 }
 
-// The server does that for a point's. `shown` is its latest answer, and may be behind `query`.
-pub view PointReadings(shown: ServerPage<Entry>, query: Query, on.query: Query) {
+// The server does that for a point's. `shown` is its latest answer, and may be behind `request`.
+pub view PointReadings(shown: Page<Entry>, request: PageRequest, on.query: Query) {
   live columns = table_columns(shows_minutes: false)
   live table = data_table.table(
     shown.rows,
     entry => entry.id,
     @columns,
-    query,
+    Query { sort: request.sort, page: request.page, page_size: request.page_size },
     server_total: shown.total,
-    is_loading: shown.query != query,
+    is_loading: shown.request != request,
     server_sorts: @columns.size,
     on.query: on.query(value),
   )
