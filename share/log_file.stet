@@ -1,8 +1,8 @@
 // Reads the CSV file that the instruments record. The page does this to show what a log would make,
 // and the server does it again to save that.
-import csv
 import time { Date, TimeOfDay }
 import ./grid { Angle, Knots }
+import ./log_lines { Line, Lines }
 import ./measurement { BoatSpeed, Side, WindSpeed }
 import ./minutes { Figures, Row, Summaries }
 
@@ -35,36 +35,13 @@ fn times_of(rows: [Row]) -> (TimeOfDay, TimeOfDay)? {
 
 data Contents { is_apparent: Bool, rows: List<Row> = [], ignored_count: Int = 0 }
 
-// A position's seconds are often written with a quote, as in 50°45'30"N.
-const leniency = csv.Leniency { quotes: :allow_stray, trim_around_quotes: true }
-
-// No spreadsheet has more. Without this, 10 MB of commas would fill the memory with empty cells.
-const max_columns = 16_384
-
 fn contents(file: [u8], day: Date) -> Contents {
-  // The columns that we read are ASCII, so the others may be in any encoding that extends it. Files
-  // that have been joined may each begin with a byte-order mark.
-  text = file.utf8_lossy().replace("\u{feff}", "")
-
-  // A CR LF then leaves a blank line, which is skipped like any other.
-  with_lf = text.replace("\r", "\n")
-  var lines = with_lf.bytes.split('\n')
-  var reader = csv.line_reader_with(csv.Options {
-    leniency,
-    max_row_bytes: 5 * max_bytes,  // Repairing its quotes can make a line five times as long.
-    max_cells: max_columns,
-  })
-
-  has_names = next_row(edit reader, edit lines) is some(:row)
-  columns = Columns(if has_names { reader.row } else { [] })
+  text = log_lines.decode(file)
+  var lines = Lines(text, max_bytes)
+  columns = Columns(if lines.next() is some(:whole) { lines.cells() } else { [] })
   var found = Contents { is_apparent: columns.is_apparent }
-  while next_row(edit reader, edit lines) is some(outcome) {
-    if outcome is :row { columns.check_unchanged_by(reader.row) }
-    if outcome is :invalid(:unclosed_quote) {
-      columns.check_unchanged_by(cells_once_closed(reader.raw_lines()))
-    }
-
-    if outcome is :row and columns.read(reader.row, day) is some(row) {
+  while lines.next() is some(line) {
+    if columns.row_in(line, lines.cells(), day) is some(row) {
       found.rows.push(row)
     } else {
       found.ignored_count += 1
@@ -74,24 +51,23 @@ fn contents(file: [u8], day: Date) -> Contents {
   found
 }
 
-// Reads the next line that isn't blank, and ends its row there, even inside a quote. Returns none
-// at the end of the file.
-fn next_row(edit reader: csv.LineReader, edit lines: ByteParts) -> csv.LineResult? {
-  loop {
-    line = try lines.next()
-    if line.is_empty() { continue }
-    outcome = reader.add_line(line)
-    ending = reader.end()
-    return if outcome is :need_input { ending } else { outcome }
-  }
-}
+// The rules for each line after the first. It makes a row, or is ignored, or gets the file refused.
+fn Columns.row_in(self, line: Line, cells: [Text], day: Date) -> Row? {
+  if line is :unreadable { return none }
 
-// A line whose last quote isn't closed is no row, but it may still name other columns.
-fn cells_once_closed(line: [u8]) -> List<Text> {
-  closed = line.utf8_lossy() + "\""
-  var reader = csv.reader(closed, ',')
-  reader.max_cells = max_columns
-  if (reader.next() catch _ { false }) { reader.row } else { [] }
+  // The rows after it would be misread, even if this line's last quote isn't closed.
+  if @are_changed_by(cells) {
+    fail Refusal {
+      reason: "The file's columns change partway through. Bring each part separately.",
+    }
+  }
+
+  if line is :unclosed { return none }
+
+  // Its values aren't where the names say, as when a number has a decimal comma.
+  if without_padding(cells).size > @width { return none }
+
+  @read(cells, day)
 }
 
 // ## The first line
@@ -121,14 +97,10 @@ fn Columns.new(first_line: [Text]) -> Columns {
   Columns { names, width: first_line.size, time, speed, wind, angle, is_apparent }
 }
 
-// The rows after a later line of names would be misread, unless those are the same.
-fn Columns.check_unchanged_by(self, cells: [Text]) {
+// Whether a later line names columns too, and they aren't these.
+fn Columns.are_changed_by(self, cells: [Text]) -> Bool {
   is_naming = ["time", "speed"].all(name => cells.any(it => it.trim().equals_no_case_ascii(name)))
-  if is_naming and as_names(cells) != @names {
-    fail Refusal {
-      reason: "The file's columns change partway through. Bring each part separately.",
-    }
-  }
+  is_naming and as_names(cells) != @names
 }
 
 // Leaves out the blank cells at the end.
@@ -146,13 +118,10 @@ fn missing_from(names: [Text]) -> Text {
   if basics.is_empty() { wind } else { "{basics}, and {wind}" }
 }
 
-// ## A row
+// ## A row's values
 
-// Returns none if the row is to be ignored.
+// Returns none if it's on another day, or a value is missing, unreadable or outside its limits.
 fn Columns.read(self, cells: [Text], day: Date) -> Row? {
-  // Its values aren't where the names say, as when a number has a decimal comma.
-  if without_padding(cells).size > @width { return none }
-
   clock = try time_on(day, (try cells.get(@time)).trim())
   speed = try BoatSpeed.of(try rounded<Knots>(try cells.get(@speed)))
   wind = try WindSpeed.of(try rounded<Knots>(try cells.get(@wind)))

@@ -140,6 +140,7 @@ test "a file is refused if a later line names other columns" {
     "\u{feff}time,speed,aws,awa,note",
     "\u{feff}\"time\",\"speed\",\"aws\",\"awa\",\"note\"",
     "time,speed,aws,awa,\"note",
+    "\"time\" , speed,50°45'30\"N, \"note",
     "time,speed,tws,twa",
     " SPEED , Time ",
   )
@@ -263,11 +264,11 @@ table Ending | text: Str {
 }
 
 // A line is its scraps, which may come after a steady row's values as its note.
-data Line { has_values: Bool, scraps: List<Scrap>, ending: Ending }
+data ScrapLine { has_values: Bool, scraps: List<Scrap>, ending: Ending }
 
 test "each line is blank, a row of its own or counted, whatever the other lines have" (
   first_ending: Ending,
-  lines: List<Line>,
+  lines: List<ScrapLine>,
 ) {
   var file = "{with_notes}{first_ending.text}", rows = List<Row>(), ignored_count = 0
   for i, line in lines {
