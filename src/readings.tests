@@ -137,6 +137,7 @@ test "retired sails are offered only to the reading that has them" with scenario
     tab = boat.ann.open_tab("/readings/{id}")
     tab.click("Correct")
     expect tab.texts(css("dialog option")) == ["Choose…", "Jib", "Genoa"]
+    expect tab.value("Sails set") == boat.jib
     tab.type("Speed (kn)", "5.1")
     tab.click("Save")
     expect boat.seen(id).value.measurement == measured(boat.jib, 45, 5.1)

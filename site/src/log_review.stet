@@ -14,6 +14,7 @@ import ../../share/minutes { Minute }
 import ../../src/logs
 import ../../src/sails { Sails }
 import ./labels { AngleLabel }
+import ./sails_choices { SailsOptions, offered }
 
 pub data Chosen { name: Text, file: File, bytes: List<u8> }
 
@@ -104,12 +105,7 @@ view StepFields(edit typed: List<TypedStep>, all_sails: List<Sails>) {
       <div class="step">
         <input type="time" aria-label="Start of step {i + 1}" value={edit @typed[i].from} required/>
         <select aria-label="Sails for step {i + 1}" value={edit @typed[i].choice} required>
-          <option value="">"Choose…"</option>
-
-          // Sails that are retired meanwhile stay chosen, so that saving can say what's wrong.
-          for sails in all_sails if not sails.is_retired or sails.id == step.choice {
-            <option value={sails.id}>{sails.name}</option>
-          }
+          <SailsOptions choices={offered(all_sails, chosen_id: step.choice)}/>
           <option value={not_sailing}>"Not sailing"</option>
         </select>
         <button

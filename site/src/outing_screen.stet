@@ -15,13 +15,14 @@ import ./log_section { LogSection }
 import ./outing_forms { EditOutingDialog }
 import ./reading_forms { LogForm }
 import ./reading_table { OutingReadings }
+import ./sails_choices { offered }
 
 view OutingScreen(id: Text) at "/outings/{id}" in Shell {
   live report = await Server.outings.report(id)
   live saved_logs = await Server.logs.list(id)
   live locker = await Server.sails.list()
   live latest = await Server.readings.my_latest()
-  live sails_in_use = @locker.sails.filter(it => not it.is_retired)
+  live sails_in_use = offered(@locker.sails)
   live details = @report.outing.details
 
   <title>{@details.title}</title>

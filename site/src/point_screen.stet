@@ -14,11 +14,12 @@ view PointScreen(
   edit page: Int = 1,
   edit page_size: Int = 25,
 ) at "/points/{band}/{sails_id}/{round_angle}" in Shell {
-  live report = await Server.diagram.point_report(band, sails_id, round_angle, request: PageRequest {
-    sort: @sort,
-    page: @page,
-    page_size: @page_size,
-  })
+  live report = await Server.diagram.point_report(
+    band,
+    sails_id,
+    round_angle,
+    request: PageRequest { sort: @sort, page: @page, page_size: @page_size },
+  )
 
   live request = PageRequest { sort: @sort, page: @page, page_size: @page_size }
   live heading = "{@report.sails.name} at {@report.point?.sailed_angle else round_angle}°"

@@ -6,6 +6,7 @@ import ../../share/measurement { Measurement, Side }
 import ../../src/readings { Reading }
 import ../../src/sails { Sails }
 import ./layout { Field }
+import ./sails_choices { SailsOptions }
 
 // `latest` is the person's own latest typed reading, in any outing.
 pub view LogForm(outing_id: Text, choices: List<Sails>, latest: Reading?) {
@@ -69,8 +70,7 @@ view MeasurementFields(edit logged: Draft<Measurement>, choices: List<Sails>) {
     <label>
       "Sails set"
       <select value={edit @logged.sails_id} required>
-        <option value="">"Choose…"</option>
-        for choice in choices { <option value={choice.id}>{choice.name}</option> }
+        <SailsOptions choices={choices}/>
       </select>
     </label>
   </div>

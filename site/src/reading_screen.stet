@@ -12,6 +12,7 @@ import ./labels { SailsLabel }
 import ./layout { Shell }
 import ./question_cards { AskForm, QuestionCard }
 import ./reading_forms { CorrectionDialog }
+import ./sails_choices { offered }
 
 view ReadingScreen(id: Text) at "/readings/{id}" in Shell {
   live report = await Server.readings.report(id)
@@ -75,7 +76,7 @@ view Instruments(report: ReadingReport) {
 
 view AuthorButtons(reading: Reading, all_sails: List<Sails>) {
   live decision = calls.deciding_on(reading)
-  live choices = all_sails.filter(it => not it.is_retired or it.id == reading.measurement.sails_id)
+  live choices = offered(all_sails, chosen_id: reading.measurement.sails_id)
   var is_correcting = false
 
   action delete() {

@@ -32,18 +32,20 @@ pub view PointReadings(shown: Page<Entry>, request: PageRequest, on.query: Query
 }
 
 fn table_columns(shows_minutes: Bool) -> List<data_table.Column> {
-  Column.all.map(column => data_table.column(
-    column.field,
-    column.label,
-    hidden: column is :minute and not shows_minutes,
-    cell_class: cell_class(column),
-  ))
+  Column.all.map(
+    column => data_table.column(
+      column.field,
+      column.label,
+      hidden: column is :minute and not shows_minutes,
+      cell_class: cell_class(column),
+    )
+  )
 }
 
 table cell_class(column: Column) -> HtmlName? {
   :curve_speed or :author => "wide-only"
-  :percent => "card-top"
-  else => none
+  :percent                => "card-top"
+  else                    => none
 }
 
 const one_page = Query {}.page_size

@@ -6,6 +6,7 @@ import ../../share/minutes { Stretch }
 import ../../src/sails { Sails }
 import ../../src/stretches
 import ./layout { Field }
+import ./sails_choices { SailsOptions, offered }
 
 pub view StretchButton(outing_id: Text, all_sails: List<Sails>) {
   var is_open = false
@@ -50,12 +51,9 @@ view StretchDialog(outing_id: Text, all_sails: List<Sails>, on.close) {
         <label>
           "Sails really set"
           <select value={edit @sails_id} required>
-            <option value="">"Choose…"</option>
+            <SailsOptions choices={offered(all_sails, chosen_id: @sails_id)}/>
 
-            // Sails that go meanwhile stay chosen, so that confirming can say what's wrong.
-            for sails in all_sails if not sails.is_retired or sails.id == @sails_id {
-              <option value={sails.id}>{sails.name}</option>
-            }
+            // Sails that are deleted meanwhile stay chosen too.
             if not @sails_id.is_empty() and all_sails.all(it => it.id != @sails_id) {
               <option value={@sails_id}>"No longer listed"</option>
             }
