@@ -14,19 +14,14 @@ import ./log_review { Chosen, LogReview }
 import ./stretch_form { StretchButton }
 
 pub view LogSection(outing_id: Text, day: Date, saved: List<ListedLog>, all_sails: List<Sails>) {
-  var chosen: Chosen? = none
-  var unreadable: Text? = none
-  live look = @chosen.map(it => look_at(it.bytes, day))
-  live refusal = if @look is some(:refused(reason)) { reason } else { @unreadable }
+  var choice: Choice? = none
+  live look = @choice.map(it => look_at(it, day))
 
   action choose(file: File) {
     restart if running
 
-    (@chosen, @unreadable) = (none, none)
-    @chosen = await load(file) catch refused {
-      @unreadable = refused.reason
-      return
-    }
+    @choice = none
+    @choice = await load(file)
   }
 
   <section class="stack">
@@ -41,7 +36,7 @@ pub view LogSection(outing_id: Text, day: Date, saved: List<ListedLog>, all_sail
         <p class="muted">"If a log has the wrong sails, whoever brought it can put them right."</p>
       }
     }
-    if @chosen is some(chosen) and @look is some(:accepted(log)) {
+    if @choice is some(:loaded(chosen)) and @look is some(:accepted(log)) {
       <LogReview
         key={day}
         outing_id={outing_id}
@@ -49,13 +44,13 @@ pub view LogSection(outing_id: Text, day: Date, saved: List<ListedLog>, all_sail
         chosen={chosen}
         log={log}
         all_sails={all_sails}
-        on.close={@chosen = none}
+        on.close={@choice = none}
       />
     } else {
       <p class="muted">
         "Get a reading for each steady minute of a CSV file. It needs the columns time and speed, and either tws and twa or aws and awa."
       </p>
-      if @refusal is some(reason) { <p class="alert danger" role="alert">{reason}</p> }
+      if @look is some(:refused(reason)) { <p class="alert danger" role="alert">{reason}</p> }
       <div>
         <uploads.FileButton
           accept=".csv,text/*"
@@ -99,21 +94,26 @@ view LogRow(listed: ListedLog) {
   </li>
 }
 
-fn load(file: File) -> Chosen {
-  if Files.size(file) > log_file.max_bytes {
-    fail log_file.Refusal { reason: "That file is over 10 MB." }
-  }
+// What came of choosing a file, which doesn't depend on the outing's date.
+type Choice = too_large | unreadable | loaded(Chosen)
 
-  bytes = await Files.read_bytes(file)
-    else fail log_file.Refusal { reason: "That file can't be read." }
+fn load(file: File) -> Choice {
+  if Files.size(file) > log_file.max_bytes { return :too_large }
+  bytes = await Files.read_bytes(file) else return :unreadable
   name = Files.name(file)
 
   // This copy is what's sent, since the file may be changed or unplugged before it's saved.
-  Chosen { name, file: Files.from_bytes(name, "text/csv", bytes), bytes }
+  :loaded(Chosen { name, file: Files.from_bytes(name, "text/csv", bytes), bytes })
 }
 
+// What the page makes of that choice, for the date that the outing has now.
 type Look = accepted(Log) | refused(Text)
 
-fn look_at(bytes: [u8], day: Date) -> Look {
-  :accepted(log_file.read(bytes, day) catch refused { return :refused(refused.reason) })
+fn look_at(choice: Choice, day: Date) -> Look {
+  match choice {
+    :too_large => :refused("That file is over 10 MB.")
+    :unreadable => :refused("That file can't be read.")
+    :loaded(chosen) =>
+      :accepted(log_file.read(chosen.bytes, day) catch refusal { return :refused(refusal.reason) })
+  }
 }
