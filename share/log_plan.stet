@@ -1,10 +1,13 @@
 // Decides what becomes of each minute of a log, given the sails that were set.
+import json { Json }
 import ./log_file { Log }
 import ./measurement { Measurement }
 import ./minutes { Figures, Minute }
 
 // Says which sails were set from a minute on. `sails_id` is none for "Not sailing".
 pub data Step { from: Minute, sails_id: Text? }
+
+pub Step is Json
 
 // These may be in any order.
 pub type Steps = List<Step>

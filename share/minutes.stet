@@ -1,4 +1,5 @@
 // Sorts the rows of the instruments' log into the minutes of the clock, and finds the steady ones.
+import json { Json }
 import time { TimeOfDay }
 import ./grid { Angle, Knots }
 import ./measurement { BoatSpeed, Side, WindSpeed }
@@ -17,6 +18,8 @@ pub fn label(minute: Minute) -> Text { "{(minute / 60).zero_pad(2)}:{(minute % 6
 // Both ends are included.
 pub data Stretch { first: Minute, last: Minute }
   where first <= last, "The last minute can't be before the first."
+
+pub Stretch is Json
 
 // What the instruments showed. `angle` is off the bow.
 pub data Figures { speed: BoatSpeed, wind: WindSpeed, angle: Angle, side: Side }

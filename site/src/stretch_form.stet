@@ -1,10 +1,12 @@
 // The dialog that puts the sails right for a stretch of an outing.
+import json { Json }
 import time { TimeOfDay }
 import widgets/dialog { Dialog }
 import widgets/toasts
-import ../../share/minutes { Stretch }
+import ../../share/minutes { Minute, Stretch }
 import ../../src/sails { Sails }
 import ../../src/stretches
+import ./checking { Checked }
 import ./layout { Field }
 import ./sails_choices { SailsOptions, offered }
 
@@ -22,13 +24,12 @@ view StretchDialog(outing_id: Text, all_sails: List<Sails>, on.close) {
   var last: TimeOfDay? = none
   var sails_id = ""
   live stretch = stretch_between(@first, @last)
-  live is_backward = @first is not none and @last is not none and @stretch is none
 
   <Dialog aria-label="Put the sails right" on.close={on.close()}>
     <form
       data-never-store=""
       on.submit={
-        given = @stretch else return
+        some(:valid(given)) = @stretch else return
         count = await Server.stretches.set_sails(outing_id, given, @sails_id)
         if count == 0 {
           toasts.show("No readings were changed.")
@@ -60,7 +61,7 @@ view StretchDialog(outing_id: Text, all_sails: List<Sails>, on.close) {
           </select>
         </label>
       </div>
-      if @stretch is some(stretch) and not @sails_id.is_empty() {
+      if @stretch is some(:valid(stretch)) and not @sails_id.is_empty() {
         <Confirmation
           outing_id={outing_id}
           stretch={stretch}
@@ -68,8 +69,8 @@ view StretchDialog(outing_id: Text, all_sails: List<Sails>, on.close) {
           on.cancel={on.close()}
         />
       } else {
-        if @is_backward {
-          <p class="alert danger" role="alert">"The last minute can't be before the first."</p>
+        if @stretch is some(:invalid(reason)) {
+          <p class="alert danger" role="alert">{reason}</p>
         }
         <Buttons may_confirm={false} on.cancel={on.close()}/>
       }
@@ -77,9 +78,13 @@ view StretchDialog(outing_id: Text, all_sails: List<Sails>, on.close) {
   </Dialog>
 }
 
-fn stretch_between(from: TimeOfDay?, to: TimeOfDay?) -> Stretch? {
-  (first, last) = (minutes.of(try from), minutes.of(try to))
-  if first <= last { Stretch { first, last } } else { none }
+data TypedStretch { first: Minute, last: Minute }
+
+TypedStretch is Json
+
+// Returns none until both minutes have been given.
+fn stretch_between(first: TimeOfDay?, last: TimeOfDay?) -> Checked<Stretch>? {
+  checking.check(TypedStretch { first: minutes.of(try first), last: minutes.of(try last) })
 }
 
 // Nothing can be confirmed until its count has been shown.
