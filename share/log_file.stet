@@ -52,7 +52,7 @@ fn contents(file: [u8], day: Date) -> Contents {
 }
 
 // The rules for each line after the first. It makes a row, or is ignored, or gets the file refused.
-fn Columns.row_in(self, line: Line, cells: [Text], day: Date) -> Row? {
+inline fn Columns.row_in(self, line: Line, cells: [Text], day: Date) -> Row? {
   if line is :unreadable { return none }
 
   // The rows after it would be misread, even if this line's last quote isn't closed.

@@ -70,6 +70,7 @@ fn in_order(
     is_descending: by.is_descending,
   })
 
+  // allow(slow-guard): it compares one size for each column.
   positions = Order.by_each(keys, ids.size).positions
   prove is_permutation(positions.map(it => Int(it)), range_list(0, ids.size))
   prove range_list(0, ids.size).map(position => ids[position]) == ids
