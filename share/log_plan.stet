@@ -3,6 +3,7 @@ import json { Json }
 import ./log_file { Log }
 import ./measurement { Measurement }
 import ./minutes { Figures, Minute }
+import ./rule_messages
 
 // Says which sails were set from a minute on. `sails_id` is none for "Not sailing".
 pub data Step { from: Minute, sails_id: Text? }
@@ -13,6 +14,8 @@ pub Step is Json
 pub type Steps = List<Step>
   where Set.of(it.map(step => step.from)).size == it.size,
     "Two steps can't start at the same minute."
+
+pub const same_start_message = rule_messages.broken_by<Steps>(`[{"from": 0}, {"from": 0}]`)
 
 pub type Outcome = no_rows | not_sailing | already_in | unsteady | reading(Measurement)
 

@@ -4,6 +4,7 @@ import time { TimeOfDay }
 import ./grid { Angle, Knots }
 import ./measurement { BoatSpeed, Side, WindSpeed }
 import ./ranks { has_rank, middle_two }
+import ./rule_messages
 
 pub const per_day = 1_440
 
@@ -15,11 +16,14 @@ pub fn of(clock: TimeOfDay) -> Minute { clock.hour * 60 + clock.minute }
 // As in 14:03.
 pub fn label(minute: Minute) -> Text { "{(minute / 60).zero_pad(2)}:{(minute % 60).zero_pad(2)}" }
 
-// Both ends are included.
-pub data Stretch { first: Minute, last: Minute }
-  where first <= last, "The last minute can't be before the first."
+pub data Ends { first: Minute, last: Minute }
 
-pub Stretch is Json
+pub Ends is Json
+
+// Both ends are included.
+pub type Stretch = Ends where it.first <= it.last, "The last minute can't be before the first."
+
+pub const backward_message = rule_messages.broken_by<Stretch>(`{"first": 1, "last": 0}`)
 
 // What the instruments showed. `angle` is off the bow.
 pub data Figures { speed: BoatSpeed, wind: WindSpeed, angle: Angle, side: Side }

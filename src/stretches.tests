@@ -21,7 +21,7 @@ import ./questions
 import ./sails
 
 fn between(first: Str, last: Str) -> Stretch {
-  Stretch { first: minute_at(first), last: minute_at(last) }
+  minutes.Ends { first: minute_at(first), last: minute_at(last) }
 }
 
 fn minute_at(clock: Str) -> minutes.Minute {

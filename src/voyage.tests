@@ -3,7 +3,7 @@
 import calls { Edit, Seen }
 import server/scenarios { Reply, TestClient, kill, start }
 import ../share/measurement { Measurement, Side }
-import ../share/minutes { Stretch }
+import ../share/minutes { Ends, Stretch }
 import ../share/sample_logs { four_of, two_pm }
 import ./helpers/boat { Boat, launch_in_june, start_outing }
 import ./helpers/bringing { saving, set_from }
@@ -135,7 +135,7 @@ fn Voyage.take_step(edit self, step: Step) {
     )
     :set_sails(person, is_genoa, outing, start, length) => {
       first = two_pm + Int(start % 4)
-      stretch = Stretch { first, last: first + Int(length % 6) }
+      stretch: Stretch = Ends { first, last: first + Int(length % 6) }
       @set_sails(person, @sails_id(is_genoa), copy @model.outing_ids[outing % 2], stretch)
     }
     :act(person, deed, reading) => if not @model.readings.is_empty() {

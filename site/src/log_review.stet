@@ -13,7 +13,6 @@ import ../../share/measurement { Side }
 import ../../share/minutes { Minute }
 import ../../src/logs
 import ../../src/sails { Sails }
-import ./checking { Checked }
 import ./labels { AngleLabel }
 import ./sails_choices { SailsOptions, offered }
 
@@ -44,14 +43,14 @@ pub view LogReview(
   var typed: List<TypedStep> = [
     TypedStep { id: 0, from: log.times.map(it => TimeOfDay { ..it.0, second: 0 }) },
   ]
-  live steps: Checked<Steps> = checking.check(@typed.filter_map(it => it.finished()))
+  live steps = Steps.of(@typed.filter_map(it => it.finished()))
   live minutes_in = Server.logs.minutes_in(day)
 
   <form
     class="card log-review"
     data-never-store=""
     on.submit={
-      :valid(given) = @steps else return
+      given = @steps else return
       count = await Server.logs.save(outing_id, day, chosen.file, given)
       if count == 0 {
         toasts.show("No readings were made.")
@@ -71,11 +70,12 @@ pub view LogReview(
       }
     </hgroup>
     if log.times is not none { <StepFields typed={edit @typed} all_sails={all_sails}/> }
-    match @steps {
-      :valid(steps) => if @minutes_in is some(minutes_in) {
+    if @steps is some(steps) {
+      if @minutes_in is some(minutes_in) {
         <Preview log={log} steps={steps} minutes_in={minutes_in} all_sails={all_sails}/>
       }
-      :invalid(reason) => <p class="alert danger" role="alert">{reason}</p>
+    } else {
+      <p class="alert danger" role="alert">{log_plan.same_start_message}</p>
     }
     for file in uploads.sending key file.name {
       <progress aria-label="Sending the log" value={file.bytes_sent} max={file.size}></progress>
@@ -83,7 +83,7 @@ pub view LogReview(
     <footer>
       <button type="button" on.click={on.close()}>"Cancel"</button>
       if log.times is not none {
-        <button class="primary" disabled={@steps is :invalid(_) or @minutes_in is none}>
+        <button class="primary" disabled={@steps is none or @minutes_in is none}>
           "Save readings"
         </button>
       }

@@ -1,12 +1,10 @@
 // The dialog that puts the sails right for a stretch of an outing.
-import json { Json }
 import time { TimeOfDay }
 import widgets/dialog { Dialog }
 import widgets/toasts
-import ../../share/minutes { Minute, Stretch }
+import ../../share/minutes { Ends, Stretch }
 import ../../src/sails { Sails }
 import ../../src/stretches
-import ./checking { Checked }
 import ./layout { Field }
 import ./sails_choices { SailsOptions, offered }
 
@@ -24,12 +22,13 @@ view StretchDialog(outing_id: Text, all_sails: List<Sails>, on.close) {
   var last: TimeOfDay? = none
   var sails_id = ""
   live stretch = stretch_between(@first, @last)
+  live is_backward = @first is not none and @last is not none and @stretch is none
 
   <Dialog aria-label="Put the sails right" on.close={on.close()}>
     <form
       data-never-store=""
       on.submit={
-        some(:valid(given)) = @stretch else return
+        given = @stretch else return
         count = await Server.stretches.set_sails(outing_id, given, @sails_id)
         if count == 0 {
           toasts.show("No readings were changed.")
@@ -61,7 +60,7 @@ view StretchDialog(outing_id: Text, all_sails: List<Sails>, on.close) {
           </select>
         </label>
       </div>
-      if @stretch is some(:valid(stretch)) and not @sails_id.is_empty() {
+      if @stretch is some(stretch) and not @sails_id.is_empty() {
         <Confirmation
           outing_id={outing_id}
           stretch={stretch}
@@ -69,8 +68,8 @@ view StretchDialog(outing_id: Text, all_sails: List<Sails>, on.close) {
           on.cancel={on.close()}
         />
       } else {
-        if @stretch is some(:invalid(reason)) {
-          <p class="alert danger" role="alert">{reason}</p>
+        if @is_backward {
+          <p class="alert danger" role="alert">{minutes.backward_message}</p>
         }
         <Buttons may_confirm={false} on.cancel={on.close()}/>
       }
@@ -78,13 +77,8 @@ view StretchDialog(outing_id: Text, all_sails: List<Sails>, on.close) {
   </Dialog>
 }
 
-data TypedStretch { first: Minute, last: Minute }
-
-TypedStretch is Json
-
-// Returns none until both minutes have been given.
-fn stretch_between(first: TimeOfDay?, last: TimeOfDay?) -> Checked<Stretch>? {
-  checking.check(TypedStretch { first: minutes.of(try first), last: minutes.of(try last) })
+fn stretch_between(first: TimeOfDay?, last: TimeOfDay?) -> Stretch? {
+  Stretch.of(Ends { first: minutes.of(try first), last: minutes.of(try last) })
 }
 
 // Nothing can be confirmed until its count has been shown.
