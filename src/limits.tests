@@ -1,5 +1,4 @@
 // An outing with as many readings as it may hold. test/full_boat.py fills the whole boat.
-import calls { Edit }
 import tasks
 import time { Date }
 import server/scenarios
@@ -7,7 +6,7 @@ import ../share/sample_logs { dated, june_first, whole_day }
 import ./helpers/boat { Boat, launch_in_june, measured, move_outing, start_outing }
 import ./helpers/bringing { saving, set_from }
 import ./main { play }
-import ./outings { Details }
+import ./outings
 import ./readings
 
 const outing_is_full = "An outing can hold 10,000 readings, and this would make more."

@@ -1,5 +1,4 @@
 // What the page shows of the instruments' logs. logs.tests calls the server directly.
-import calls { Edit }
 import test_tabs { BrowserTab, css }
 import time { Date }
 import server/scenarios { TestClient, becomes_true }

@@ -1,7 +1,6 @@
 // Saving the instruments' logs and taking them back. log_screens.tests does that through the page.
-import calls { Edit, ExportCall }
 import tasks
-import server/scenarios { TestClient, kill, start }
+import server/scenarios { kill, start }
 import ../share/log_plan { Step }
 import ../share/sample_logs {
   dated, four_of, june_first, june_second, ten_minutes_and_one_next_day, three_minutes,
@@ -12,7 +11,7 @@ import ./helpers/boat {
 }
 import ./helpers/bringing { bring, first_log, logs_of, minutes_of, saving, set_from }
 import ./main { play }
-import ./outings { Details }
+import ./outings
 import ./people { invited }
 import ./questions
 import ./sails

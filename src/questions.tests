@@ -1,6 +1,6 @@
 import tasks
 import test_tabs { css }
-import server/scenarios { TestClient, becomes_true }
+import server/scenarios { becomes_true }
 import ./helpers/boat { Boat, ask_as, correct_as, first_question, launch, measured }
 import ./main { play }
 import ./outings

@@ -1,6 +1,6 @@
 import tasks
 import test_tabs { css }
-import server/scenarios { TestClient, kill, start }
+import server/scenarios { kill, start }
 import ../share/sample_logs { three_minutes }
 import ./helpers/boat { advice, ask_as, correct_as, launch, launch_in_june, measured }
 import ./helpers/screens { choose_log, open_outing }

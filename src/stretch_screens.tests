@@ -2,7 +2,7 @@
 // directly.
 import calls { Seen }
 import test_tabs { BrowserTab, css }
-import server/scenarios { TestClient, becomes_true }
+import server/scenarios { becomes_true }
 import ../share/sample_logs { four_of, usual_columns, whole_day }
 import ./helpers/boat { initials, launch_in_june }
 import ./helpers/bringing { bring, launch_with_a_log, saving, set_from }

@@ -1,11 +1,9 @@
 // Putting a stretch's sails right. stretch_screens.tests does that through the page.
-import calls { Edit, ExportCall, Seen }
+import calls { ExportCall }
 import tasks
-import time { Date, TimeOfDay }
+import time { TimeOfDay }
 import server/scenarios { TestClient, kill, power_loss, start }
-import ../share/sample_logs {
-  dated, four_of, june_first, june_second, ten_minutes_speeding_up, usual_columns,
-}
+import ../share/sample_logs { dated, four_of, june_second, ten_minutes_speeding_up, usual_columns }
 import ./diagram
 import ./helpers/boat {
   Boat, advice, ask_as, correct_as, initials, launch_in_june, measured, move_outing, reading_ids,
